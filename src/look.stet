@@ -1,0 +1,26 @@
+// How each surface looks. Thicker ice is both brighter and denser, so the chart can be read
+// without color too.
+import extra/tui { Color, Style }
+import ./ice { Surface }
+
+// A cell is two columns wide, which makes it about square.
+pub data Look { glyphs: Str, style: Style }
+
+pub fn ink(color: u8, background: u8) -> Style {
+  Style { color: Color.numbered(color), background: Color.numbered(background) }
+}
+
+pub table of_surface(surface: Surface) -> Look {
+  :water => Look { glyphs: "  ", style: ink(25, 17) }
+  :slush => Look { glyphs: "· ", style: ink(74, 18) }
+  :skin  => Look { glyphs: "::", style: ink(123, 25) }
+  :thin  => Look { glyphs: "░░", style: ink(110, 67) }
+  :pack  => Look { glyphs: "▒▒", style: ink(152, 110) }
+  :land  => Look { glyphs: "^^", style: ink(58, 235) }
+}
+
+test "no two surfaces look alike, with or without color" {
+  (a, b) = (each(Surface.all), each(Surface.all))
+  expect (of_surface(a).glyphs == of_surface(b).glyphs) == (a == b)
+  expect (of_surface(a).style == of_surface(b).style) == (a == b)
+}

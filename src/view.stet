@@ -1,0 +1,12 @@
+// What the screen shows, and what each key does.
+import extra/term_ui as ui
+import ./app { App }
+import ./chart
+
+// This runs again after every key or timer, so change the state only inside a handler, such as
+// `if ui.is_pressed(…)` or `if ui.every(…)`.
+pub fn show(edit app: App) {
+  ui.canvas((edit frame) => chart.draw(edit frame, app.strait.sea, app.strait.start))
+  if ui.is_pressed(:char('q'), help: "quit") { ui.quit() }
+  ui.key_help()
+}
