@@ -1,10 +1,6 @@
 // The state of the game, which knows nothing about the screen.
-import random
-import ./strait { Strait }
+import ./voyage { Voyage }
 
-pub type App { pub readonly strait: Strait }
+pub type App { pub voyage: Voyage }
 
-pub fn App.new(seed: u32) -> App {
-  var rng = random.new(seed)
-  App { strait: Strait.new(edit rng, 130) }
-}
+pub fn App.new(seed: u32) -> App { App { voyage: Voyage.new(seed) } }

@@ -18,6 +18,19 @@ pub fn Cell.center(self) -> Vec { vec(F64(@x) + 0.5, F64(@y) + 0.5) }
 
 pub fn Cell.plus(self, offset: Cell) -> Cell { Cell { x: @x + offset.x, y: @y + offset.y } }
 
+// Returns the cells whose centers are within `radius` of `position`.
+pub fn cells_within(position: Vec, radius: F64) -> List<Cell> {
+  var cells = List<Cell>()
+  for y in floor(position.y - radius)..=floor(position.y + radius) {
+    for x in floor(position.x - radius)..=floor(position.x + radius) {
+      cell = Cell { x, y }
+      if (cell.center() - position).length() <= radius { cells.push(cell) }
+    }
+  }
+
+  cells
+}
+
 pub type Grid<T> { pub readonly width: Size, pub readonly height: Size, items: List<T> }
 
 pub fn Grid.filled_by<T>(width: Size, height: Size, item: fn(Cell) -> T) -> Grid<T> {

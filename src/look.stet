@@ -10,13 +10,16 @@ pub fn ink(color: u8, background: u8) -> Style {
   Style { color: Color.numbered(color), background: Color.numbered(background) }
 }
 
+pub const breaker = Style { ..ink(231, 160), bold: true }
+pub const course_color = Color.numbered(196)
+
 pub table of_surface(surface: Surface) -> Look {
   :water => Look { glyphs: "  ", style: ink(25, 17) }
   :slush => Look { glyphs: "· ", style: ink(74, 18) }
   :skin  => Look { glyphs: "::", style: ink(123, 25) }
   :thin  => Look { glyphs: "░░", style: ink(110, 67) }
   :pack  => Look { glyphs: "▒▒", style: ink(152, 110) }
-  :land  => Look { glyphs: "^^", style: ink(58, 235) }
+  :land  => Look { glyphs: "^^", style: ink(64, 236) }
 }
 
 test "no two surfaces look alike, with or without color" {

@@ -1,5 +1,5 @@
 // The strait: its shores and the ice between them.
-import ./grid { Cell, Grid }
+import ./grid { Cell, Grid, Vec }
 import ./ice { Surface, Thickness }
 
 // Pools, the anchorage where the convoy starts, and the harbor never freeze. Elsewhere the sheet
@@ -32,4 +32,11 @@ pub fn Sea.ground(self, cell: Cell) -> Ground {
 pub fn Sea.surface(self, cell: Cell) -> Surface {
   if @ground(cell) is :land { return :land }
   ice.sheet_surface(@patches.at(cell).thickness)
+}
+
+// Breaks up the sheet around `position`.
+pub fn Sea.cut(edit self, position: Vec, radius: F64) {
+  for cell in grid.cells_within(position, radius) {
+    if @patches.has(cell) { @patches.at(cell).thickness = 0 }
+  }
 }

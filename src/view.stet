@@ -1,12 +1,40 @@
 // What the screen shows, and what each key does.
 import extra/term_ui as ui
+import extra/tui { Key, Run }
 import ./app { App }
+import ./breaker { Order }
+import ./bridge
 import ./chart
+import ./ticks
+
+const helm_keys: [(Key, Char, Order); 4] = [
+  (:left, 'a', :port),
+  (:right, 'd', :starboard),
+  (:up, 'w', :faster),
+  (:down, 's', :slower),
+]
 
 // This runs again after every key or timer, so change the state only inside a handler, such as
 // `if ui.is_pressed(…)` or `if ui.every(…)`.
 pub fn show(edit app: App) {
-  ui.canvas((edit frame) => chart.draw(edit frame, app.strait.sea, app.strait.start))
-  if ui.is_pressed(:char('q'), help: "quit") { ui.quit() }
-  ui.key_help()
+  if ui.every("tick", ticks.period) { app.voyage.tick() }
+  for (arrow, letter, order) in helm_keys {
+    if ui.is_pressed(arrow) or is_typed(letter) { app.voyage.steer(order) }
+  }
+
+  if is_typed('q') { ui.quit() }
+
+  row(bridge.helm(app.voyage.breaker))
+  ui.canvas((edit frame) => chart.draw(edit frame, app.voyage))
+  row(bridge.legend())
+  row(bridge.keys())
+}
+
+// Caps Lock makes no difference.
+fn is_typed(letter: Char) -> Bool {
+  ui.is_pressed(:char(letter)) or ui.is_pressed(:char(letter.upper_ascii()))
+}
+
+fn row(runs: [Run]) {
+  ui.canvas(height: :fixed(1), (edit frame) => frame.put_row(0, 0, runs))
 }

@@ -1,7 +1,43 @@
 // A Session runs the view with no terminal.
 
+const up = "\x1b[A"
+const left = "\x1b[D"
+
+type Game { app: App, session: ui.Session }
+
+fn Game.new() -> Game { Game { app: App.new(1), session: ui.Session.new((80, 24)) } }
+
+fn Game.screen(edit self) -> Text {
+  @session.render((edit provider) => with ui.View = edit provider { show(edit @app) }).text()
+}
+
+// Types the keys, lets the time pass, and returns what's on the screen.
+fn Game.play(edit self, keys: Str, seconds: Int = 0) -> Text {
+  @session.send_keys(keys)
+  for _ in 0..seconds * ticks.per_second {
+    _ = @screen()
+    @session.advance(ticks.period)
+  }
+
+  @screen()
+}
+
 test "the chart fills the terminal" {
-  var app = App.new(1), session = ui.Session.new((80, 24))
-  text = session.render((edit provider) => with ui.View = edit provider { show(edit app) }).text()
-  expect text.contains("░░") and text.contains("^^") and text.contains("quit")
+  var game = Game.new()
+  screen = game.screen()
+  expect screen.contains("░░") and screen.contains("^^") and screen.contains("quit")
+}
+
+test "arrows and letters both work the helm and the engine" {
+  var game = Game.new()
+  expect game.screen().contains("@→") and game.screen().contains("STOP")
+  screen = game.play(each("{up}{up}{left}{left}", "wwaa", "WWWsAAAd"), 1)
+  expect screen.contains("@↗") and screen.contains("HALF")
+}
+
+test "she keeps moving while no key is pressed" {
+  var game = Game.new()
+  start = game.app.voyage.breaker.cell()
+  _ = game.play("www", 3)
+  expect game.app.voyage.breaker.cell().x > start.x + 3
 }
