@@ -4,9 +4,16 @@ import ./breaker { Breaker, Engine }
 import ./grid
 import ./ice { Surface }
 import ./look
+import ./ticks
+import ./weather { Spell, Weather }
 
 const faint = Style { color: Color.numbered(245) }
 const strong = Style { bold: true }
+
+const caution = Style { color: :yellow, bold: true }
+
+// The forecast is highlighted for this long before it comes true.
+const shift_alert = 10 * ticks.per_second
 
 // The gauge has a mark for each knot.
 pub fn helm(breaker: Breaker) -> List<Run> {
@@ -19,6 +26,25 @@ pub fn helm(breaker: Breaker) -> List<Run> {
     Run { text: "·".repeat(top - knots), style: faint },
     Run { text: "{knots} kn".pad_start(6) },
   ]
+}
+
+pub fn forecast(weather: Weather) -> List<Run> {
+  is_imminent = weather.ticks_to_shift < shift_alert
+  shift = " {describe(weather.forecast)} in {ticks.seconds(weather.ticks_to_shift)}s "
+  [
+    Run { text: " Wind   ", style: faint },
+    Run { text: describe(weather.now).pad_end(17), style: strong },
+    Run { text: "Forecast", style: faint },
+    Run {
+      text: shift,
+      style: if is_imminent { Style { ..caution, reverse: true } } else { strong },
+    },
+  ]
+}
+
+// The arrows point the way that the wind blows, and there are more of them in a harder one.
+fn describe(spell: Spell) -> Text {
+  "{spell.toward.arrow.repeat(max(Int(spell.force), 1))} {spell.force.name} -{spell.frost}°"
 }
 
 pub fn legend() -> List<Run> {

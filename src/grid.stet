@@ -18,6 +18,8 @@ pub fn Cell.center(self) -> Vec { vec(F64(@x) + 0.5, F64(@y) + 0.5) }
 
 pub fn Cell.plus(self, offset: Cell) -> Cell { Cell { x: @x + offset.x, y: @y + offset.y } }
 
+pub fn Cell.minus(self, offset: Cell) -> Cell { Cell { x: @x - offset.x, y: @y - offset.y } }
+
 // Returns the cells whose centers are within `radius` of `position`.
 pub fn cells_within(position: Vec, radius: F64) -> List<Cell> {
   var cells = List<Cell>()

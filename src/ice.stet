@@ -1,7 +1,14 @@
 // The kinds of surface that a ship can meet. The chart draws a cell by its Surface, and ships
 // consult nothing else, so two cells that look alike behave alike.
 
-pub type Surface = water | slush | skin | thin | pack | land
+pub table Surface | is_solid_ice: Bool {
+  water           | false
+  slush           | false
+  skin            | false
+  thin            | true
+  pack            | true
+  land            | false
+}
 
 // Of the sheet of ice that forms in place, in tenths of a millimeter.
 pub type Thickness = Int where 0 <= it <= 10_000

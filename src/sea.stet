@@ -1,6 +1,7 @@
 // The strait: its shores and the ice between them.
 import ./grid { Cell, Grid, Vec }
 import ./ice { Surface, Thickness }
+import ./weather { Spell }
 
 // Pools, the anchorage where the convoy starts, and the harbor never freeze. Elsewhere the sheet
 // grows until it's as thick as that place allows.
@@ -38,5 +39,21 @@ pub fn Sea.surface(self, cell: Cell) -> Surface {
 pub fn Sea.cut(edit self, position: Vec, radius: F64) {
   for cell in grid.cells_within(position, radius) {
     if @patches.has(cell) { @patches.at(cell).thickness = 0 }
+  }
+}
+
+// Thickens the sheet by one tick. It grows faster just downwind of solid ice, so a crosswind
+// narrows a channel from one side.
+pub fn Sea.freeze(edit self, spell: Spell) {
+  for y in 0..@height() {
+    for x in 0..@width() {
+      cell = Cell { x, y }
+      Patch { ground: :freezing(limit), thickness } = @patches.at(cell) else continue
+      if thickness == limit { continue }
+
+      is_pressed = @surface(cell.minus(spell.toward.step)).is_solid_ice
+      growth = spell.freezing() + if is_pressed { spell.force.closing } else { 0 }
+      @patches.at(cell).thickness = min(thickness + growth, limit)
+    }
   }
 }

@@ -25,6 +25,7 @@ pub fn show(edit app: App) {
   if is_typed('q') { ui.quit() }
 
   row(bridge.helm(app.voyage.breaker))
+  row(bridge.forecast(app.voyage.weather))
   ui.canvas((edit frame) => chart.draw(edit frame, app.voyage))
   row(bridge.legend())
   row(bridge.keys())

@@ -41,3 +41,12 @@ test "she keeps moving while no key is pressed" {
   _ = game.play("www", 3)
   expect game.app.voyage.breaker.cell().x > start.x + 3
 }
+
+test "the forecast counts down, and then it's the wind" {
+  var game = Game.new()
+  coming = game.app.voyage.weather.forecast
+  words = "{coming.toward.arrow} {coming.force.name} -{coming.frost}°"
+  expect game.play("", 5).contains("{words} in 15s")
+  (wind, _) = game.play("", 15).cut_text("Forecast")
+  expect wind.contains(words)
+}
