@@ -53,12 +53,14 @@ pub fn Breaker.obey(edit self, order: Order) {
   }
 }
 
-// The share of her speed that she keeps while breaking this. Land stops her by collision instead.
+// The share of her speed that she keeps while breaking this. Floes and land stop her by collision
+// instead.
 table headway(surface: Surface) -> F64 {
-  :water or :slush or :land => 1.0
-  :skin                     => 0.95
-  :thin                     => 0.85
-  :pack                     => 0.55
+  :floe or :old_floe or :land => 1.0
+  :water or :slush            => 1.0
+  :skin                       => 0.95
+  :thin                       => 0.85
+  :pack                       => 0.55
 }
 
 pub fn Breaker.tick(edit self, edit sea: Sea) {
@@ -79,7 +81,7 @@ pub fn Breaker.tick(edit self, edit sea: Sea) {
 // loses.
 fn Breaker.advance(edit self, sea: Sea, part: Vec) {
   next = @position + part * ticks.cells_at(@knots)
-  if sea.surface(Cell.containing(next)) is :land {
+  if sea.surface(Cell.containing(next)) is :land | :floe | :old_floe {
     @knots *= 1.0 - part.length_squared()
   } else {
     @position = next

@@ -1,7 +1,8 @@
 // The instruments above and below the chart. Each is one row, which fits in 80 columns.
 import extra/tui { Color, Run, Style }
 import ./breaker { Breaker, Engine }
-import ./grid
+import ./compass { Compass }
+import ./grid { Vec }
 import ./ice { Surface }
 import ./look
 import ./ticks
@@ -28,12 +29,18 @@ pub fn helm(breaker: Breaker) -> List<Run> {
   ]
 }
 
-pub fn forecast(weather: Weather) -> List<Run> {
+// `current` is the one where the icebreaker is.
+pub fn forecast(weather: Weather, current: Vec) -> List<Run> {
   is_imminent = weather.ticks_to_shift < shift_alert
   shift = " {describe(weather.forecast)} in {ticks.seconds(weather.ticks_to_shift)}s "
   [
     Run { text: " Wind   ", style: faint },
     Run { text: describe(weather.now).pad_end(17), style: strong },
+    Run { text: "Current ", style: faint },
+    Run {
+      text: "{Compass.nearest(current).arrow} {current.length().to_fixed(1)} kn  ",
+      style: strong,
+    },
     Run { text: "Forecast", style: faint },
     Run {
       text: shift,
@@ -48,12 +55,12 @@ fn describe(spell: Spell) -> Text {
 }
 
 pub fn legend() -> List<Run> {
-  [Surface.slush, :skin, :thin, :pack].flat_map(surface => {
+  [Surface.slush, :skin, :thin, :pack, :floe, :old_floe].flat_map(surface => {
     shown = look.of_surface(surface)
     [
       Run { text: " " },
       Run { text: shown.glyphs, style: shown.style },
-      Run { text: " {surface.name} ", style: faint },
+      Run { text: " {surface.title} ", style: faint },
     ]
   })
 }

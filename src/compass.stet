@@ -16,6 +16,8 @@ pub table Compass | letters: Str | arrow: Str | step: Cell {
 // Returns the unit vector for a bearing, in degrees clockwise from north.
 pub fn toward(degrees: F64) -> Vec { vec(degrees.to_radians().sin(), -degrees.to_radians().cos()) }
 
+pub fn Compass.bearing(self) -> F64 { 45.0 * F64(Int(self)) }
+
 pub fn Compass.nearest(direction: Vec) -> Compass {
   eighths = direction.x.atan2(-direction.y) / tau * 8.0
   Compass.all[grid.floor(eighths + 0.5).floor_mod(8)]
@@ -23,6 +25,6 @@ pub fn Compass.nearest(direction: Vec) -> Compass {
 
 test "a bearing, its direction and its step agree" {
   point = each(Compass.all)
-  expect Compass.nearest(toward(45.0 * F64(Int(point)) + each(-20.0, 0.0, 20.0, 360.0))) == point
+  expect Compass.nearest(toward(point.bearing() + each(-20.0, 0.0, 20.0, 360.0))) == point
   expect Compass.nearest(vec(F64(point.step.x), F64(point.step.y))) == point
 }

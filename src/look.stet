@@ -14,12 +14,14 @@ pub const breaker = Style { ..ink(231, 160), bold: true }
 pub const course_color = Color.numbered(196)
 
 pub table of_surface(surface: Surface) -> Look {
-  :water => Look { glyphs: "  ", style: ink(25, 17) }
-  :slush => Look { glyphs: "· ", style: ink(74, 18) }
-  :skin  => Look { glyphs: "::", style: ink(123, 25) }
-  :thin  => Look { glyphs: "░░", style: ink(110, 67) }
-  :pack  => Look { glyphs: "▒▒", style: ink(152, 110) }
-  :land  => Look { glyphs: "^^", style: ink(64, 236) }
+  :water    => Look { glyphs: "  ", style: ink(25, 17) }
+  :slush    => Look { glyphs: "· ", style: ink(74, 18) }
+  :skin     => Look { glyphs: "::", style: ink(123, 25) }
+  :thin     => Look { glyphs: "░░", style: ink(67, 60) }
+  :pack     => Look { glyphs: "▒▒", style: ink(110, 67) }
+  :floe     => Look { glyphs: "▓▓", style: ink(153, 110) }
+  :old_floe => Look { glyphs: "██", style: ink(231, 231) }
+  :land     => Look { glyphs: "^^", style: ink(64, 236) }
 }
 
 test "no two surfaces look alike, with or without color" {

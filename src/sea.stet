@@ -1,4 +1,6 @@
 // The strait: its shores and the ice between them.
+import ./current { Current }
+import ./floe { Floe }
 import ./grid { Cell, Grid, Vec }
 import ./ice { Surface, Thickness }
 import ./weather { Spell }
@@ -7,9 +9,10 @@ import ./weather { Spell }
 // grows until it's as thick as that place allows.
 pub type Ground = land | pool | anchorage | harbor | freezing(Thickness)
 
-data Patch { ground: Ground, thickness: Thickness }
+// `floe` is the index of the floe that covers this cell.
+data Patch { ground: Ground, thickness: Thickness, floe: Size? = none }
 
-pub type Sea { patches: Grid<Patch> }
+pub type Sea { patches: Grid<Patch>, pub readonly floes: List<Floe> = [] }
 
 // The sea starts fully frozen.
 pub fn Sea.new(width: Size, height: Size, ground_at: fn(Cell) -> Ground) -> Sea {
@@ -32,7 +35,8 @@ pub fn Sea.ground(self, cell: Cell) -> Ground {
 
 pub fn Sea.surface(self, cell: Cell) -> Surface {
   if @ground(cell) is :land { return :land }
-  ice.sheet_surface(@patches.at(cell).thickness)
+  patch = @patches.at(cell)
+  if patch.floe is some(index) { @floes[index].surface } else { ice.sheet_surface(patch.thickness) }
 }
 
 // Breaks up the sheet around `position`.
@@ -48,7 +52,7 @@ pub fn Sea.freeze(edit self, spell: Spell) {
   for y in 0..@height() {
     for x in 0..@width() {
       cell = Cell { x, y }
-      Patch { ground: :freezing(limit), thickness } = @patches.at(cell) else continue
+      Patch { ground: :freezing(limit), thickness, .. } = @patches.at(cell) else continue
       if thickness == limit { continue }
 
       is_pressed = @surface(cell.minus(spell.toward.step)).is_solid_ice
@@ -56,4 +60,52 @@ pub fn Sea.freeze(edit self, spell: Spell) {
       @patches.at(cell).thickness = min(thickness + growth, limit)
     }
   }
+}
+
+// Floes stay out of the anchorage and the harbor, which are sheltered.
+fn Sea.admits_floes(self, cell: Cell) -> Bool { @ground(cell) is :pool | :freezing(_) }
+
+// Adds the floe, unless there's no room for it.
+pub fn Sea.add_floe(edit self, take added: Floe) {
+  if added.cells.all(cell => @admits_floes(cell) and @patches.at(cell).floe is none) {
+    @floes.push(added)
+    @cover(@floes.size - 1)
+  }
+}
+
+fn Sea.cover(edit self, index: Size) {
+  for cell in @floes[index].cells { @patches.at(cell).floe = index }
+}
+
+// A floe grinds up the sheet that it crosses, so it leaves a lead of slush.
+fn Sea.uncover(edit self, index: Size) {
+  for cell in @floes[index].cells {
+    edit patch = @patches.at(cell)
+    patch.floe = none
+    patch.thickness = if patch.ground is :freezing(_) { ice.slush_from } else { 0 }
+  }
+}
+
+// Moves the floes by one tick. `ships` are the cells that they mustn't run over.
+pub fn Sea.drift(edit self, spell: Spell, current: Current, ships: [Cell]) {
+  for index in 0..@floes.size {
+    edit drifting = @floes[index]
+    drifting.push(spell.toward.bearing(), spell.force.drift, current.at(drifting.center()))
+    for step in drifting.take_steps() { @shift(index, step, ships) }
+  }
+}
+
+// Moves a floe by one cell, unless something is in its way.
+fn Sea.shift(edit self, index: Size, step: Cell, ships: [Cell]) {
+  moved = @floes[index].cells.map(cell => cell.plus(step))
+  for cell in moved {
+    if not @admits_floes(cell) or ships.has(cell) { return }
+    if @patches.at(cell).floe is some(other) and other != index {
+      return @floes.edit_two(index, other, (a, b) => floe.collide(edit a, edit b))
+    }
+  }
+
+  @uncover(index)
+  @floes[index].cells = moved
+  @cover(index)
 }

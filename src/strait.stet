@@ -1,8 +1,10 @@
 // Makes up a strait from a seed: an anchorage in the west, a harbor in the east, and ice between.
 import random
 import shading
+import ./current { Current }
+import ./floe { Floe }
 import ./grid { Cell, Vec, vec }
-import ./ice
+import ./ice { Surface }
 import ./sea { Ground, Sea }
 
 const height = 44
@@ -13,7 +15,7 @@ const harbor_radius = 6.0
 const fairway_half_width = 4.0
 
 // `start` is where the icebreaker begins, at the east end of the anchorage.
-pub data Strait { sea: Sea, start: Cell, harbor: Cell }
+pub data Strait { sea: Sea, current: Current, start: Cell, harbor: Cell }
 
 // A smooth random field, from 0 to 1, whose bumps are about `scale` cells apart.
 type Field { origin: Vec, scale: F64 }
@@ -69,17 +71,34 @@ fn Survey.ground(self, cell: Cell) -> Ground {
   }
 }
 
-pub fn Strait.new(edit rng: random.Rng, length: Size) -> Strait {
+// `floes` is how many places are tried for a floe, and `old_share` is how many of them are old.
+pub data Layout { length: Size, floes: Size, old_share: F64 }
+
+fn scatter_floes(edit sea: Sea, edit rng: random.Rng, layout: Layout) {
+  for tried in 0..layout.floes {
+    center = vec(rng.float() * F64(layout.length), rng.float() * F64(height))
+
+    // The large ones go first, while there's room for them.
+    radius = 5.0 - 3.2 * (F64(tried) / F64(layout.floes)).sqrt()
+    surface: Surface = if rng.chance(layout.old_share) { :old_floe } else { :floe }
+    sea.add_floe(Floe.random(edit rng, center, radius, surface))
+  }
+}
+
+pub fn Strait.new(edit rng: random.Rng, layout: Layout) -> Strait {
   survey = Survey {
-    length,
+    length: layout.length,
     bends: Field.new(edit rng, 35.0),
     shores: Field.new(edit rng, 13.0),
     islands: Field.new(edit rng, 8.0),
     ice: Field.new(edit rng, 10.0),
   }
 
+  var sea = Sea.new(layout.length, height, cell => survey.ground(cell))
+  scatter_floes(edit sea, edit rng, layout)
   Strait {
-    sea: Sea.new(length, height, cell => survey.ground(cell)),
+    sea,
+    current: Current { top_knots: 1.0, offset: rng.float() * 100.0 },
     start: survey.anchorage().plus(Cell { x: 6, y: 0 }),
     harbor: survey.harbor(),
   }

@@ -16,7 +16,9 @@ fn is_joined(sea: Sea, from: Cell, to: Cell, allows: fn(ice.Surface) -> Bool) ->
 
 test "the harbor can be reached by sea, but only by breaking ice" (seed: u32) {
   var rng = random.new(seed)
-  Strait { sea, start, harbor } = Strait.new(edit rng, 120)
+  Strait { sea, start, harbor, .. } =
+    Strait.new(edit rng, Layout { length: 120, floes: 80, old_share: 0.3 })
+  expect sea.floes.size >= 5
   expect sea.ground(start) == :anchorage and sea.ground(harbor) == :harbor
   expect is_joined(sea, start, harbor, surface => surface != :land)
   expect not is_joined(sea, start, harbor, surface => surface == :water)

@@ -25,7 +25,7 @@ pub fn show(edit app: App) {
   if is_typed('q') { ui.quit() }
 
   row(bridge.helm(app.voyage.breaker))
-  row(bridge.forecast(app.voyage.weather))
+  row(bridge.forecast(app.voyage.weather, app.voyage.current.at(app.voyage.breaker.position)))
   ui.canvas((edit frame) => chart.draw(edit frame, app.voyage))
   row(bridge.legend())
   row(bridge.keys())

@@ -1,13 +1,15 @@
 // One passage from the anchorage to the harbor, advanced a tick at a time.
 import random
 import ./breaker { Breaker, Order }
+import ./current { Current }
 import ./grid { Cell }
 import ./sea { Sea }
-import ./strait { Strait }
+import ./strait { Layout, Strait }
 import ./weather { Climate, Weather }
 
 pub type Voyage {
   pub readonly sea: Sea,
+  pub readonly current: Current,
   pub readonly harbor: Cell,
   pub readonly weather: Weather,
   pub readonly breaker: Breaker,
@@ -15,9 +17,10 @@ pub type Voyage {
 
 pub fn Voyage.new(seed: u32) -> Voyage {
   var rng = random.new(seed)
-  Strait { sea, start, harbor } = Strait.new(edit rng, 130)
+  layout = Layout { length: 130, floes: 110, old_share: 0.3 }
+  Strait { sea, current, start, harbor } = Strait.new(edit rng, layout)
   weather = Weather.new(Climate { frost: 18, worst: :gale }, rng)
-  Voyage { sea, harbor, weather, breaker: Breaker.new(start) }
+  Voyage { sea, current, harbor, weather, breaker: Breaker.new(start) }
 }
 
 pub fn Voyage.steer(edit self, order: Order) { @breaker.obey(order) }
@@ -25,5 +28,6 @@ pub fn Voyage.steer(edit self, order: Order) { @breaker.obey(order) }
 pub fn Voyage.tick(edit self) {
   @weather.tick()
   @sea.freeze(@weather.now)
+  @sea.drift(@weather.now, @current, [@breaker.cell()])
   @breaker.tick(edit @sea)
 }

@@ -4,11 +4,12 @@ import ./compass { Compass }
 import ./ticks
 
 // `closing` is the thickness that the wind piles onto the windward side of a channel in a tick.
-pub table Force | closing: Int {
-  calm          | 0
-  breeze        | 6
-  strong        | 16
-  gale          | 32
+// `drift` is how fast it drives a floe, in knots.
+pub table Force | closing: Int | drift: F64 {
+  calm          | 0            | 0.0
+  breeze        | 6            | 0.9
+  strong        | 16           | 1.7
+  gale          | 32           | 2.8
 }
 
 // In degrees below zero.

@@ -1,0 +1,76 @@
+// A floe: one rigid piece of thick ice, which moves a whole cell at a time.
+import math { tau }
+import random
+import ./compass
+import ./grid { Cell, Vec, vec }
+import ./ice { Surface }
+import ./ticks
+
+// The share of the gap to the speed of wind and current that a floe closes in a tick.
+const responsiveness = 0.03
+
+pub type FloeSurface = Surface where it is :floe | :old_floe
+
+// `velocity` is in knots, and `travel` is how far it has gone toward its next cell. Its shape turns
+// the wind's push by `veer` degrees, so no two floes drift quite together.
+pub data Floe {
+  cells: List<Cell>,
+  surface: FloeSurface,
+  veer: F64 = 0.0,
+  velocity: Vec = vec(0.0, 0.0),
+  travel: Vec = vec(0.0, 0.0),
+}
+
+// Makes a rounded, lopsided floe.
+pub fn Floe.random(edit rng: random.Rng, center: Vec, radius: F64, surface: FloeSurface) -> Floe {
+  (long_axis, corner) = (rng.float() * tau, rng.float() * tau)
+  cells = grid.cells_within(center, radius * 1.4).filter(cell => {
+    offset = cell.center() - center
+    angle = offset.y.atan2(offset.x)
+    bulge = 0.22 * (2.0 * angle + long_axis).sin() + 0.12 * (3.0 * angle + corner).sin()
+    offset.length() <= radius * (1.0 + bulge)
+  })
+
+  Floe {
+    cells,
+    surface,
+    veer: 50.0 * (rng.float() - 0.5),
+    travel: vec(rng.float(), rng.float()) - 0.5,
+  }
+}
+
+pub fn Floe.center(self) -> Vec {
+  var total = vec(0.0, 0.0)
+  for cell in @cells { total += cell.center() }
+  total / F64(@cells.size)
+}
+
+// Lets the wind and the current push for a tick. The wind moves a small floe faster.
+pub fn Floe.push(edit self, wind_bearing: F64, wind_knots: F64, current: Vec) {
+  windage = 0.7 + 1.5 / F64(@cells.size).sqrt()
+  wanted = compass.toward(wind_bearing + @veer) * wind_knots * windage + current
+  @velocity += (wanted - @velocity) * responsiveness
+  @travel += @velocity * ticks.cells_at(1.0)
+}
+
+// Returns the steps that it has traveled far enough to take, one axis at a time.
+pub fn Floe.take_steps(edit self) -> List<Cell> {
+  var steps = List<Cell>()
+  if @travel.x.abs() >= 1.0 {
+    steps.push(Cell { x: if @travel.x > 0.0 { 1 } else { -1 }, y: 0 })
+  }
+
+  if @travel.y.abs() >= 1.0 {
+    steps.push(Cell { x: 0, y: if @travel.y > 0.0 { 1 } else { -1 } })
+  }
+
+  for step in steps { @travel -= vec(F64(step.x), F64(step.y)) }
+  steps
+}
+
+// Two floes that meet share their momentum.
+pub fn collide(edit a: Floe, edit b: Floe) {
+  (mass_a, mass_b) = (F64(a.cells.size), F64(b.cells.size))
+  a.velocity = (a.velocity * mass_a + b.velocity * mass_b) / (mass_a + mass_b)
+  b.velocity = a.velocity
+}
