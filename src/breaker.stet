@@ -7,7 +7,7 @@ import ./ticks
 
 // `knots` is her speed in open water. Half ahead through thin ice is about a freighter's pace.
 pub table Engine | title: Str | knots: F64 {
-  astern         | "ASTERN"   | -7.0
+  astern         | "ASTERN"   | -9.0
   stop           | "STOP"     | 0.0
   slow           | "SLOW"     | 4.0
   half           | "HALF"     | 8.0
@@ -23,7 +23,9 @@ const max_helm = 90.0
 const turn_rate = 9.0
 
 // The share of the gap to her top speed that she closes in a tick.
-const responsiveness = 0.05
+const responsiveness = 0.06
+
+const speed_after_ram = 0.45
 
 // This is wide enough to take in the four cells beside hers, wherever in her own she is.
 const cut_radius = 1.6
@@ -36,6 +38,7 @@ pub type Breaker {
   pub readonly course: F64,
   pub readonly engine: Engine = :stop,
   pub readonly knots: F64 = 0.0,
+  grinding: F64 = 0.0,  // ticks spent pushing at a floe from this cell
 }
 
 pub fn Breaker.new(cell: Cell) -> Breaker {
@@ -43,6 +46,9 @@ pub fn Breaker.new(cell: Cell) -> Breaker {
 }
 
 pub fn Breaker.cell(self) -> Cell { Cell.containing(@position) }
+
+// In whole knots, ahead or astern. Ramming goes by the same number that the gauge shows.
+pub fn Breaker.speed(self) -> Int { grid.floor(@knots.abs() + 0.5) }
 
 pub fn Breaker.obey(edit self, order: Order) {
   match order {
@@ -63,7 +69,21 @@ table headway(surface: Surface) -> F64 {
   :pack                       => 0.55
 }
 
-pub fn Breaker.tick(edit self, edit sea: Sea) {
+// What it takes to break a floe. At `ram_knots` she splits it from end to end. Any slower, and
+// she grinds away one cell in `grind_ticks`. That's slow, but it frees her when she has no room
+// for a run-up.
+pub data Toughness { ram_knots: Int, grind_ticks: Int }
+
+pub table toughness(surface: Surface) -> Toughness? {
+  :floe     => Toughness { ram_knots: 10, grind_ticks: 3 * ticks.per_second }
+  :old_floe => Toughness { ram_knots: 13, grind_ticks: 5 * ticks.per_second }
+  :water or :slush or :skin or :thin or :pack or :land => none
+}
+
+pub type Impact = split | too_slow(needed_knots: Int) | aground
+
+// Returns what she hit, if anything.
+pub fn Breaker.tick(edit self, edit sea: Sea) -> Impact? {
   @heading += (@course - @heading).clamp(-turn_rate, turn_rate)
   bow = compass.toward(@heading)
   travel = if @knots < 0.0 { -bow } else { bow }
@@ -72,18 +92,42 @@ pub fn Breaker.tick(edit self, edit sea: Sea) {
 
   // Moving along one axis at a time lets her slide along a shore, and keeps her from slipping
   // between two corners where no freighter could follow.
-  @advance(sea, vec(bow.x, 0.0))
-  @advance(sea, vec(0.0, bow.y))
+  first = @advance(edit sea, vec(bow.x, 0.0))
+  second = @advance(edit sea, vec(0.0, bow.y))
   sea.cut(@position, cut_radius)
+  first else second
 }
 
 // `part` is one axis of her heading. The more squarely she hits something, the more speed she
 // loses.
-fn Breaker.advance(edit self, sea: Sea, part: Vec) {
+fn Breaker.advance(edit self, edit sea: Sea, part: Vec) -> Impact? {
   next = @position + part * ticks.cells_at(@knots)
-  if sea.surface(Cell.containing(next)) is :land | :floe | :old_floe {
-    @knots *= 1.0 - part.length_squared()
-  } else {
-    @position = next
+  cell = Cell.containing(next)
+  surface = sea.surface(cell)
+  squareness = part.length_squared()
+  if surface is :land {
+    @knots *= 1.0 - squareness
+    return :aground
   }
+
+  needed = toughness(surface) else {
+    if cell != @cell() { @grinding = 0.0 }
+    @position = next
+    return none
+  }
+
+  if @speed() >= needed.ram_knots {
+    sea.split_floe(cell, @position, compass.toward(@heading))
+    @knots *= speed_after_ram
+    return :split
+  }
+
+  @knots *= 1.0 - squareness
+  @grinding += squareness
+  if @grinding >= F64(needed.grind_ticks) {
+    sea.chip_floe(cell)
+    @grinding = 0.0
+  }
+
+  :too_slow(needed.ram_knots)
 }

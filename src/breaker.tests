@@ -1,3 +1,5 @@
+import ./floe { Floe, FloeSurface }
+
 const start = Cell { x: 10, y: 20 }
 
 fn frozen_sea(thickness: ice.Thickness) -> Sea { Sea.new(100, 40, _ => :freezing(thickness)) }
@@ -9,7 +11,7 @@ fn ordered(orders: [Order]) -> Breaker {
 }
 
 fn Breaker.run(edit self, edit sea: Sea, seconds: Int) {
-  for _ in 0..seconds * ticks.per_second { @tick(edit sea) }
+  for _ in 0..seconds * ticks.per_second { _ = @tick(edit sea) }
 }
 
 test "she leaves a channel three cells wide, even at slow ahead" {
@@ -48,4 +50,56 @@ test "the shore stops her, and she can back off it" {
   for _ in 0..4 { breaker.obey(:slower) }
   breaker.run(edit sea, 4)
   expect breaker.cell().x < 14
+}
+
+// Thin ice with a floe nine cells across, whose near edge is `gap` cells ahead of her.
+fn sea_with_floe(surface: FloeSurface, gap: Int) -> Sea {
+  var sea = frozen_sea(ice.thin_from)
+  center = start.plus(Cell { x: gap + 4, y: 0 }).center()
+  sea.add_floe(Floe { cells: grid.cells_within(center, 4.5), surface })
+  sea
+}
+
+fn first_impact(surface: FloeSurface, gap: Int, orders: [Order]) -> Impact {
+  var sea = sea_with_floe(surface, gap), breaker = ordered(orders)
+  loop {
+    if breaker.tick(edit sea) is some(impact) { return impact }
+  }
+}
+
+const full_ahead = [Order.faster; 3]
+
+test "a floe takes a run-up, and an old floe takes a longer one" {
+  expect first_impact(:floe, 2, full_ahead) == :too_slow(10)
+  expect first_impact(:floe, 6, full_ahead) == :split
+  expect first_impact(:old_floe, 6, full_ahead) == :too_slow(13)
+  expect first_impact(:old_floe, 15, full_ahead) == :split
+  expect first_impact(:floe, 30, [:faster, :faster]) == :too_slow(10)
+}
+
+test "a rammed floe lets her through, in two pieces that move apart" {
+  var sea = sea_with_floe(:floe, 10), breaker = ordered(full_ahead)
+  breaker.run(edit sea, 10)
+  expect breaker.cell().x > start.x + 19
+  expect sea.floes.size == 2 and sea.floes[0].velocity.y * sea.floes[1].velocity.y < 0.0
+}
+
+test "backing off and charging splits a floe that stopped her" {
+  var sea = sea_with_floe(:old_floe, 1), breaker = ordered([:slower])
+  breaker.run(edit sea, 5)
+  for _ in 0..4 { breaker.obey(:faster) }
+  breaker.run(edit sea, 7)
+  expect sea.floes.size == 2
+}
+
+test "walled in by an old floe, she slowly grinds her way out on any heading" {
+  var sea = frozen_sea(ice.pack_from)
+  ring = grid.cells_within(start.center(), 3.0).filter(cell => cell != start)
+  sea.add_floe(Floe { cells: ring, surface: :old_floe })
+  heading = helm_step * F64(each(0..16))
+  var breaker = Breaker { position: start.center(), heading, course: heading, engine: :full }
+  breaker.run(edit sea, 5)
+  expect breaker.cell() == start
+  breaker.run(edit sea, 45)
+  expect (breaker.position - start.center()).length() > 4.0
 }

@@ -1,6 +1,6 @@
 // The instruments above and below the chart. Each is one row, which fits in 80 columns.
 import extra/tui { Color, Run, Style }
-import ./breaker { Breaker, Engine }
+import ./breaker { Breaker, Engine, Impact }
 import ./compass { Compass }
 import ./grid { Vec }
 import ./ice { Surface }
@@ -16,17 +16,41 @@ const caution = Style { color: :yellow, bold: true }
 // The forecast is highlighted for this long before it comes true.
 const shift_alert = 10 * ticks.per_second
 
-// The gauge has a mark for each knot.
-pub fn helm(breaker: Breaker) -> List<Run> {
-  knots = grid.floor(breaker.knots.abs() + 0.5)
-  top = grid.floor(Engine.full.knots)
-  [
+// The gauge has a mark for each knot. A mark looks like the thickest floe that it would split.
+pub fn helm(ship: Breaker) -> List<Run> {
+  var runs: List<Run> = [
     Run { text: " Engine ", style: faint },
-    Run { text: breaker.engine.title.pad_end(7), style: strong },
-    Run { text: "■".repeat(knots), style: Style { color: :green } },
-    Run { text: "·".repeat(top - knots), style: faint },
-    Run { text: "{knots} kn".pad_start(6) },
+    Run { text: ship.engine.title.pad_end(7), style: strong },
   ]
+
+  for knots in 1..=grid.floor(Engine.full.knots) {
+    runs.push(
+      if knots <= ship.speed() { gauge_mark(knots) } else { Run { text: "·", style: faint } }
+    )
+  }
+
+  runs + [Run { text: "{ship.speed()} kn".pad_start(6) }]
+}
+
+fn gauge_mark(knots: Int) -> Run {
+  for surface in [Surface.old_floe, :floe] {
+    if breaker.toughness(surface) is some(needed) and knots >= needed.ram_knots {
+      shown = look.of_surface(surface)
+      return Run { text: "{shown.glyphs.char_list()[0]}", style: shown.style }
+    }
+  }
+
+  Run { text: "■", style: Style { color: :green } }
+}
+
+pub fn impact_report(impact: Impact) -> Run {
+  text = match impact {
+    :split => " CRACK! The floe splits. "
+    :too_slow(knots) => " Too slow to split it. Go astern, then ram at {knots} knots. "
+    :aground => " Aground! Steer away from the shore. "
+  }
+
+  Run { text, style: Style { reverse: true } }
 }
 
 // `current` is the one where the icebreaker is.
@@ -57,10 +81,11 @@ fn describe(spell: Spell) -> Text {
 pub fn legend() -> List<Run> {
   [Surface.slush, :skin, :thin, :pack, :floe, :old_floe].flat_map(surface => {
     shown = look.of_surface(surface)
+    speed = if breaker.toughness(surface) is some(needed) { " ({needed.ram_knots} kn)" } else { "" }
     [
       Run { text: " " },
       Run { text: shown.glyphs, style: shown.style },
-      Run { text: " {surface.title} ", style: faint },
+      Run { text: " {surface.title}{speed} ", style: faint },
     ]
   })
 }

@@ -9,6 +9,15 @@ import ./ticks
 // The share of the gap to the speed of wind and current that a floe closes in a tick.
 const responsiveness = 0.03
 
+// A crack is at least two cells wide, so that a freighter can follow along it.
+const crack_half_width = 1.05
+
+// How fast the pieces of a split floe part, in knots.
+const parting_speed = 2.0
+
+// Anything smaller crumbles to slush.
+const smallest_piece = 3
+
 pub type FloeSurface = Surface where it is :floe | :old_floe
 
 // `velocity` is in knots, and `travel` is how far it has gone toward its next cell. Its shape turns
@@ -73,4 +82,54 @@ pub fn collide(edit a: Floe, edit b: Floe) {
   (mass_a, mass_b) = (F64(a.cells.size), F64(b.cells.size))
   a.velocity = (a.velocity * mass_a + b.velocity * mass_b) / (mass_a + mass_b)
   b.velocity = a.velocity
+}
+
+// Cracks it along the line through `point`, and returns the pieces. They move apart, and each
+// takes the wind its own way.
+pub fn Floe.split(self, point: Vec, direction: Vec) -> List<Floe> {
+  across = direction.perpendicular()
+  var pieces = @pieces_without(cell => (cell.center() - point).dot(across).abs() < crack_half_width)
+  for edit piece in pieces {
+    side = if (piece.center() - point).dot(across) < 0.0 { -1.0 } else { 1.0 }
+    piece.velocity += across * side * parting_speed
+    piece.veer = @veer / 2.0 + side * 15.0
+  }
+
+  pieces
+}
+
+// Returns the pieces that still hold together once some cells are gone.
+pub fn Floe.pieces_without(self, is_gone: fn(Cell) -> Bool) -> List<Floe> {
+  var unclaimed = Set.of(@cells.filter(cell => not is_gone(cell))), pieces = List<Floe>()
+  for first in @cells {
+    var cells = List<Cell>(), waiting: List<Cell> = [first]
+    while waiting.pop() is some(cell) {
+      if not unclaimed.has(cell) { continue }
+      _ = unclaimed.swap_remove(cell)
+      cells.push(cell)
+      waiting.extend(cell.sides())
+    }
+
+    if cells.size >= smallest_piece { pieces.push(Floe { ..self, cells }) }
+  }
+
+  pieces
+}
+
+test "the pieces of a floe are made of its own cells, and none of them touch" (
+  seed: u32,
+  bearing: u8,
+) {
+  var rng = random.new(seed)
+  whole = Floe.random(edit rng, vec(0.0, 0.0), 5.0, :old_floe)
+  pieces = whole.split(vec(0.0, 0.0), compass.toward(F64(bearing)))
+  expect pieces.size >= 2 and pieces.sum(piece => piece.cells.size) > whole.cells.size / 2
+  for i, piece in pieces {
+    expect piece.surface == :old_floe and piece.cells.all(cell => whole.cells.has(cell))
+    for other in pieces[..i] {
+      expect not piece.cells.any(
+        cell => other.cells.has(cell) or cell.sides().any(side => other.cells.has(side))
+      )
+    }
+  }
 }

@@ -20,6 +20,16 @@ pub fn Cell.plus(self, offset: Cell) -> Cell { Cell { x: @x + offset.x, y: @y + 
 
 pub fn Cell.minus(self, offset: Cell) -> Cell { Cell { x: @x - offset.x, y: @y - offset.y } }
 
+// The four cells that share a side with this one.
+pub fn Cell.sides(self) -> [Cell; 4] {
+  [
+    Cell { x: @x + 1, y: @y },
+    Cell { x: @x, y: @y + 1 },
+    Cell { x: @x - 1, y: @y },
+    Cell { x: @x, y: @y - 1 },
+  ]
+}
+
 // Returns the cells whose centers are within `radius` of `position`.
 pub fn cells_within(position: Vec, radius: F64) -> List<Cell> {
   var cells = List<Cell>()

@@ -109,3 +109,21 @@ fn Sea.shift(edit self, index: Size, step: Cell, ships: [Cell]) {
   @floes[index].cells = moved
   @cover(index)
 }
+
+// Splits the floe that covers `cell`, along the line of a ship's run.
+pub fn Sea.split_floe(edit self, cell: Cell, ship: Vec, direction: Vec) {
+  @break_floe(cell, whole => whole.split(ship, direction))
+}
+
+// Grinds away one cell of a floe.
+pub fn Sea.chip_floe(edit self, cell: Cell) {
+  @break_floe(cell, whole => whole.pieces_without(part => part == cell))
+}
+
+fn Sea.break_floe(edit self, cell: Cell, pieces_of: fn(Floe) -> List<Floe>) {
+  index = @patches.at(cell).floe else panic("a floe covers the cell")
+  @uncover(index)
+  pieces = pieces_of(@floes.swap_remove(index))
+  if index < @floes.size { @cover(index) }  // The last floe has taken this index.
+  for piece in take pieces { @add_floe(piece) }
+}

@@ -26,7 +26,13 @@ pub fn show(edit app: App) {
 
   row(bridge.helm(app.voyage.breaker))
   row(bridge.forecast(app.voyage.weather, app.voyage.current.at(app.voyage.breaker.position)))
-  ui.canvas((edit frame) => chart.draw(edit frame, app.voyage))
+  ui.canvas((edit frame) => {
+    chart.draw(edit frame, app.voyage)
+    if app.voyage.recent_impact() is some(impact) {
+      frame.put_row(1, frame.rows - 1, [bridge.impact_report(impact)])
+    }
+  })
+
   row(bridge.legend())
   row(bridge.keys())
 }

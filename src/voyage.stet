@@ -1,11 +1,15 @@
 // One passage from the anchorage to the harbor, advanced a tick at a time.
 import random
-import ./breaker { Breaker, Order }
+import ./breaker { Breaker, Impact, Order }
 import ./current { Current }
 import ./grid { Cell }
 import ./sea { Sea }
 import ./strait { Layout, Strait }
+import ./ticks
 import ./weather { Climate, Weather }
+
+// How long an impact is reported for.
+const report_ticks = 2 * ticks.per_second
 
 pub type Voyage {
   pub readonly sea: Sea,
@@ -13,6 +17,8 @@ pub type Voyage {
   pub readonly harbor: Cell,
   pub readonly weather: Weather,
   pub readonly breaker: Breaker,
+  pub readonly elapsed: Int = 0,  // in ticks
+  last_impact: (Impact, Int)? = none,
 }
 
 pub fn Voyage.new(seed: u32) -> Voyage {
@@ -26,8 +32,14 @@ pub fn Voyage.new(seed: u32) -> Voyage {
 pub fn Voyage.steer(edit self, order: Order) { @breaker.obey(order) }
 
 pub fn Voyage.tick(edit self) {
+  @elapsed += 1
   @weather.tick()
   @sea.freeze(@weather.now)
   @sea.drift(@weather.now, @current, [@breaker.cell()])
-  @breaker.tick(edit @sea)
+  if @breaker.tick(edit @sea) is some(impact) { @last_impact = (impact, @elapsed) }
+}
+
+pub fn Voyage.recent_impact(self) -> Impact? {
+  (impact, when) = try @last_impact
+  if @elapsed - when < report_ticks { impact } else { none }
 }
