@@ -2,6 +2,8 @@
 import extra/tui { Color, Run, Style }
 import ./breaker { Breaker, Engine, Impact }
 import ./compass { Compass }
+import ./convoy { Convoy }
+import ./freighter { Freighter }
 import ./grid { Vec }
 import ./ice { Surface }
 import ./look
@@ -78,6 +80,35 @@ fn describe(spell: Spell) -> Text {
   "{spell.toward.arrow.repeat(max(Int(spell.force), 1))} {spell.force.name} -{spell.frost}°"
 }
 
+pub fn order(convoy: Convoy) -> List<Run> {
+  shown = if convoy.is_holding {
+    Run { text: " HOLD ", style: Style { ..caution, reverse: true } }
+  } else {
+    Run { text: "FOLLOW", style: strong }
+  }
+
+  [Run { text: "  Convoy ", style: faint }, shown]
+}
+
+// Each ship has 16 columns.
+pub fn fleet(convoy: Convoy) -> List<Run> {
+  convoy.ships.flat_map(ship => [
+    Run { text: " " },
+    Run { text: ship.letter(), style: look.of_freighter(ship, false) },
+    status(ship),
+  ])
+}
+
+fn status(ship: Freighter) -> Run {
+  (text, style) = match ship.activity {
+    :under_way => ("sailing", Style {})
+    :waiting => ("waiting", faint)
+    :calling => ("HELP!", caution)
+  }
+
+  Run { text: " {text}".pad_end(14), style }
+}
+
 pub fn legend() -> List<Run> {
   [Surface.slush, :skin, :thin, :pack, :floe, :old_floe].flat_map(surface => {
     shown = look.of_surface(surface)
@@ -91,7 +122,9 @@ pub fn legend() -> List<Run> {
 }
 
 pub fn keys() -> List<Run> {
-  [("←→", "steer"), ("↑↓", "engine"), ("q", "quit")].flat_map(((key, action)) => {
-    [Run { text: " {key}", style: strong }, Run { text: " {action}  ", style: faint }]
-  })
+  [("←→", "steer"), ("↑↓", "engine"), ("h", "hold"), ("f", "follow"), ("q", "quit")].flat_map(
+    ((key, action)) => {
+      [Run { text: " {key}", style: strong }, Run { text: " {action}  ", style: faint }]
+    }
+  )
 }

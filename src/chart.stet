@@ -5,16 +5,17 @@ import ./compass { Compass }
 import ./grid { Cell }
 import ./look { Look }
 import ./sea { Sea }
+import ./ticks
 import ./voyage { Voyage }
 
-// The cell in the top left corner of the screen.
-type Camera { corner: Cell }
+// `corner` is the cell at the top left of the screen.
+type Camera { corner: Cell, focus: Cell }
 
 // Centers on `focus`, but shows no more land beyond the chart than it has to.
 fn Camera.new(frame: Frame, sea: Sea, focus: Cell) -> Camera {
   x = first_shown(focus.x, frame.columns / 2, sea.width())
   y = first_shown(focus.y, frame.rows, sea.height())
-  Camera { corner: Cell { x, y } }
+  Camera { corner: Cell { x, y }, focus }
 }
 
 fn first_shown(focus: Int, shown: Size, total: Size) -> Int {
@@ -25,10 +26,32 @@ fn Camera.put(self, edit frame: Frame, cell: Cell, shown: Look) {
   frame.put((cell.x - @corner.x) * 2, cell.y - @corner.y, shown.glyphs, shown.style)
 }
 
+// Returns the cell on the screen that's nearest to this one.
+fn Camera.nearest(self, frame: Frame, cell: Cell) -> Cell {
+  Cell {
+    x: max(@corner.x, min(cell.x, @corner.x + frame.columns / 2 - 1)),
+    y: max(@corner.y, min(cell.y, @corner.y + frame.rows - 1)),
+  }
+}
+
+fn Camera.shows(self, frame: Frame, cell: Cell) -> Bool { @nearest(frame, cell) == cell }
+
 pub fn draw(edit frame: Frame, voyage: Voyage) {
   camera = Camera.new(frame, voyage.sea, voyage.breaker.cell())
   draw_sea(edit frame, camera, voyage.sea)
   draw_course(edit frame, camera, voyage.sea, voyage.breaker)
+  is_lamp_lit = voyage.elapsed % ticks.per_second < ticks.per_second / 2
+  var used_rows = Set<Int>()
+  for ship in voyage.convoy.ships {
+    style = look.of_freighter(ship, is_lamp_lit)
+    if camera.shows(frame, ship.cell) {
+      glyphs = "{ship.letter()}{if ship.activity is :calling { "!" } else { ship.facing.arrow }}"
+      camera.put(edit frame, ship.cell, Look { glyphs, style })
+    } else {
+      point_to(edit frame, camera, ship.cell, ship.letter(), style, edit used_rows)
+    }
+  }
+
   draw_breaker(edit frame, camera, voyage.breaker)
 }
 
@@ -53,6 +76,27 @@ fn draw_course(edit frame: Frame, camera: Camera, sea: Sea, breaker: Breaker) {
 fn draw_breaker(edit frame: Frame, camera: Camera, breaker: Breaker) {
   glyphs = "@{Compass.nearest(compass.toward(breaker.heading)).arrow}"
   camera.put(edit frame, breaker.cell(), Look { glyphs, style: look.breaker })
+}
+
+// Marks the edge of the screen with the direction and distance of something that's beyond it.
+// `used_rows` keeps one marker from hiding another.
+fn point_to(
+  edit frame: Frame,
+  camera: Camera,
+  cell: Cell,
+  name: Str,
+  style: Style,
+  edit used_rows: Set<Int>,
+) {
+  edge = camera.nearest(frame, cell)
+  offset = cell.center() - camera.focus.center()
+  text = "{Compass.nearest(offset).arrow}{name} {grid.floor(offset.length())}"
+  column = min((edge.x - camera.corner.x) * 2, frame.columns - text.char_count())
+  var row = edge.y - camera.corner.y
+  inward = if row < frame.rows / 2 { 1 } else { -1 }
+  while used_rows.has(row) { row += inward }
+  used_rows.add(row)
+  frame.put(column, row, text, style)
 }
 
 test first_shown {

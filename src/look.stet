@@ -1,6 +1,7 @@
 // How each surface looks. Thicker ice is both brighter and denser, so the chart can be read
 // without color too.
 import extra/tui { Color, Style }
+import ./freighter { Freighter }
 import ./ice { Surface }
 
 // A cell is two columns wide, which makes it about square.
@@ -11,7 +12,14 @@ pub fn ink(color: u8, background: u8) -> Style {
 }
 
 pub const breaker = Style { ..ink(231, 160), bold: true }
+const sailing = Style { ..ink(16, 220), bold: true }
+const calling = Style { ..ink(16, 208), bold: true }
 pub const course_color = Color.numbered(196)
+
+// A ship that's calling for help flashes her lamp.
+pub fn of_freighter(ship: Freighter, is_lamp_lit: Bool) -> Style {
+  if ship.activity is :calling { Style { ..calling, reverse: is_lamp_lit } } else { sailing }
+}
 
 pub table of_surface(surface: Surface) -> Look {
   :water    => Look { glyphs: "  ", style: ink(25, 17) }

@@ -22,9 +22,11 @@ pub fn show(edit app: App) {
     if ui.is_pressed(arrow) or is_typed(letter) { app.voyage.steer(order) }
   }
 
+  if is_typed('h') { app.voyage.set_holding(true) }
+  if is_typed('f') { app.voyage.set_holding(false) }
   if is_typed('q') { ui.quit() }
 
-  row(bridge.helm(app.voyage.breaker))
+  row(bridge.helm(app.voyage.breaker) + bridge.order(app.voyage.convoy))
   row(bridge.forecast(app.voyage.weather, app.voyage.current.at(app.voyage.breaker.position)))
   ui.canvas((edit frame) => {
     chart.draw(edit frame, app.voyage)
@@ -33,6 +35,7 @@ pub fn show(edit app: App) {
     }
   })
 
+  row(bridge.fleet(app.voyage.convoy))
   row(bridge.legend())
   row(bridge.keys())
 }

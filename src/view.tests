@@ -50,3 +50,18 @@ test "the forecast counts down, and then it's the wind" {
   (wind, _) = game.play("", 15).cut_text("Forecast")
   expect wind.contains(words)
 }
+
+test "h holds the convoy, and f sends it on" {
+  var game = Game.new()
+  start = game.app.voyage.convoy.cells()
+  expect game.play("hww", 4).contains("HOLD") and game.app.voyage.convoy.cells() == start
+  screen = game.play("f", 1)
+  expect screen.contains("FOLLOW") and screen.contains("sailing")
+  expect game.app.voyage.convoy.cells() != start
+}
+
+test "a ship that's left behind calls for help, and the edge of the chart points to her" {
+  var game = Game.new()
+  screen = game.play("hwww", 30)
+  expect screen.contains("A HELP!") and screen.contains("←A ") and screen.contains("←B ")
+}

@@ -1,6 +1,7 @@
 // One passage from the anchorage to the harbor, advanced a tick at a time.
 import random
 import ./breaker { Breaker, Impact, Order }
+import ./convoy { Convoy }
 import ./current { Current }
 import ./grid { Cell }
 import ./sea { Sea }
@@ -17,6 +18,7 @@ pub type Voyage {
   pub readonly harbor: Cell,
   pub readonly weather: Weather,
   pub readonly breaker: Breaker,
+  pub readonly convoy: Convoy,
   pub readonly elapsed: Int = 0,  // in ticks
   last_impact: (Impact, Int)? = none,
 }
@@ -26,17 +28,27 @@ pub fn Voyage.new(seed: u32) -> Voyage {
   layout = Layout { length: 130, floes: 110, old_share: 0.3 }
   Strait { sea, current, start, harbor } = Strait.new(edit rng, layout)
   weather = Weather.new(Climate { frost: 18, worst: :gale }, rng)
-  Voyage { sea, current, harbor, weather, breaker: Breaker.new(start) }
+  Voyage {
+    sea,
+    current,
+    harbor,
+    weather,
+    breaker: Breaker.new(start),
+    convoy: Convoy.new(start, 4),
+  }
 }
 
 pub fn Voyage.steer(edit self, order: Order) { @breaker.obey(order) }
+
+pub fn Voyage.set_holding(edit self, is_holding: Bool) { @convoy.is_holding = is_holding }
 
 pub fn Voyage.tick(edit self) {
   @elapsed += 1
   @weather.tick()
   @sea.freeze(@weather.now)
-  @sea.drift(@weather.now, @current, [@breaker.cell()])
+  @sea.drift(@weather.now, @current, @convoy.cells() + [@breaker.cell()])
   if @breaker.tick(edit @sea) is some(impact) { @last_impact = (impact, @elapsed) }
+  @convoy.tick(@sea, @breaker.cell())
 }
 
 pub fn Voyage.recent_impact(self) -> Impact? {

@@ -1,0 +1,51 @@
+import ./drawings
+import ./ticks
+
+// A convoy and its sea. In the drawing, A and B are freighters and @ is the icebreaker.
+type Scene { sea: Sea, leader: Cell, convoy: Convoy }
+
+fn Scene.new(rows: [Str]) -> Scene {
+  shown = names.filter(name => rows.any(row => row.has(name[0])))
+  ships = shown.map(name => Freighter.new(name, drawings.find(rows, name[0])))
+  Scene { sea: drawings.sea_of(rows), leader: drawings.find(rows, '@'), convoy: Convoy { ships } }
+}
+
+fn Scene.run(edit self, seconds: Int) {
+  for _ in 0..seconds * ticks.per_second { @convoy.tick(@sea, @leader) }
+}
+
+fn Scene.columns(self) -> List<Int> { @convoy.ships.map(ship => ship.cell.x) }
+
+test "ships follow the icebreaker, and close up behind her" {
+  var scene = Scene.new(["BA..........@"])
+  scene.run(3)
+  expect scene.columns() == [6, 4] and scene.convoy.ships[0].activity == :under_way
+  scene.run(20)
+  expect scene.columns() == [10, 9] and scene.convoy.ships[0].activity == :waiting
+}
+
+test "ships hold when they're told to, and then follow again" {
+  var scene = Scene.new(["B.A.........@"])
+  scene.convoy.is_holding = true
+  scene.run(5)
+  expect scene.columns() == [2, 0]
+  scene.convoy.is_holding = false
+  scene.run(10)
+  expect scene.columns() == [10, 9]
+}
+
+test "a ship with no route waits and calls until one is cut, while the others go on" {
+  var scene = Scene.new(["B..#.A......@"])
+  scene.run(10)
+  expect scene.columns() == [10, 0]
+  expect scene.convoy.ships.map(ship => ship.activity) == [:waiting, :calling]
+  scene.sea.cut(Cell { x: 3, y: 0 }.center(), 0.5)
+  scene.run(10)
+  expect scene.columns() == [10, 9] and scene.convoy.ships[1].activity == :waiting
+}
+
+test "two ships that reach a gap together go through it in turn" {
+  var scene = Scene.new(["A.##########", "...........@", "B.##########"])
+  scene.run(20)
+  expect scene.columns().sorted() == [8, 9]
+}
