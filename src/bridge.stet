@@ -14,6 +14,7 @@ const faint = Style { color: Color.numbered(245) }
 const strong = Style { bold: true }
 
 const caution = Style { color: :yellow, bold: true }
+const danger = Style { color: :red, bold: true }
 
 // The forecast is highlighted for this long before it comes true.
 const shift_alert = 10 * ticks.per_second
@@ -90,6 +91,28 @@ pub fn order(convoy: Convoy) -> List<Run> {
   [Run { text: "  Convoy ", style: faint }, shown]
 }
 
+// The most urgent signal from the convoy.
+pub fn signal(convoy: Convoy) -> List<Run> {
+  perils = convoy.ships.filter_map(ship => (try ship.countdown()).seconds()).sorted()
+  if perils.first() is some(seconds) {
+    names = subject(convoy.ships.filter(ship => ship.activity is :beset(_)))
+    text = " SOS {names} beset! Break the ice alongside within {seconds}s. "
+    return [Run { text, style: Style { ..danger, reverse: true } }]
+  }
+
+  callers = convoy.ships.filter(ship => ship.needs_help())
+  if callers.is_empty() { return [] }
+  [Run { text: " {subject(callers)} cut off, and waiting for you to open a way.", style: caution }]
+}
+
+fn subject(ships: [Freighter]) -> Text {
+  if ships is [ship] {
+    "{ship.name} is"
+  } else {
+    "{ships.map(ship => ship.letter()).join(", ")} are"
+  }
+}
+
 // Each ship has 16 columns.
 pub fn fleet(convoy: Convoy) -> List<Run> {
   convoy.ships.flat_map(ship => [
@@ -104,6 +127,8 @@ fn status(ship: Freighter) -> Run {
     :under_way => ("sailing", Style {})
     :waiting => ("waiting", faint)
     :calling => ("HELP!", caution)
+    :beset(countdown) => ("BESET {countdown.seconds()}s", danger)
+    :crushed => ("crushed", faint)
   }
 
   Run { text: " {text}".pad_end(14), style }

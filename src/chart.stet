@@ -43,9 +43,10 @@ pub fn draw(edit frame: Frame, voyage: Voyage) {
   is_lamp_lit = voyage.elapsed % ticks.per_second < ticks.per_second / 2
   var used_rows = Set<Int>()
   for ship in voyage.convoy.ships {
+    if not ship.is_at_sea() { continue }
     style = look.of_freighter(ship, is_lamp_lit)
     if camera.shows(frame, ship.cell) {
-      glyphs = "{ship.letter()}{if ship.activity is :calling { "!" } else { ship.facing.arrow }}"
+      glyphs = "{ship.letter()}{if ship.needs_help() { "!" } else { ship.facing.arrow }}"
       camera.put(edit frame, ship.cell, Look { glyphs, style })
     } else {
       point_to(edit frame, camera, ship.cell, ship.letter(), style, edit used_rows)

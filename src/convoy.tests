@@ -1,5 +1,4 @@
 import ./drawings
-import ./ticks
 
 // A convoy and its sea. In the drawing, A and B are freighters and @ is the icebreaker.
 type Scene { sea: Sea, leader: Cell, convoy: Convoy }
@@ -11,7 +10,7 @@ fn Scene.new(rows: [Str]) -> Scene {
 }
 
 fn Scene.run(edit self, seconds: Int) {
-  for _ in 0..seconds * ticks.per_second { @convoy.tick(@sea, @leader) }
+  for _ in 0..seconds * ticks.per_second { @convoy.tick(@sea, :gale, @leader) }
 }
 
 fn Scene.columns(self) -> List<Int> { @convoy.ships.map(ship => ship.cell.x) }
@@ -48,4 +47,31 @@ test "two ships that reach a gap together go through it in turn" {
   var scene = Scene.new(["A.##########", "...........@", "B.##########"])
   scene.run(20)
   expect scene.columns().sorted() == [8, 9]
+}
+
+const frozen_in = ["############", "#A#########@", "############"]
+
+test "a beset ship is crushed when her countdown ends, and not before" {
+  var scene = Scene.new(frozen_in)
+  scene.run(1)
+  expect scene.convoy.ships[0].countdown()?.seconds() == some(26)
+  scene.run(26)
+  expect scene.convoy.ships[0].countdown()?.seconds() == some(0)
+  scene.run(1)
+  expect scene.convoy.ships[0].activity == :crushed and scene.convoy.cells().is_empty()
+}
+
+test "opening any side of a beset ship saves her, even at the last moment" {
+  var scene = Scene.new(frozen_in)
+  scene.run(27)
+  scene.sea.cut(scene.convoy.ships[0].cell.sides()[each(0..4)].center(), 0.5)
+  scene.run(100)
+  expect scene.convoy.ships[0].activity == :calling
+}
+
+test "a ship that's holding gets the same warning" {
+  var scene = Scene.new(frozen_in)
+  scene.convoy.is_holding = true
+  scene.run(1)
+  expect scene.convoy.ships[0].countdown()?.seconds() == some(26)
 }

@@ -14,11 +14,17 @@ pub fn ink(color: u8, background: u8) -> Style {
 pub const breaker = Style { ..ink(231, 160), bold: true }
 const sailing = Style { ..ink(16, 220), bold: true }
 const calling = Style { ..ink(16, 208), bold: true }
+const beset = Style { ..ink(231, 198), bold: true }
 pub const course_color = Color.numbered(196)
 
 // A ship that's calling for help flashes her lamp.
 pub fn of_freighter(ship: Freighter, is_lamp_lit: Bool) -> Style {
-  if ship.activity is :calling { Style { ..calling, reverse: is_lamp_lit } } else { sailing }
+  match ship.activity {
+    :under_way | :waiting => sailing
+    :calling => Style { ..calling, reverse: is_lamp_lit }
+    :beset(_) => Style { ..beset, reverse: is_lamp_lit }
+    :crushed => ink(16, 242)
+  }
 }
 
 pub table of_surface(surface: Surface) -> Look {

@@ -35,6 +35,7 @@ pub fn show(edit app: App) {
     }
   })
 
+  row(bridge.signal(app.voyage.convoy))
   row(bridge.fleet(app.voyage.convoy))
   row(bridge.legend())
   row(bridge.keys())

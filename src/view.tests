@@ -65,3 +65,21 @@ test "a ship that's left behind calls for help, and the edge of the chart points
   screen = game.play("hwww", 30)
   expect screen.contains("A HELP!") and screen.contains("←A ") and screen.contains("←B ")
 }
+
+test "a ship that's frozen in shows her countdown until she's crushed" {
+  var game = Game.new()
+  _ = game.play("ww", 14)
+  _ = game.play("hw")
+  var warned_for = 0
+  for _ in 0..150 {
+    screen = game.play("", 1)
+    if screen.contains("A crushed") { break }
+    warned_for = if screen.contains("SOS") and screen.contains("A BESET") {
+      warned_for + 1
+    } else {
+      0
+    }
+  }
+
+  expect game.screen().contains("A crushed") and warned_for >= 20
+}

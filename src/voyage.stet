@@ -48,7 +48,7 @@ pub fn Voyage.tick(edit self) {
   @sea.freeze(@weather.now)
   @sea.drift(@weather.now, @current, @convoy.cells() + [@breaker.cell()])
   if @breaker.tick(edit @sea) is some(impact) { @last_impact = (impact, @elapsed) }
-  @convoy.tick(@sea, @breaker.cell())
+  @convoy.tick(@sea, @weather.now.force, @breaker.cell())
 }
 
 pub fn Voyage.recent_impact(self) -> Impact? {
