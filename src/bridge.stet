@@ -91,6 +91,13 @@ pub fn order(convoy: Convoy) -> List<Run> {
   [Run { text: "  Convoy ", style: faint }, shown]
 }
 
+pub fn score(tons: Int) -> List<Run> {
+  [
+    Run { text: "  Delivered ", style: faint },
+    Run { text: "{tons.with_commas()} t", style: strong },
+  ]
+}
+
 // The most urgent signal from the convoy.
 pub fn signal(convoy: Convoy) -> List<Run> {
   perils = convoy.ships.filter_map(ship => (try ship.countdown()).seconds()).sorted()
@@ -124,10 +131,11 @@ pub fn fleet(convoy: Convoy) -> List<Run> {
 
 fn status(ship: Freighter) -> Run {
   (text, style) = match ship.activity {
-    :under_way => ("sailing", Style {})
-    :waiting => ("waiting", faint)
+    :under_way => ("{ship.cargo} t", Style {})
+    :waiting => ("{ship.cargo} t waits", faint)
     :calling => ("HELP!", caution)
     :beset(countdown) => ("BESET {countdown.seconds()}s", danger)
+    :delivered => ("{ship.cargo} t in", Style { color: :green })
     :crushed => ("crushed", faint)
   }
 

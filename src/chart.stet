@@ -40,8 +40,15 @@ pub fn draw(edit frame: Frame, voyage: Voyage) {
   camera = Camera.new(frame, voyage.sea, voyage.breaker.cell())
   draw_sea(edit frame, camera, voyage.sea)
   draw_course(edit frame, camera, voyage.sea, voyage.breaker)
-  is_lamp_lit = voyage.elapsed % ticks.per_second < ticks.per_second / 2
+
   var used_rows = Set<Int>()
+  if camera.shows(frame, voyage.harbor) {
+    draw_harbor(edit frame, camera, voyage.harbor)
+  } else {
+    point_to(edit frame, camera, voyage.harbor, "Harbor", look.harbor, edit used_rows)
+  }
+
+  is_lamp_lit = voyage.elapsed % ticks.per_second < ticks.per_second / 2
   for ship in voyage.convoy.ships {
     if not ship.is_at_sea() { continue }
     style = look.of_freighter(ship, is_lamp_lit)
@@ -72,6 +79,11 @@ fn draw_course(edit frame: Frame, camera: Camera, sea: Sea, breaker: Breaker) {
     style = Style { ..look.of_surface(sea.surface(cell)).style, color: look.course_color }
     camera.put(edit frame, cell, Look { glyphs: "•", style })
   }
+}
+
+// A quay, whose west end is the cell where ships dock.
+fn draw_harbor(edit frame: Frame, camera: Camera, berth: Cell) {
+  camera.put(edit frame, berth, Look { glyphs: "╠═ HARBOR ══", style: look.harbor })
 }
 
 fn draw_breaker(edit frame: Frame, camera: Camera, breaker: Breaker) {

@@ -1,16 +1,16 @@
 import ./drawings
 
 // A convoy and its sea. In the drawing, A and B are freighters and @ is the icebreaker.
-type Scene { sea: Sea, leader: Cell, convoy: Convoy }
+type Scene { sea: Sea, leader: Cell, convoy: Convoy, harbor: Cell = Cell { x: 99, y: 99 } }
 
 fn Scene.new(rows: [Str]) -> Scene {
-  shown = names.filter(name => rows.any(row => row.has(name[0])))
-  ships = shown.map(name => Freighter.new(name, drawings.find(rows, name[0])))
+  shown = ["Aurora", "Bergen"].filter(name => rows.any(row => row.has(name[0])))
+  ships = shown.map(name => Freighter.new(name, 1_000, drawings.find(rows, name[0])))
   Scene { sea: drawings.sea_of(rows), leader: drawings.find(rows, '@'), convoy: Convoy { ships } }
 }
 
 fn Scene.run(edit self, seconds: Int) {
-  for _ in 0..seconds * ticks.per_second { @convoy.tick(@sea, :gale, @leader) }
+  for _ in 0..seconds * ticks.per_second { @convoy.tick(@sea, :gale, @leader, @harbor) }
 }
 
 fn Scene.columns(self) -> List<Int> { @convoy.ships.map(ship => ship.cell.x) }
@@ -74,4 +74,24 @@ test "a ship that's holding gets the same warning" {
   scene.convoy.is_holding = true
   scene.run(1)
   expect scene.convoy.ships[0].countdown()?.seconds() == some(26)
+}
+
+test "near the harbor, ships go in by themselves, and only their cargo counts" {
+  var scene = Scene.new(["B.#A........", "###########^", "@..........."])
+  scene.harbor = Cell { x: 11, y: 0 }
+  scene.run(4)
+  expect scene.convoy.delivered() == 0
+  scene.run(4)
+  expect scene.convoy.ships.map(ship => ship.activity) == [:delivered, :calling]
+  expect scene.convoy.delivered() == 1_000 and scene.convoy.loaded() == 2_000
+}
+
+test "a quick rescue saves all the cargo, and a slow one saves less" {
+  (seconds, tons) = each((10, 1_000), (15, 900), (27, 660))
+  var scene = Scene.new(frozen_in)
+  scene.harbor = scene.leader
+  scene.run(seconds)
+  scene.sea.cut(scene.leader.center(), 12.0)
+  scene.run(10)
+  expect scene.convoy.delivered() == tons
 }

@@ -3,24 +3,36 @@ import ./compass { Compass }
 import ./grid { Cell }
 import ./peril { Countdown }
 import ./route { Way }
+import ./ticks
 
 // She's `calling` for help when she has no route, and `beset` when she can't move at all.
-pub type Activity = under_way | waiting | calling | beset(Countdown) | crushed
+pub type Activity = under_way | waiting | calling | beset(Countdown) | crushed | delivered
+
+pub type Tons = Int where 0 <= it <= 10_000
+
+// After this long beset, her hull leaks, and a fiftieth of her load is spoiled each second.
+const watertight_ticks = 10 * ticks.per_second
 
 pub type Freighter {
   pub readonly name: Text,
+  pub readonly loaded: Tons,
+  pub readonly cargo: Tons,  // what's left of her load
   pub readonly cell: Cell,
   pub readonly facing: Compass = :east,
   pub readonly activity: Activity = :waiting,
   pub readonly progress: Int = 0,  // ticks spent on her next step
 }
+  // Leaks spoil half of her load at most, so she's always worth saving.
+  claim @loaded / 2 <= @cargo <= @loaded
 
-pub fn Freighter.new(name: Str, cell: Cell) -> Freighter { Freighter { name, cell } }
+pub fn Freighter.new(name: Str, loaded: Tons, cell: Cell) -> Freighter {
+  Freighter { name, loaded, cargo: loaded, cell }
+}
 
 // She's shown on the chart by the first letter of her name.
 pub fn Freighter.letter(self) -> Str { @name.first_bytes(1) }
 
-pub fn Freighter.is_at_sea(self) -> Bool { @activity is not :crushed }
+pub fn Freighter.is_at_sea(self) -> Bool { @activity is not :crushed | :delivered }
 
 pub fn Freighter.needs_help(self) -> Bool { @activity is :calling | :beset(_) }
 
@@ -33,8 +45,14 @@ pub fn Freighter.start_countdown(edit self, countdown: Countdown) { @activity = 
 // Spends a tick in the grip of the ice.
 pub fn Freighter.endure(edit self) {
   countdown = @countdown() else panic("she's beset")
+  if countdown.ticks_shown >= watertight_ticks and countdown.ticks_shown % ticks.per_second == 0 {
+    @cargo = max(@cargo - @loaded / 50, @loaded / 2)
+  }
+
   @activity = if countdown.after_tick() is some(rest) { :beset(rest) } else { :crushed }
 }
+
+pub fn Freighter.dock(edit self) { @activity = :delivered }
 
 // Sails for a tick, which ends any countdown. `must_wait` is whether an order or the ship ahead is
 // keeping her back.

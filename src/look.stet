@@ -12,6 +12,7 @@ pub fn ink(color: u8, background: u8) -> Style {
 }
 
 pub const breaker = Style { ..ink(231, 160), bold: true }
+pub const harbor = Style { ..ink(16, 77), bold: true }
 const sailing = Style { ..ink(16, 220), bold: true }
 const calling = Style { ..ink(16, 208), bold: true }
 const beset = Style { ..ink(231, 198), bold: true }
@@ -23,6 +24,7 @@ pub fn of_freighter(ship: Freighter, is_lamp_lit: Bool) -> Style {
     :under_way | :waiting => sailing
     :calling => Style { ..calling, reverse: is_lamp_lit }
     :beset(_) => Style { ..beset, reverse: is_lamp_lit }
+    :delivered => harbor
     :crushed => ink(16, 242)
   }
 }

@@ -26,7 +26,11 @@ pub fn show(edit app: App) {
   if is_typed('f') { app.voyage.set_holding(false) }
   if is_typed('q') { ui.quit() }
 
-  row(bridge.helm(app.voyage.breaker) + bridge.order(app.voyage.convoy))
+  row(
+    bridge.helm(app.voyage.breaker)
+      + bridge.order(app.voyage.convoy)
+      + bridge.score(app.voyage.convoy.delivered())
+  )
   row(bridge.forecast(app.voyage.weather, app.voyage.current.at(app.voyage.breaker.position)))
   ui.canvas((edit frame) => {
     chart.draw(edit frame, app.voyage)

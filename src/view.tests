@@ -26,6 +26,7 @@ test "the chart fills the terminal" {
   var game = Game.new()
   screen = game.screen()
   expect screen.contains("░░") and screen.contains("^^") and screen.contains("quit")
+  expect screen.contains("→Harbor ") and screen.contains("Delivered 0 t")
 }
 
 test "arrows and letters both work the helm and the engine" {
@@ -56,7 +57,7 @@ test "h holds the convoy, and f sends it on" {
   start = game.app.voyage.convoy.cells()
   expect game.play("hww", 4).contains("HOLD") and game.app.voyage.convoy.cells() == start
   screen = game.play("f", 1)
-  expect screen.contains("FOLLOW") and screen.contains("sailing")
+  expect screen.contains("FOLLOW") and not screen.contains("800 t waits")
   expect game.app.voyage.convoy.cells() != start
 }
 

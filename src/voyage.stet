@@ -42,13 +42,15 @@ pub fn Voyage.steer(edit self, order: Order) { @breaker.obey(order) }
 
 pub fn Voyage.set_holding(edit self, is_holding: Bool) { @convoy.is_holding = is_holding }
 
+pub fn Voyage.is_over(self) -> Bool { not @convoy.ships.any(ship => ship.is_at_sea()) }
+
 pub fn Voyage.tick(edit self) {
   @elapsed += 1
   @weather.tick()
   @sea.freeze(@weather.now)
   @sea.drift(@weather.now, @current, @convoy.cells() + [@breaker.cell()])
   if @breaker.tick(edit @sea) is some(impact) { @last_impact = (impact, @elapsed) }
-  @convoy.tick(@sea, @weather.now.force, @breaker.cell())
+  @convoy.tick(@sea, @weather.now.force, @breaker.cell(), @harbor)
 }
 
 pub fn Voyage.recent_impact(self) -> Impact? {
