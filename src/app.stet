@@ -1,6 +1,49 @@
-// The state of the game, which knows nothing about the screen.
+// A season of voyages, and whether the clock is running. It knows nothing about the screen.
+import ./breaker { Order }
+import ./passage { Passage }
 import ./voyage { Voyage }
 
-pub type App { pub voyage: Voyage }
+pub type Phase = briefing | sailing | paused | finished
 
-pub fn App.new(seed: u32) -> App { App { voyage: Voyage.new(seed) } }
+// `banked` is the cargo that the season's earlier voyages delivered.
+pub type App {
+  pub readonly seed: u32,
+  pub readonly passage: Passage,
+  pub readonly voyage: Voyage,
+  pub readonly banked: Int = 0,
+  pub readonly phase: Phase = :briefing,
+}
+
+pub fn App.new(seed: u32, first: Passage = :first_ice) -> App {
+  App { seed, passage: first, voyage: Voyage.new(first, seed) }
+}
+
+pub fn App.score(self) -> Int { @banked + @voyage.convoy.delivered() }
+
+pub fn App.tick(edit self) {
+  if @phase != :sailing { return }
+  @voyage.tick()
+  if @voyage.is_over() { @phase = :finished }
+}
+
+pub fn App.steer(edit self, order: Order) { @voyage.steer(order) }
+
+pub fn App.set_holding(edit self, is_holding: Bool) { @voyage.set_holding(is_holding) }
+
+pub fn App.pause(edit self) {
+  if @phase == :sailing { @phase = :paused }
+}
+
+// Goes on from a briefing, a pause or a result. After the last voyage comes a new season.
+pub fn App.proceed(edit self) {
+  if @phase != :finished {
+    @phase = :sailing
+  } else if @passage.next() is some(next) {
+    self = App { ..App.new(@seed, next), banked: @score() }
+  } else {
+    self = App.new(@seed +% 1)
+  }
+}
+
+// Starts this voyage again, and forgets what it delivered.
+pub fn App.retry(edit self) { self = App { ..App.new(@seed, @passage), banked: @banked } }

@@ -155,9 +155,14 @@ pub fn legend() -> List<Run> {
 }
 
 pub fn keys() -> List<Run> {
-  [("←→", "steer"), ("↑↓", "engine"), ("h", "hold"), ("f", "follow"), ("q", "quit")].flat_map(
-    ((key, action)) => {
-      [Run { text: " {key}", style: strong }, Run { text: " {action}  ", style: faint }]
-    }
-  )
+  [
+    ("←→", "steer"),
+    ("↑↓", "engine"),
+    ("h", "hold"),
+    ("f", "follow"),
+    ("p", "pause"),
+    ("q", "quit"),
+  ].flat_map(((key, action)) => {
+    [Run { text: " {key}", style: strong }, Run { text: " {action}  ", style: faint }]
+  })
 }

@@ -1,4 +1,4 @@
-// icebreaker [--seed N]
+// icebreaker [--seed N] [--voyage N]
 //
 // Runs the game on the terminal until the player quits.
 import cli
@@ -7,11 +7,15 @@ import screen_io { ScreenIo }
 import terminal
 import extra/term_ui as ui
 import ./app { App }
+import ./passage { Passage }
 import ./view
+
+type VoyageNumber = Int where 1 <= it <= 4
 
 // Lead a convoy of freighters through the ice to harbor.
 data Options is cli.Cli {
-  seed: u32?,  // sail the same seas again
+  seed: u32?,                // sail the same seas again
+  voyage: VoyageNumber = 1,  // start at this voyage of the season
 }
 
 // How long the program has to finish after a signal such as SIGTERM.
@@ -34,11 +38,15 @@ fn run_on_screen(edit app: App) -> ui.Ending {
 
 fn main() -> u8 {
   options = cli.read<Options>("icebreaker") catch e { return cli.report(e) }
-  var app = App.new(options.seed else u32(Random.below(1_000_000)))
+  seed = options.seed else u32(Random.below(1_000_000))
+  var app = App.new(seed, Passage.all[options.voyage - 1])
   ending = run_on_screen(edit app) catch e {
     return io.report(1, "icebreaker: can't use the terminal: {e}")
   }
 
+  Console.print(
+    "You delivered {app.score().with_commas()} tons. For the same seas, use --seed {app.seed}."
+  )
   match ending {
     :quit => 0
     :interrupted => 130  // as a shell reports Ctrl-C

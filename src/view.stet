@@ -4,6 +4,7 @@ import extra/tui { Key, Run }
 import ./app { App }
 import ./breaker { Order }
 import ./bridge
+import ./cards
 import ./chart
 import ./ticks
 
@@ -14,35 +15,71 @@ const helm_keys: [(Key, Char, Order); 4] = [
   (:down, 's', :slower),
 ]
 
+// On a smaller screen, a warning could be cut off, so the game pauses.
+const min_columns = 80
+const min_rows = 18
+
 // This runs again after every key or timer, so change the state only inside a handler, such as
 // `if ui.is_pressed(…)` or `if ui.every(…)`.
 pub fn show(edit app: App) {
-  if ui.every("tick", ticks.period) { app.voyage.tick() }
-  for (arrow, letter, order) in helm_keys {
-    if ui.is_pressed(arrow) or is_typed(letter) { app.voyage.steer(order) }
-  }
+  ui.with_size((columns, rows) => {
+    fits = columns >= min_columns and rows >= min_rows
+    if app.phase is :sailing and ui.every("tick", ticks.period) {
+      if fits { app.tick() } else { app.pause() }
+    }
 
-  if is_typed('h') { app.voyage.set_holding(true) }
-  if is_typed('f') { app.voyage.set_holding(false) }
-  if is_typed('q') { ui.quit() }
+    if not fits {
+      ui.text("Paused. Enlarge the terminal to {min_columns} by {min_rows}, or press q to quit.")
+      if is_typed('q') { ui.quit() }
+      return
+    }
 
-  row(
-    bridge.helm(app.voyage.breaker)
-      + bridge.order(app.voyage.convoy)
-      + bridge.score(app.voyage.convoy.delivered())
-  )
-  row(bridge.forecast(app.voyage.weather, app.voyage.current.at(app.voyage.breaker.position)))
+    draw(app)
+    if app.phase is :sailing { take_orders(edit app) } else { show_card(edit app) }
+  })
+}
+
+fn draw(app: App) {
+  voyage = app.voyage
+  row(bridge.helm(voyage.breaker) + bridge.order(voyage.convoy) + bridge.score(app.score()))
+  row(bridge.forecast(voyage.weather, voyage.current.at(voyage.breaker.position)))
   ui.canvas((edit frame) => {
-    chart.draw(edit frame, app.voyage)
-    if app.voyage.recent_impact() is some(impact) {
+    chart.draw(edit frame, voyage)
+    if voyage.recent_impact() is some(impact) {
       frame.put_row(1, frame.rows - 1, [bridge.impact_report(impact)])
     }
   })
 
-  row(bridge.signal(app.voyage.convoy))
-  row(bridge.fleet(app.voyage.convoy))
+  row(bridge.signal(voyage.convoy))
+  row(bridge.fleet(voyage.convoy))
   row(bridge.legend())
   row(bridge.keys())
+}
+
+fn take_orders(edit app: App) {
+  for (arrow, letter, order) in helm_keys {
+    if ui.is_pressed(arrow) or is_typed(letter) { app.steer(order) }
+  }
+
+  if is_typed('h') { app.set_holding(true) }
+  if is_typed('f') { app.set_holding(false) }
+
+  // q is next to the helm keys, so at sea it only pauses, and it takes a second one to quit.
+  if is_typed('p') or is_typed('q') or ui.is_pressed(:escape) { app.pause() }
+}
+
+fn show_card(edit app: App) {
+  ui.dialog("card", cards.title(app), width: :fixed(68), gap: 1, () => {
+    match app.phase {
+      :briefing => cards.briefing(app)
+      :finished => cards.result(app)
+      :paused | :sailing => cards.paused()
+    }
+
+    if ui.is_pressed(:enter) or app.phase is :paused and is_typed('p') { app.proceed() }
+    if is_typed('r') { app.retry() }
+    if is_typed('q') { ui.quit() }
+  })
 }
 
 // Caps Lock makes no difference.

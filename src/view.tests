@@ -5,7 +5,13 @@ const left = "\x1b[D"
 
 type Game { app: App, session: ui.Session }
 
-fn Game.new() -> Game { Game { app: App.new(1), session: ui.Session.new((80, 24)) } }
+fn Game.at_briefing() -> Game { Game { app: App.new(1), session: ui.Session.new((80, 24)) } }
+
+fn Game.new() -> Game {
+  var game = Game.at_briefing()
+  _ = game.play("\r")
+  game
+}
 
 fn Game.screen(edit self) -> Text {
   @session.render((edit provider) => with ui.View = edit provider { show(edit @app) }).text()
@@ -72,7 +78,7 @@ test "a ship that's frozen in shows her countdown until she's crushed" {
   _ = game.play("ww", 14)
   _ = game.play("hw")
   var warned_for = 0
-  for _ in 0..150 {
+  for _ in 0..240 {
     screen = game.play("", 1)
     if screen.contains("A crushed") { break }
     warned_for = if screen.contains("SOS") and screen.contains("A BESET") {
@@ -83,4 +89,29 @@ test "a ship that's frozen in shows her countdown until she's crushed" {
   }
 
   expect game.screen().contains("A crushed") and warned_for >= 20
+}
+
+test "the clock doesn't start until the briefing is over" {
+  var game = Game.at_briefing()
+  expect game.play("www", 3).contains("Lead 2 freighters") and game.app.voyage.elapsed == 0
+  expect not game.play("\r", 3).contains("Lead 2") and game.app.voyage.elapsed == 30
+}
+
+test "p pauses, r starts again, and it takes two q's to quit at sea" {
+  var game = Game.new()
+  _ = game.play("", 1)
+  expect game.play("p", 5).contains("Paused") and game.app.voyage.elapsed == 10
+  expect not game.play("p", 1).contains("Paused") and game.app.voyage.elapsed == 20
+  expect game.play("pr").contains("cast off") and game.app.voyage.elapsed == 0
+  expect game.play("\rq").contains("Paused") and not game.session.has_quit()
+  _ = game.play("q")
+  expect game.session.has_quit()
+}
+
+test "a screen that's too small pauses the game until the player is ready" {
+  var game = Game.new()
+  game.session.resize(each((79, 24), (80, 17), (1, 1), (0, 0)))
+  _ = game.play("", 3)
+  game.session.resize((80, 18))
+  expect game.play("", 3).contains("Enter or p") and game.app.voyage.elapsed == 0
 }

@@ -4,10 +4,11 @@ import ./breaker { Breaker, Impact, Order }
 import ./convoy { Convoy }
 import ./current { Current }
 import ./grid { Cell }
+import ./passage { Passage }
 import ./sea { Sea }
-import ./strait { Layout, Strait }
+import ./strait { Strait }
 import ./ticks
-import ./weather { Climate, Weather }
+import ./weather { Weather }
 
 // How long an impact is reported for.
 const report_ticks = 2 * ticks.per_second
@@ -23,18 +24,18 @@ pub type Voyage {
   last_impact: (Impact, Int)? = none,
 }
 
-pub fn Voyage.new(seed: u32) -> Voyage {
-  var rng = random.new(seed)
-  layout = Layout { length: 130, floes: 110, old_share: 0.3 }
-  Strait { sea, current, start, harbor } = Strait.new(edit rng, layout)
-  weather = Weather.new(Climate { frost: 18, worst: :gale }, rng)
+pub fn Voyage.new(which: Passage, seed: u32) -> Voyage {
+  var rng = random.stream(seed, Int(which))
+  plan = passage.plan(which)
+  Strait { sea, current, start, harbor } = Strait.new(edit rng, plan.layout)
+  weather = Weather.new(plan.climate, rng)
   Voyage {
     sea,
     current,
     harbor,
     weather,
     breaker: Breaker.new(start),
-    convoy: Convoy.new(start, 4),
+    convoy: Convoy.new(start, plan.ships),
   }
 }
 

@@ -1,0 +1,77 @@
+// The cards that cover the chart while the clock is stopped.
+import extra/term_ui as ui
+import extra/tui { Run, Style }
+import ./app { App }
+import ./freighter { Freighter }
+import ./ice { Surface }
+import ./look
+import ./passage { Passage }
+
+const strong = Style { bold: true }
+
+const ice_guide: [([Surface; 2], Str); 3] = [
+  ([:slush, :skin], "Freighters can pass. The skin (::) is about to close."),
+  ([:thin, :pack], "Stops freighters. You cut it at any speed."),
+  ([:floe, :old_floe], "Drifting floes. Ram them at speed, or go round."),
+]
+
+pub fn title(app: App) -> Text {
+  "Icebreaker Convoy · {app.passage.number()} of {Passage.all.size} · {passage.plan(app.passage).title}"
+}
+
+pub fn briefing(app: App) {
+  convoy = app.voyage.convoy
+  ui.text(
+    "Lead {convoy.ships.size} freighters and their {convoy.loaded().with_commas()} tons of cargo east to the harbor. {passage.plan(app.passage).advice}"
+  )
+  guide()
+  ui.label("Enter: cast off    q: quit", style: strong)
+}
+
+pub fn paused() {
+  ui.text("Paused.")
+  guide()
+  ui.label("Enter or p: sail on    r: start this voyage again    q: quit", style: strong)
+}
+
+fn guide() {
+  ui.column(() => {
+    for (surfaces, meaning) in ice_guide {
+      swatches = surfaces.map(surface => {
+        shown = look.of_surface(surface)
+        Run { text: shown.glyphs, style: shown.style }
+      })
+
+      ui.styled_text(swatches + [Run { text: " {meaning}" }])
+    }
+
+    ui.styled_text([
+      Run { text: "@→", style: look.breaker },
+      Run { text: "   You. Sail alongside a beset ship before she's crushed." },
+    ])
+  })
+}
+
+pub fn result(app: App) {
+  convoy = app.voyage.convoy
+  ui.column(() => for ship in convoy.ships { ui.label("{ship.name.pad_end(8)} {fate(ship)}") })
+  ui.column(() => {
+    ui.label(
+      "This voyage  {convoy.delivered().with_commas()} of {convoy.loaded().with_commas()} tons"
+    )
+    ui.label("This season  {app.score().with_commas()} tons", style: strong)
+  })
+
+  onward = if app.passage.next() is none { "new season" } else { "next voyage" }
+  if app.passage.next() is none {
+    ui.text("The strait has closed for the winter. That's your final score.")
+  }
+
+  ui.label("Enter: {onward}    r: sail this one again    q: quit", style: strong)
+}
+
+fn fate(ship: Freighter) -> Text {
+  if ship.activity is :crushed { return "was crushed by the ice" }
+  spoiled = ship.loaded - ship.cargo
+  "delivered {ship.cargo.with_commas()} tons{if spoiled > 0 { ", and lost {spoiled} to leaks" } else { "" }}"
+}
