@@ -100,7 +100,13 @@ pub fn Convoy.tick(edit self, sea: Sea, wind: Force, leader: Cell, harbor: Cell)
     way_home = to_harbor.way(sea, cell)
     way = if way_home is :closed { to_leader.way(sea, cell) } else { way_home }
     if way is :closed and not cell.sides().any(side => route.is_passable(sea, side)) {
-      squeeze(edit @ships[i], sea, wind, leader)
+      if @ships[i].activity is :beset(_) {
+        @ships[i].endure()
+      } else {
+        countdown = @countdown_at(cell, sea, wind, leader)
+        @ships[i].start_countdown(countdown)
+      }
+
       continue
     }
 
@@ -112,10 +118,20 @@ pub fn Convoy.tick(edit self, sea: Sea, wind: Force, leader: Cell, harbor: Cell)
   }
 }
 
-fn squeeze(edit ship: Freighter, sea: Sea, wind: Force, leader: Cell) {
-  if ship.activity is :beset(_) { return ship.endure() }
+// Works out how long a ship that's beset at `cell` can last.
+fn Convoy.countdown_at(self, cell: Cell, sea: Sea, wind: Force, leader: Cell) -> Countdown {
+  claim result.ticks_left >= 20 * ticks.per_second + peril.trip_ticks(sea, leader, cell)
 
-  is_against_floe = ship.cell.sides().any(side => sea.surface(side) is :floe | :old_floe)
-  distance = route.distance_by_sea(sea, ship.cell, leader)
-  ship.start_countdown(Countdown.new(peril.pressure(wind, is_against_floe), distance))
+  var after_others: Size = 0
+  for other in @ships {
+    countdown = other.countdown() else continue
+    after_others = max(after_others, countdown.ticks_left + peril.trip_ticks(sea, other.cell, cell))
+  }
+
+  is_against_floe = cell.sides().any(side => sea.surface(side) is :floe | :old_floe)
+  Countdown.new(
+    peril.pressure(wind, is_against_floe),
+    peril.trip_ticks(sea, leader, cell),
+    after_others,
+  )
 }

@@ -54,8 +54,8 @@ const frozen_in = ["############", "#A#########@", "############"]
 test "a beset ship is crushed when her countdown ends, and not before" {
   var scene = Scene.new(frozen_in)
   scene.run(1)
-  expect scene.convoy.ships[0].countdown()?.seconds() == some(26)
-  scene.run(26)
+  expect scene.convoy.ships[0].countdown()?.seconds() == some(25)
+  scene.run(25)
   expect scene.convoy.ships[0].countdown()?.seconds() == some(0)
   scene.run(1)
   expect scene.convoy.ships[0].activity == :crushed and scene.convoy.cells().is_empty()
@@ -63,7 +63,7 @@ test "a beset ship is crushed when her countdown ends, and not before" {
 
 test "opening any side of a beset ship saves her, even at the last moment" {
   var scene = Scene.new(frozen_in)
-  scene.run(27)
+  scene.run(26)
   scene.sea.cut(scene.convoy.ships[0].cell.sides()[each(0..4)].center(), 0.5)
   scene.run(100)
   expect scene.convoy.ships[0].activity == :calling
@@ -73,7 +73,7 @@ test "a ship that's holding gets the same warning" {
   var scene = Scene.new(frozen_in)
   scene.convoy.is_holding = true
   scene.run(1)
-  expect scene.convoy.ships[0].countdown()?.seconds() == some(26)
+  expect scene.convoy.ships[0].countdown()?.seconds() == some(25)
 }
 
 test "near the harbor, ships go in by themselves, and only their cargo counts" {
@@ -87,11 +87,17 @@ test "near the harbor, ships go in by themselves, and only their cargo counts" {
 }
 
 test "a quick rescue saves all the cargo, and a slow one saves less" {
-  (seconds, tons) = each((10, 1_000), (15, 900), (27, 660))
+  (seconds, tons) = each((10, 1_000), (15, 900), (26, 680))
   var scene = Scene.new(frozen_in)
   scene.harbor = scene.leader
   scene.run(seconds)
   scene.sea.cut(scene.leader.center(), 12.0)
   scene.run(10)
   expect scene.convoy.delivered() == tons
+}
+
+test "with ships beset on both sides, there's time to free one and then the other" {
+  var scene = Scene.new(["A#########@#########B"])
+  scene.run(1)
+  expect scene.convoy.ships.map(ship => ship.countdown()?.seconds()) == [some(25), some(37)]
 }

@@ -90,19 +90,3 @@ pub fn Routes.way(self, sea: Sea, from: Cell) -> Way {
 
   best
 }
-
-// Counts the cells on the shortest way round the land, whatever ice is on it.
-pub fn distance_by_sea(sea: Sea, from: Cell, to: Cell) -> Size {
-  var seen = Set.of([from]), waiting = Deque<(Cell, Size)>()
-  waiting.push_back((from, 0))
-  while waiting.pop_front() is some((cell, distance)) {
-    if cell == to { return distance }
-    for side in cell.sides() {
-      if sea.ground(side) is :land or seen.has(side) { continue }
-      seen.add(side)
-      waiting.push_back((side, distance + 1))
-    }
-  }
-
-  panic("all ships are on the same sea")
-}

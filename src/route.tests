@@ -60,8 +60,3 @@ test "there's a route just when open water joins a ship's side to the goal" (see
     }
   }
 }
-
-test "the distance by sea goes through ice but round land" {
-  sea = drawings.sea_of([".^.", ".^.", "###"])
-  expect distance_by_sea(sea, Cell { x: 0, y: 0 }, Cell { x: 2, y: 0 }) == 6
-}
