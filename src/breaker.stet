@@ -75,8 +75,8 @@ table headway(surface: Surface) -> F64 {
 pub data Toughness { ram_knots: Int, grind_ticks: Int }
 
 pub table toughness(surface: Surface) -> Toughness? {
-  :floe     => Toughness { ram_knots: 10, grind_ticks: 3 * ticks.per_second }
-  :old_floe => Toughness { ram_knots: 13, grind_ticks: 5 * ticks.per_second }
+  :floe     => Toughness { ram_knots: 10, grind_ticks: 2 * ticks.per_second }
+  :old_floe => Toughness { ram_knots: 12, grind_ticks: 3 * ticks.per_second }
   :water or :slush or :skin or :thin or :pack or :land => none
 }
 

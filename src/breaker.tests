@@ -71,8 +71,8 @@ const full_ahead = [Order.faster; 3]
 
 test "a floe takes a run-up, and an old floe takes a longer one" {
   expect first_impact(:floe, 2, full_ahead) == :too_slow(10)
-  expect first_impact(:floe, 6, full_ahead) == :split
-  expect first_impact(:old_floe, 6, full_ahead) == :too_slow(13)
+  expect first_impact(:floe, 4, full_ahead) == :split
+  expect first_impact(:old_floe, 4, full_ahead) == :too_slow(12)
   expect first_impact(:old_floe, 15, full_ahead) == :split
   expect first_impact(:floe, 30, [:faster, :faster]) == :too_slow(10)
 }
@@ -98,7 +98,7 @@ test "walled in by an old floe, she slowly grinds her way out on any heading" {
   sea.add_floe(Floe { cells: ring, surface: :old_floe })
   heading = helm_step * F64(each(0..16))
   var breaker = Breaker { position: start.center(), heading, course: heading, engine: :full }
-  breaker.run(edit sea, 5)
+  breaker.run(edit sea, 3)
   expect breaker.cell() == start
   breaker.run(edit sea, 45)
   expect (breaker.position - start.center()).length() > 4.0

@@ -49,7 +49,8 @@ fn gauge_mark(knots: Int) -> Run {
 pub fn impact_report(impact: Impact) -> Run {
   text = match impact {
     :split => " CRACK! The floe splits. "
-    :too_slow(knots) => " Too slow to split it. Go astern, then ram at {knots} knots. "
+    :too_slow(knots) =>
+      " Only grinding at this speed. To split it, go astern and ram at {knots} knots. "
     :aground => " Aground! Steer away from the shore. "
   }
 

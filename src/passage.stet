@@ -12,28 +12,28 @@ pub table plan(passage: Passage) -> Plan {
     title: "First Ice",
     advice: "At HALF ahead the freighters can keep up with you. Race on at FULL, and your wake may close before they reach it.",
     ships: 2,
-    layout: Layout { length: 120, floes: 60, old_share: 0.0 },
-    climate: Climate { frost: 15, worst: :strong },
+    layout: Layout { length: 120, floes: 170, old_share: 0.0 },
+    climate: Climate { frost: 18, worst: :strong },
   }
   :long_sound  => Plan {
     title: "The Long Sound",
     advice: "Old white floes are about, and they take a long run-up. Watch for floes that drift across the channel behind you.",
     ships: 3,
-    layout: Layout { length: 160, floes: 130, old_share: 0.25 },
-    climate: Climate { frost: 18, worst: :strong },
+    layout: Layout { length: 140, floes: 260, old_share: 0.25 },
+    climate: Climate { frost: 22, worst: :strong },
   }
   :gale_reach  => Plan {
     title: "Gale Reach",
     advice: "A gale across the channel shuts it in seconds. Dark pools never freeze, so the convoy can hold in one until the wind drops.",
     ships: 4,
-    layout: Layout { length: 180, floes: 190, old_share: 0.35 },
-    climate: Climate { frost: 21, worst: :gale },
+    layout: Layout { length: 150, floes: 280, old_share: 0.35 },
+    climate: Climate { frost: 22, worst: :gale },
   }
   :polar_night => Plan {
     title: "Polar Night",
     advice: "This is the last convoy of the year, and the richest. The cold deepens with every shift of the wind, so don't linger.",
     ships: 5,
-    layout: Layout { length: 210, floes: 300, old_share: 0.5 },
+    layout: Layout { length: 160, floes: 320, old_share: 0.45 },
     climate: Climate { frost: 26, worst: :gale },
   }
 }

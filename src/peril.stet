@@ -25,7 +25,8 @@ pub table pressure(wind: Force, is_against_floe: Bool) -> Pressure {
 const ticks_per_cell = 6
 
 // How long the icebreaker needs for a trip through the ice as it is now, even if she has to grind
-// through every floe on the way with no run-up.
+// through every floe on the way with no run-up. Grinding counts double, since floes shift as she
+// works.
 pub fn trip_ticks(sea: Sea, from: Cell, to: Cell) -> Size {
   var seen = Set<Cell>(), frontier = Heap<(Size, Cell)>()
   frontier.push((0, from), is_sooner)
@@ -36,7 +37,7 @@ pub fn trip_ticks(sea: Sea, from: Cell, to: Cell) -> Size {
     for side in cell.sides() {
       surface = sea.surface(side)
       if surface is :land or seen.has(side) { continue }
-      grinding = breaker.toughness(surface)?.grind_ticks else 0
+      grinding = 2 * (breaker.toughness(surface)?.grind_ticks else 0)
       frontier.push((time + ticks_per_cell + grinding, side), is_sooner)
     }
   }

@@ -13,5 +13,5 @@ test "a trip goes round land, and allows for grinding through a floe" {
   (from, to) = (Cell { x: 0, y: 0 }, Cell { x: 2, y: 0 })
   expect trip_ticks(sea, from, to) == 36
   sea.add_floe(Floe { cells: List.filled_by(3, x => Cell { x, y: 2 }), surface: :old_floe })
-  expect trip_ticks(sea, from, to) == 36 + 15 * ticks.per_second
+  expect trip_ticks(sea, from, to) == 36 + 18 * ticks.per_second
 }
