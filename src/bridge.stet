@@ -6,7 +6,8 @@ import ./convoy { Convoy }
 import ./freighter { Freighter }
 import ./grid { Vec }
 import ./ice { Surface }
-import ./look
+import ./look { Look }
+import ./sea { Sea }
 import ./ticks
 import ./weather { Spell, Weather }
 
@@ -14,7 +15,7 @@ const faint = Style { color: Color.numbered(245) }
 const strong = Style { bold: true }
 
 const caution = Style { color: :yellow, bold: true }
-const danger = Style { color: :red, bold: true }
+const danger = Style { color: Color.numbered(203), bold: true }
 
 // The forecast is highlighted for this long before it comes true.
 const shift_alert = 10 * ticks.per_second
@@ -69,7 +70,7 @@ pub fn forecast(weather: Weather, current: Vec) -> List<Run> {
       text: "{Compass.nearest(current).arrow} {current.length().to_fixed(1)} kn  ",
       style: strong,
     },
-    Run { text: "Forecast", style: faint },
+    Run { text: "Forecast ", style: faint },
     Run {
       text: shift,
       style: if is_imminent { Style { ..caution, reverse: true } } else { strong },
@@ -79,7 +80,8 @@ pub fn forecast(weather: Weather, current: Vec) -> List<Run> {
 
 // The arrows point the way that the wind blows, and there are more of them in a harder one.
 fn describe(spell: Spell) -> Text {
-  "{spell.toward.arrow.repeat(max(Int(spell.force), 1))} {spell.force.name} -{spell.frost}°"
+  arrows = if spell.force is :calm { "" } else { "{spell.toward.arrow.repeat(Int(spell.force))} " }
+  "{arrows}{spell.force.name} -{spell.frost}°"
 }
 
 pub fn order(convoy: Convoy) -> List<Run> {
@@ -100,17 +102,42 @@ pub fn score(tons: Int) -> List<Run> {
 }
 
 // The most urgent signal from the convoy.
-pub fn signal(convoy: Convoy) -> List<Run> {
+pub fn signal(convoy: Convoy, sea: Sea) -> List<Run> {
   perils = convoy.ships.filter_map(ship => (try ship.countdown()).seconds()).sorted()
   if perils.first() is some(seconds) {
     names = subject(convoy.ships.filter(ship => ship.activity is :beset(_)))
     text = " SOS {names} beset! Break the ice alongside within {seconds}s. "
-    return [Run { text, style: Style { ..danger, reverse: true } }]
+    return [Run { text, style: look.alarm }]
   }
 
   callers = convoy.ships.filter(ship => ship.needs_help())
-  if callers.is_empty() { return [] }
-  [Run { text: " {subject(callers)} cut off, and waiting for you to open a way.", style: caution }]
+  if not callers.is_empty() {
+    return [
+      Run {
+        text: " {subject(callers)} cut off, and waiting for you to open a way.",
+        style: caution,
+      },
+    ]
+  }
+
+  slowed = convoy.ships.filter(
+    ship => ship.is_at_sea() and sea.surface(ship.cell) is :skin | :thin | :pack
+  )
+  if not slowed.is_empty() {
+    return [
+      Run {
+        text: " {subject(slowed)} in a channel that's closing.",
+        style: Style { color: :cyan },
+      },
+    ]
+  }
+
+  lost = convoy.ships.filter(ship => ship.activity is :crushed)
+  if lost.is_empty() {
+    []
+  } else {
+    [Run { text: " {subject(lost)} lost, crushed by the ice.", style: danger }]
+  }
 }
 
 fn subject(ships: [Freighter]) -> Text {
@@ -144,15 +171,20 @@ fn status(ship: Freighter) -> Run {
 }
 
 pub fn legend() -> List<Run> {
-  [Surface.slush, :skin, :thin, :pack, :floe, :old_floe].flat_map(surface => {
-    shown = look.of_surface(surface)
-    speed = if breaker.toughness(surface) is some(needed) { " ({needed.ram_knots} kn)" } else { "" }
-    [
-      Run { text: " " },
-      Run { text: shown.glyphs, style: shown.style },
-      Run { text: " {surface.title}{speed} ", style: faint },
-    ]
+  ice_entries = [Surface.slush, :skin, :thin, :pack, :floe, :old_floe].flat_map(surface => {
+    speed = if breaker.toughness(surface) is some(needed) { " {needed.ram_knots}kn" } else { "" }
+    legend_entry(look.of_surface(surface), "{surface.title}{speed}")
   })
+
+  legend_entry(look.pool, "pool") + ice_entries
+}
+
+fn legend_entry(shown: Look, title: Str) -> List<Run> {
+  [
+    Run { text: " " },
+    Run { text: shown.glyphs, style: shown.style },
+    Run { text: " {title} ", style: faint },
+  ]
 }
 
 pub fn keys() -> List<Run> {

@@ -41,11 +41,12 @@ pub fn draw(edit frame: Frame, voyage: Voyage) {
   draw_sea(edit frame, camera, voyage.sea)
   draw_course(edit frame, camera, voyage.sea, voyage.breaker)
 
-  var used_rows = Set<Int>()
+  // A marker keeps off the cells of ships, and of other markers.
+  var taken = Set.of(voyage.convoy.cells() + [voyage.breaker.cell()])
   if camera.shows(frame, voyage.harbor) {
     draw_harbor(edit frame, camera, voyage.harbor)
   } else {
-    point_to(edit frame, camera, voyage.harbor, "Harbor", look.harbor, edit used_rows)
+    point_to(edit frame, camera, voyage.harbor, "Harbor", look.harbor, edit taken)
   }
 
   is_lamp_lit = voyage.elapsed % ticks.per_second < ticks.per_second / 2
@@ -56,7 +57,7 @@ pub fn draw(edit frame: Frame, voyage: Voyage) {
       glyphs = "{ship.letter()}{if ship.needs_help() { "!" } else { ship.facing.arrow }}"
       camera.put(edit frame, ship.cell, Look { glyphs, style })
     } else {
-      point_to(edit frame, camera, ship.cell, ship.letter(), style, edit used_rows)
+      point_to(edit frame, camera, ship.cell, ship.letter(), style, edit taken)
     }
   }
 
@@ -67,7 +68,7 @@ fn draw_sea(edit frame: Frame, camera: Camera, sea: Sea) {
   for y in 0..frame.rows {
     for x in 0..frame.columns.ceil_div(2) {
       cell = camera.corner.plus(Cell { x, y })
-      camera.put(edit frame, cell, look.of_surface(sea.surface(cell)))
+      camera.put(edit frame, cell, look.of_cell(sea, cell))
     }
   }
 }
@@ -76,7 +77,7 @@ fn draw_sea(edit frame: Frame, camera: Camera, sea: Sea) {
 fn draw_course(edit frame: Frame, camera: Camera, sea: Sea, breaker: Breaker) {
   for distance in [2.5, 5.0, 7.5] {
     cell = Cell.containing(breaker.position + compass.toward(breaker.course) * distance)
-    style = Style { ..look.of_surface(sea.surface(cell)).style, color: look.course_color }
+    style = Style { ..look.of_cell(sea, cell).style, color: look.course_color }
     camera.put(edit frame, cell, Look { glyphs: "•", style })
   }
 }
@@ -92,24 +93,29 @@ fn draw_breaker(edit frame: Frame, camera: Camera, breaker: Breaker) {
 }
 
 // Marks the edge of the screen with the direction and distance of something that's beyond it.
-// `used_rows` keeps one marker from hiding another.
+// It stays off the bottom row, where impacts are reported.
 fn point_to(
   edit frame: Frame,
   camera: Camera,
   cell: Cell,
   name: Str,
   style: Style,
-  edit used_rows: Set<Int>,
+  edit taken: Set<Cell>,
 ) {
-  edge = camera.nearest(frame, cell)
   offset = cell.center() - camera.focus.center()
-  text = "{Compass.nearest(offset).arrow}{name} {grid.floor(offset.length())}"
-  column = min((edge.x - camera.corner.x) * 2, frame.columns - text.char_count())
-  var row = edge.y - camera.corner.y
-  inward = if row < frame.rows / 2 { 1 } else { -1 }
-  while used_rows.has(row) { row += inward }
-  used_rows.add(row)
-  frame.put(column, row, text, style)
+  glyphs = "{Compass.nearest(offset).arrow}{name} {grid.floor(offset.length())}"
+  width = glyphs.char_count().ceil_div(2)
+  edge = camera.nearest(frame, cell)
+  x = min(edge.x, camera.corner.x + frame.columns / 2 - width)
+  var y = min(edge.y, camera.corner.y + frame.rows - 2)
+  inward = if y - camera.corner.y < frame.rows / 2 { 1 } else { -1 }
+  while row_of(x, y, width).any(covered => taken.has(covered)) { y += inward }
+  taken.extend(row_of(x, y, width))
+  camera.put(edit frame, Cell { x, y }, Look { glyphs, style })
+}
+
+fn row_of(x: Int, y: Int, width: Size) -> List<Cell> {
+  List.filled_by(width, i => Cell { x: x + i, y })
 }
 
 test first_shown {
@@ -117,4 +123,12 @@ test first_shown {
   3, 40, 100  => 0
   99, 40, 100 => 60
   5, 60, 40   => -10
+}
+
+test "a marker hides neither a ship nor another marker" {
+  var frame = Frame.new((20, 5)), taken = Set.of([Cell { x: 1, y: 1 }])
+  camera = Camera { corner: Cell { x: 0, y: 0 }, focus: Cell { x: 5, y: 1 } }
+  point_to(edit frame, camera, Cell { x: -5, y: 1 }, "A", Style {}, edit taken)
+  point_to(edit frame, camera, Cell { x: -7, y: 1 }, "B", Style {}, edit taken)
+  expect frame.text().lines()[..4] == ["", "", "←A 10", "←B 12"]
 }

@@ -2,7 +2,9 @@
 // without color too.
 import extra/tui { Color, Style }
 import ./freighter { Freighter }
+import ./grid { Cell }
 import ./ice { Surface }
+import ./sea { Sea }
 
 // A cell is two columns wide, which makes it about square.
 pub data Look { glyphs: Str, style: Style }
@@ -12,6 +14,7 @@ pub fn ink(color: u8, background: u8) -> Style {
 }
 
 pub const breaker = Style { ..ink(231, 160), bold: true }
+pub const alarm = Style { ..ink(231, 124), bold: true }
 pub const harbor = Style { ..ink(16, 77), bold: true }
 const sailing = Style { ..ink(16, 220), bold: true }
 const calling = Style { ..ink(16, 208), bold: true }
@@ -38,6 +41,18 @@ pub table of_surface(surface: Surface) -> Look {
   :floe     => Look { glyphs: "▓▓", style: ink(153, 110) }
   :old_floe => Look { glyphs: "██", style: ink(231, 231) }
   :land     => Look { glyphs: "^^", style: ink(64, 236) }
+}
+
+// Water that never freezes has ripples, which tell it from a fresh wake.
+pub const pool = Look { glyphs: "~ ", style: ink(25, 17) }
+
+pub fn of_cell(sea: Sea, cell: Cell) -> Look {
+  surface = sea.surface(cell)
+  if surface is :water and sea.ground(cell) is not :freezing(_) {
+    pool
+  } else {
+    of_surface(surface)
+  }
 }
 
 test "no two surfaces look alike, with or without color" {

@@ -50,7 +50,7 @@ fn draw(app: App) {
     }
   })
 
-  row(bridge.signal(voyage.convoy))
+  row(bridge.signal(voyage.convoy, voyage.sea))
   row(bridge.fleet(voyage.convoy))
   row(bridge.legend())
   row(bridge.keys())

@@ -33,6 +33,7 @@ test "the chart fills the terminal" {
   screen = game.screen()
   expect screen.contains("░░") and screen.contains("^^") and screen.contains("quit")
   expect screen.contains("→Harbor ") and screen.contains("Delivered 0 t")
+  expect screen.contains("~ ~ ~ ") and screen.contains("old floe 12kn")
 }
 
 test "arrows and letters both work the helm and the engine" {
@@ -125,4 +126,21 @@ test "the end of a voyage shows what became of each ship" {
   screen = game.screen()
   expect screen.contains("Bergen   was crushed") and screen.contains("0 of 1,800 tons")
   expect game.play("\r").contains("2 of 4 · The Long Sound")
+}
+
+test "the signals tell of a closing channel, then a call for help, then a countdown, then a loss" {
+  set_time_limit(120s)
+  var game = Game.new(), heard = List<Str>()
+  _ = game.play("ww", 14)
+  _ = game.play("hw")
+  while game.app.phase is :sailing {
+    game.app.tick()
+    signal =
+      bridge.signal(game.app.voyage.convoy, game.app.voyage.sea).map(run => run.text).join("")
+    for words in ["lost", "SOS", "cut off", "closing"] {
+      if signal.contains(words) { heard.push_unique(words) }
+    }
+  }
+
+  expect heard == ["closing", "cut off", "SOS", "lost"]
 }
