@@ -1,6 +1,6 @@
 // How each surface looks. Thicker ice is both brighter and denser, so the chart can be read
 // without color too.
-import extra/tui { Color, Style }
+import extra/tui { Color, Run, Style }
 import ./freighter { Freighter }
 import ./grid { Cell }
 import ./ice { Surface }
@@ -32,13 +32,14 @@ pub fn of_freighter(ship: Freighter, is_lamp_lit: Bool) -> Style {
   }
 }
 
+// The ice is inked in grays, since a terminal with 16 colors would turn blues into the water's.
 pub table of_surface(surface: Surface) -> Look {
   :water    => Look { glyphs: "  ", style: ink(25, 17) }
   :slush    => Look { glyphs: "· ", style: ink(74, 18) }
   :skin     => Look { glyphs: "::", style: ink(123, 25) }
-  :thin     => Look { glyphs: "░░", style: ink(67, 60) }
-  :pack     => Look { glyphs: "▒▒", style: ink(110, 67) }
-  :floe     => Look { glyphs: "▓▓", style: ink(153, 110) }
+  :thin     => Look { glyphs: "░░", style: ink(250, 60) }
+  :pack     => Look { glyphs: "▒▒", style: ink(251, 67) }
+  :floe     => Look { glyphs: "▓▓", style: ink(253, 111) }
   :old_floe => Look { glyphs: "██", style: ink(231, 231) }
   :land     => Look { glyphs: "^^", style: ink(64, 236) }
 }
@@ -59,4 +60,11 @@ test "no two surfaces look alike, with or without color" {
   (a, b) = (each(Surface.all), each(Surface.all))
   expect (of_surface(a).glyphs == of_surface(b).glyphs) == (a == b)
   expect (of_surface(a).style == of_surface(b).style) == (a == b)
+}
+
+test "with only 16 colors, the ice's texture still shows against its background" {
+  Look { glyphs: text, style } = of_surface(each(Surface.slush, :skin, :thin, :pack, :floe))
+  blank = Style { ..style, color: style.background }
+  expect tui.format_runs([Run { text, style }], :ansi16)
+    != tui.format_runs([Run { text, style: blank }], :ansi16)
 }
