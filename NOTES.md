@@ -3,8 +3,10 @@
 ## Open questions
 - The spec doesn't say what a freighter should do when the channel is blocked far ahead of her. She
   stops where she is and signals, and doesn't steam up to the blockage.
-- It doesn't say how long a fair chance at rescue is. Here it's at least 20 seconds, and more for
-  every cell of sea between the ship and the icebreaker.
+- It doesn't say how long a fair chance at rescue is. Here it's 20 to 40 seconds by the pressure, plus
+  the time to get back through the ice as it lies, grinding through any floes. It's also long enough
+  to free the ships that were beset earlier. It's fixed when she's beset, so floes that drift into
+  the way later use up some of the margin.
 
 ## Rules that must always hold
 1. A freighter only ever moves into water that she can pass through.
@@ -16,3 +18,20 @@
 5. The wind only shifts as the forecast said, and when it said.
 6. The ice never leaves my icebreaker stuck for good, and never drifts over a ship.
 7. My score is exactly the cargo that reached the harbor.
+
+## Other rules
+- A freighter stops two cells short of the icebreaker, and never shares a cell with another
+  freighter. The icebreaker can pass through a freighter's cell, so that she's never shut out of a
+  narrow channel.
+- A freighter leaves the icebreaker for the harbor once an open route of about 20 cells leads there.
+- Hold and follow apply to the whole convoy. A ship that's holding still calls for help, and can be
+  beset.
+- After 10 seconds beset, a ship loses a fiftieth of her load each second, down to half of it.
+- A freighter that's freed and beset again gets a new countdown.
+- Floes stop against land, ships and each other, leave slush behind them, and stay out of the
+  anchorage and the harbor. A piece of fewer than three cells crumbles.
+- Running aground only stops the icebreaker. Nothing damages her.
+- Each shift of the wind is two degrees colder, down to -40°, and colder water freezes faster.
+- A voyage ends when every freighter is delivered or crushed. Sailing it again replaces its score.
+  Nothing is saved, and the score and the seed are printed on leaving.
+- The game pauses if the terminal becomes too small.
