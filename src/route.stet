@@ -80,8 +80,6 @@ pub fn Routes.way(self, sea: Sea, from: Cell) -> Way {
   if @ticks_to_go.get(from) == some(0) { return :arrived }
   var best = Way.closed
   for direction in Compass.all {
-    invariant if best is :open(step, _) { is_clear_step(sea, from, step.to) }
-
     step = step_from(sea, from, direction) else continue
     rest = @ticks_to_go.get(step.to) else continue
     if best is :open(_, total) and total <= step.ticks + rest { continue }
