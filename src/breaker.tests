@@ -1,3 +1,4 @@
+import ./bridge
 import ./floe { Floe, FloeSurface }
 
 const start = Cell { x: 10, y: 20 }
@@ -75,6 +76,21 @@ test "a floe takes a run-up, and an old floe takes a longer one" {
   expect first_impact(:old_floe, 4, full_ahead) == :too_slow(12)
   expect first_impact(:old_floe, 15, full_ahead) == :split
   expect first_impact(:floe, 30, [:faster, :faster]) == :too_slow(10)
+}
+
+test "the gauge lights a mark for each knot, and shows a floe just when she would split it" {
+  (surface, glyph, ram_knots) = each((Surface.floe, "▓", 10), (Surface.old_floe, "█", 12))
+  tenths = each(1..=160)
+  knots = (tenths + 5) / 10
+  touching = start.center() + vec(0.499, 0.0)
+  var breaker = Breaker { ..Breaker.new(start), position: touching, knots: F64(tenths) / 10.0 }
+  gauge = bridge.helm(breaker).map(run => run.text).join("")
+  marks = "■■■■■■■■■▓▓█████".char_list()[..knots].map(mark => "{mark}").join("")
+  expect gauge == " Engine STOP   {marks}{"·".repeat(16 - knots)}{"{knots} kn".pad_start(6)}"
+
+  var sea = sea_with_floe(surface, 1)
+  impact = breaker.advance(edit sea, vec(1.0, 0.0))
+  expect impact == if gauge.contains(glyph) { :split } else { :too_slow(ram_knots) }
 }
 
 test "a rammed floe lets her through, in two pieces that move apart" {

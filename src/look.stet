@@ -48,6 +48,11 @@ pub table of_surface(surface: Surface) -> Look {
 pub const pool = Look { glyphs: "~ ", style: ink(25, 17) }
 
 pub fn of_cell(sea: Sea, cell: Cell) -> Look {
+  // A cell looks like the surface that the ships meet there, and has ripples only if it can't
+  // freeze.
+  claim result == of_surface(sea.surface(cell))
+    or result == pool and sea.surface(cell) is :water and sea.ground(cell) is not :freezing(_)
+
   surface = sea.surface(cell)
   if surface is :water and sea.ground(cell) is not :freezing(_) {
     pool

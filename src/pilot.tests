@@ -1,6 +1,6 @@
 // A simple captain, for tests that play whole voyages. It gives only the orders that a player can,
 // and no more than one each to the helm and the engine in a fifth of a second.
-import ./breaker { Engine }
+import ./breaker { Engine, Order }
 import ./compass { Compass }
 import ./grid { Cell, Vec }
 import ./ice { Surface }
@@ -63,8 +63,8 @@ fn Pilot.goal(self, voyage: Voyage) -> Cell? {
   if @habit == :escort { ships.first_where(ship => ship.needs_help())?.cell } else { none }
 }
 
-pub fn Pilot.command(edit self, edit voyage: Voyage) {
-  if voyage.elapsed % 2 != 0 { return }
+pub fn Pilot.orders(edit self, voyage: Voyage) -> List<Order> {
+  if voyage.elapsed % 2 != 0 { return [] }
   ship = voyage.breaker
   if @habit == :racer and voyage.sea.ground(ship.cell()) is :harbor { @habit = :escort }
 
@@ -74,13 +74,20 @@ pub fn Pilot.command(edit self, edit voyage: Voyage) {
     @navigate(voyage)
   }
 
+  var orders = List<Order>()
   if turn.abs() > 13.0 {
-    voyage.steer(if turn < 0.0 { :port } else { :starboard })
+    orders.push(if turn < 0.0 { :port } else { :starboard })
   }
 
   if engine != ship.engine {
-    voyage.steer(if Int(engine) > Int(ship.engine) { :faster } else { :slower })
+    orders.push(if Int(engine) > Int(ship.engine) { :faster } else { :slower })
   }
+
+  orders
+}
+
+pub fn Pilot.command(edit self, edit voyage: Voyage) {
+  for order in @orders(voyage) { voyage.steer(order) }
 }
 
 // When a floe stops her, she backs off and charges it. If she had no room, she grinds for a while.

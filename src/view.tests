@@ -1,32 +1,7 @@
-// A Session runs the view with no terminal.
+import ./game { Game }
 
 const up = "\x1b[A"
 const left = "\x1b[D"
-
-type Game { app: App, session: ui.Session }
-
-fn Game.at_briefing() -> Game { Game { app: App.new(1), session: ui.Session.new((80, 24)) } }
-
-fn Game.new() -> Game {
-  var game = Game.at_briefing()
-  _ = game.play("\r")
-  game
-}
-
-fn Game.screen(edit self) -> Text {
-  @session.render((edit provider) => with ui.View = edit provider { show(edit @app) }).text()
-}
-
-// Types the keys, lets the time pass, and returns what's on the screen.
-fn Game.play(edit self, keys: Str, seconds: Int = 0) -> Text {
-  @session.send_keys(keys)
-  for _ in 0..seconds * ticks.per_second {
-    _ = @screen()
-    @session.advance(ticks.period)
-  }
-
-  @screen()
-}
 
 test "the chart fills the terminal" {
   var game = Game.new()

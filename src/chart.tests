@@ -1,0 +1,108 @@
+// These tests read the chart off the whole screen, and compare each cell with the sea.
+import ./game { Game }
+import ./ice { Surface }
+import ./pilot { Pilot }
+
+// The key in README.md, written out again so that a slip in look.stet can't change both.
+table glyphs_for(surface: Surface, can_freeze: Bool) -> Str {
+  :water    | true  => "  "
+  :water    | false => "~ "
+  :slush    | _     => "· "
+  :skin     | _     => "::"
+  :thin     | _     => "░░"
+  :pack     | _     => "▒▒"
+  :floe     | _     => "▓▓"
+  :old_floe | _     => "██"
+  :land     | _     => "^^"
+}
+
+// One column of one row of the screen.
+data Spot { glyph: Char, style: Style }
+
+// Returns the rows between the instruments.
+fn chart_of(frame: Frame) -> List<List<Spot>> {
+  frame.runs()[2..frame.rows - 4]
+    .map(runs => runs.flat_map(run => run.text.char_list()
+      .map(glyph => Spot { glyph, style: run.style })))
+}
+
+// Returns the cell at the top left, going by where the icebreaker is drawn.
+fn corner_of(rows: [List<Spot>], breaker: Cell) -> Cell {
+  for y, row in rows {
+    column = row.find_where(spot => spot.glyph == '@') else continue
+    expect column % 2 == 0
+    return breaker.minus(Cell { x: column / 2, y })
+  }
+
+  panic("the icebreaker is on the chart")
+}
+
+// The ships, the quay and the markers are bold, and an impact's report is reversed. No ice is.
+fn is_label(spot: Spot) -> Bool { spot.style.bold or spot.style.reverse }
+
+// Expects each cell to show its own surface, in its own colors, and returns the glyphs that it saw.
+fn expect_true_chart(frame: Frame, voyage: Voyage) -> Set<Text> {
+  rows = chart_of(frame)
+  corner = corner_of(rows, voyage.breaker.cell())
+  var seen = Set<Text>(), dots = 0, labeled = 0
+  for y, row in rows {
+    expect row.size == frame.columns
+    for column, spot in row {
+      cell = corner.plus(Cell { x: column / 2, y })
+      surface = voyage.sea.surface(cell)
+      glyphs = glyphs_for(surface, voyage.sea.ground(cell) is :freezing(_))
+      style = look.of_surface(surface).style
+      if is_label(spot) {
+        if spot.style.bold { labeled += 1 } else { expect y == rows.size - 1 }
+      } else if spot.glyph == '•' {
+        dots += 1
+        expect column % 2 == 0 and spot.style.background == style.background
+      } else {
+        expect spot == Spot { glyph: glyphs.char_list()[column % 2], style }
+        seen.add(glyphs)
+      }
+    }
+  }
+
+  // Little is hidden: a marker such as "←A 140" for each freighter, the quay and the icebreaker.
+  expect dots <= 3 and labeled <= 6 * voyage.convoy.ships.size + 12 + 2
+  expect_ships_in_place(rows, corner, voyage)
+  seen
+}
+
+fn expect_ships_in_place(rows: [List<Spot>], corner: Cell, voyage: Voyage) {
+  for ship in voyage.convoy.ships {
+    if not ship.is_at_sea() or ship.cell == voyage.breaker.cell() { continue }
+    Cell { x, y } = ship.cell.minus(corner)
+    row = rows.get(y) else continue
+    (some(letter), some(sign)) = (row.get(2 * x), row.get(2 * x + 1)) else continue
+    if y == rows.size - 1 and voyage.recent_impact() is not none { continue }
+    expect ship.name.starts_with("{letter.glyph}") and (sign.glyph == '!') == ship.needs_help()
+  }
+}
+
+test "through a whole voyage, each cell on the screen shows the surface that the ships meet" {
+  set_time_limit(120s)
+  var game = Game.new(1, :long_sound), captain = Pilot.new(:racer), seen = Set<Text>()
+  sizes = [(80, 18), (80, 24), (121, 37), (300, 56)]
+  for look_number in 0..200 {
+    game.session.resize(sizes[look_number % sizes.size])
+    seen.add_all(expect_true_chart(game.frame(), game.app.voyage))
+    game.skip(edit captain, 37)
+    if game.app.phase is :finished { break }
+  }
+
+  expect game.app.phase == :finished
+  expect seen
+    == Set.of(["  ", "~ ", "· ", "::", "░░", "▒▒", "▓▓", "██", "^^"].map(text => Text(text)))
+}
+
+test "the legend and the briefing give each kind of ice its own glyphs" {
+  var game = Game.at_briefing()
+  screen = game.screen()
+  expect screen.contains(
+    " ~  pool  ·  slush  :: closing  ░░ thin  ▒▒ pack  ▓▓ floe 10kn  ██ old floe 12kn"
+  )
+  expect screen.contains("· :: Freighters can pass") and screen.contains("░░▒▒ Stops freighters")
+  expect screen.contains("▓▓██ Drifting floes")
+}
