@@ -67,4 +67,9 @@ pub fn Countdown.after_tick(self) -> Countdown? {
   Countdown { ticks_left: @ticks_left - 1, ticks_shown: @ticks_shown + 1 }
 }
 
-pub fn Countdown.seconds(self) -> Int { ticks.seconds(@ticks_left) }
+pub fn Countdown.seconds(self) -> Int {
+  // It never promises more time than she has.
+  claim result * ticks.per_second <= @ticks_left < (result + 1) * ticks.per_second
+
+  ticks.seconds(@ticks_left)
+}

@@ -1,0 +1,55 @@
+// These tests read the instruments off the whole screen, and compare them with what then happens.
+import ./game { Game }
+import ./pilot { Pilot }
+
+// Returns the number of seconds that follows `words`, if they're on the screen.
+fn seconds_after(screen: Str, words: Str) -> Int? {
+  (_, rest) = screen.cut_text(words)
+  (digits, _) = (try rest).cut('s')
+  digits.to_int() else panic("a time follows {words}")
+}
+
+// What the screen said at one tick. `beset` has each ship's BESET time, and `sos` the alarm's.
+data Reading { tick: Int, beset: List<Int?>, sos: Int? }
+
+test "a ship's BESET time is the time that she has, and the SOS gives the shortest" {
+  set_time_limit(120s)
+  var game = Game.new(0, :polar_night), captain = Pilot.new(:deserter)
+  game.session.resize((80, 18))
+  var readings = List<Reading>(), crushed_at = Map<Size, Int>()
+  while game.app.phase is :sailing {
+    if game.app.voyage.elapsed % 7 == 0 {
+      screen = game.screen()
+      ships = game.app.voyage.convoy.ships
+      beset = ships.map(ship => seconds_after(screen, "{ship.letter()} BESET "))
+      sos = seconds_after(screen, "beset! Break the ice alongside within ")
+      expect beset.map(time => time is not none) == ships.map(ship => ship.activity is :beset(_))
+      expect sos == beset.filter_map(time => time).min()
+      readings.push(Reading { tick: game.app.voyage.elapsed, beset, sos })
+    }
+
+    game.skip(edit captain, 1)
+    for i, ship in game.app.voyage.convoy.ships {
+      if ship.activity is :crushed { _ = crushed_at.get_or_insert(i, game.app.voyage.elapsed) }
+    }
+  }
+
+  // Drifting floes may free a ship for a while, so go by the countdown that ran to its end.
+  expect crushed_at.size == 5
+  for i, end in crushed_at {
+    var warned_for = 0
+    for _, reading in reverse readings {
+      if reading.tick >= end { continue }
+      shown = reading.beset[i] else break
+      expect shown == (end - reading.tick) / 10
+      warned_for = shown
+    }
+
+    expect warned_for >= 20
+  }
+
+  // The shortest time was sometimes the first ship's, and sometimes a later one's.
+  orders = readings.map(reading => reading.beset.filter_map(time => time))
+  expect orders.any(times => times.first() != times.min())
+  expect orders.any(times => times.last() != times.min())
+}
