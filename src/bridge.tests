@@ -1,5 +1,6 @@
 // These tests read the instruments off the whole screen, and compare them with what then happens.
 import ./game { Game }
+import ./grid { Cell }
 import ./pilot { Pilot }
 
 // Returns the number of seconds that follows `words`, if they're on the screen.
@@ -52,4 +53,42 @@ test "a ship's BESET time is the time that she has, and the SOS gives the shorte
   orders = readings.map(reading => reading.beset.filter_map(time => time))
   expect orders.any(times => times.first() != times.min())
   expect orders.any(times => times.last() != times.min())
+}
+
+test "the instruments show the wind that blows, and the time and the wind of each shift" {
+  set_time_limit(120s)
+  var game = Game.new(8, :gale_reach), captain = Pilot.new(:escort), forces = Set<weather.Force>()
+  for _ in 0..4 {
+    now = game.app.voyage.weather.now
+    (wind, rest) = game.screen().lines()[1].cut_text("Forecast ")
+    coming = Text(rest else "")
+    seconds = seconds_after(coming, " in ") else panic("the forecast has a time")
+    expect wind.starts_with(" Wind   {in_words(now)} ")
+    forces.add(now.force)
+
+    var waited = 0
+    while game.app.voyage.weather.now == now {
+      game.skip(edit captain, 1)
+      waited += 1
+    }
+
+    expect waited / 10 == seconds
+      and coming == " {in_words(game.app.voyage.weather.now)} in {seconds}s"
+  }
+
+  expect forces.size == 4
+}
+
+// An arrow for each step of force, pointing the way that the wind blows.
+fn in_words(spell: Spell) -> Text {
+  Cell { x, y } = spell.toward.step
+  arrow = [["↖", "↑", "↗"], ["←", "", "→"], ["↙", "↓", "↘"]][y + 1][x + 1]
+  strength = match spell.force {
+    :calm => "calm"
+    :breeze => "{arrow} breeze"
+    :strong => "{arrow}{arrow} strong"
+    :gale => "{arrow}{arrow}{arrow} gale"
+  }
+
+  "{strength} -{spell.frost}°"
 }

@@ -28,12 +28,11 @@ pub fn Voyage.new(which: Passage, seed: u32) -> Voyage {
   var rng = random.stream(seed, Int(which))
   plan = passage.plan(which)
   Strait { sea, current, start, harbor } = Strait.new(edit rng, plan.layout)
-  weather = Weather.new(plan.climate, rng)
   Voyage {
     sea,
     current,
     harbor,
-    weather,
+    weather: Weather.new(plan.climate, rng),
     breaker: Breaker.new(start),
     convoy: Convoy.new(start, plan.ships),
   }
@@ -46,6 +45,15 @@ pub fn Voyage.set_holding(edit self, is_holding: Bool) { @convoy.is_holding = is
 pub fn Voyage.is_over(self) -> Bool { not @convoy.ships.any(ship => ship.is_at_sea()) }
 
 pub fn Voyage.tick(edit self) {
+  // The wind keeps to its forecast.
+  claim weather.keeps_to_forecast(old @weather, @weather)
+
+  // The water freezes, the floes drift and the ice squeezes by the wind that's blowing now.
+  claim Sea.freeze.calls.size == 1 and Sea.drift.calls.size == 1 and Convoy.tick.calls.size == 1
+  claim every Sea.freeze(_, spell) returned _ { spell == @weather.now }
+  claim every Sea.drift(_, spell, _, _) returned _ { spell == @weather.now }
+  claim every Convoy.tick(_, _, wind, _, _) returned _ { wind == @weather.now.force }
+
   @elapsed += 1
   @weather.tick()
   @sea.freeze(@weather.now)

@@ -1,6 +1,8 @@
 // These tests play whole voyages.
+import ./floe { Floe }
 import ./ice { Surface }
 import ./pilot { Habit, Pilot }
+import ./weather { Climate, Force }
 
 // Sails until the voyage is over, and returns it with the number of ticks that a ship was beset.
 fn sail(which: Passage, seed: u32, habit: Habit) -> (Voyage, Int) {
@@ -88,4 +90,42 @@ test "under any orders, nothing overlaps, and water shows a skin before it close
   }
 
   expect_floes_are_charted(voyage.sea)
+}
+
+fn breeze_before(force: Force) -> Weather {
+  for seed in 0..100 {
+    made = Weather.new(Climate { frost: 15, worst: :gale }, random.new(seed))
+    if made.forecast.force == force { return made }
+  }
+
+  panic("some seed gives that forecast")
+}
+
+// A fresh channel, a floe and a freighter that's frozen in, in a breeze with `force` to come.
+fn under_forecast(force: Force) -> Voyage {
+  var sea = Sea.new(40, 24, _ => :freezing(ice.thin_from))
+  for x in 10..20 { sea.cut(Cell { x, y: 4 }.center(), 1.2) }
+  sea.add_floe(Floe { cells: grid.cells_within(grid.vec(20.0, 14.0), 2.3), surface: :floe })
+  Voyage {
+    sea,
+    current: Current { top_knots: 0.0, offset: 0.0 },
+    harbor: Cell { x: 38, y: 4 },
+    weather: breeze_before(force),
+    breaker: Breaker.new(Cell { x: 20, y: 4 }),
+    convoy: Convoy.new(Cell { x: 5, y: 4 }, 1),
+  }
+}
+
+test "a forecast does nothing to the ice or the ships until its time is up" {
+  var one = under_forecast(:strong), other = under_forecast(:gale)
+  for _ in 0..199 {
+    one.tick()
+    other.tick()
+    expect one.sea == other.sea and one.convoy == other.convoy
+  }
+
+  expect one.convoy.ships[0].activity is :beset(_) and one.sea.floes[0].center().x > 23.0
+  one.tick()
+  other.tick()
+  expect one.sea != other.sea
 }

@@ -54,16 +54,20 @@ fn spell_after(spell: Spell, worst: Force, edit rng: random.Rng) -> Spell {
   Spell { toward, force: Force.all[strength], frost: min(spell.frost + frost_per_spell, max_frost) }
 }
 
-pub fn Weather.tick(edit self) {
-  // Nothing changes until the forecast's time is up.
-  claim if old @ticks_to_shift > 1 {
-    @now == old @now and @forecast == old @forecast and @ticks_to_shift == old @ticks_to_shift - 1
+// Nothing changes until the forecast's time is up. Then it comes true, and the next forecast gives
+// at least 20 seconds' notice.
+pub spec fn keeps_to_forecast(before: Weather, after: Weather) -> Bool {
+  if before.ticks_to_shift > 1 {
+    after.now == before.now
+      and after.forecast == before.forecast
+      and after.ticks_to_shift == before.ticks_to_shift - 1
+  } else {
+    after.now == before.forecast and after.ticks_to_shift >= 20 * ticks.per_second
   }
+}
 
-  // Then it comes true, and the next forecast gives at least 20 seconds' notice.
-  claim if old @ticks_to_shift <= 1 {
-    @now == old @forecast and @ticks_to_shift >= 20 * ticks.per_second
-  }
+pub fn Weather.tick(edit self) {
+  claim keeps_to_forecast(old self, self)
 
   if @ticks_to_shift > 1 {
     @ticks_to_shift -= 1
