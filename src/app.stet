@@ -18,9 +18,19 @@ pub fn App.new(seed: u32, first: Passage = :first_ice) -> App {
   App { seed, passage: first, voyage: Voyage.new(first, seed) }
 }
 
-pub fn App.score(self) -> Int { @banked + @voyage.convoy.delivered() }
+pub fn App.score(self) -> Int {
+  claim result == @banked + cargo_in_harbor(@voyage)
+
+  @banked + @voyage.convoy.delivered()
+}
+
+spec fn cargo_in_harbor(voyage: Voyage) -> Int {
+  voyage.convoy.ships.filter(ship => ship.activity is :delivered).sum(ship => ship.cargo)
+}
 
 pub fn App.tick(edit self) {
+  claim @banked == old @banked
+
   if @phase != :sailing { return }
   @voyage.tick()
   if @voyage.is_over() { @phase = :finished }
@@ -36,6 +46,10 @@ pub fn App.pause(edit self) {
 
 // Goes on from a briefing, a pause or a result. After the last voyage comes a new season.
 pub fn App.proceed(edit self) {
+  // The score carries over within a season, and a new season starts from nothing.
+  claim @score()
+    == if old @phase == :finished and old @passage == :polar_night { 0 } else { (old self).score() }
+
   if @phase != :finished {
     @phase = :sailing
   } else if @passage.next() is some(next) {
@@ -46,4 +60,8 @@ pub fn App.proceed(edit self) {
 }
 
 // Starts this voyage again, and forgets what it delivered.
-pub fn App.retry(edit self) { self = App { ..App.new(@seed, @passage), banked: @banked } }
+pub fn App.retry(edit self) {
+  claim @score() == old @banked
+
+  self = App { ..App.new(@seed, @passage), banked: @banked }
+}

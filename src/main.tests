@@ -2,6 +2,9 @@
 import sockets { FakeSignals }
 import system { FakeEnv, FakeLog, FakeStdin, FakeStdout }
 import unix { FakeTerminal }
+import ./breaker { Order }
+import ./pilot { Pilot }
+import ./ticks
 
 with Env = FakeEnv.new(),
   Log = FakeLog.new(),
@@ -34,4 +37,45 @@ test "the terminal is put back after SIGTERM" {
 test "it says so if there's no terminal" {
   Terminal.attached = false
   expect main() == 1 and Log.lines.any(line => line.contains("can't use the terminal"))
+}
+
+table key_for(order: Order) -> Str {
+  :port      => "a"
+  :starboard => "d"
+  :faster    => "w"
+  :slower    => "s"
+}
+
+// Sails a copy of the game from its briefing until `count` ships are in, and has the same keys
+// typed between the same ticks, from `start` on. Returns the time that it has then got to.
+fn rehearse(edit app: App, start: Duration, count: Size) -> Duration {
+  var captain = Pilot.new(:escort), time = start + ticks.period / 2
+  Stdin.after(start, "\r")
+  app.proceed()
+  while app.voyage.convoy.ships.count(ship => ship.activity is :delivered) < count {
+    for order in captain.orders(app.voyage) {
+      Stdin.after(time, key_for(order))
+      app.steer(order)
+    }
+
+    app.tick()
+    time += ticks.period
+  }
+
+  time
+}
+
+test "on leaving, it prints the cargo of the first voyage and of the one that's under way" {
+  set_time_limit(120s)
+  run_as_written()
+  Env.arguments = ["--seed", "1"]
+  var app = App.new(1)
+  first_ends = rehearse(edit app, 1s, 2)
+  Stdin.after(first_ends + 1s, "\r")
+  app.proceed()
+  Stdin.after(rehearse(edit app, first_ends + 2s, 1), "qq")
+
+  // That's Aurora's 800 and Bergen's 1,000, and then Aurora's again.
+  expect main() == 0
+  expect Stdout.out.ends_with("You delivered 2,600 tons. For the same seas, use --seed 1.\n")
 }
