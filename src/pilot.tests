@@ -1,6 +1,8 @@
 // A simple captain, for tests that play whole voyages. It gives only the orders that a player can,
-// and no more than one each to the helm and the engine in a fifth of a second.
-import ./breaker { Engine, Order }
+// and no more than one each to the helm and the engine in a fifth of a second. It's no
+// expert: it can sit against a rock, or keep backing off for a run-up that it has no room for.
+// rescuer.tests has a captain who does neither.
+import ./breaker { Breaker, Engine, Order }
 import ./compass { Compass }
 import ./grid { Cell, Vec }
 import ./ice { Surface }
@@ -45,6 +47,11 @@ fn plot(sea: Sea, from: Cell, to: Cell) -> List<Cell> {
     }
   }
 
+  follow(previous, from, to)
+}
+
+// Returns the cells after `from`, given the one that each cell leads to.
+pub fn follow(previous: Map<Cell, Cell>, from: Cell, to: Cell) -> List<Cell> {
   var path = List<Cell>(), cell = from
   while cell != to {
     cell = previous.get(cell) else panic("there's a way by sea")
@@ -54,13 +61,16 @@ fn plot(sea: Sea, from: Cell, to: Cell) -> List<Cell> {
   path
 }
 
+// Returns where the ship with the shortest countdown is, if any is beset.
+pub fn most_urgent(voyage: Voyage) -> Cell? {
+  beset = voyage.convoy.ships.filter(ship => ship.countdown() is not none)
+  beset.min_by(ship => ship.countdown()?.ticks_left else 0)?.cell
+}
+
 fn Pilot.goal(self, voyage: Voyage) -> Cell? {
-  ships = voyage.convoy.ships
-  urgent = ships
-    .filter(ship => ship.countdown() is not none)
-    .min_by(ship => ship.countdown()?.ticks_left else 0)
-  if @habit != :deserter and urgent is some(ship) { return ship.cell }
-  if @habit == :escort { ships.first_where(ship => ship.needs_help())?.cell } else { none }
+  if @habit != :deserter and most_urgent(voyage) is some(cell) { return cell }
+  if @habit != :escort { return none }
+  voyage.convoy.ships.first_where(ship => ship.needs_help())?.cell
 }
 
 pub fn Pilot.orders(edit self, voyage: Voyage) -> List<Order> {
@@ -74,6 +84,11 @@ pub fn Pilot.orders(edit self, voyage: Voyage) -> List<Order> {
     @navigate(voyage)
   }
 
+  orders_for(ship, turn, engine)
+}
+
+// Returns the orders that bring her a step nearer to this turn, in degrees, and this setting.
+pub fn orders_for(ship: Breaker, turn: F64, engine: Engine) -> List<Order> {
   var orders = List<Order>()
   if turn.abs() > 13.0 {
     orders.push(if turn < 0.0 { :port } else { :starboard })
@@ -131,7 +146,7 @@ fn Pilot.navigate(self, voyage: Voyage) -> (F64, Engine) {
 }
 
 // In degrees, from -180 to 180.
-fn turn_toward(course: F64, aim: Vec) -> F64 {
+pub fn turn_toward(course: F64, aim: Vec) -> F64 {
   bow = compass.toward(course)
   bow.cross(aim).atan2(bow.dot(aim)).to_degrees()
 }

@@ -2,6 +2,7 @@
 import ./floe { Floe }
 import ./ice { Surface }
 import ./pilot { Habit, Pilot }
+import ./rescuer
 import ./weather { Climate, Force }
 
 // Sails until the voyage is over, and returns it with the number of ticks that a ship was beset.
@@ -12,7 +13,7 @@ fn sail(which: Passage, seed: u32, habit: Habit) -> (Voyage, Int) {
     captain.command(edit voyage)
     voyage.tick()
     expect_nothing_overlaps(voyage)
-    if voyage.convoy.ships.any(ship => ship.activity is :beset(_)) { beset_ticks += 1 }
+    if voyage.has_alarm() { beset_ticks += 1 }
   }
 
   (voyage, beset_ticks)
@@ -58,6 +59,83 @@ test "racing ahead gets ships beset, and turning back saves them but not all the
   expect beset_ticks > 0 and voyage.has_every_ship_in()
   expect voyage.convoy.delivered() < voyage.convoy.loaded()
   expect_floes_are_charted(voyage.sea)
+}
+
+fn Voyage.has_alarm(self) -> Bool { @convoy.ships.any(ship => ship.activity is :beset(_)) }
+
+fn Voyage.losses(self) -> Int { @convoy.ships.count(ship => ship.activity is :crushed) }
+
+// The rescuer takes the helm one second after the alarm, and keeps it until no ship is beset.
+fn Voyage.answer_alarm(edit self) {
+  sounded = @elapsed
+  while @has_alarm() {
+    expect @elapsed < sounded + 300 * ticks.per_second
+    if @elapsed >= sounded + ticks.per_second {
+      for order in rescuer.orders(self) { @steer(order) }
+    }
+
+    @tick()
+  }
+}
+
+test "racing ahead, and going straight back at each alarm, brings every ship in on every voyage" {
+  set_time_limit(120s)
+  var voyage = Voyage.new(each(Passage.all), each(0, 6, 13)), captain = Pilot.new(:racer)
+  var alarms = 0
+  while not voyage.is_over() {
+    expect voyage.elapsed < 900 * ticks.per_second
+    captain.command(edit voyage)
+    voyage.tick()
+    if voyage.has_alarm() {
+      alarms += 1
+      voyage.answer_alarm()
+    }
+  }
+
+  expect alarms > 0 and voyage.has_every_ship_in()
+}
+
+test "on any sea, the first ships that are left behind can be saved" (which: Passage, seed: u32) {
+  set_time_limit(120s)
+  var voyage = Voyage.new(which, seed), captain = Pilot.new(:racer)
+  while not voyage.has_alarm() and not voyage.is_over() {
+    captain.command(edit voyage)
+    voyage.tick()
+  }
+
+  voyage.answer_alarm()
+  expect voyage.losses() == 0
+}
+
+// Lets the pilot sail the last voyage until it ends or a ship is lost. At each alarm, it expects
+// that the rescuer would have freed every ship from there.
+fn sail_with_second_opinion(seed: u32, habit: Habit) -> Voyage {
+  var voyage = Voyage.new(:polar_night, seed), captain = Pilot.new(habit)
+  while voyage.losses() == 0 and not voyage.is_over() {
+    was_quiet = not voyage.has_alarm()
+    captain.command(edit voyage)
+    voyage.tick()
+    if was_quiet and voyage.has_alarm() {
+      var answered = copy voyage
+      answered.answer_alarm()
+      expect answered.losses() == 0
+    }
+  }
+
+  voyage
+}
+
+// With seed 13 it keeps backing off from a jam of old floes. With seed 6 it sits against a rock.
+test "where the pilot loses ships, a better captain could have saved them in the time shown" {
+  set_time_limit(120s)
+  (seed, habit) = each((u32(13), Habit.escort), (13, :racer), (6, :escort))
+  expect sail_with_second_opinion(seed, habit).losses() > 0
+}
+
+// This is the closest call that's known. At the alarm after 370 seconds, a second is left to spare.
+test "there's still time when a gale drives floes into the way after the alarm" {
+  set_time_limit(120s)
+  expect sail_with_second_opinion(851, :racer).has_every_ship_in()
 }
 
 test "a convoy that's deserted is crushed, and scores nothing" {
