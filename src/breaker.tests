@@ -1,5 +1,8 @@
 import ./bridge
+import ./compass { Compass }
+import ./current { Current }
 import ./floe { Floe, FloeSurface }
+import ./weather { Spell }
 
 const start = Cell { x: 10, y: 20 }
 
@@ -118,4 +121,82 @@ test "walled in by an old floe, she slowly grinds her way out on any heading" {
   expect breaker.cell() == start
   breaker.run(edit sea, 45)
   expect (breaker.position - start.center()).length() > 4.0
+}
+
+// A bay of pack ice, 21 cells square, with her in the middle. Old floes fill it but for narrow
+// gaps, so that they can shift, and the shore keeps them from drifting clear.
+fn jammed_bay(middle: Cell) -> Sea {
+  var sea = Sea.new(21, 21, _ => :freezing(ice.pack_from))
+  for i in 0..25 {
+    corner = Cell { x: 1 + i % 5 * 4, y: 1 + i / 5 * 4 }
+    square = List.filled_by(9, n => corner.plus(Cell { x: n % 3, y: n / 3 }))
+    sea.add_floe(Floe { cells: square.filter(cell => cell != middle), surface: :old_floe })
+  }
+
+  sea
+}
+
+fn floe_area(sea: Sea) -> Int { sea.floes.sum(one => one.cells.size) }
+
+// Holds her course and her engine until she `is_clear`. Returns how often a floe came up against
+// her.
+fn Breaker.grind_until(
+  edit self,
+  edit sea: Sea,
+  wind: Spell,
+  is_clear: fn(Breaker) -> Bool,
+) -> Int {
+  var idle_ticks = 0, pressed = 0
+  while not is_clear(self) {
+    (cell, area) = (@cell(), floe_area(sea))
+    open_sides = cell.sides().filter(side => sea.surface(side) is not :old_floe)
+    sea.freeze(wind)
+    sea.drift(wind, Current { top_knots: 1.0, offset: 0.0 }, [cell])
+    if open_sides.any(side => sea.surface(side) is :old_floe) { pressed += 1 }
+    _ = @tick(edit sea)
+    expect sea.surface(@cell()) == :water
+
+    // She soon gains a cell or grinds one away, and no floe ever grows back.
+    idle_ticks = if @cell() == cell and floe_area(sea) == area { idle_ticks + 1 } else { 0 }
+    expect idle_ticks < 10 * ticks.per_second and floe_area(sea) <= area
+  }
+
+  pressed
+}
+
+test "she grinds through a jam that a gale keeps pressing onto her, on any heading" {
+  set_time_limit(120s)
+  middle = Cell { x: 10, y: 10 }
+  gale = Spell { toward: each(Compass.all), force: :gale, frost: 40 }
+  engine = each(Engine.slow, :full, :astern)
+  var pressed = 0
+  for point in 0..16 {
+    heading = helm_step * F64(point)
+    var sea = jammed_bay(middle)
+    var breaker = Breaker { position: middle.center(), heading, course: heading, engine }
+    expect middle.sides().all(side => sea.surface(side) is :old_floe)
+    pressed += breaker.grind_until(
+      edit sea,
+      gale,
+      ship => (ship.position - middle.center()).length() > 9.0,
+    )
+  }
+
+  expect pressed > 0
+}
+
+test "with her stern to a dead end, she grinds out through a floe that the wind feeds into it" {
+  set_time_limit(120s)
+  var sea = Sea.new(40, 1, _ => :freezing(ice.pack_from))
+  sea.add_floe(Floe { cells: List.filled_by(30, x => Cell { x: x + 5, y: 0 }), surface: :old_floe })
+  var breaker = Breaker { ..Breaker.new(Cell { x: 0, y: 0 }), engine: each(Engine.slow, :full) }
+  wind = Spell { toward: :west, force: each(weather.Force.breeze, :strong, :gale), frost: 40 }
+
+  // A head start makes the floe's steps fall at different points between her bites.
+  for _ in 0..each(0..15) * 7 {
+    sea.drift(wind, Current { top_knots: 0.0, offset: 0.0 }, [breaker.cell()])
+  }
+
+  _ = breaker.grind_until(edit sea, wind, ship => ship.cell().x == 39)
+  expect sea.floes.is_empty()
 }
