@@ -44,6 +44,7 @@ pub fn cells_within(position: Vec, radius: F64) -> List<Cell> {
 }
 
 pub type Grid<T> { pub readonly width: Size, pub readonly height: Size, items: List<T> }
+  claim @items.size == @width * @height
 
 pub fn Grid.filled_by<T>(width: Size, height: Size, item: fn(Cell) -> T) -> Grid<T> {
   items = List.filled_by(width * height, i => item(Cell { x: i % width, y: i / width }))

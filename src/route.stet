@@ -1,4 +1,6 @@
 // Finds the quickest way to a goal through water that a freighter can pass.
+part route_proof
+
 import ./compass { Compass }
 import ./grid { Cell }
 import ./ice { Surface }
@@ -31,12 +33,33 @@ pub spec fn looks_open(sea: Sea, cell: Cell) -> Bool {
   sea.surface(cell) is :water | :slush | :skin
 }
 
+pub spec data Path { cells: List<Cell> }
+
+// Some chain of clear steps leads from one cell to the other. This knows nothing of the search.
+pub spec fn has_route(sea: Sea, from: Cell, goal: Cell) -> Bool {
+  any path: Path { is_route(sea, path, from, goal) }
+}
+
+pub spec fn is_route(sea: Sea, path: Path, from: Cell, goal: Cell) -> Bool {
+  cells = path.cells
+  cells.size > 0
+    and cells[0] == from
+    and cells[cells.size - 1] == goal
+    and every i in 1..cells.size { is_clear_step(sea, cells[i - 1], cells[i]) }
+}
+
+// The steps between two cells in open water.
+pub spec fn distance(a: Cell, b: Cell) -> Int { max((a.x - b.x).abs(), (a.y - b.y).abs()) }
+
 pub data Step { direction: Compass, to: Cell, ticks: Int }
 
 // Returns none if a freighter can't take this step. She can leave a cell that has frozen around
 // her.
 fn step_from(sea: Sea, from: Cell, direction: Compass) -> Step? {
-  claim if result is some(step) { is_clear_step(sea, from, step.to) }
+  claim (result is not none) == is_clear_step(sea, from, from.plus(direction.step))
+  claim if result is some(step) {
+    step.to == from.plus(direction.step) and 6 <= step.ticks <= 15
+  }
 
   to = from.plus(direction.step)
   ticks = try crossing_ticks(sea.surface(to))
@@ -51,22 +74,81 @@ pub type Routes { ticks_to_go: Map<Cell, Int> }
 
 // Searches outward from the goal by Dijkstra's algorithm, for routes of up to `max_ticks`.
 pub fn Routes.to(sea: Sea, goal: Cell, max_ticks: Int? = none) -> Routes {
+  claim result.lead_to(sea, goal)
+  claim if max_ticks is none { result.are_complete(sea, goal) }
+
   var ticks_to_go = Map<Cell, Int>(), frontier = Heap<(Int, Cell)>()
   frontier.push((0, goal), is_nearer)
-  while frontier.pop(is_nearer) is some((ticks, cell)) {
-    if max_ticks is some(limit) and ticks > limit { break }
-    if ticks_to_go.has(cell) { continue }
-    ticks_to_go[cell] = ticks
-    for direction in Compass.all {
-      from = cell.minus(direction.step)
-      if ticks_to_go.has(from) or not is_passable(sea, from) { continue }
-      if step_from(sea, from, direction) is some(step) {
-        frontier.push((ticks + step.ticks, from), is_nearer)
+  loop {
+    invariant every at, time in ticks_to_go { leads_on(ticks_to_go, sea, goal, at, time) }
+    invariant every entry in frontier.items() { leads_on(ticks_to_go, sea, goal, entry.1, entry.0) }
+    invariant ticks_to_go.get(goal) == some(0)
+      or ticks_to_go.size == 0 and frontier.items() == [(0, goal)]
+    invariant every to, _ in ticks_to_go {
+      every from: Cell {
+        if joins(sea, from, to) { ticks_to_go.has(from) or is_queued(frontier.items(), from) }
       }
     }
+
+    spec queued = frontier.items()
+    (ticks, cell) = frontier.pop(is_nearer) else break
+    proof one_more_queued(queued, frontier.items(), (ticks, cell))
+    prove leads_on(ticks_to_go, sea, goal, cell, ticks)
+    prove every entry in frontier.items() { leads_on(ticks_to_go, sea, goal, entry.1, entry.0) }
+    if max_ticks is some(limit) and ticks > limit { break }
+    if ticks_to_go.has(cell) { continue }
+    spec known = ticks_to_go
+    ticks_to_go[cell] = ticks
+    proof one_more_known(known, ticks_to_go, sea, goal, cell, ticks)
+    prove every entry in frontier.items() { leads_on(ticks_to_go, sea, goal, entry.1, entry.0) }
+    queue_neighbors(edit frontier, sea, ticks_to_go, cell, ticks)
   }
 
   Routes { ticks_to_go }
+}
+
+// Queues each new cell that's a step from `cell`, which is `ticks` from the goal.
+fn queue_neighbors(
+  edit frontier: Heap<(Int, Cell)>,
+  sea: Sea,
+  known: Map<Cell, Int>,
+  cell: Cell,
+  ticks: Int,
+) {
+  claim every entry in frontier.items() {
+    (old frontier.items()).has(entry)
+      or joins(sea, entry.1, cell) and entry.0 == ticks + step_ticks(sea, entry.1, cell)
+  }
+
+  claim every from: Cell {
+    if is_queued(old frontier.items(), from) or joins(sea, from, cell) and not known.has(from) {
+      is_queued(frontier.items(), from)
+    }
+  }
+
+  for tried, direction in Compass.all {
+    invariant every entry in frontier.items() {
+      (old frontier.items()).has(entry)
+        or joins(sea, entry.1, cell) and entry.0 == ticks + step_ticks(sea, entry.1, cell)
+    }
+
+    invariant every from: Cell {
+      if is_queued(old frontier.items(), from) { is_queued(frontier.items(), from) }
+    }
+
+    invariant every from: Cell {
+      if joins(sea, from, cell) and not known.has(from) and Int(heading(from, cell)) < tried {
+        is_queued(frontier.items(), from)
+      }
+    }
+
+    from = cell.minus(direction.step)
+    if known.has(from) or not is_passable(sea, from) { continue }
+    step = step_from(sea, from, direction) else continue
+    spec queued = frontier.items()
+    frontier.push((ticks + step.ticks, from), is_nearer)
+    proof one_more_queued(frontier.items(), queued, (ticks + step.ticks, from))
+  }
 }
 
 fn is_nearer(a: (Int, Cell), b: (Int, Cell)) -> Bool { a.0 < b.0 }
@@ -76,10 +158,18 @@ pub type Way = closed | arrived | open(Step, Int)
 
 pub fn Routes.way(self, sea: Sea, from: Cell) -> Way {
   claim if result is :open(step, _) { is_clear_step(sea, from, step.to) }
+  claim @is_best_way(sea, from, result)
 
   if @ticks_to_go.get(from) == some(0) { return :arrived }
   var best = Way.closed
-  for direction in Compass.all {
+  for tried, direction in Compass.all {
+    invariant best is not :arrived and @is_real_way(sea, from, best)
+    invariant every to, rest in @ticks_to_go {
+      if to != from and is_clear_step(sea, from, to) and Int(heading(from, to)) < tried {
+        best is :open(_, total) and total <= step_ticks(sea, from, to) + rest
+      }
+    }
+
     step = step_from(sea, from, direction) else continue
     rest = @ticks_to_go.get(step.to) else continue
     if best is :open(_, total) and total <= step.ticks + rest { continue }
