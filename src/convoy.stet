@@ -1,4 +1,6 @@
 // The line of freighters, which follows the icebreaker.
+part convoy_rules
+
 import ./freighter { Freighter, Tons }
 import ./grid { Cell }
 import ./peril { Countdown }
@@ -48,74 +50,86 @@ pub fn Convoy.cells(self) -> List<Cell> {
   @ships.filter(ship => ship.is_at_sea()).map(ship => ship.cell)
 }
 
-// A ship stays where she is, or takes one step through water that she can pass.
-spec fn moves_fairly(sea: Sea, before: Freighter, after: Freighter, is_holding: Bool) -> Bool {
-  after.cell == before.cell or not is_holding and route.is_clear_step(sea, before.cell, after.cell)
-}
-
-// A countdown starts with at least 20 seconds on it, and loses one tick at a time. A ship is only
-// crushed at the end of one, and never with open water beside her.
-spec fn is_warned_fairly(sea: Sea, before: Freighter, after: Freighter) -> Bool {
-  match (before.activity, after.activity) {
-    (:crushed, _) => after.activity is :crushed
-    (:beset(was), :beset(now)) =>
-      now.ticks_left == was.ticks_left - 1 and is_shut_in(sea, before.cell)
-    (:beset(was), :crushed) => was.ticks_left == 1 and is_shut_in(sea, before.cell)
-    (_, :beset(now)) => now.ticks_left >= 20 * ticks.per_second and is_shut_in(sea, before.cell)
-    (_, :crushed) => false
-    else => true
-  }
-}
-
-// A ship is only counted as delivered at the harbor, and then she stays as she was. No cargo is
-// gained on the way, and none is lost unless she's beset.
-spec fn is_counted_fairly(harbor: Cell, before: Freighter, after: Freighter) -> Bool {
-  if before.activity is :delivered { return after == before }
-  (after.activity is not :delivered or after.cell == harbor)
-    and (after.cargo == before.cargo or after.cargo < before.cargo and before.activity is :beset(_))
-}
-
-spec fn is_shut_in(sea: Sea, cell: Cell) -> Bool {
-  every side: Cell {
-    if (side.x - cell.x).abs() + (side.y - cell.y).abs() == 1 { not route.looks_open(sea, side) }
-  }
-}
-
 pub fn Convoy.tick(edit self, sea: Sea, wind: Force, leader: Cell, harbor: Cell) {
   claim @ships.size == old @ships.size
   claim every i in 0..@ships.size { moves_fairly(sea, (old @ships)[i], @ships[i], @is_holding) }
-  claim every i in 0..@ships.size { is_warned_fairly(sea, (old @ships)[i], @ships[i]) }
+  claim every i in 0..@ships.size { is_warned_fairly(sea, leader, (old @ships)[i], @ships[i]) }
   claim every i in 0..@ships.size { is_counted_fairly(harbor, (old @ships)[i], @ships[i]) }
+  claim every i in 0..@ships.size {
+    signals_truly(sea, leader, harbor, (old @ships)[i], @ships[i])
+  }
+
+  claim every i in 0..@ships.size {
+    keeps_going(
+      sea,
+      Routes.to(sea, leader),
+      Routes.to(sea, harbor, homing_ticks),
+      leader,
+      old self,
+      @ships,
+      i,
+    )
+  }
 
   to_leader = Routes.to(sea, leader)
   to_harbor = Routes.to(sea, harbor, homing_ticks)
   for i in 0..@ships.size {
-    if not @ships[i].is_at_sea() { continue }
-    cell = @ships[i].cell
-    if cell == harbor {
-      @ships[i].dock()
-      continue
+    invariant @is_holding == old @is_holding and @ships.size == old @ships.size
+    invariant every j in i..@ships.size { @ships[j] == (old @ships)[j] }
+    invariant every j in 0..i {
+      is_fair_turn(sea, leader, harbor, (old @ships)[j], @ships[j], @is_holding)
     }
 
-    way_home = to_harbor.way(sea, cell)
-    way = if way_home is :closed { to_leader.way(sea, cell) } else { way_home }
-    if way is :closed and not cell.sides().any(side => route.is_passable(sea, side)) {
-      if @ships[i].activity is :beset(_) {
-        @ships[i].endure()
-      } else {
-        countdown = @countdown_at(cell, sea, wind, leader)
-        @ships[i].start_countdown(countdown)
-      }
-
-      continue
+    invariant every j in 0..i {
+      keeps_going(sea, to_leader, to_harbor, leader, old self, @ships, j)
     }
 
-    is_on_station = way_home is :closed and way is :open(_, total) and total <= station_ticks
-
-    // A ship only waits for one that's nearer to the goal, so no two can wait for each other.
-    is_behind_another = way is :open(step, _) and @cells().has(step.to)
-    @ships[i].sail(way, @is_holding or is_on_station or is_behind_another)
+    @take_turn(i, sea, wind, leader, harbor, to_leader, to_harbor)
   }
+}
+
+// Gives one ship her tick.
+fn Convoy.take_turn(
+  edit self,
+  i: Size,
+  sea: Sea,
+  wind: Force,
+  leader: Cell,
+  harbor: Cell,
+  to_leader: Routes,
+  to_harbor: Routes,
+) {
+  require i < @ships.size
+  proved require to_leader.lead_to(sea, leader),
+    to_leader.are_complete(sea, leader),
+    to_harbor.lead_to(sea, harbor)
+  claim @is_holding == old @is_holding and @ships == (old @ships).with_item_at(i, @ships[i])
+  claim is_fair_turn(sea, leader, harbor, (old @ships)[i], @ships[i], @is_holding)
+  claim keeps_going(sea, to_leader, to_harbor, leader, old self, @ships, i)
+
+  if not @ships[i].is_at_sea() { return }
+  cell = @ships[i].cell
+  if cell == harbor { return @ships[i].dock() }
+
+  way_home = to_harbor.way(sea, cell)
+  way = if way_home is :closed { to_leader.way(sea, cell) } else { way_home }
+  proof route.way_is_real(to_harbor, sea, cell, harbor, way_home)
+  if way_home is :closed {
+    proof route.way_is_real(to_leader, sea, cell, leader, way)
+    proof route.no_route_is_missed(to_leader, sea, cell, leader, way)
+  }
+
+  if way is :closed and not cell.sides().any(side => route.is_passable(sea, side)) {
+    if @ships[i].activity is :beset(_) { return @ships[i].endure() }
+    countdown = @countdown_at(cell, sea, wind, leader)
+    return @ships[i].start_countdown(countdown)
+  }
+
+  is_on_station = way_home is :closed and way is :open(_, total) and total <= station_ticks
+
+  // A ship only waits for one that's nearer to the goal, so no two can wait for each other.
+  is_behind_another = way is :open(step, _) and @cells().has(step.to)
+  @ships[i].sail(way, @is_holding or is_on_station or is_behind_another)
 }
 
 // Works out how long a ship that's beset at `cell` can last.

@@ -54,6 +54,13 @@ pub fn Voyage.tick(edit self) {
   claim every Sea.drift(_, spell, _, _) returned _ { spell == @weather.now }
   claim every Convoy.tick(_, _, wind, _, _) returned _ { wind == @weather.now.force }
 
+  // The convoy goes by the sea, the icebreaker and the harbor that are then drawn, and by my order.
+  claim every Convoy.tick(_, sea, _, leader, harbor) returned _ {
+    identical(sea, @sea) and leader == @breaker.cell() and harbor == @harbor
+  }
+
+  claim @convoy.is_holding == old @convoy.is_holding
+
   @elapsed += 1
   @weather.tick()
   @sea.freeze(@weather.now)

@@ -1,0 +1,104 @@
+// What a tick of the convoy may do to each ship, and what it has to. Convoy.tick claims all of it.
+part of convoy
+
+// A ship stays where she is, or takes one step through water that she can pass.
+spec fn moves_fairly(sea: Sea, before: Freighter, after: Freighter, is_holding: Bool) -> Bool {
+  after.cell == before.cell or not is_holding and route.is_clear_step(sea, before.cell, after.cell)
+}
+
+// A countdown starts with at least 20 seconds more than the icebreaker's trip back, and loses one
+// tick at a time. A ship is only crushed at the end of one, and never with open water beside her.
+spec fn is_warned_fairly(sea: Sea, leader: Cell, before: Freighter, after: Freighter) -> Bool {
+  match (before.activity, after.activity) {
+    (:crushed, _) => after.activity is :crushed
+    (:beset(was), :beset(now)) =>
+      now.ticks_left == was.ticks_left - 1 and is_shut_in(sea, before.cell)
+    (:beset(was), :crushed) => was.ticks_left == 1 and is_shut_in(sea, before.cell)
+    (_, :beset(now)) => now.ticks_left
+        >= 20 * ticks.per_second + peril.trip_ticks(sea, leader, before.cell)
+      and is_shut_in(sea, before.cell)
+    (_, :crushed) => false
+    else => true
+  }
+}
+
+// A ship is only counted as delivered at the harbor, and then she stays as she was. No cargo is
+// gained on the way, and none is lost unless she's beset.
+spec fn is_counted_fairly(harbor: Cell, before: Freighter, after: Freighter) -> Bool {
+  if before.activity is :delivered { return after == before }
+  (after.activity is not :delivered or after.cell == harbor)
+    and (after.cargo == before.cargo or after.cargo < before.cargo and before.activity is :beset(_))
+}
+
+// With no route to the icebreaker or the harbor, a ship stays where she is and calls for help, or
+// shows a countdown if she's shut in. With a route to the icebreaker, she does neither.
+spec fn signals_truly(
+  sea: Sea,
+  leader: Cell,
+  harbor: Cell,
+  before: Freighter,
+  after: Freighter,
+) -> Bool {
+  if not before.is_at_sea() { return after == before }
+  if before.cell == harbor { return after.activity is :delivered }
+  if route.has_route(sea, before.cell, leader) { return after.activity is :under_way | :waiting }
+  if is_shut_in(sea, before.cell) { return after.activity is :beset(_) | :crushed }
+  route.has_route(sea, before.cell, harbor)
+    or after.activity is :calling and after.cell == before.cell
+}
+
+// A ship with a way open is under way along it, unless she's told to hold, or she's following the
+// icebreaker and is within two cells of her, or another ship is in the next cell. Ships take their
+// turns in order. With no way open, she signals.
+spec fn keeps_going(
+  sea: Sea,
+  to_leader: Routes,
+  to_harbor: Routes,
+  leader: Cell,
+  before: Convoy,
+  after: [Freighter],
+  i: Int,
+) -> Bool {
+  (was, now) = (before.ships[i], after[i])
+  if not was.is_at_sea() or now.activity is :delivered { return true }
+  way_home = to_harbor.way(sea, was.cell)
+  way = if way_home is :closed { to_leader.way(sea, was.cell) } else { way_home }
+  if way is :closed { return now.activity is :calling | :beset(_) | :crushed }
+  :open(step, _) = way else return was.cell == leader
+  before.is_holding
+    or way_home is :closed and route.distance(was.cell, leader) <= 2
+    or is_taken(after[..i] + before.ships[i + 1..], step.to)
+    or now.activity is :under_way and advances(was, now, step.to)
+}
+
+spec fn is_taken(ships: [Freighter], cell: Cell) -> Bool {
+  any ship in ships { ship.is_at_sea() and ship.cell == cell }
+}
+
+// She reaches the next cell, or gets a tick nearer to it. No step takes more than 15 ticks.
+spec fn advances(before: Freighter, after: Freighter, next: Cell) -> Bool {
+  after.cell == next
+    or after.cell == before.cell and after.progress == before.progress + 1 and after.progress < 15
+}
+
+spec fn is_shut_in(sea: Sea, cell: Cell) -> Bool {
+  every side: Cell {
+    if (side.x - cell.x).abs() + (side.y - cell.y).abs() == 1 { not route.looks_open(sea, side) }
+  }
+}
+
+// The rules above that concern just one ship.
+spec fn is_fair_turn(
+  sea: Sea,
+  leader: Cell,
+  harbor: Cell,
+  before: Freighter,
+  after: Freighter,
+  is_holding: Bool,
+) -> Bool {
+  opaque
+  moves_fairly(sea, before, after, is_holding)
+    and is_warned_fairly(sea, leader, before, after)
+    and is_counted_fairly(harbor, before, after)
+    and signals_truly(sea, leader, harbor, before, after)
+}
