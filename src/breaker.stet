@@ -2,7 +2,7 @@
 import ./compass
 import ./grid { Cell, Vec, vec }
 import ./ice { Surface }
-import ./sea { Sea }
+import ./sea { Sea, is_no_thicker }
 import ./ticks
 
 // `knots` is her speed in open water. Half ahead through thin ice is about a freighter's pace.
@@ -84,6 +84,8 @@ pub type Impact = split | too_slow(needed_knots: Int) | aground
 
 // Returns what she hit, if anything.
 pub fn Breaker.tick(edit self, edit sea: Sea) -> Impact? {
+  claim is_no_thicker(old sea, sea)
+
   @heading += (@course - @heading).clamp(-turn_rate, turn_rate)
   bow = compass.toward(@heading)
   travel = if @knots < 0.0 { -bow } else { bow }
@@ -101,6 +103,8 @@ pub fn Breaker.tick(edit self, edit sea: Sea) -> Impact? {
 // `part` is one axis of her heading. The more squarely she hits something, the more speed she
 // loses.
 fn Breaker.advance(edit self, edit sea: Sea, part: Vec) -> Impact? {
+  claim is_no_thicker(old sea, sea)
+
   next = @position + part * ticks.cells_at(@knots)
   cell = Cell.containing(next)
   surface = sea.surface(cell)

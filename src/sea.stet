@@ -3,6 +3,7 @@ import ./current { Current }
 import ./floe { Floe }
 import ./grid { Cell, Grid, Vec }
 import ./ice { Surface, Thickness }
+import ./ticks
 import ./weather { Spell }
 
 // Pools, the anchorage where the convoy starts, and the harbor never freeze. Elsewhere the sheet
@@ -39,8 +40,32 @@ pub fn Sea.surface(self, cell: Cell) -> Surface {
   if patch.floe is some(index) { @floes[index].surface } else { ice.sheet_surface(patch.thickness) }
 }
 
+// The thickness of the sheet, even under a floe.
+pub spec fn Sea.sheet(self, cell: Cell) -> Int {
+  if @patches.has(cell) { @patches.at(cell).thickness } else { 0 }
+}
+
+pub spec fn Sea.has_floe_at(self, cell: Cell) -> Bool {
+  @patches.has(cell) and @patches.at(cell).floe is not none
+}
+
+// Ships and floes leave nothing thicker than slush behind them, so only freezing closes a channel.
+pub spec fn is_no_thicker(before: Sea, after: Sea) -> Bool {
+  every cell: Cell {
+    left = if before.ground(cell) is :freezing(_) { ice.slush_from } else { 0 }
+    after.ground(cell) == before.ground(cell) and after.sheet(cell) <= max(before.sheet(cell), left)
+  }
+}
+
+// No floe has come over any of the ships.
+pub spec fn spares(before: Sea, after: Sea, ships: [Cell]) -> Bool {
+  every ship in ships { before.has_floe_at(ship) or not after.has_floe_at(ship) }
+}
+
 // Breaks up the sheet around `position`.
 pub fn Sea.cut(edit self, position: Vec, radius: F64) {
+  claim is_no_thicker(old self, self)
+
   for cell in grid.cells_within(position, radius) {
     if @patches.has(cell) { @patches.at(cell).thickness = 0 }
   }
@@ -49,8 +74,24 @@ pub fn Sea.cut(edit self, position: Vec, radius: F64) {
 // Thickens the sheet by one tick. It grows faster just downwind of solid ice, so a crosswind
 // narrows a channel from one side.
 pub fn Sea.freeze(edit self, spell: Spell) {
+  // In any weather, it takes two seconds to grow through the thicknesses that show as closing.
+  claim every cell: Cell {
+    2 * ticks.per_second * (@sheet(cell) - (old self).sheet(cell)) <= ice.thin_from - ice.skin_from
+  }
+
+  // Pools never freeze, and floes don't grow.
+  claim every cell: Cell {
+    @ground(cell) == (old self).ground(cell)
+      and @has_floe_at(cell) == (old self).has_floe_at(cell)
+      and (@ground(cell) is :freezing(_) or @sheet(cell) == (old self).sheet(cell))
+  }
+
   for y in 0..@height() {
+    invariant is_frozen_up_to(old self, self, 0, y)
+
     for x in 0..@width() {
+      invariant is_frozen_up_to(old self, self, x, y)
+
       cell = Cell { x, y }
       Patch { ground: :freezing(limit), thickness, .. } = @patches.at(cell) else continue
       if thickness == limit { continue }
@@ -62,11 +103,28 @@ pub fn Sea.freeze(edit self, spell: Spell) {
   }
 }
 
+// The cells before this column of this row have had their tick's growth, and the rest are as they
+// were.
+spec fn is_frozen_up_to(before: Sea, after: Sea, x: Int, y: Int) -> Bool {
+  after.width() == before.width() and after.height() == before.height() and every cell: Cell {
+    if before.patches.has(cell) {
+      (was, now) = (before.patches.at(cell), after.patches.at(cell))
+      is_done = cell.y < y or cell.y == y and cell.x < x
+      now.ground == was.ground
+        and now.floe == was.floe
+        and (now.thickness == was.thickness
+          or is_done and was.ground is :freezing(_) and now.thickness <= was.thickness + 60)
+    }
+  }
+}
+
 // Floes stay out of the anchorage and the harbor, which are sheltered.
 fn Sea.admits_floes(self, cell: Cell) -> Bool { @ground(cell) is :pool | :freezing(_) }
 
 // Adds the floe, unless there's no room for it.
 pub fn Sea.add_floe(edit self, take added: Floe) {
+  claim is_no_thicker(old self, self)
+
   if added.cells.all(cell => @admits_floes(cell) and @patches.at(cell).floe is none) {
     @floes.push(added)
     @cover(@floes.size - 1)
@@ -74,11 +132,23 @@ pub fn Sea.add_floe(edit self, take added: Floe) {
 }
 
 fn Sea.cover(edit self, index: Size) {
+  claim is_no_thicker(old self, self)
+  claim every cell: Cell {
+    if @has_floe_at(cell) {
+      (old self).has_floe_at(cell) or @floes[index].cells.has(cell)
+    }
+  }
+
   for cell in @floes[index].cells { @patches.at(cell).floe = index }
 }
 
 // A floe grinds up the sheet that it crosses, so it leaves a lead of slush.
 fn Sea.uncover(edit self, index: Size) {
+  claim is_no_thicker(old self, self)
+  claim every cell: Cell {
+    if @has_floe_at(cell) { (old self).has_floe_at(cell) }
+  }
+
   for cell in @floes[index].cells {
     edit patch = @patches.at(cell)
     patch.floe = none
@@ -88,15 +158,27 @@ fn Sea.uncover(edit self, index: Size) {
 
 // Moves the floes by one tick. `ships` are the cells that they mustn't run over.
 pub fn Sea.drift(edit self, spell: Spell, current: Current, ships: [Cell]) {
+  claim spares(old self, self, ships)
+  claim is_no_thicker(old self, self)
+
   for index in 0..@floes.size {
+    invariant spares(old self, self, ships) and is_no_thicker(old self, self)
+
     edit drifting = @floes[index]
     drifting.push(spell.toward.bearing(), spell.force.drift, current.at(drifting.center()))
-    for step in drifting.take_steps() { @shift(index, step, ships) }
+    for step in drifting.take_steps() {
+      invariant spares(old self, self, ships) and is_no_thicker(old self, self)
+
+      @shift(index, step, ships)
+    }
   }
 }
 
 // Moves a floe by one cell, unless something is in its way.
 fn Sea.shift(edit self, index: Size, step: Cell, ships: [Cell]) {
+  claim spares(old self, self, ships)
+  claim is_no_thicker(old self, self)
+
   moved = @floes[index].cells.map(cell => cell.plus(step))
   for cell in moved {
     if not @admits_floes(cell) or ships.has(cell) { return }
@@ -121,9 +203,15 @@ pub fn Sea.chip_floe(edit self, cell: Cell) {
 }
 
 fn Sea.break_floe(edit self, cell: Cell, pieces_of: fn(Floe) -> List<Floe>) {
+  claim is_no_thicker(old self, self)
+
   index = @patches.at(cell).floe else panic("a floe covers the cell")
   @uncover(index)
   pieces = pieces_of(@floes.swap_remove(index))
   if index < @floes.size { @cover(index) }  // The last floe has taken this index.
-  for piece in take pieces { @add_floe(piece) }
+  for piece in take pieces {
+    invariant is_no_thicker(old self, self)
+
+    @add_floe(piece)
+  }
 }

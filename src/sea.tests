@@ -1,6 +1,5 @@
 import ./compass { Compass }
 import ./grid { vec }
-import ./ticks
 
 const still = Spell { toward: :south, force: :calm, frost: 15 }
 

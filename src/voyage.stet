@@ -4,6 +4,7 @@ import ./breaker { Breaker, Impact, Order }
 import ./convoy { Convoy }
 import ./current { Current }
 import ./grid { Cell }
+import ./ice
 import ./passage { Passage }
 import ./sea { Sea }
 import ./strait { Strait }
@@ -44,6 +45,15 @@ pub fn Voyage.set_holding(edit self, is_holding: Bool) { @convoy.is_holding = is
 
 pub fn Voyage.is_over(self) -> Bool { not @convoy.ships.any(ship => ship.is_at_sea()) }
 
+// The sheet takes at least two seconds to grow through the thicknesses that show as closing, and in
+// a pool it doesn't grow at all.
+spec fn closes_slowly(before: Sea, after: Sea, cell: Cell) -> Bool {
+  if after.ground(cell) != before.ground(cell) { return false }
+  if before.ground(cell) is not :freezing(_) { return after.sheet(cell) <= before.sheet(cell) }
+  growth = after.sheet(cell) - max(before.sheet(cell), ice.slush_from)
+  growth * 2 * ticks.per_second <= ice.thin_from - ice.skin_from
+}
+
 pub fn Voyage.tick(edit self) {
   // The wind keeps to its forecast.
   claim weather.keeps_to_forecast(old @weather, @weather)
@@ -60,6 +70,14 @@ pub fn Voyage.tick(edit self) {
   }
 
   claim @convoy.is_holding == old @convoy.is_holding
+
+  // The drifting floes are told of every ship.
+  claim every Sea.drift(_, _, _, ships) returned _ {
+    ships.has((old @breaker).cell())
+      and every ship in old @convoy.ships { not ship.is_at_sea() or ships.has(ship.cell) }
+  }
+
+  claim every cell: Cell { closes_slowly(old @sea, @sea, cell) }
 
   @elapsed += 1
   @weather.tick()
