@@ -86,6 +86,14 @@ test "near the harbor, ships go in by themselves, and only their cargo counts" {
   expect scene.convoy.delivered() == 1_000 and scene.convoy.loaded() == 2_000
 }
 
+test "a ship only leaves the icebreaker for a harbor that's within about 20 cells" {
+  (harbor_x, activity) = each((22, freighter.Activity.delivered), (23, :waiting))
+  var scene = Scene.new(["@A......................"])
+  scene.harbor = Cell { x: harbor_x, y: 0 }
+  scene.run(20)
+  expect scene.convoy.ships[0].activity == activity
+}
+
 test "a quick rescue saves all the cargo, and a slow one saves less" {
   (seconds, tons) = each((10, 1_000), (15, 900), (26, 680))
   var scene = Scene.new(frozen_in)

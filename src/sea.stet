@@ -35,6 +35,18 @@ pub fn Sea.ground(self, cell: Cell) -> Ground {
 }
 
 pub fn Sea.surface(self, cell: Cell) -> Surface {
+  // This ties the claims about floes and the sheet to what's drawn, and to what the ships meet.
+  claim (result is :land) == (@ground(cell) is :land)
+  claim if result is not :land {
+    if @has_floe_at(cell) {
+      result is :floe | :old_floe
+    } else {
+      (result is :water | :slush) == (@sheet(cell) < ice.skin_from)
+        and (result is :skin) == (ice.skin_from <= @sheet(cell) < ice.thin_from)
+        and (result is :thin | :pack) == (@sheet(cell) >= ice.thin_from)
+    }
+  }
+
   if @ground(cell) is :land { return :land }
   patch = @patches.at(cell)
   if patch.floe is some(index) { @floes[index].surface } else { ice.sheet_surface(patch.thickness) }
