@@ -65,12 +65,12 @@ fn Voyage.has_alarm(self) -> Bool { @convoy.ships.any(ship => ship.activity is :
 
 fn Voyage.losses(self) -> Int { @convoy.ships.count(ship => ship.activity is :crushed) }
 
-// The rescuer takes the helm one second after the alarm, and keeps it until no ship is beset.
-fn Voyage.answer_alarm(edit self) {
+// The rescuer takes the helm some seconds after the alarm, and keeps it until no ship is beset.
+fn Voyage.answer_alarm(edit self, seconds: Int = 1) {
   sounded = @elapsed
   while @has_alarm() {
     expect @elapsed < sounded + 300 * ticks.per_second
-    if @elapsed >= sounded + ticks.per_second {
+    if @elapsed >= sounded + seconds * ticks.per_second {
       for order in rescuer.orders(self) { @steer(order) }
     }
 
@@ -95,7 +95,8 @@ test "racing ahead, and going straight back at each alarm, brings every ship in 
   expect alarms > 0 and voyage.has_every_ship_in()
 }
 
-test "on any sea, the first ships that are left behind can be saved" (which: Passage, seed: u32) {
+// The rescuer isn't perfect, so if this fails, see whether other steering saves them, as below.
+test "the first ships that a racer leaves behind can be saved" (which: Passage, seed: u32) {
   set_time_limit(120s)
   var voyage = Voyage.new(which, seed), captain = Pilot.new(:racer)
   while not voyage.has_alarm() and not voyage.is_over() {
@@ -132,10 +133,39 @@ test "where the pilot loses ships, a better captain could have saved them in the
   expect sail_with_second_opinion(seed, habit).losses() > 0
 }
 
-// This is the closest call that's known. At the alarm after 370 seconds, a second is left to spare.
+// At the alarm after 370 seconds, the rescuer has only a second to spare.
 test "there's still time when a gale drives floes into the way after the alarm" {
   set_time_limit(120s)
   expect sail_with_second_opinion(851, :racer).has_every_ship_in()
+}
+
+// These are all the alarms at which the rescuer lost a ship, in the survey that README.md gives.
+// Its way changes as the floes move, and it can waste its time between two of them.
+test "where the rescuer loses a ship, it saves her if it takes the helm at another moment" {
+  set_time_limit(120s)
+  (which, seed, habit, alarm, losing, saving) = each(
+    (Passage.gale_reach, u32(116), Habit.racer, 976, 1, 3),
+    (:polar_night, 439, :escort, 924, 1, 3),
+    (:polar_night, 114, :racer, 2_714, 3, 1),
+    (:polar_night, 122, :racer, 2_489, 3, 1),
+    (:polar_night, 190, :racer, 2_367, 3, 1),
+    (:polar_night, 204, :racer, 277, 3, 1),
+    (:polar_night, 257, :racer, 808, 3, 1),
+    (:polar_night, 402, :racer, 2_989, 3, 1),
+    (:polar_night, 842, :racer, 985, 3, 1),
+    (:polar_night, 851, :racer, 2_261, 3, 1),
+  )
+
+  var voyage = Voyage.new(which, seed), captain = Pilot.new(habit)
+  while voyage.elapsed < alarm {
+    captain.command(edit voyage)
+    voyage.tick()
+  }
+
+  var other = copy voyage
+  voyage.answer_alarm(losing)
+  other.answer_alarm(saving)
+  expect voyage.losses() > 0 and other.losses() == 0
 }
 
 test "a convoy that's deserted is crushed, and scores nothing" {
