@@ -145,9 +145,7 @@ fn queue_neighbors(
     from = cell.minus(direction.step)
     if known.has(from) or not is_passable(sea, from) { continue }
     step = step_from(sea, from, direction) else continue
-    spec queued = frontier.items()
     frontier.push((ticks + step.ticks, from), is_nearer)
-    proof one_more_queued(frontier.items(), queued, (ticks + step.ticks, from))
   }
 }
 

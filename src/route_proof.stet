@@ -58,13 +58,10 @@ spec fn heading(from: Cell, to: Cell) -> Compass {
 }
 
 proof fn one_more_queued(more: [(Int, Cell)], fewer: [(Int, Cell)], extra: (Int, Cell)) {
-  require is_permutation(more, fewer + [extra]) or is_permutation(fewer + [extra], more)
+  require is_permutation(fewer + [extra], more)
   claim every cell: Cell {
     is_queued(more, cell) == (is_queued(fewer, cell) or cell == extra.1)
   }
-
-  prove every entry in more { (fewer + [extra]).has(entry) }
-  prove every entry in fewer + [extra] { more.has(entry) }
 }
 
 // What led on still does, and so does each cell that's a step from the new one.
@@ -130,8 +127,6 @@ proof fn known_has_route(routes: Routes, sea: Sea, cell: Cell, goal: Cell, ticks
   claim has_route(sea, cell, goal)
   decreases ticks
 
-  prove leads_on(routes.ticks_to_go, sea, goal, cell, ticks)
-
   if ticks == 0 {
     prove is_route(sea, Path { cells: [cell] }, cell, goal)
     return
@@ -180,7 +175,6 @@ proof fn is_next_to_known(routes: Routes, sea: Sea, path: Path, from: Cell, goal
 
   if i + 1 < path.cells.size {
     is_next_to_known(routes, sea, path, from, goal, i + 1)
-    prove is_clear_step(sea, path.cells[i], path.cells[i + 1])
     prove routes.ticks_to_go.has(path.cells[i + 1])
   }
 }

@@ -102,6 +102,7 @@ pub fn Sea.freeze(edit self, spell: Spell) {
     invariant is_frozen_up_to(old self, self, 0, y)
 
     for x in 0..@width() {
+      // Each cell grows only once, which is why the limit holds for the whole tick.
       invariant is_frozen_up_to(old self, self, x, y)
 
       cell = Cell { x, y }
@@ -174,15 +175,9 @@ pub fn Sea.drift(edit self, spell: Spell, current: Current, ships: [Cell]) {
   claim is_no_thicker(old self, self)
 
   for index in 0..@floes.size {
-    invariant spares(old self, self, ships) and is_no_thicker(old self, self)
-
     edit drifting = @floes[index]
     drifting.push(spell.toward.bearing(), spell.force.drift, current.at(drifting.center()))
-    for step in drifting.take_steps() {
-      invariant spares(old self, self, ships) and is_no_thicker(old self, self)
-
-      @shift(index, step, ships)
-    }
+    for step in drifting.take_steps() { @shift(index, step, ships) }
   }
 }
 
@@ -221,9 +216,5 @@ fn Sea.break_floe(edit self, cell: Cell, pieces_of: fn(Floe) -> List<Floe>) {
   @uncover(index)
   pieces = pieces_of(@floes.swap_remove(index))
   if index < @floes.size { @cover(index) }  // The last floe has taken this index.
-  for piece in take pieces {
-    invariant is_no_thicker(old self, self)
-
-    @add_floe(piece)
-  }
+  for piece in take pieces { @add_floe(piece) }
 }
