@@ -4,9 +4,13 @@
 - The spec doesn't say what a freighter should do when the channel is blocked far ahead of her. She
   stops where she is and signals, and doesn't steam up to the blockage.
 - It doesn't say how long a fair chance at rescue is. Here it's 20 to 40 seconds by the pressure, plus
-  the time to get back through the ice as it lies, grinding through any floes. It's also long enough
-  to free the ships that were beset earlier. It's fixed when she's beset, so floes that drift into
-  the way later use up some of the margin.
+  an estimate of the trip back through the ice as it lies, grinding through any floes. It also
+  outlasts each earlier countdown by the trip from that ship. That suits a captain who turns back at
+  once and keeps going. One who keeps backing off for a run-up in a jam can run out of time, though
+  the message for a floe that stops me advises just that. Should it say to grind during an alarm?
+- Should a countdown grow when floes drift into the way? Today it's fixed when she's beset, so they
+  use up its margin, at worst nearly all of it. So nothing guarantees the "long enough" of rule 3,
+  though no sea is known on which a prompt captain can't save her.
 
 ## Rules that must always hold
 1. A freighter only ever moves into water that she can pass through.
