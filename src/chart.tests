@@ -106,3 +106,10 @@ test "the legend and the briefing give each kind of ice its own glyphs" {
   expect screen.contains("· :: Freighters can pass") and screen.contains("░░▒▒ Stops freighters")
   expect screen.contains("▓▓██ Drifting floes")
 }
+
+test "the convoy stays in sight on the chart's bottom row while an impact is reported" {
+  var game = Game.new()
+  screen = game.play("haaaaww", 8)
+  expect game.app.voyage.recent_impact() is not none
+  expect screen.lines()[19].contains("B→~ A→")
+}
