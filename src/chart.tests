@@ -1,6 +1,9 @@
 // These tests read the chart off the whole screen, and compare each cell with the sea.
+import random
+import ./breaker { Order }
 import ./game { Game }
 import ./ice { Surface }
+import ./passage { Passage }
 import ./pilot { Pilot }
 
 // The key in README.md, written out again so that a slip in look.stet can't change both.
@@ -37,8 +40,8 @@ fn corner_of(rows: [List<Spot>], breaker: Cell) -> Cell {
   panic("the icebreaker is on the chart")
 }
 
-// The ships, the quay and the markers are bold, and an impact's report is reversed. No ice is.
-fn is_label(spot: Spot) -> Bool { spot.style.bold or spot.style.reverse }
+// The ships, the quay and the markers are bold. No ice is.
+fn is_label(spot: Spot) -> Bool { spot.style.bold }
 
 // Expects each cell to show its own surface, in its own colors, and returns the glyphs that it saw.
 fn expect_true_chart(frame: Frame, voyage: Voyage) -> Set<Text> {
@@ -53,7 +56,7 @@ fn expect_true_chart(frame: Frame, voyage: Voyage) -> Set<Text> {
       glyphs = glyphs_for(surface, voyage.sea.ground(cell) is :freezing(_))
       style = look.of_surface(surface).style
       if is_label(spot) {
-        if spot.style.bold { labeled += 1 } else { expect y == rows.size - 1 }
+        labeled += 1
       } else if spot.glyph == '•' {
         dots += 1
         expect column % 2 == 0 and spot.style.background == style.background
@@ -70,15 +73,25 @@ fn expect_true_chart(frame: Frame, voyage: Voyage) -> Set<Text> {
   seen
 }
 
+// Every ship at sea is drawn in her cell, or else has a marker.
 fn expect_ships_in_place(rows: [List<Spot>], corner: Cell, voyage: Voyage) {
   for ship in voyage.convoy.ships {
     if not ship.is_at_sea() or ship.cell == voyage.breaker.cell() { continue }
     Cell { x, y } = ship.cell.minus(corner)
-    row = rows.get(y) else continue
-    (some(letter), some(sign)) = (row.get(2 * x), row.get(2 * x + 1)) else continue
-    if y == rows.size - 1 and voyage.recent_impact() is not none { continue }
-    expect ship.name.starts_with("{letter.glyph}") and (sign.glyph == '!') == ship.needs_help()
+    if rows.get(y) is some(row) and row.slice(2 * x, 2 * x + 2) is some([letter, sign]) {
+      expect ship.name.starts_with("{letter.glyph}") and (sign.glyph == '!') == ship.needs_help()
+    } else {
+      expect_marker(rows, ship.letter(), ship.cell.minus(voyage.breaker.cell()))
+    }
   }
+}
+
+// A marker gives the distance, and the nearest of the eight arrows.
+fn expect_marker(rows: [List<Spot>], name: Str, offset: Cell) {
+  way = grid.vec(F64(offset.x), F64(offset.y))
+  point = Compass.all.max_by(point => compass.toward(point.bearing()).dot(way)) else panic("eight")
+  marker = "{point.arrow}{name} {grid.floor(way.length())}"
+  expect rows.any(row => row.map(spot => "{spot.glyph}").join("").contains(marker))
 }
 
 test "through a whole voyage, each cell on the screen shows the surface that the ships meet" {
@@ -95,6 +108,20 @@ test "through a whole voyage, each cell on the screen shows the surface that the
   expect game.app.phase == :finished
   expect seen
     == Set.of(["  ", "~ ", "· ", "::", "░░", "▒▒", "▓▓", "██", "^^"].map(text => Text(text)))
+}
+
+test "wherever she steers, the chart shows the sea and every ship" (which: Passage, seed: u32) {
+  set_time_limit(120s)
+  var game = Game.new(seed, which), rng = random.new(seed)
+  game.session.resize((rng.between(80, 83), rng.between(18, 25)))
+  for _ in 0..3 { game.app.steer(:faster) }
+  for _ in 0..15 {
+    turn = if rng.chance(0.5) { Order.port } else { :starboard }
+    for _ in 0..rng.below(5) { game.app.steer(turn) }
+    game.app.set_holding(rng.chance(0.3))
+    for _ in 0..15 { game.app.tick() }
+    _ = expect_true_chart(game.frame(), game.app.voyage)
+  }
 }
 
 test "the legend and the briefing give each kind of ice its own glyphs" {
