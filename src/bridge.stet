@@ -1,6 +1,6 @@
 // The instruments above and below the chart. Each is one row, which fits in 80 columns.
 import extra/tui { Color, Run, Style }
-import ./breaker { Breaker, Engine, Impact }
+import ./breaker { Breaker, Engine }
 import ./compass { Compass }
 import ./convoy { Convoy }
 import ./freighter { Freighter }
@@ -9,6 +9,7 @@ import ./ice { Surface }
 import ./look { Look }
 import ./sea { Sea }
 import ./ticks
+import ./voyage { Voyage }
 import ./weather { Spell, Weather }
 
 const faint = Style { color: Color.numbered(245) }
@@ -47,15 +48,16 @@ fn gauge_mark(knots: Int) -> Run {
   Run { text: "■", style: Style { color: :green } }
 }
 
-pub fn impact_report(impact: Impact) -> Run {
-  text = match impact {
+// Returns none if she hasn't hit anything lately.
+pub fn impact_report(voyage: Voyage) -> List<Run>? {
+  text = match try voyage.recent_impact() {
     :split => " CRACK! The floe splits. "
     :too_slow(knots) =>
       " Only grinding at this speed. To split it, go astern and ram at {knots} knots. "
     :aground => " Aground! Steer away from the shore. "
   }
 
-  Run { text, style: Style { reverse: true } }
+  [Run { text: " " }, Run { text, style: Style { reverse: true } }]
 }
 
 // `current` is the one where the icebreaker is.

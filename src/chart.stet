@@ -93,7 +93,6 @@ fn draw_breaker(edit frame: Frame, camera: Camera, breaker: Breaker) {
 }
 
 // Marks the edge of the screen with the direction and distance of something that's beyond it.
-// It stays off the bottom row, where impacts are reported.
 fn point_to(
   edit frame: Frame,
   camera: Camera,
@@ -107,7 +106,7 @@ fn point_to(
   width = glyphs.char_count().ceil_div(2)
   edge = camera.nearest(frame, cell)
   x = min(edge.x, camera.corner.x + frame.columns / 2 - width)
-  var y = min(edge.y, camera.corner.y + frame.rows - 2)
+  var y = edge.y
   inward = if y - camera.corner.y < frame.rows / 2 { 1 } else { -1 }
   while row_of(x, y, width).any(covered => taken.has(covered)) { y += inward }
   taken.extend(row_of(x, y, width))

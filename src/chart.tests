@@ -137,6 +137,6 @@ test "the legend and the briefing give each kind of ice its own glyphs" {
 test "the convoy stays in sight on the chart's bottom row while an impact is reported" {
   var game = Game.new()
   screen = game.play("haaaaww", 8)
-  expect game.app.voyage.recent_impact() is not none
+  expect screen.contains("Only grinding at this speed")
   expect screen.lines()[19].contains("B→~ A→")
 }

@@ -43,16 +43,10 @@ fn draw(app: App) {
   voyage = app.voyage
   row(bridge.helm(voyage.breaker) + bridge.order(voyage.convoy) + bridge.score(app.score()))
   row(bridge.forecast(voyage.weather, voyage.current.at(voyage.breaker.position)))
-  ui.canvas((edit frame) => {
-    chart.draw(edit frame, voyage)
-    if voyage.recent_impact() is some(impact) {
-      frame.put_row(1, frame.rows - 1, [bridge.impact_report(impact)])
-    }
-  })
-
+  ui.canvas((edit frame) => chart.draw(edit frame, voyage))
   row(bridge.signal(voyage.convoy, voyage.sea))
   row(bridge.fleet(voyage.convoy))
-  row(bridge.legend())
+  row(bridge.impact_report(voyage) else bridge.legend())
   row(bridge.keys())
 }
 
