@@ -140,3 +140,11 @@ test "the convoy stays in sight on the chart's bottom row while an impact is rep
   expect screen.contains("Only grinding at this speed")
   expect screen.lines()[19].contains("B→~ A→")
 }
+
+test "a ship's marker keeps out of the channel that the others are sailing down" {
+  set_time_limit(120s)
+  var game = Game.new(5, :polar_night), captain = Pilot.new(:racer)
+  game.skip(edit captain, 1_480)
+  screen = game.screen()
+  expect screen.lines().find_where(line => line.contains("↑C 10")) == some(2)
+}
