@@ -22,11 +22,9 @@ table glyphs_for(surface: Surface, can_freeze: Bool) -> Str {
 // One column of one row of the screen.
 data Spot { glyph: Char, style: Style }
 
-// Returns the rows between the instruments.
-fn chart_of(frame: Frame) -> List<List<Spot>> {
-  frame.runs()[2..frame.rows - 4]
-    .map(runs => runs.flat_map(run => run.text.char_list()
-      .map(glyph => Spot { glyph, style: run.style })))
+fn spots_of(frame: Frame) -> List<List<Spot>> {
+  frame.runs().map(runs => runs.flat_map(run => run.text.char_list()
+    .map(glyph => Spot { glyph, style: run.style })))
 }
 
 // Returns the cell at the top left, going by where the icebreaker is drawn.
@@ -43,9 +41,27 @@ fn corner_of(rows: [List<Spot>], breaker: Cell) -> Cell {
 // The ships, the quay and the markers are bold. No ice is.
 fn is_label(spot: Spot) -> Bool { spot.style.bold }
 
+// A ship or the quay is here.
+fn is_occupied(voyage: Voyage, cell: Cell) -> Bool {
+  along_quay = cell.minus(voyage.harbor)
+  cell == voyage.breaker.cell()
+    or voyage.convoy.cells().has(cell)
+    or along_quay.y == 0 and 0 <= along_quay.x < 6
+}
+
+// The spot is in the top or bottom row, or in a label that reaches the cell at either side.
+fn is_at_edge(rows: [List<Spot>], column: Int, y: Int) -> Bool {
+  row = rows[y]
+  last_cell = row.size / 2 * 2 - 2
+  y == 0
+    or y == rows.size - 1
+    or row[..column].all(is_label)
+    or row[min(column, last_cell)..last_cell + 1].all(is_label)
+}
+
 // Expects each cell to show its own surface, in its own colors, and returns the glyphs that it saw.
 fn expect_true_chart(frame: Frame, voyage: Voyage) -> Set<Text> {
-  rows = chart_of(frame)
+  rows = spots_of(frame)[2..frame.rows - 4]  // between the instruments
   corner = corner_of(rows, voyage.breaker.cell())
   var seen = Set<Text>(), dots = 0, labeled = 0
   for y, row in rows {
@@ -57,6 +73,7 @@ fn expect_true_chart(frame: Frame, voyage: Voyage) -> Set<Text> {
       style = look.of_surface(surface).style
       if is_label(spot) {
         labeled += 1
+        expect is_occupied(voyage, cell) or is_at_edge(rows, column, y)
       } else if spot.glyph == '•' {
         dots += 1
         expect column % 2 == 0 and spot.style.background == style.background
@@ -121,6 +138,40 @@ test "wherever she steers, the chart shows the sea and every ship" (which: Passa
     game.app.set_holding(rng.chance(0.3))
     for _ in 0..15 { game.app.tick() }
     _ = expect_true_chart(game.frame(), game.app.voyage)
+  }
+}
+
+test "markers stay at the edge, and hide neither a ship nor each other" (seed: u32) {
+  var rng = random.new(seed), frame = Frame.new((rng.between(80, 83), rng.between(12, 19)))
+  focus = Cell { x: frame.columns / 4, y: frame.rows / 2 }
+  camera = Camera { corner: Cell { x: 0, y: 0 }, focus }
+
+  // A convoy that's strung out across some part of the edge, with the harbor beyond it.
+  way = compass.toward(360.0 * rng.float())
+  var reach = 0.0
+  while camera.shows(frame, Cell.containing(focus.center() + way * reach)) { reach += 1.0 }
+  first = reach + F64(rng.between(-4, 2))
+  cells = List.filled_by(6, i => Cell.containing(focus.center() + way * (first + 1.5 * F64(i))))
+
+  in_sight = cells.filter(cell => camera.shows(frame, cell)) + [focus]
+  var taken = Set.of(in_sight)
+  for cell in in_sight {
+    camera.put(edit frame, cell, Look { glyphs: "##", style: Style {} })
+  }
+
+  beyond = ["A", "B", "C", "D", "E", "Harbor"].last_items(7 - in_sight.size)
+  for i, name in beyond {
+    point_to(edit frame, camera, cells[in_sight.size - 1 + i], name, look.harbor, edit taken)
+  }
+
+  rows = spots_of(frame)
+  expect frame.text().count("##") == in_sight.size
+  for i, name in beyond {
+    expect_marker(rows, name, cells[in_sight.size - 1 + i].minus(focus))
+  }
+
+  for y, row in rows {
+    for column, spot in row { expect not is_label(spot) or is_at_edge(rows, column, y) }
   }
 }
 
