@@ -93,6 +93,7 @@ fn draw_breaker(edit frame: Frame, camera: Camera, breaker: Breaker) {
 }
 
 // Marks the edge of the screen with the direction and distance of something that's beyond it.
+// If its place is taken, it moves along the edge, since further in it would hide the channel.
 fn point_to(
   edit frame: Frame,
   camera: Camera,
@@ -105,16 +106,25 @@ fn point_to(
   glyphs = "{Compass.nearest(offset).arrow}{name} {grid.floor(offset.length())}"
   width = glyphs.char_count().ceil_div(2)
   edge = camera.nearest(frame, cell)
-  x = min(edge.x, camera.corner.x + frame.columns / 2 - width)
-  var y = edge.y
-  inward = if y - camera.corner.y < frame.rows / 2 { 1 } else { -1 }
-  while row_of(x, y, width).any(covered => taken.has(covered)) { y += inward }
-  taken.extend(row_of(x, y, width))
-  camera.put(edit frame, Cell { x, y }, Look { glyphs, style })
+  free = camera.rim(frame, width)
+    .filter(place => not row_of(place, width).any(covered => taken.has(covered)))
+  nearest = free.min_by(place => (place.center() - edge.center()).length())
+    else panic("the edge has room for every marker")
+  taken.extend(row_of(nearest, width))
+  camera.put(edit frame, nearest, Look { glyphs, style })
 }
 
-fn row_of(x: Int, y: Int, width: Size) -> List<Cell> {
-  List.filled_by(width, i => Cell { x: x + i, y })
+// Returns the cells where a label of `width` cells can start, and touch the edge of the screen.
+fn Camera.rim(self, frame: Frame, width: Size) -> List<Cell> {
+  (right, bottom) = (frame.columns / 2 - width, frame.rows - 1)
+  var places = List<Cell>()
+  for x in 0..=right { places.extend([Cell { x, y: 0 }, Cell { x, y: bottom }]) }
+  for y in 1..bottom { places.extend([Cell { x: 0, y }, Cell { x: right, y }]) }
+  places.map(place => @corner.plus(place))
+}
+
+fn row_of(first: Cell, width: Size) -> List<Cell> {
+  List.filled_by(width, x => first.plus(Cell { x, y: 0 }))
 }
 
 test first_shown {
@@ -129,5 +139,5 @@ test "a marker hides neither a ship nor another marker" {
   camera = Camera { corner: Cell { x: 0, y: 0 }, focus: Cell { x: 5, y: 1 } }
   point_to(edit frame, camera, Cell { x: -5, y: 1 }, "A", Style {}, edit taken)
   point_to(edit frame, camera, Cell { x: -7, y: 1 }, "B", Style {}, edit taken)
-  expect frame.text().lines()[..4] == ["", "", "←A 10", "←B 12"]
+  expect frame.text().lines()[..4] == ["←A 10", "", "←B 12", ""]
 }
