@@ -2,6 +2,7 @@
 import ./game { Game }
 import ./grid { Cell }
 import ./pilot { Pilot }
+import ./rescuer
 
 // Returns the number of seconds that follows `words`, if they're on the screen.
 fn seconds_after(screen: Str, words: Str) -> Int? {
@@ -134,4 +135,31 @@ test "the score on the screen grows as each ship docks, on top of the earlier vo
 
     _ = game.play("\r\r")
   }
+}
+
+// Goes astern for three cells, or until something stops her, and then charges.
+fn Game.back_off_and_ram(edit self) {
+  from = @app.voyage.breaker.position
+  _ = @play("ssss", 2)
+  while @app.voyage.breaker.speed() >= 2 and (@app.voyage.breaker.position - from).length() < 3.0 {
+    @app.tick()
+  }
+
+  _ = @play("wwww", 3)
+}
+
+test "a captain who turns back at once, and does as the screen says, saves the ships" {
+  set_time_limit(120s)
+  var game = Game.new(each(29, 30), :polar_night), captain = Pilot.new(:escort)
+  while not game.screen().contains("SOS") { game.skip(edit captain, 10) }
+  while game.screen().contains("SOS") {
+    if game.screen().contains("go astern") and game.app.voyage.breaker.speed() < 2 {
+      game.back_off_and_ram()
+    } else {
+      for order in rescuer.orders(game.app.voyage) { game.app.steer(order) }
+      game.app.tick()
+    }
+  }
+
+  expect not game.screen().contains("crushed")
 }
