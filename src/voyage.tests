@@ -1,4 +1,5 @@
 // These tests play whole voyages.
+import ./bridge
 import ./floe { Floe }
 import ./ice { Surface }
 import ./pilot { Habit, Pilot }
@@ -74,6 +75,9 @@ fn Voyage.answer_alarm(edit self, seconds: Int = 1) {
       for order in rescuer.orders(self) { @steer(order) }
     }
 
+    // The rescuer never backs off, so its rescues are only fair if the player isn't told to.
+    advice = (bridge.impact_report(self) else []).map(run => run.text).join("")
+    expect not advice.contains("astern")
     @tick()
   }
 }
