@@ -6,8 +6,7 @@
 - It doesn't say how long a fair chance at rescue is. Here it's 20 to 40 seconds by the pressure, plus
   an estimate of the trip back through the ice as it lies, grinding through any floes. It also
   outlasts each earlier countdown by the trip from that ship. That suits a captain who turns back at
-  once and keeps going. One who keeps backing off for a run-up in a jam can run out of time, though
-  the message for a floe that stops me advises just that. Should it say to grind during an alarm?
+  once and keeps going. One who keeps backing off for a run-up in a jam can run out of time.
 - Should a countdown grow when floes drift into the way? Today it's fixed when she's beset, so they
   use up its margin, at worst nearly all of it. So nothing guarantees the "long enough" of rule 3,
   though no sea is known on which a prompt captain can't save her.
@@ -34,6 +33,10 @@
 - A freighter that's freed and beset again gets a new countdown.
 - Floes stop against land, ships and each other, leave slush behind them, and stay out of the
   anchorage and the harbor. A piece of fewer than three cells crumbles.
+- When a floe stops me, the screen says to go astern and ram. While a ship is beset, it says to keep
+  grinding instead. Such a report takes the legend's place for two seconds.
+- A ship or harbor that's out of sight has a marker on the chart's edge, with its direction and
+  distance.
 - Running aground only stops the icebreaker. Nothing damages her.
 - Each shift of the wind is two degrees colder, down to -40°, and colder water freezes faster.
 - A voyage ends when every freighter is delivered or crushed. Sailing it again replaces its score.

@@ -52,6 +52,9 @@ fn gauge_mark(knots: Int) -> Run {
 pub fn impact_report(voyage: Voyage) -> List<Run>? {
   text = match try voyage.recent_impact() {
     :split => " CRACK! The floe splits. "
+    // A countdown allows for grinding, but not for backing off again and again in a jam.
+    :too_slow(_) if voyage.convoy.ships.any(ship => ship.activity is :beset(_)) =>
+      " Grinding through. With a ship beset, keep going, and don't back off to ram. "
     :too_slow(knots) =>
       " Only grinding at this speed. To split it, go astern and ram at {knots} knots. "
     :aground => " Aground! Steer away from the shore. "

@@ -152,8 +152,11 @@ test "a captain who turns back at once, and does as the screen says, saves the s
   set_time_limit(120s)
   var game = Game.new(each(29, 30), :polar_night), captain = Pilot.new(:escort)
   while not game.screen().contains("SOS") { game.skip(edit captain, 10) }
+  var was_urged_on = false
   while game.screen().contains("SOS") {
-    if game.screen().contains("go astern") and game.app.voyage.breaker.speed() < 2 {
+    advice = game.screen()
+    if advice.contains("keep going, and don't back off to ram.") { was_urged_on = true }
+    if advice.contains("go astern") and game.app.voyage.breaker.speed() < 2 {
       game.back_off_and_ram()
     } else {
       for order in rescuer.orders(game.app.voyage) { game.app.steer(order) }
@@ -161,5 +164,5 @@ test "a captain who turns back at once, and does as the screen says, saves the s
     }
   }
 
-  expect not game.screen().contains("crushed")
+  expect was_urged_on and not game.screen().contains("crushed")
 }
