@@ -25,6 +25,9 @@ pub type Freighter {
   // Leaks spoil half of her load at most, so she's always worth saving.
   claim @loaded / 2 <= @cargo <= @loaded
 
+  // A step ends before this reaches 15, which only limits its time if it can't start below zero.
+  claim @progress >= 0
+
 pub fn Freighter.new(name: Str, loaded: Tons, cell: Cell) -> Freighter {
   Freighter { name, loaded, cargo: loaded, cell }
 }
