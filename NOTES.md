@@ -10,6 +10,15 @@
 - Should a countdown grow when floes drift into the way? Today it's fixed when she's beset, so they
   use up its margin, at worst nearly all of it. So nothing guarantees the "long enough" of rule 3,
   though no sea is known on which a prompt captain can't save her.
+- Should a freighter that's cut off from me sail alone to a harbor that's more than about 20 cells
+  off, if a route is open? Today she calls for help, so that's an exception to rule 2. It came up in 7
+  of 1,560 trial voyages. If she sailed, she could be beset further from me.
+- Should the chart show which way a floe is drifting? One can shut a channel, or a ship's last open
+  side, with no closing ice first, so its own movement is all the warning that rule 4 gives. On voyage
+  4, floes cause about two in five calls for help, and the fastest go at a freighter's pace.
+- Should a pool be a safe place to hold, as the briefing for voyage 3 suggests? Today floes drift into
+  it and ice closes round a small one, so a ship there can be beset, with the usual countdown. That
+  came up in 42 of those 1,560 voyages. The alternative is to keep floes out, as the harbor does.
 
 ## Rules that must always hold
 1. A freighter only ever moves into water that she can pass through.
