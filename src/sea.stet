@@ -99,8 +99,6 @@ pub fn Sea.freeze(edit self, spell: Spell) {
   }
 
   for y in 0..@height() {
-    invariant is_frozen_up_to(old self, self, 0, y)
-
     for x in 0..@width() {
       // Each cell grows only once, which is why the limit holds for the whole tick.
       invariant is_frozen_up_to(old self, self, x, y)
