@@ -3,6 +3,7 @@ import random
 import ./breaker { Order }
 import ./game { Game }
 import ./ice { Surface }
+import ./lookout { Lookout }
 import ./passage { Passage }
 import ./pilot { Pilot }
 
@@ -198,4 +199,29 @@ test "a ship's marker keeps out of the channel that the others are sailing down"
   game.skip(edit captain, 1_480)
   screen = game.screen()
   expect screen.lines().find_where(line => line.contains("↑C 10")) == some(2)
+}
+
+// Lets a tick pass, and shows the lookout what's then on the screen.
+fn Game.tick_watched(edit self, edit watcher: Lookout) {
+  @app.tick()
+  frame = @frame()
+  rows = spots_of(frame)[2..frame.rows - 4]
+  corner = corner_of(rows, @app.voyage.breaker.cell())
+  watcher.watch(@app.voyage.sea, cell => {
+    Cell { x, y } = cell.minus(corner)
+    (try (try rows.get(y)).get(2 * x + 1)).glyph
+  })
+}
+
+test "a cell shows a mark for the two seconds before a floe covers it" {
+  set_time_limit(120s)
+  (seed, which, seconds) = each((u32(4), Passage.long_sound, 30), (8, :polar_night, 60))
+  var game = Game.new(seed, which), watcher = Lookout.new(game.app.voyage.sea), had_gale = false
+  _ = game.play("ww")
+  for _ in 0..seconds * ticks.per_second {
+    game.tick_watched(edit watcher)
+    if game.app.voyage.weather.now.force is :gale { had_gale = true }
+  }
+
+  expect not watcher.covered.is_empty() and had_gale == (which == :polar_night)
 }
