@@ -207,7 +207,7 @@ fn Game.tick_watched(edit self, edit watcher: Lookout) {
   frame = @frame()
   rows = spots_of(frame)[2..frame.rows - 4]
   corner = corner_of(rows, @app.voyage.breaker.cell())
-  watcher.watch(@app.voyage.sea, cell => {
+  watcher.watch(@app.voyage.sea, @app.voyage.convoy.cells(), cell => {
     Cell { x, y } = cell.minus(corner)
     (try (try rows.get(y)).get(2 * x + 1)).glyph
   })
@@ -224,4 +224,17 @@ test "a cell shows a mark for the two seconds before a floe covers it" {
   }
 
   expect not watcher.covered.is_empty() and had_gale == (which == :polar_night)
+}
+
+test "wherever she steers, no water on the screen closes unannounced" (which: Passage, seed: u32) {
+  set_time_limit(120s)
+  var game = Game.new(seed, which), rng = random.new(seed), captain = Pilot.new(:racer)
+  game.session.resize((rng.between(80, 83), rng.between(18, 25)))
+  var watcher = Lookout.new(game.app.voyage.sea)
+  for tick in 0..300 {
+    for order in captain.orders(game.app.voyage) { game.app.steer(order) }
+    if rng.chance(0.2) { game.app.steer(Order.all[rng.below(4)]) }
+    if tick % 30 == 0 { game.app.set_holding(rng.chance(0.3)) }
+    game.tick_watched(edit watcher)
+  }
 }

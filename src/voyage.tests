@@ -2,6 +2,7 @@
 import ./bridge
 import ./floe { Floe }
 import ./ice { Surface }
+import ./lookout { Lookout }
 import ./pilot { Habit, Pilot }
 import ./rescuer
 import ./weather { Climate, Force }
@@ -202,6 +203,22 @@ test "under any orders, nothing overlaps, and water shows a skin before it close
   }
 
   expect_floes_are_charted(voyage.sea)
+}
+
+// The pilot splits floes and opens water, the convoy stops and starts, and the first shift of the
+// wind is mostly to a gale.
+test "no water anywhere closes without its warning, by frost or by floe" (seed: u32) {
+  set_time_limit(120s)
+  var voyage = Voyage.new(:polar_night, seed), rng = random.new(seed)
+  var captain = Pilot.new(:racer), watcher = Lookout.new(voyage.sea)
+  for tick in 0..350 {
+    captain.command(edit voyage)
+    if tick % 30 == 0 { voyage.set_holding(rng.chance(0.3)) }
+    voyage.tick()
+    watcher.survey(voyage.sea, voyage.convoy.cells() + [voyage.breaker.cell()])
+  }
+
+  expect not watcher.covered.is_empty()
 }
 
 fn breeze_before(force: Force) -> Weather {
