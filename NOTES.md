@@ -13,9 +13,6 @@
 - Should a freighter that's cut off from me sail alone to a harbor that's more than about 20 cells
   off, if a route is open? Today she calls for help, so that's an exception to rule 2. It came up in 7
   of 1,560 trial voyages. If she sailed, she could be beset further from me.
-- Should the chart show which way a floe is drifting? One can shut a channel, or a ship's last open
-  side, with no closing ice first, so its own movement is all the warning that rule 4 gives. On voyage
-  4, floes cause about two in five calls for help, and the fastest go at a freighter's pace.
 - Should a pool be a safe place to hold, as the briefing for voyage 3 suggests? Today floes drift into
   it and ice closes round a small one, so a ship there can be beset, with the usual countdown. That
   came up in 42 of those 1,560 voyages. The alternative is to keep floes out, as the harbor does.
@@ -26,7 +23,8 @@
    signals for help.
 3. No ship is lost without warning. I see a countdown that is long enough to get back to her, and
    opening the water beside her saves her.
-4. Ice behaves the way it looks, and a channel shows that it's closing before it closes.
+4. Ice behaves the way it looks. No water that a freighter could pass ever closes, by frost or by
+   floe, without two seconds' warning on the chart.
 5. The wind only shifts as the forecast said, and when it said.
 6. The ice never leaves my icebreaker stuck for good, and never drifts over a ship.
 7. My score is exactly the cargo that reached the harbor.
@@ -42,10 +40,17 @@
 - A freighter that's freed and beset again gets a new countdown.
 - Floes stop against land, ships and each other, leave slush behind them, and stay out of the
   anchorage and the harbor. A piece of fewer than three cells crumbles.
+- A floe marks the open water that its next move will cover, and waits until each such cell has been
+  marked for two seconds without a break, in any wind and however lately the water was opened. So it
+  crosses open water at a cell in about two seconds at most. Over solid ice it doesn't wait.
+- Nothing else is marked. A mark goes as soon as its floe breaks up, turns away or is stopped, as it
+  is by a ship that sails into the marked water. Its next try gives two seconds' warning again.
+- Marked water is as passable as it was, for the freighters and for me. No course dot is drawn on it.
+- When two floes want the same water, the second waits for the first.
 - When a floe stops me, the screen says to go astern and ram. While a ship is beset, it says to keep
   grinding instead. Such a report takes the legend's place for two seconds.
 - A ship or harbor that's out of sight has a marker on the chart's edge, with its direction and
-  distance.
+  distance. It moves along the edge to keep off marks and closing ice, if there's room.
 - Running aground only stops the icebreaker. Nothing damages her.
 - Each shift of the wind is two degrees colder, down to -40°, and colder water freezes faster.
 - A voyage ends when every freighter is delivered or crushed. Sailing it again replaces its score.

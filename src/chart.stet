@@ -46,7 +46,7 @@ pub fn draw(edit frame: Frame, voyage: Voyage) {
   if camera.shows(frame, voyage.harbor) {
     draw_harbor(edit frame, camera, voyage.harbor)
   } else {
-    point_to(edit frame, camera, voyage.harbor, "Harbor", look.harbor, edit taken)
+    point_to(edit frame, camera, voyage.sea, voyage.harbor, "Harbor", look.harbor, edit taken)
   }
 
   is_lamp_lit = voyage.elapsed % ticks.per_second < ticks.per_second / 2
@@ -57,7 +57,7 @@ pub fn draw(edit frame: Frame, voyage: Voyage) {
       glyphs = "{ship.letter()}{if ship.needs_help() { "!" } else { ship.facing.arrow }}"
       camera.put(edit frame, ship.cell, Look { glyphs, style })
     } else {
-      point_to(edit frame, camera, ship.cell, ship.letter(), style, edit taken)
+      point_to(edit frame, camera, voyage.sea, ship.cell, ship.letter(), style, edit taken)
     }
   }
 
@@ -68,15 +68,22 @@ fn draw_sea(edit frame: Frame, camera: Camera, sea: Sea) {
   for y in 0..frame.rows {
     for x in 0..frame.columns.ceil_div(2) {
       cell = camera.corner.plus(Cell { x, y })
-      camera.put(edit frame, cell, look.of_cell(sea, cell))
+      surface = look.of_cell(sea, cell)
+      camera.put(edit frame, cell, surface)
+      if sea.threat(cell) is some(toward) {
+        mark = look.of_mark(toward, surface)
+        frame.put(2 * x + 1, y, mark.glyphs, mark.style)
+      }
     }
   }
 }
 
-// Dots the course that's been ordered. A dot takes half of its cell, so the ice still shows.
+// Dots the course that's been ordered. A dot takes half of its cell, so the ice still shows. A
+// marked cell has no half to spare.
 fn draw_course(edit frame: Frame, camera: Camera, sea: Sea, breaker: Breaker) {
   for distance in [2.5, 5.0, 7.5] {
     cell = Cell.containing(breaker.position + compass.toward(breaker.course) * distance)
+    if sea.threat(cell) is not none { continue }
     style = Style { ..look.of_cell(sea, cell).style, color: look.course_color }
     camera.put(edit frame, cell, Look { glyphs: "•", style })
   }
@@ -93,10 +100,12 @@ fn draw_breaker(edit frame: Frame, camera: Camera, breaker: Breaker) {
 }
 
 // Marks the edge of the screen with the direction and distance of something that's beyond it.
-// If its place is taken, it moves along the edge, since further in it would hide the channel.
+// If its place is taken, it moves along the edge, since further in it would hide the channel. It
+// also moves off water that's about to close, if there's anywhere else to go.
 fn point_to(
   edit frame: Frame,
   camera: Camera,
+  sea: Sea,
   cell: Cell,
   name: Str,
   style: Style,
@@ -108,10 +117,18 @@ fn point_to(
   edge = camera.nearest(frame, cell)
   free = camera.rim(frame, width)
     .filter(place => not row_of(place, width).any(covered => taken.has(covered)))
-  nearest = free.min_by(place => (place.center() - edge.center()).length())
-    else panic("the edge has room for every marker")
+  nearest = free.min_by(
+    place => (
+      row_of(place, width).any(covered => shows_warning(sea, covered)),
+      (place.center() - edge.center()).length(),
+    )
+  ) else panic("the edge has room for every marker")
   taken.extend(row_of(nearest, width))
   camera.put(edit frame, nearest, Look { glyphs, style })
+}
+
+fn shows_warning(sea: Sea, cell: Cell) -> Bool {
+  sea.surface(cell) is :skin or sea.threat(cell) is not none
 }
 
 // Returns the cells where a label of `width` cells can start, and touch the edge of the screen.
@@ -137,7 +154,8 @@ test first_shown {
 test "a marker hides neither a ship nor another marker" {
   var frame = Frame.new((20, 5)), taken = Set.of([Cell { x: 1, y: 1 }])
   camera = Camera { corner: Cell { x: 0, y: 0 }, focus: Cell { x: 5, y: 1 } }
-  point_to(edit frame, camera, Cell { x: -5, y: 1 }, "A", Style {}, edit taken)
-  point_to(edit frame, camera, Cell { x: -7, y: 1 }, "B", Style {}, edit taken)
+  sea = Sea.new(10, 5, _ => :pool)
+  point_to(edit frame, camera, sea, Cell { x: -5, y: 1 }, "A", Style {}, edit taken)
+  point_to(edit frame, camera, sea, Cell { x: -7, y: 1 }, "B", Style {}, edit taken)
   expect frame.text().lines()[..4] == ["←A 10", "", "←B 12", ""]
 }

@@ -60,7 +60,8 @@ fn is_at_edge(rows: [List<Spot>], column: Int, y: Int) -> Bool {
     or row[min(column, last_cell)..last_cell + 1].all(is_label)
 }
 
-// Expects each cell to show its own surface, in its own colors, and returns the glyphs that it saw.
+// Expects each cell to show its own surface, in its own colors, and any mark beside that. Returns
+// the surfaces' glyphs that it saw.
 fn expect_true_chart(frame: Frame, voyage: Voyage) -> Set<Text> {
   rows = spots_of(frame)[2..frame.rows - 4]  // between the instruments
   corner = corner_of(rows, voyage.breaker.cell())
@@ -72,12 +73,16 @@ fn expect_true_chart(frame: Frame, voyage: Voyage) -> Set<Text> {
       surface = voyage.sea.surface(cell)
       glyphs = glyphs_for(surface, voyage.sea.ground(cell) is :freezing(_))
       style = look.of_surface(surface).style
+      threat = voyage.sea.threat(cell)
       if is_label(spot) {
         labeled += 1
         expect is_occupied(voyage, cell) or is_at_edge(rows, column, y)
       } else if spot.glyph == '•' {
         dots += 1
-        expect column % 2 == 0 and spot.style.background == style.background
+        expect column % 2 == 0 and spot.style.background == style.background and threat is none
+      } else if column % 2 == 1 and threat is some(toward) {
+        expect lookout.step_for(spot.glyph) == some(toward.step)
+        expect spot.style.background == style.background
       } else {
         expect spot == Spot { glyph: glyphs.char_list()[column % 2], style }
         seen.add(glyphs)
@@ -161,8 +166,9 @@ test "markers stay at the edge, and hide neither a ship nor each other" (seed: u
   }
 
   beyond = ["A", "B", "C", "D", "E", "Harbor"].last_items(7 - in_sight.size)
+  sea = Sea.new(42, 19, _ => :pool)
   for i, name in beyond {
-    point_to(edit frame, camera, cells[in_sight.size - 1 + i], name, look.harbor, edit taken)
+    point_to(edit frame, camera, sea, cells[in_sight.size - 1 + i], name, look.harbor, edit taken)
   }
 
   rows = spots_of(frame)
@@ -195,10 +201,10 @@ test "the convoy stays in sight on the chart's bottom row while an impact is rep
 
 test "a ship's marker keeps out of the channel that the others are sailing down" {
   set_time_limit(120s)
-  var game = Game.new(5, :polar_night), captain = Pilot.new(:racer)
-  game.skip(edit captain, 1_480)
+  var game = Game.new(7, :polar_night), captain = Pilot.new(:racer)
+  game.skip(edit captain, 1_060)
   screen = game.screen()
-  expect screen.lines().find_where(line => line.contains("↑C 10")) == some(2)
+  expect screen.lines().find_where(line => line.contains("↖D 13 ↖B 12 ↖A 11 C↘↖E 14")) == some(2)
 }
 
 // Lets a tick pass, and shows the lookout what's then on the screen.

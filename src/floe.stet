@@ -9,6 +9,9 @@ import ./ticks
 // The share of the gap to the speed of wind and current that a floe closes in a tick.
 const responsiveness = 0.03
 
+// The most travel that a floe saves up while it's held back, in cells, so it never bolts afterward.
+const max_lag = 1.5
+
 // A crack is at least two cells wide, so that a freighter can follow along it.
 const crack_half_width = 1.05
 
@@ -21,13 +24,15 @@ const smallest_piece = 3
 pub type FloeSurface = Surface where it is :floe | :old_floe
 
 // `velocity` is in knots, and `travel` is how far it has gone toward its next cell. Its shape turns
-// the wind's push by `veer` degrees, so no two floes drift quite together.
+// the wind's push by `veer` degrees, so no two floes drift quite together. `steps` are those of the
+// move that it's about to make, one for each axis at most.
 pub data Floe {
   cells: List<Cell>,
   surface: FloeSurface,
   veer: F64 = 0.0,
   velocity: Vec = vec(0.0, 0.0),
   travel: Vec = vec(0.0, 0.0),
+  steps: List<Cell> = [],
 }
 
 // Makes a rounded, lopsided floe.
@@ -54,16 +59,26 @@ pub fn Floe.center(self) -> Vec {
   total / F64(@cells.size)
 }
 
+pub fn Floe.cells_at(self, offset: Cell) -> List<Cell> { @cells.map(cell => cell.plus(offset)) }
+
 // Lets the wind and the current push for a tick. The wind moves a small floe faster.
 pub fn Floe.push(edit self, wind_bearing: F64, wind_knots: F64, current: Vec) {
   windage = 0.7 + 1.5 / F64(@cells.size).sqrt()
   wanted = compass.toward(wind_bearing + @veer) * wind_knots * windage + current
   @velocity += (wanted - @velocity) * responsiveness
   @travel += @velocity * ticks.cells_at(1.0)
+  @travel = vec(@travel.x.clamp(-max_lag, max_lag), @travel.y.clamp(-max_lag, max_lag))
+}
+
+// Settles its next move, if it has none in hand, and gives up a step that it has turned away from.
+pub fn Floe.plan(edit self) {
+  if @steps.is_empty() { @steps = @take_steps() }
+  velocity = @velocity
+  @steps.retain(step => velocity.dot(vec(F64(step.x), F64(step.y))) > 0.0)
 }
 
 // Returns the steps that it has traveled far enough to take, one axis at a time.
-pub fn Floe.take_steps(edit self) -> List<Cell> {
+fn Floe.take_steps(edit self) -> List<Cell> {
   var steps = List<Cell>()
   if @travel.x.abs() >= 1.0 {
     steps.push(Cell { x: if @travel.x > 0.0 { 1 } else { -1 }, y: 0 })
@@ -110,7 +125,7 @@ pub fn Floe.pieces_without(self, is_gone: fn(Cell) -> Bool) -> List<Floe> {
       waiting.extend(cell.sides())
     }
 
-    if cells.size >= smallest_piece { pieces.push(Floe { ..self, cells }) }
+    if cells.size >= smallest_piece { pieces.push(Floe { ..self, cells, steps: [] }) }
   }
 
   pieces

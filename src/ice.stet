@@ -1,15 +1,15 @@
 // The kinds of surface that a ship can meet. The chart draws a cell by its Surface, and ships
 // consult nothing else, so two cells that look alike behave alike.
 
-pub table Surface | title: Str | is_solid_ice: Bool {
-  water           | "water"    | false
-  slush           | "slush"    | false
-  skin            | "closing"  | false
-  thin            | "thin"     | true
-  pack            | "pack"     | true
-  floe            | "floe"     | true
-  old_floe        | "old floe" | true
-  land            | "land"     | false
+pub table Surface | title: Str | is_open: Bool | is_solid_ice: Bool {
+  water           | "water"    | true          | false
+  slush           | "slush"    | true          | false
+  skin            | "closing"  | true          | false
+  thin            | "thin"     | false         | true
+  pack            | "pack"     | false         | true
+  floe            | "floe"     | false         | true
+  old_floe        | "old floe" | false         | true
+  land            | "land"     | false         | false
 }
 
 // Of the sheet of ice that forms in place, in tenths of a millimeter.

@@ -1,6 +1,7 @@
 // How each surface looks. Thicker ice is both brighter and denser, so the chart can be read
 // without color too.
 import extra/tui { Color, Run, Style }
+import ./compass { Compass }
 import ./freighter { Freighter }
 import ./grid { Cell }
 import ./ice { Surface }
@@ -20,6 +21,7 @@ const sailing = Style { ..ink(16, 220), bold: true }
 const calling = Style { ..ink(16, 208), bold: true }
 const beset = Style { ..ink(231, 198), bold: true }
 pub const course_color = Color.numbered(196)
+const mark_color = Color.numbered(226)
 
 // A ship that's calling for help flashes her lamp.
 pub fn of_freighter(ship: Freighter, is_lamp_lit: Bool) -> Style {
@@ -59,6 +61,24 @@ pub fn of_cell(sea: Sea, cell: Cell) -> Look {
   } else {
     of_surface(surface)
   }
+}
+
+// The arrows are double, since a single one belongs to a ship.
+table mark_arrow(toward: Compass) -> Str {
+  :north      => "⇑"
+  :north_east => "⇗"
+  :east       => "⇒"
+  :south_east => "⇘"
+  :south      => "⇓"
+  :south_west => "⇙"
+  :west       => "⇐"
+  :north_west => "⇖"
+}
+
+// The mark on water that a floe is about to take. It's only the right half of a cell, so the left
+// still shows the surface.
+pub fn of_mark(toward: Compass, water: Look) -> Look {
+  Look { glyphs: mark_arrow(toward), style: Style { ..water.style, color: mark_color } }
 }
 
 test "no two surfaces look alike, with or without color" {

@@ -62,7 +62,10 @@ pub fn Lookout.watch(edit self, sea: Sea, ships: [Cell], sign_at: fn(Cell) -> Ch
 // Takes in the whole sea, as a chart that was large enough would show it.
 pub fn Lookout.survey(edit self, sea: Sea, ships: [Cell]) {
   @watch(sea, ships, cell => {
-    if ships.has(cell) { '!' } else { look.of_cell(sea, cell).glyphs.char_list()[1] }
+    if ships.has(cell) { return '!' }
+    surface = look.of_cell(sea, cell)
+    shown = if sea.threat(cell) is some(toward) { look.of_mark(toward, surface) } else { surface }
+    shown.glyphs.char_list().last()
   })
 }
 

@@ -68,8 +68,8 @@ fn rehearse(edit app: App, start: Duration, count: Size) -> Duration {
 test "on leaving, it prints the cargo of the first voyage and of the one that's under way" {
   set_time_limit(120s)
   run_as_written()
-  Env.arguments = ["--seed", "1"]
-  var app = App.new(1)
+  Env.arguments = ["--seed", "2"]
+  var app = App.new(2)
   first_ends = rehearse(edit app, 1s, 2)
   Stdin.after(first_ends + 1s, "\r")
   app.proceed()
@@ -77,5 +77,5 @@ test "on leaving, it prints the cargo of the first voyage and of the one that's 
 
   // That's Aurora's 800 and Bergen's 1,000, and then Aurora's again.
   expect main() == 0
-  expect Stdout.out.ends_with("You delivered 2,600 tons. For the same seas, use --seed 1.\n")
+  expect Stdout.out.ends_with("You delivered 2,600 tons. For the same seas, use --seed 2.\n")
 }

@@ -1,4 +1,5 @@
 // The strait: its shores and the ice between them.
+import ./compass { Compass }
 import ./current { Current }
 import ./floe { Floe }
 import ./grid { Cell, Grid, Vec }
@@ -13,7 +14,16 @@ pub type Ground = land | pool | anchorage | harbor | freezing(Thickness)
 // `floe` is the index of the floe that covers this cell.
 data Patch { ground: Ground, thickness: Thickness, floe: Size? = none }
 
-pub type Sea { patches: Grid<Patch>, pub readonly floes: List<Floe> = [] }
+// A warning that a floe is about to cover a cell. `age` is how many ticks it has been shown for.
+data Mark { toward: Compass, age: Int }
+
+const warning_ticks = 2 * ticks.per_second
+
+pub type Sea {
+  patches: Grid<Patch>,
+  pub readonly floes: List<Floe> = [],
+  marks: Map<Cell, Mark> = Map(),
+}
 
 // The sea starts fully frozen.
 pub fn Sea.new(width: Size, height: Size, ground_at: fn(Cell) -> Ground) -> Sea {
@@ -167,34 +177,104 @@ fn Sea.uncover(edit self, index: Size) {
   }
 }
 
-// Moves the floes by one tick. `ships` are the cells that they mustn't run over.
+// Moves the floes by one tick, and marks the open water that they're about to take. `ships` are the
+// cells that they mustn't run over.
 pub fn Sea.drift(edit self, spell: Spell, current: Current, ships: [Cell]) {
   claim spares(old self, self, ships)
   claim is_no_thicker(old self, self)
 
+  // A mark only lasts if its floe renews it.
+  shown = replace(edit @marks, Map())
   for index in 0..@floes.size {
     edit drifting = @floes[index]
     drifting.push(spell.toward.bearing(), spell.force.drift, current.at(drifting.center()))
-    for step in drifting.take_steps() { @shift(index, step, ships) }
+    drifting.plan()
+    if @find_way(index, ships) is some(toward) { @advance(index, toward, shown) }
   }
 }
 
-// Moves a floe by one cell, unless something is in its way.
-fn Sea.shift(edit self, index: Size, step: Cell, ships: [Cell]) {
-  claim spares(old self, self, ships)
-  claim is_no_thicker(old self, self)
+// Drops each of a floe's steps that's blocked, and returns the way that the rest lead, if any.
+fn Sea.find_way(edit self, index: Size, ships: [Cell]) -> Compass? {
+  claim only_jostles(old self, self)
+  claim if result is some(toward) { is_clear_of(ships, @floes[index].cells, toward.step) }
 
-  moved = @floes[index].cells.map(cell => cell.plus(step))
-  for cell in moved {
-    if not @admits_floes(cell) or ships.has(cell) { return }
+  var offset = Cell { x: 0, y: 0 }
+  for step in replace(edit @floes[index].steps, []) {
+    invariant only_jostles(old self, self)
+    invariant offset == (Cell { x: 0, y: 0 }) or is_clear_of(ships, @floes[index].cells, offset)
+
+    if @runs_into_something(index, offset.plus(step), ships) { continue }
+    offset = offset.plus(step)
+    @floes[index].steps.push(step)
+  }
+
+  Compass.all.first_where(point => point.step == offset)
+}
+
+// Says whether a floe is blocked at this offset. If it's by another floe, the two collide.
+fn Sea.runs_into_something(edit self, index: Size, offset: Cell, ships: [Cell]) -> Bool {
+  claim only_jostles(old self, self)
+  claim result or is_clear_of(ships, @floes[index].cells, offset)
+
+  for cell in @floes[index].cells_at(offset) {
+    if not @admits_floes(cell) or ships.has(cell) { return true }
     if @patches.at(cell).floe is some(other) and other != index {
-      return @floes.edit_two(index, other, (a, b) => floe.collide(edit a, edit b))
+      @floes.edit_two(index, other, (a, b) => floe.collide(edit a, edit b))
+      return true
     }
+  }
+
+  false
+}
+
+// Floes may have changed course, but nothing has moved.
+spec fn only_jostles(before: Sea, after: Sea) -> Bool {
+  identical(after, Sea { ..before, floes: after.floes })
+    and after.floes.size == before.floes.size
+    and every i in 0..after.floes.size { after.floes[i].cells == before.floes[i].cells }
+}
+
+spec fn is_clear_of(ships: [Cell], cells: [Cell], offset: Cell) -> Bool {
+  every cell in cells { not ships.has(cell.plus(offset)) }
+}
+
+// Moves a floe by one cell, if all the open water that it would cover has had its warning. Until
+// then, it marks that water. `shown` has the last tick's marks.
+fn Sea.advance(edit self, index: Size, toward: Compass, shown: Map<Cell, Mark>) {
+  claim is_no_thicker(old self, self)
+  claim every cell: Cell {
+    if @has_floe_at(cell) {
+      (old self).has_floe_at(cell) or (old @floes)[index].cells.has(cell.minus(toward.step))
+    }
+  }
+
+  moved = @floes[index].cells_at(toward.step)
+  water = moved.filter(cell => @surface(cell).is_open)
+
+  // A cell can only show one floe's mark, so the second to want it waits.
+  if water.any(
+    cell => @marks.has(cell) or shown.get(cell) is some(mark) and mark.toward != toward
+  ) {
+    return
+  }
+
+  if water.any(cell => age(shown, cell) < warning_ticks) {
+    for cell in water { @marks[cell] = Mark { toward, age: age(shown, cell) + 1 } }
+    return
   }
 
   @uncover(index)
   @floes[index].cells = moved
+  @floes[index].steps = []
   @cover(index)
+}
+
+fn age(marks: Map<Cell, Mark>, cell: Cell) -> Int { marks.get(cell)?.age else 0 }
+
+// Returns the way that a floe is about to drift onto this cell, if it's open water.
+pub fn Sea.threat(self, cell: Cell) -> Compass? {
+  mark = try @marks.get(cell)
+  if @surface(cell).is_open { mark.toward } else { none }
 }
 
 // Splits the floe that covers `cell`, along the line of a ship's run.

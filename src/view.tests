@@ -105,7 +105,7 @@ test "the end of a voyage shows what became of each ship" {
 
 test "the signals tell of a closing channel, then a call for help, then a countdown, then a loss" {
   set_time_limit(120s)
-  var game = Game.new(), heard = List<Str>()
+  var game = Game.new(3), heard = List<Str>()
   _ = game.play("ww", 14)
   _ = game.play("hw")
   while game.app.phase is :sailing {

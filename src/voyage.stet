@@ -81,8 +81,10 @@ pub fn Voyage.tick(edit self) {
 
   @elapsed += 1
   @weather.tick()
-  @sea.freeze(@weather.now)
+
+  // The floes go first, so that they meet the water just as the chart last showed it.
   @sea.drift(@weather.now, @current, @convoy.cells() + [@breaker.cell()])
+  @sea.freeze(@weather.now)
   if @breaker.tick(edit @sea) is some(impact) { @last_impact = (impact, @elapsed) }
   @convoy.tick(@sea, @weather.now.force, @breaker.cell(), @harbor)
 }

@@ -1,5 +1,6 @@
 // These tests play whole voyages.
 import ./bridge
+import ./compass { Compass }
 import ./floe { Floe }
 import ./ice { Surface }
 import ./lookout { Lookout }
@@ -131,46 +132,59 @@ fn sail_with_second_opinion(seed: u32, habit: Habit) -> Voyage {
   voyage
 }
 
-// With seed 13 it keeps backing off from a jam of old floes. With seed 6 it sits against a rock.
+// With seed 21 it keeps backing off from floes. With seed 22 it keeps running aground too.
 test "where the pilot loses ships, a better captain could have saved them in the time shown" {
   set_time_limit(120s)
-  (seed, habit) = each((u32(13), Habit.escort), (13, :racer), (6, :escort))
+  (seed, habit) = each((u32(21), Habit.escort), (21, :racer), (22, :escort))
   expect sail_with_second_opinion(seed, habit).losses() > 0
 }
 
-// At the alarm after 370 seconds, the rescuer has only a second to spare.
-test "there's still time when a gale drives floes into the way after the alarm" {
-  set_time_limit(120s)
-  expect sail_with_second_opinion(851, :racer).has_every_ship_in()
-}
-
-// These are all the alarms at which the rescuer lost a ship, in the survey that README.md gives.
-// Its way changes as the floes move, and it can waste its time between two of them.
-test "where the rescuer loses a ship, it saves her if it takes the helm at another moment" {
-  set_time_limit(120s)
-  (which, seed, habit, alarm, losing, saving) = each(
-    (Passage.gale_reach, u32(116), Habit.racer, 976, 1, 3),
-    (:polar_night, 439, :escort, 924, 1, 3),
-    (:polar_night, 114, :racer, 2_714, 3, 1),
-    (:polar_night, 122, :racer, 2_489, 3, 1),
-    (:polar_night, 190, :racer, 2_367, 3, 1),
-    (:polar_night, 204, :racer, 277, 3, 1),
-    (:polar_night, 257, :racer, 808, 3, 1),
-    (:polar_night, 402, :racer, 2_989, 3, 1),
-    (:polar_night, 842, :racer, 985, 3, 1),
-    (:polar_night, 851, :racer, 2_261, 3, 1),
-  )
-
+// Lets the pilot sail up to the alarm that sounds at this tick.
+fn at_alarm(which: Passage, seed: u32, habit: Habit, tick: Int) -> Voyage {
   var voyage = Voyage.new(which, seed), captain = Pilot.new(habit)
-  while voyage.elapsed < alarm {
+  while voyage.elapsed < tick {
     captain.command(edit voyage)
     voyage.tick()
   }
 
-  var other = copy voyage
-  voyage.answer_alarm(losing)
-  other.answer_alarm(saving)
-  expect voyage.losses() > 0 and other.losses() == 0
+  expect voyage.has_alarm()
+  voyage
+}
+
+// At the alarm after 27 seconds, the rescuer has only six to spare.
+test "there's still time when a gale drives floes into the way after the alarm" {
+  set_time_limit(120s)
+  expect at_alarm(:polar_night, 653, :racer, 275).weather.now.force == :gale
+  expect sail_with_second_opinion(653, :racer).has_every_ship_in()
+}
+
+// With the one above, these are the closest calls in the survey that README.md gives.
+test "a captain who turns back at once saves the ships, even with only seconds to spare" {
+  set_time_limit(120s)
+  (which, seed, habit, alarm) = each(
+    (Passage.gale_reach, u32(97), Habit.racer, 979),
+    (:polar_night, 53, :escort, 985),
+    (:polar_night, 64, :racer, 259),
+    (:polar_night, 387, :racer, 241),
+    (:polar_night, 606, :escort, 1_068),
+    (:polar_night, 768, :racer, 1_259),
+    (:polar_night, 829, :racer, 1_838),
+  )
+
+  var voyage = at_alarm(which, seed, habit, alarm)
+  voyage.answer_alarm()
+  expect voyage.losses() == 0
+}
+
+// These are all the alarms at which the rescuer lost a ship, in that survey. Its way changes as the
+// floes move, and it can waste its time between two of them.
+test "where the rescuer loses a ship, it saves her if it takes the helm sooner" {
+  set_time_limit(120s)
+  (seed, alarm) = each((u32(69), 2_597), (73, 990), (820, 1_021))
+  var late = at_alarm(:polar_night, seed, :racer, alarm), prompt = copy late
+  late.answer_alarm(3)
+  prompt.answer_alarm(1)
+  expect late.losses() > 0 and prompt.losses() == 0
 }
 
 test "a convoy that's deserted is crushed, and scores nothing" {
@@ -214,8 +228,7 @@ test "no water anywhere closes without its warning, by frost or by floe" (seed: 
   for tick in 0..350 {
     captain.command(edit voyage)
     if tick % 30 == 0 { voyage.set_holding(rng.chance(0.3)) }
-    voyage.tick()
-    watcher.survey(voyage.sea, voyage.convoy.cells() + [voyage.breaker.cell()])
+    voyage.tick_watched(edit watcher)
   }
 
   expect not watcher.covered.is_empty()
@@ -257,4 +270,119 @@ test "a forecast does nothing to the ice or the ships until its time is up" {
   one.tick()
   other.tick()
   expect one.sea != other.sea
+}
+
+// Weather that has just shifted to this wind, with next to no frost.
+fn blowing(toward: Compass, force: Force) -> Weather {
+  for seed in 0..1000 {
+    var made = Weather.new(Climate { frost: 0, worst: force }, random.new(seed))
+    if made.forecast.toward != toward or made.forecast.force != force { continue }
+    while made.now.toward != toward { made.tick() }
+    return made
+  }
+
+  panic("some seed gives that wind")
+}
+
+// A voyage with one freighter and no current, whose harbor is out of reach.
+fn staged(take sea: Sea, take wind: Weather, leader: Cell, freighter: Cell) -> Voyage {
+  Voyage {
+    sea,
+    current: Current { top_knots: 0.0, offset: 0.0 },
+    harbor: Cell { x: 99, y: 99 },
+    weather: wind,
+    breaker: Breaker.new(leader),
+    convoy: Convoy.new(freighter.plus(Cell { x: 2, y: 0 }), 1),
+  }
+}
+
+fn Voyage.tick_watched(edit self, edit watcher: Lookout) {
+  @tick()
+  watcher.survey(@sea, @convoy.cells() + [@breaker.cell()])
+}
+
+test "in a gale, the pieces of a split floe mark the crack before they close it" {
+  var sea = Sea.new(60, 40, _ => :freezing(ice.thin_from))
+  sea.add_floe(Floe { cells: grid.cells_within(grid.vec(20.5, 18.5), 4.5), surface: :floe })
+  var voyage = staged(sea, blowing(:south, :gale), Cell { x: 8, y: 20 }, Cell { x: 1, y: 1 })
+  var watcher = Lookout.new(voyage.sea), whole = List<Cell>()
+  for _ in 0..3 { voyage.steer(:faster) }
+  while voyage.recent_impact() is not :split {
+    expect voyage.elapsed < 10 * ticks.per_second
+    whole = voyage.sea.floes[0].cells
+    voyage.tick_watched(edit watcher)
+  }
+
+  crack = whole.filter(cell => voyage.sea.surface(cell) != :floe)
+  expect voyage.sea.floes.size == 2
+  for _ in 0..12 * ticks.per_second { voyage.tick_watched(edit watcher) }
+  expect voyage.breaker.cell().x > 30 and crack.any(cell => watcher.covered.has(cell))
+}
+
+// A channel one cell wide along row 10, which never freezes, with a floe on its north side.
+fn floe_beside_channel() -> Sea {
+  var sea = Sea.new(40, 20, cell => if cell.y == 10 { :pool } else { :freezing(ice.thin_from) })
+  sea.add_floe(Floe { cells: grid.cells_within(grid.vec(10.5, 8.5), 1.5), surface: :floe })
+  sea
+}
+
+test "when a freighter leaves a floe that was pressing on her, her cell is marked before it's taken" {
+  berth = Cell { x: 11, y: 10 }
+  var voyage = staged(floe_beside_channel(), blowing(:south, :gale), Cell { x: 30, y: 10 }, berth)
+  var watcher = Lookout.new(voyage.sea)
+  voyage.set_holding(true)
+  for _ in 0..each(80..95) { voyage.tick_watched(edit watcher) }
+  expect voyage.convoy.cells() == [berth] and watcher.covered.is_empty()
+
+  voyage.set_holding(false)
+  for _ in 0..5 * ticks.per_second { voyage.tick_watched(edit watcher) }
+  expect watcher.covered.has(berth)
+}
+
+// Returns a voyage in which the channel has just been marked, with the freighter holding beside it.
+fn just_marked(leader: Cell) -> Voyage {
+  var voyage = staged(floe_beside_channel(), blowing(:south, :strong), leader, Cell { x: 8, y: 10 })
+  voyage.set_holding(true)
+  while voyage.sea.threat(Cell { x: 9, y: 10 }) is none { voyage.tick() }
+  voyage
+}
+
+test "a freighter sails into marked water at her usual pace, and doesn't call for help" {
+  var voyage = just_marked(Cell { x: 30, y: 10 })
+  voyage.set_holding(false)
+  for tick in 1..=36 {
+    voyage.tick()
+    ship = voyage.convoy.ships[0]
+    expect ship.activity == :under_way and ship.cell == Cell { x: 8 + tick / 6, y: 10 }
+  }
+}
+
+test "the icebreaker sails through marked water just as through any other" {
+  var voyage = just_marked(Cell { x: 7, y: 10 })
+  var unmarked = Voyage { ..voyage, sea: floe_beside_channel(), weather: blowing(:south, :calm) }
+  for _ in 0..3 * ticks.per_second {
+    voyage.steer(:faster)
+    unmarked.steer(:faster)
+    voyage.tick()
+    unmarked.tick()
+    expect voyage.breaker == unmarked.breaker
+  }
+
+  expect voyage.breaker.cell().x > 11
+}
+
+test "a floe that's waiting on a skin doesn't take it in the very tick that it hardens" {
+  var sea = Sea.new(20, 20, cell => if cell.y == 1 { :pool } else { :freezing(ice.thin_from) })
+  ahead = Cell { x: 10, y: 10 }
+  sea.cut(ahead.center(), 0.5)
+  wind = blowing(:south, :gale)
+  for _ in 0..45 { sea.freeze(wind.now) }
+  sea.add_floe(Floe { cells: grid.cells_within(grid.vec(10.5, 8.5), 1.5), surface: :floe })
+  var voyage = staged(sea, wind, Cell { x: 4, y: 1 }, Cell { x: 1, y: 1 }), marked = 0
+  while voyage.sea.surface(ahead).is_open {
+    voyage.tick()
+    if voyage.sea.threat(ahead) is not none { marked += 1 }
+  }
+
+  expect 0 < marked < 20 and voyage.sea.surface(ahead) == :thin
 }
