@@ -71,6 +71,10 @@ pub spec fn Sea.has_floe_at(self, cell: Cell) -> Bool {
   @patches.has(cell) and @patches.at(cell).floe is not none
 }
 
+spec fn Sea.is_open_at(self, cell: Cell) -> Bool {
+  @ground(cell) is not :land and not @has_floe_at(cell) and @sheet(cell) < ice.thin_from
+}
+
 // Ships and floes leave nothing thicker than slush behind them, so only freezing closes a channel.
 pub spec fn is_no_thicker(before: Sea, after: Sea) -> Bool {
   every cell: Cell {
@@ -82,6 +86,30 @@ pub spec fn is_no_thicker(before: Sea, after: Sea) -> Bool {
 // No floe has come over any of the ships.
 pub spec fn spares(before: Sea, after: Sea, ships: [Cell]) -> Bool {
   every ship in ships { before.has_floe_at(ship) or not after.has_floe_at(ship) }
+}
+
+// How many ticks the cell's mark has been shown for, or 0 if it shows none.
+spec fn Sea.marked_ticks(self, cell: Cell) -> Int {
+  if @threat(cell) is none { 0 } else { age(@marks, cell) }
+}
+
+// No floe has come over open water that hadn't been marked for two seconds.
+spec fn warns_first(before: Sea, after: Sea) -> Bool {
+  every cell: Cell {
+    if before.is_open_at(cell) and after.has_floe_at(cell) {
+      before.marked_ticks(cell) >= 2 * ticks.per_second
+    }
+  }
+}
+
+// A mark gains one tick of age at most. It starts again if it was missing or pointed another way,
+// and it's never under a ship, which would hide it.
+pub spec fn ages_truly(before: Sea, after: Sea, ships: [Cell]) -> Bool {
+  every cell, mark in after.marks {
+    not ships.has(cell)
+      and (mark.age <= 1
+        or before.threat(cell) == some(mark.toward) and mark.age == before.marked_ticks(cell) + 1)
+  }
 }
 
 // Breaks up the sheet around `position`.
@@ -182,10 +210,24 @@ fn Sea.uncover(edit self, index: Size) {
 pub fn Sea.drift(edit self, spell: Spell, current: Current, ships: [Cell]) {
   claim spares(old self, self, ships)
   claim is_no_thicker(old self, self)
+  claim warns_first(old self, self)
+  claim ages_truly(old self, self, ships)
 
-  // A mark only lasts if its floe renews it.
-  shown = replace(edit @marks, Map())
+  // A mark only lasts if it was showing, and its floe renews it.
+  var shown = replace(edit @marks, Map())
+  shown.retain((cell, _) => @surface(cell).is_open)
+  prove every cell, mark in shown {
+    (old self).threat(cell) == some(mark.toward) and (old self).marked_ticks(cell) == mark.age
+  }
+
   for index in 0..@floes.size {
+    invariant spares(old self, self, ships) and is_no_thicker(old self, self)
+    invariant every cell: Cell {
+      not (old self).is_open_at(cell) or @is_open_at(cell) or age(shown, cell) >= warning_ticks
+    }
+
+    invariant every cell, mark in @marks { not ships.has(cell) and is_renewed(shown, cell, mark) }
+
     edit drifting = @floes[index]
     drifting.push(spell.toward.bearing(), spell.force.drift, current.at(drifting.center()))
     drifting.plan()
@@ -244,8 +286,17 @@ fn Sea.advance(edit self, index: Size, toward: Compass, shown: Map<Cell, Mark>) 
   claim is_no_thicker(old self, self)
   claim every cell: Cell {
     if @has_floe_at(cell) {
-      (old self).has_floe_at(cell) or (old @floes)[index].cells.has(cell.minus(toward.step))
+      (old self).has_floe_at(cell) or (old @floes)[index].cells_at(toward.step).has(cell)
     }
+  }
+
+  claim every cell: Cell {
+    if (old self).is_open_at(cell) and @has_floe_at(cell) { age(shown, cell) >= warning_ticks }
+  }
+
+  claim every cell, mark in @marks {
+    (old @marks).get(cell) == some(mark)
+      or (old @floes)[index].cells_at(toward.step).has(cell) and is_renewed(shown, cell, mark)
   }
 
   moved = @floes[index].cells_at(toward.step)
@@ -259,7 +310,14 @@ fn Sea.advance(edit self, index: Size, toward: Compass, shown: Map<Cell, Mark>) 
   }
 
   if water.any(cell => age(shown, cell) < warning_ticks) {
-    for cell in water { @marks[cell] = Mark { toward, age: age(shown, cell) + 1 } }
+    for cell in water {
+      invariant every at, mark in @marks {
+        (old @marks).get(at) == some(mark) or moved.has(at) and is_renewed(shown, at, mark)
+      }
+
+      @marks[cell] = Mark { toward, age: age(shown, cell) + 1 }
+    }
+
     return
   }
 
@@ -267,6 +325,14 @@ fn Sea.advance(edit self, index: Size, toward: Compass, shown: Map<Cell, Mark>) 
   @floes[index].cells = moved
   @floes[index].steps = []
   @cover(index)
+}
+
+spec fn is_renewed(shown: Map<Cell, Mark>, cell: Cell, mark: Mark) -> Bool {
+  if shown.get(cell) is some(last) {
+    mark.toward == last.toward and mark.age == last.age + 1
+  } else {
+    mark.age == 1
+  }
 }
 
 fn age(marks: Map<Cell, Mark>, cell: Cell) -> Int { marks.get(cell)?.age else 0 }

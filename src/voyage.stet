@@ -6,7 +6,7 @@ import ./current { Current }
 import ./grid { Cell }
 import ./ice
 import ./passage { Passage }
-import ./sea { Sea }
+import ./sea { Sea, ages_truly }
 import ./strait { Strait }
 import ./ticks
 import ./weather { Weather }
@@ -78,6 +78,10 @@ pub fn Voyage.tick(edit self) {
   }
 
   claim every cell: Cell { closes_slowly(old @sea, @sea, cell) }
+
+  // The floes meet the sea as it was last drawn, and a mark's age counts the ticks that showed it.
+  claim before Sea.drift(sea, _, _, _) { identical(sea, old @sea) }
+  claim ages_truly(old @sea, @sea, (old @convoy).cells() + [(old @breaker).cell()])
 
   @elapsed += 1
   @weather.tick()
