@@ -184,6 +184,13 @@ pub fn legend() -> List<Run> {
   legend_entry(look.pool, "pool") + ice_entries
 }
 
+// The legend fills its row, so it runs on in front of the keys. There an impact's report leaves it
+// in view, just when a split floe is about to close in.
+pub fn mark_legend() -> List<Run> {
+  mark = look.of_mark(:south, look.of_surface(:water))
+  legend_entry(mark, "floe coming") + [Run { text: " │ ", style: faint }]
+}
+
 fn legend_entry(shown: Look, title: Str) -> List<Run> {
   [
     Run { text: " " },

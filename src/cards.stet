@@ -2,6 +2,7 @@
 import extra/term_ui as ui
 import extra/tui { Run, Style }
 import ./app { App }
+import ./compass { Compass }
 import ./freighter { Freighter }
 import ./ice { Surface }
 import ./look
@@ -45,6 +46,14 @@ fn guide() {
       ui.styled_text(swatches + [Run { text: " {meaning}" }])
     }
 
+    marks = [Compass.north, :east, :south, :west].map(toward => {
+      shown = look.of_mark(toward, look.of_surface(:water))
+      Run { text: shown.glyphs, style: shown.style }
+    })
+
+    ui.styled_text(
+      marks + [Run { text: " Still open, but a floe is coming the way the arrow points." }]
+    )
     ui.styled_text([
       Run { text: "@→", style: look.breaker },
       Run { text: "   You. Sail alongside a beset ship before she's crushed." },

@@ -192,6 +192,19 @@ test "the legend and the briefing give each kind of ice its own glyphs" {
   expect screen.contains("▓▓██ Drifting floes")
 }
 
+test "the legend and both cards explain the mark, and fit the smallest screen" {
+  var game = Game.at_briefing(1, each(Passage.all))
+  game.session.resize((80, 18))
+  guide = "⇑⇒⇓⇐ Still open, but a floe is coming the way the arrow points."
+  for (keys, last_line) in [("", "Enter: cast off    q: quit"), ("\rp", "Enter or p: sail on")] {
+    card = game.play(keys)
+    expect [guide, "╭ Icebreaker Convoy", last_line, "─╯"].all(words => card.contains(words))
+  }
+
+  expect game.play("p").lines()[17]
+    == " ⇓ floe coming  │  ←→ steer   ↑↓ engine   h hold   f follow   p pause   q quit"
+}
+
 test "the convoy stays in sight on the chart's bottom row while an impact is reported" {
   var game = Game.new()
   screen = game.play("haaaaww", 8)

@@ -47,7 +47,7 @@ fn draw(app: App) {
   row(bridge.signal(voyage.convoy, voyage.sea))
   row(bridge.fleet(voyage.convoy))
   row(bridge.impact_report(voyage) else bridge.legend())
-  row(bridge.keys())
+  row(bridge.mark_legend() + bridge.keys())
 }
 
 fn take_orders(edit app: App) {
