@@ -119,3 +119,20 @@ test "the signals tell of a closing channel, then a call for help, then a countd
 
   expect heard == ["closing", "cut off", "SOS", "lost"]
 }
+
+// Returns the words on the card, as one line.
+fn card_text(screen: Str) -> Text {
+  lines = screen.lines().map(line => line.split_text("│")).filter(parts => parts.size == 3)
+  lines.map(parts => parts[1].trim()).join(" ")
+}
+
+const truth_about_pools = "A rippled pool never freezes, but ice can close round a ship in a small one, and floes drift into any."
+
+test "voyage 3's briefing warns of the dangers in a pool, and is all in view at 80 by 18" {
+  var game = Game.at_briefing(8, :gale_reach)
+  game.session.resize((80, 18))
+  text = card_text(game.screen())
+  expect not text.contains("until the wind drops") and text.contains(truth_about_pools)
+  expect text.starts_with("Lead 4 freighters") and text.ends_with("Enter: cast off    q: quit")
+  expect text.contains("a floe is coming the way the arrow points")
+}
