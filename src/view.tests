@@ -1,4 +1,5 @@
 import ./game { Game }
+import ./passage { Passage }
 
 const up = "\x1b[A"
 const left = "\x1b[D"
@@ -135,4 +136,11 @@ test "voyage 3's briefing warns of the dangers in a pool, and is all in view at 
   expect not text.contains("until the wind drops") and text.contains(truth_about_pools)
   expect text.starts_with("Lead 4 freighters") and text.ends_with("Enter: cast off    q: quit")
   expect text.contains("a floe is coming the way the arrow points")
+}
+
+test "no card says more for a pool than is true, or leaves out its dangers" {
+  var game = Game.at_briefing(1, each(Passage.all))
+  text = card_text(game.play(each("", "\rp")))
+  expect text.contains("q: quit")
+  expect not text.replace(truth_about_pools, "").lower_ascii().contains("pool")
 }

@@ -386,3 +386,22 @@ test "a floe that's waiting on a skin doesn't take it in the very tick that it h
 
   expect 0 < marked < 20 and voyage.sea.surface(ahead) == :thin
 }
+
+test "a pool never freezes, but ice closes round a ship in a small one, and floes drift into any" {
+  puddle = Cell { x: 5, y: 5 }
+  var sea = Sea.new(40, 30, cell => {
+    if cell == puddle or cell.y >= 15 { :pool } else { :freezing(ice.thin_from) }
+  })
+
+  sea.cut(puddle.center(), 2.0)
+  sea.add_floe(Floe { cells: grid.cells_within(grid.vec(20.5, 12.5), 1.5), surface: :floe })
+  var voyage = staged(sea, blowing(:south, :gale), Cell { x: 35, y: 25 }, puddle)
+  voyage.set_holding(true)
+  while not voyage.has_alarm() {
+    expect voyage.elapsed < 300 * ticks.per_second
+    voyage.tick()
+  }
+
+  expect voyage.sea.surface(puddle) == :water
+  expect voyage.sea.floes[0].cells.any(cell => voyage.sea.ground(cell) is :pool)
+}
