@@ -13,9 +13,6 @@
 - Should a freighter that's cut off from me sail alone to a harbor that's more than about 20 cells
   off, if a route is open? Today she calls for help, so that's an exception to rule 2. It came up in 7
   of 1,560 trial voyages. If she sailed, she could be beset further from me.
-- Should a pool be a safe place to hold, as the briefing for voyage 3 suggests? Today floes drift into
-  it and ice closes round a small one, so a ship there can be beset, with the usual countdown. That
-  came up in 42 of those 1,560 voyages. The alternative is to keep floes out, as the harbor does.
 
 ## Rules that must always hold
 1. A freighter only ever moves into water that she can pass through.
@@ -51,6 +48,8 @@
   grinding instead. Such a report takes the legend's place for two seconds.
 - A ship or harbor that's out of sight has a marker on the chart's edge, with its direction and
   distance. It moves along the edge to keep off marks and closing ice, if there's room.
+- A pool never freezes, but ice can close round a ship in a small one, and floes drift into any. No
+  text in the game or in README.md promises more.
 - Running aground only stops the icebreaker. Nothing damages her.
 - Each shift of the wind is two degrees colder, down to -40°, and colder water freezes faster.
 - A voyage ends when every freighter is delivered or crushed. Sailing it again replaces its score.

@@ -24,7 +24,7 @@ pub table plan(passage: Passage) -> Plan {
   }
   :gale_reach  => Plan {
     title: "Gale Reach",
-    advice: "A gale across the channel shuts it in seconds. Rippled pools never freeze, so the convoy can hold in one until the wind drops.",
+    advice: "A gale across the channel shuts it in seconds. A rippled pool never freezes, but ice can close round a ship in a small one, and floes drift into any.",
     ships: 4,
     layout: Layout { length: 150, floes: 280, old_share: 0.35 },
     climate: Climate { frost: 22, worst: :gale },
