@@ -1,25 +1,18 @@
 # Notes
 
 ## Open questions
-- The spec doesn't say what a freighter should do when the channel is blocked far ahead of her. She
-  stops where she is and signals, and doesn't steam up to the blockage.
-- It doesn't say how long a fair chance at rescue is. Here it's 20 to 40 seconds by the pressure, plus
-  an estimate of the trip back through the ice as it lies, grinding through any floes. It also
-  outlasts each earlier countdown by the trip from that ship. That suits a captain who turns back at
-  once and keeps going. One who keeps backing off for a run-up in a jam can run out of time.
-- Should a countdown grow when floes drift into the way? Today it's fixed when she's beset, so they
-  use up its margin, at worst nearly all of it. So nothing guarantees the "long enough" of rule 3,
-  though no sea is known on which a prompt captain can't save her.
-- Should a freighter that's cut off from me sail alone to a harbor that's more than about 20 cells
-  off, if a route is open? Today she calls for help, so that's an exception to rule 2. It came up in 7
-  of 1,560 trial voyages. If she sailed, she could be beset further from me.
+- Should a freighter's own cell show that it's closing? She hides it, and the frost goes on under
+  her, so it can harden there, or just after she leaves, with less than rule 4's two seconds on the
+  chart. Today the signal row says that she's in a closing channel, unless it has a call for help to
+  show. The chart could draw `A:` for her, at the cost of her heading. Floes have no such exception.
 
 ## Rules that must always hold
 1. A freighter only ever moves into water that she can pass through.
 2. A freighter with a route open follows it, unless I told her to hold. With none, she waits and
-   signals for help.
-3. No ship is lost without warning. I see a countdown that is long enough to get back to her, and
-   opening the water beside her saves her.
+   signals for help. A route is one to the icebreaker, or one of about 20 cells or less to the harbor.
+   A ship with only a longer way to the harbor waits and calls.
+3. No ship is lost without warning. I see a countdown that is long enough to get back to her if I
+   turn back at once, and opening the water beside her saves her.
 4. Ice behaves the way it looks. No water that a freighter could pass ever closes, by frost or by
    floe, without two seconds' warning on the chart.
 5. The wind only shifts as the forecast said, and when it said.
@@ -31,8 +24,13 @@
   freighter. The icebreaker can pass through a freighter's cell, so that she's never shut out of a
   narrow channel.
 - A freighter leaves the icebreaker for the harbor once an open route of about 20 cells leads there.
+- A freighter with no route stops where she is, however far off the blockage is.
 - Hold and follow apply to the whole convoy. A ship that's holding still calls for help, and can be
   beset.
+- A countdown is 20 to 40 seconds by the pressure, plus an estimate of the trip back through the ice
+  as it lies, grinding through any floes. It also outlasts each earlier countdown by the trip from
+  that ship. It's fixed when it starts, so that I can trust the number, even if floes then drift into
+  the way. README.md gives that limit.
 - After 10 seconds beset, a ship loses a fiftieth of her load each second, down to half of it.
 - A freighter that's freed and beset again gets a new countdown.
 - Floes stop against land, ships and each other, leave slush behind them, and stay out of the
