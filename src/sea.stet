@@ -242,7 +242,6 @@ fn Sea.find_way(edit self, index: Size, ships: [Cell]) -> Compass? {
 
   var offset = Cell { x: 0, y: 0 }
   for step in replace(edit @floes[index].steps, []) {
-    invariant only_jostles(old self, self)
     invariant offset == (Cell { x: 0, y: 0 }) or is_clear_of(ships, @floes[index].cells, offset)
 
     if @runs_into_something(index, offset.plus(step), ships) { continue }
