@@ -1,23 +1,28 @@
 # Notes
 
 ## Open questions
-- Should a freighter's own cell show that it's closing? She hides it, and the frost goes on under
-  her, so it can harden there, or just after she leaves, with less than rule 4's two seconds on the
-  chart. Today the signal row says that she's in a closing channel, unless it has a call for help to
-  show. The chart could draw `A:` for her, at the cost of her heading. Floes have no such exception.
+- How far should a ship go to get round another? Today one that's following me goes any distance.
+  One that's making for the harbor stays within about 20 cells of it, since by rule 2 she'd have no
+  route further out. My tow stays within six cells of me, so that she doesn't part her own line. If
+  the only way round is wider than that, they wait.
 
 ## Rules that must always hold
 1. A freighter only ever moves into water that she can pass through.
 2. A freighter with a route open follows it, unless I told her to hold. With none, she waits and
    signals for help. A route is one to the icebreaker, or one of about 20 cells or less to the harbor.
-   A ship with only a longer way to the harbor waits and calls.
+   A ship with only a longer way to the harbor waits and calls. Other ships never close a route.
 3. No ship is lost without warning. I see a countdown that is long enough to get back to her if I
    turn back at once, and opening the water beside her saves her.
 4. Ice behaves the way it looks. No water that a freighter could pass ever closes, by frost or by
-   floe, without two seconds' warning on the chart.
+   floe, without two seconds' warning on the chart. A freighter on closing ice is drawn as `A:`. A
+   call for help's `!` comes first.
 5. The wind only shifts as the forecast said, and when it said.
 6. The ice never leaves my icebreaker stuck for good, and never drifts over a ship.
 7. My score is exactly the cargo that reached the harbor.
+8. Each ship obeys the order that the screen shows for her, and an order to one never changes
+   another's.
+9. A tow never drags a ship through ice that stops freighters, or onto another freighter.
+10. A line never parts without three seconds' warning.
 
 ## Other rules
 - A freighter stops two cells short of the icebreaker, and never shares a cell with another
@@ -25,8 +30,26 @@
   narrow channel.
 - A freighter leaves the icebreaker for the harbor once an open route of about 20 cells leads there.
 - A freighter with no route stops where she is, however far off the blockage is.
-- Hold and follow apply to the whole convoy. A ship that's holding still calls for help, and can be
-  beset.
+- Each ship has her own order: follow, hold or tow. All start a voyage on follow, with none chosen. A
+  ship that's holding or in tow still calls for help, and can be beset.
+- Any of the five ships can be chosen, but an order to one that isn't at sea is refused. A refused
+  order ends the choice too, and changes no order. Steering and pausing keep the choice.
+- A ship goes round one that's holding, if there's water for it. Otherwise she sails up to her and
+  waits without calling, and the screen names the ship in the way. My tow goes round any ship.
+- The steps to a ship that I want to tow are the fewest that a freighter could take, whatever ships
+  lie between. A diagonal, or a step into closing ice, is one. With no choice, `t` asks only the
+  nearest ship, and on a tie the first by letter.
+- A refused tow gives the first of these reasons: she isn't at sea, I'm towing another, she has a
+  route to the harbor, she's too far off, or I'm too fast, ahead or astern.
+- My tow takes a step in 0.3 seconds, in any water that she can pass. I gather speed as usual, up to
+  10 knots, and the line never holds me back.
+- The line's six cells are measured from the middle of her cell to the middle of mine. Any break in
+  the strain gives the next one its whole three seconds.
+- However a tow ends, she follows, unless I ended it with `h`.
+- A refusal, or a parted line, is reported for two seconds of sailing. Reports take the legend's row,
+  and then the keys'. With more than two, the line comes first, then a refusal, a ship in the way and
+  an impact.
+- Once no ship is at sea, the top row goes by the orders that they all had last, and doesn't say TOW.
 - A countdown is 20 to 40 seconds by the pressure, plus an estimate of the trip back through the ice
   as it lies, grinding through any floes. It also outlasts each earlier countdown by the trip from
   that ship. It's fixed when it starts, so that I can trust the number, even if floes then drift into
