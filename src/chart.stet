@@ -2,6 +2,7 @@
 import extra/tui { Frame, Style }
 import ./breaker { Breaker }
 import ./compass { Compass }
+import ./freighter { Freighter }
 import ./grid { Cell }
 import ./look { Look }
 import ./sea { Sea }
@@ -54,7 +55,7 @@ pub fn draw(edit frame: Frame, voyage: Voyage) {
     if not ship.is_at_sea() { continue }
     style = look.of_freighter(ship, is_lamp_lit)
     if camera.shows(frame, ship.cell) {
-      glyphs = "{ship.letter()}{if ship.needs_help() { "!" } else { ship.facing.arrow }}"
+      glyphs = "{ship.letter()}{sign_of(ship, voyage.sea)}"
       camera.put(edit frame, ship.cell, Look { glyphs, style })
     } else {
       point_to(edit frame, camera, voyage.sea, ship.cell, ship.letter(), style, edit taken)
@@ -62,6 +63,12 @@ pub fn draw(edit frame: Frame, voyage: Voyage) {
   }
 
   draw_breaker(edit frame, camera, voyage.breaker)
+}
+
+// What's drawn beside a freighter's letter. She fills her cell, so she shows its warning herself.
+fn sign_of(ship: Freighter, sea: Sea) -> Text {
+  if ship.needs_help() { return "!" }
+  if sea.surface(ship.cell) is :skin { ":" } else { ship.facing.arrow }
 }
 
 fn draw_sea(edit frame: Frame, camera: Camera, sea: Sea) {

@@ -103,6 +103,8 @@ fn expect_ships_in_place(rows: [List<Spot>], corner: Cell, voyage: Voyage) {
     Cell { x, y } = ship.cell.minus(corner)
     if rows.get(y) is some(row) and row.slice(2 * x, 2 * x + 2) is some([letter, sign]) {
       expect ship.name.starts_with("{letter.glyph}") and (sign.glyph == '!') == ship.needs_help()
+      expect (sign.glyph == ':')
+        == (voyage.sea.surface(ship.cell) is :skin and not ship.needs_help())
     } else {
       expect_marker(rows, ship.letter(), ship.cell.minus(voyage.breaker.cell()))
     }

@@ -43,10 +43,11 @@ pub fn Lookout.watch(edit self, sea: Sea, ships: [Cell], sign_at: fn(Cell) -> Ch
       surface = sea.surface(cell)
       if is_open(@before.surface(cell)) { @expect_warning(cell, surface) }
 
-      // A ship hides the frost that's under her.
+      // Only a call for help hides the frost that's under a ship.
       sign = sign_at(cell)
       step = step_for(sign else ' ')
-      shows_skin = sign is none or sign == some(':') or step is not none or ships.has(cell)
+      is_calling = ships.has(cell) and sign == some('!')
+      shows_skin = sign is none or sign == some(':') or step is not none or is_calling
       @seen.at(cell).note(sign, surface is :skin and shows_skin)
 
       // Only open water is marked, and only in front of a floe.

@@ -1,5 +1,7 @@
 // These tests play whole voyages.
+import extra/tui { Frame }
 import ./bridge
+import ./chart
 import ./compass { Compass }
 import ./floe { Floe }
 import ./ice { Surface }
@@ -404,4 +406,31 @@ test "a pool never freezes, but ice closes round a ship in a small one, and floe
 
   expect voyage.sea.surface(puddle) == :water
   expect voyage.sea.floes[0].cells.any(cell => voyage.sea.ground(cell) is :pool)
+}
+
+fn Voyage.chart_text(self) -> Text {
+  var frame = Frame.new((80, 12))
+  chart.draw(edit frame, self)
+  frame.text()
+}
+
+// Her cell was opened last, so the channel shuts ahead of her while she's still on a skin.
+test "a freighter on closing ice is drawn as A:, until she calls for help" {
+  berth = Cell { x: 1, y: 0 }
+  var sea = Sea.new(20, 1, _ => :freezing(ice.thin_from))
+  for x in 0..20 { sea.cut(Cell { x, y: 0 }.center(), 0.5) }
+  wind = breeze_before(:gale)
+  for _ in 0..3 * ticks.per_second { sea.freeze(wind.now) }
+  sea.cut(berth.center(), 0.5)
+  var voyage = staged(sea, wind, Cell { x: 10, y: 0 }, berth)
+  var seen = List<(Surface, Text)>()
+  voyage.set_holding(true)
+  for _ in 0..40 * ticks.per_second {
+    voyage.tick()
+    shown = voyage.chart_text()
+    drawn = ["A→", "A:", "A!"].first_where(glyphs => shown.contains(glyphs)) else "nothing"
+    seen.push_unique((voyage.sea.surface(berth), drawn))
+  }
+
+  expect seen == [(:water, "A→"), (:slush, "A→"), (:skin, "A:"), (:skin, "A!"), (:thin, "A!")]
 }
