@@ -1,17 +1,21 @@
 // A season of voyages, and whether the clock is running. It knows nothing about the screen.
 import ./breaker { Order }
+import ./convoy { ShipIndex }
+import ./freighter { ShipOrder }
 import ./passage { Passage }
 import ./voyage { Voyage }
 
 pub type Phase = briefing | sailing | paused | finished
 
-// `banked` is the cargo that the season's earlier voyages delivered.
+// `banked` is the cargo that the season's earlier voyages delivered. `chosen` is the ship that
+// the next order will go to.
 pub type App {
   pub readonly seed: u32,
   pub readonly passage: Passage,
   pub readonly voyage: Voyage,
   pub readonly banked: Int = 0,
   pub readonly phase: Phase = :briefing,
+  pub readonly chosen: ShipIndex? = none,
 }
 
 pub fn App.new(seed: u32, first: Passage = :first_ice) -> App {
@@ -38,7 +42,10 @@ pub fn App.tick(edit self) {
 
 pub fn App.steer(edit self, order: Order) { @voyage.steer(order) }
 
-pub fn App.set_holding(edit self, is_holding: Bool) { @voyage.set_holding(is_holding) }
+pub fn App.choose(edit self, ship: ShipIndex?) { @chosen = ship }
+
+// This ends the choice, even if the order is refused.
+pub fn App.give_order(edit self, order: ShipOrder) { @voyage.give_order(order, @chosen.take()) }
 
 pub fn App.pause(edit self) {
   if @phase == :sailing { @phase = :paused }

@@ -2,8 +2,8 @@
 import extra/tui { Color, Run, Style }
 import ./breaker { Breaker, Engine }
 import ./compass { Compass }
-import ./convoy { Convoy }
-import ./freighter { Freighter }
+import ./convoy { Convoy, ShipIndex, name_of }
+import ./freighter { Freighter, ShipOrder }
 import ./grid { Vec }
 import ./ice { Surface }
 import ./look { Look }
@@ -48,6 +48,25 @@ fn gauge_mark(knots: Int) -> Run {
   Run { text: "■", style: Style { color: :green } }
 }
 
+// The last two rows. The most urgent report takes the legend's place, and the next takes the keys',
+// so that none hides a countdown.
+pub fn footer(voyage: Voyage) -> List<List<Run>> {
+  reports = [refusal_report(voyage), impact_report(voyage)].filter_map(report => report)
+  [reports.get(0) else legend(), reports.get(1) else (mark_legend() + keys())]
+}
+
+fn refusal_report(voyage: Voyage) -> List<Run>? {
+  reason = match try voyage.recent_refusal() {
+    :not_at_sea(ship) => "{name_of(ship)} isn't at sea"
+  }
+
+  banner(" Refused: {reason}. ", caution)
+}
+
+fn banner(text: Str, style: Style = Style {}) -> List<Run> {
+  [Run { text: " " }, Run { text, style: Style { ..style, reverse: true } }]
+}
+
 // Returns none if she hasn't hit anything lately.
 pub fn impact_report(voyage: Voyage) -> List<Run>? {
   text = match try voyage.recent_impact() {
@@ -60,7 +79,7 @@ pub fn impact_report(voyage: Voyage) -> List<Run>? {
     :aground => " Aground! Steer away from the shore. "
   }
 
-  [Run { text: " " }, Run { text, style: Style { reverse: true } }]
+  banner(text)
 }
 
 // `current` is the one where the icebreaker is.
@@ -89,11 +108,23 @@ fn describe(spell: Spell) -> Text {
   "{arrows}{spell.force.name} -{spell.frost}°"
 }
 
-pub fn order(convoy: Convoy) -> List<Run> {
-  shown = if convoy.is_holding {
+// Names the chosen ship, or else sums up the convoy's orders.
+pub fn order(convoy: Convoy, chosen: ShipIndex?) -> List<Run> {
+  if chosen is some(ship) {
+    return [
+      Run { text: "  Chosen ", style: faint },
+      Run { text: name_of(ship).pad_end(6), style: Style { ..strong, reverse: true } },
+    ]
+  }
+
+  is_over = convoy.cells().is_empty()
+  orders = convoy.ships.filter(ship => ship.is_at_sea() or is_over).map(ship => ship.order)
+  shown = if not orders.has(:hold) {
+    Run { text: "FOLLOW", style: strong }
+  } else if not orders.has(:follow) {
     Run { text: " HOLD ", style: Style { ..caution, reverse: true } }
   } else {
-    Run { text: "FOLLOW", style: strong }
+    Run { text: "MIXED ", style: caution }
   }
 
   [Run { text: "  Convoy ", style: faint }, shown]
@@ -153,7 +184,9 @@ fn subject(ships: [Freighter]) -> Text {
   }
 }
 
-// Each ship has 16 columns.
+// Each ship has 16 columns, of which her letter and the spaces round it take three.
+const status_columns = 13
+
 pub fn fleet(convoy: Convoy) -> List<Run> {
   convoy.ships.flat_map(ship => [
     Run { text: " " },
@@ -165,14 +198,23 @@ pub fn fleet(convoy: Convoy) -> List<Run> {
 fn status(ship: Freighter) -> Run {
   (text, style) = match ship.activity {
     :under_way => ("{ship.cargo} t", Style {})
-    :waiting => ("{ship.cargo} t waits", faint)
+    :waiting if ship.order is :hold => ("{ship.cargo} t", faint)
+    :waiting => ("waits", faint)
     :calling => ("HELP!", caution)
     :beset(countdown) => ("BESET {countdown.seconds()}s", danger)
     :delivered => ("{ship.cargo} t in", Style { color: :green })
     :crushed => ("crushed", faint)
   }
 
-  Run { text: " {text}".pad_end(14), style }
+  entry = if ship.is_at_sea() { with_order(text, ship.order) } else { text }
+  Run { text: " {entry.pad_end(status_columns)}", style }
+}
+
+// The order is shortened to make room for a countdown.
+fn with_order(state: Str, given: ShipOrder) -> Text {
+  title =
+    [given.title, given.short_title].first_where(word => state.size + word.size < status_columns)
+  "{state} {title else given.title.first_bytes(1)}"
 }
 
 pub fn legend() -> List<Run> {

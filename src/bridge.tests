@@ -27,6 +27,7 @@ test "a ship's BESET time is the time that she has, and the SOS gives the shorte
       sos = seconds_after(screen, "beset! Break the ice alongside within ")
       expect beset.map(time => time is not none) == ships.map(ship => ship.activity is :beset(_))
       expect sos == beset.filter_map(time => time).min()
+      expect game.orders() == List.filled(game.app.voyage.convoy.cells().size, ShipOrder.follow)
       readings.push(Reading { tick: game.app.voyage.elapsed, beset, sos })
     }
 
@@ -165,4 +166,12 @@ test "a captain who turns back at once, and does as the screen says, saves the s
   }
 
   expect was_urged_on and not game.screen().contains("crushed")
+}
+
+test with_order {
+  "2000 t", :follow    => "2000 t FOLLOW"
+  "HELP!", :hold       => "HELP! HOLD"
+  "BESET 25s", :follow => "BESET 25s FOL"
+  "BESET 25s", :hold   => "BESET 25s HLD"
+  "BESET 125s", :hold  => "BESET 125s H"
 }

@@ -143,7 +143,7 @@ test "wherever she steers, the chart shows the sea and every ship" (which: Passa
   for _ in 0..15 {
     turn = if rng.chance(0.5) { Order.port } else { :starboard }
     for _ in 0..rng.below(5) { game.app.steer(turn) }
-    game.app.set_holding(rng.chance(0.3))
+    game.app.give_order(if rng.chance(0.3) { :hold } else { :follow })
     for _ in 0..15 { game.app.tick() }
     _ = expect_true_chart(game.frame(), game.app.voyage)
   }
@@ -255,7 +255,10 @@ test "wherever she steers, no water on the screen closes unannounced" (which: Pa
   for tick in 0..300 {
     for order in captain.orders(game.app.voyage) { game.app.steer(order) }
     if rng.chance(0.2) { game.app.steer(Order.all[rng.below(4)]) }
-    if tick % 30 == 0 { game.app.set_holding(rng.chance(0.3)) }
+    if tick % 30 == 0 {
+      game.app.give_order(if rng.chance(0.3) { :hold } else { :follow })
+    }
+
     game.tick_watched(edit watcher)
   }
 }

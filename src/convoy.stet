@@ -1,7 +1,7 @@
 // The line of freighters, which follows the icebreaker.
-part convoy_rules
+part convoy_orders, convoy_rules
 
-import ./freighter { Freighter, Tons }
+import ./freighter { Freighter, ShipOrder, Tons }
 import ./grid { Cell }
 import ./peril { Countdown }
 import ./route { Routes }
@@ -20,13 +20,18 @@ const fleet: [(Str, Tons); 5] = [
 
 pub type ShipCount = Int where 1 <= it <= 5
 
+// A ship's place in the fleet. A voyage may sail without her.
+pub type ShipIndex = Int where 0 <= it < 5
+
+pub fn name_of(ship: ShipIndex) -> Str { fleet[ship].0 }
+
 // The first ship keeps this far behind the icebreaker, in ticks of sailing.
 const station_ticks = 2 * route.open_water_ticks
 
 // A ship leaves the icebreaker and makes for the harbor once a route this short is open.
 const homing_ticks = 20 * route.open_water_ticks
 
-pub type Convoy { pub readonly ships: List<Freighter>, pub is_holding: Bool = false }
+pub type Convoy { pub readonly ships: List<Freighter> }
 
 // The ships start in a line astern of the icebreaker.
 pub fn Convoy.new(leader: Cell, count: ShipCount) -> Convoy {
@@ -52,7 +57,8 @@ pub fn Convoy.cells(self) -> List<Cell> {
 
 pub fn Convoy.tick(edit self, sea: Sea, wind: Force, leader: Cell, harbor: Cell) {
   claim @ships.size == old @ships.size
-  claim every i in 0..@ships.size { moves_fairly(sea, (old @ships)[i], @ships[i], @is_holding) }
+  claim every i in 0..@ships.size { @ships[i].order == (old @ships)[i].order }
+  claim every i in 0..@ships.size { moves_fairly(sea, (old @ships)[i], @ships[i]) }
   claim every i in 0..@ships.size { is_warned_fairly(sea, leader, (old @ships)[i], @ships[i]) }
   claim every i in 0..@ships.size { is_counted_fairly(harbor, (old @ships)[i], @ships[i]) }
   claim every i in 0..@ships.size {
@@ -74,10 +80,10 @@ pub fn Convoy.tick(edit self, sea: Sea, wind: Force, leader: Cell, harbor: Cell)
   to_leader = Routes.to(sea, leader)
   to_harbor = Routes.to(sea, harbor, homing_ticks)
   for i in 0..@ships.size {
-    invariant @is_holding == old @is_holding and @ships.size == old @ships.size
+    invariant @ships.size == old @ships.size
     invariant every j in i..@ships.size { @ships[j] == (old @ships)[j] }
     invariant every j in 0..i {
-      is_fair_turn(sea, leader, harbor, (old @ships)[j], @ships[j], @is_holding)
+      is_fair_turn(sea, leader, harbor, (old @ships)[j], @ships[j])
     }
 
     invariant every j in 0..i {
@@ -103,8 +109,8 @@ fn Convoy.take_turn(
   proved require to_leader.lead_to(sea, leader),
     to_leader.are_complete(sea, leader),
     to_harbor.lead_to(sea, harbor)
-  claim @is_holding == old @is_holding and @ships == (old @ships).with_item_at(i, @ships[i])
-  claim is_fair_turn(sea, leader, harbor, (old @ships)[i], @ships[i], @is_holding)
+  claim @ships == (old @ships).with_item_at(i, @ships[i])
+  claim is_fair_turn(sea, leader, harbor, (old @ships)[i], @ships[i])
   claim keeps_going(sea, to_leader, to_harbor, leader, old self, @ships, i)
 
   if not @ships[i].is_at_sea() { return }
@@ -129,7 +135,7 @@ fn Convoy.take_turn(
 
   // A ship only waits for one that's nearer to the goal, so no two can wait for each other.
   is_behind_another = way is :open(step, _) and @cells().has(step.to)
-  @ships[i].sail(way, @is_holding or is_on_station or is_behind_another)
+  @ships[i].sail(way, @ships[i].order is :hold or is_on_station or is_behind_another)
 }
 
 // Works out how long a ship that's beset at `cell` can last.

@@ -13,6 +13,13 @@ fn Scene.run(edit self, seconds: Int) {
   for _ in 0..seconds * ticks.per_second { @convoy.tick(@sea, :gale, @leader, @harbor) }
 }
 
+// Gives an order that has to be accepted.
+fn Scene.order(edit self, order: ShipOrder, chosen: ShipIndex? = none) {
+  expect @convoy.give_order(order, chosen) is none
+}
+
+fn Scene.orders(self) -> List<ShipOrder> { @convoy.ships.map(ship => ship.order) }
+
 fn Scene.columns(self) -> List<Int> { @convoy.ships.map(ship => ship.cell.x) }
 
 test "ships follow the icebreaker, and close up behind her" {
@@ -25,10 +32,10 @@ test "ships follow the icebreaker, and close up behind her" {
 
 test "ships hold when they're told to, and then follow again" {
   var scene = Scene.new(["B.A.........@"])
-  scene.convoy.is_holding = true
+  scene.order(:hold)
   scene.run(5)
   expect scene.columns() == [2, 0]
-  scene.convoy.is_holding = false
+  scene.order(:follow)
   scene.run(10)
   expect scene.columns() == [10, 9]
 }
@@ -71,7 +78,7 @@ test "opening any side of a beset ship saves her, even at the last moment" {
 
 test "a ship that's holding gets the same warning" {
   var scene = Scene.new(frozen_in)
-  scene.convoy.is_holding = true
+  scene.order(:hold)
   scene.run(1)
   expect scene.convoy.ships[0].countdown()?.seconds() == some(25)
 }
@@ -108,4 +115,21 @@ test "with ships beset on both sides, there's time to free one and then the othe
   var scene = Scene.new(["A#########@#########B"])
   scene.run(1)
   expect scene.convoy.ships.map(ship => ship.countdown()?.seconds()) == [some(25), some(37)]
+}
+
+test "one ship holds while the other follows" {
+  var scene = Scene.new(["B.A.........@"])
+  scene.order(:hold, 1)
+  scene.run(10)
+  expect scene.columns() == [10, 0] and scene.orders() == [:follow, :hold]
+}
+
+test "an order to a ship that's delivered, crushed or not on the voyage is refused" {
+  var scene = Scene.new(["B#A.@"])
+  scene.harbor = scene.leader
+  scene.run(60)
+  expect scene.convoy.ships.map(ship => ship.activity) == [:delivered, :crushed]
+  (before, ship) = (copy scene.convoy, each(0..5))
+  expect scene.convoy.give_order(each(ShipOrder.all), ship) == some(:not_at_sea(ship))
+  expect scene.convoy == before
 }

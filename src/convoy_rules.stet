@@ -2,8 +2,9 @@
 part of convoy
 
 // A ship stays where she is, or takes one step through water that she can pass.
-spec fn moves_fairly(sea: Sea, before: Freighter, after: Freighter, is_holding: Bool) -> Bool {
-  after.cell == before.cell or not is_holding and route.is_clear_step(sea, before.cell, after.cell)
+spec fn moves_fairly(sea: Sea, before: Freighter, after: Freighter) -> Bool {
+  after.cell == before.cell
+    or before.order != :hold and route.is_clear_step(sea, before.cell, after.cell)
 }
 
 // A countdown starts with at least 20 seconds more than the icebreaker's trip back, and loses one
@@ -65,7 +66,7 @@ spec fn keeps_going(
   way = if way_home is :closed { to_leader.way(sea, was.cell) } else { way_home }
   if way is :closed { return now.activity is :calling | :beset(_) | :crushed }
   :open(step, _) = way else return was.cell == leader
-  before.is_holding
+  was.order == :hold
     or way_home is :closed and route.distance(was.cell, leader) <= 2
     or is_taken(after[..i] + before.ships[i + 1..], step.to)
     or now.activity is :under_way and advances(was, now, step.to)
@@ -94,10 +95,10 @@ spec fn is_fair_turn(
   harbor: Cell,
   before: Freighter,
   after: Freighter,
-  is_holding: Bool,
 ) -> Bool {
   opaque
-  moves_fairly(sea, before, after, is_holding)
+  after.order == before.order
+    and moves_fairly(sea, before, after)
     and is_warned_fairly(sea, leader, before, after)
     and is_counted_fairly(harbor, before, after)
     and signals_truly(sea, leader, harbor, before, after)

@@ -8,6 +8,12 @@ import ./ticks
 // She's `calling` for help when she has no route, and `beset` when she can't move at all.
 pub type Activity = under_way | waiting | calling | beset(Countdown) | crushed | delivered
 
+// What the captain has told her to do. `short_title` is for where there's little room.
+pub table ShipOrder | title: Str | short_title: Str {
+  follow            | "FOLLOW"   | "FOL"
+  hold              | "HOLD"     | "HLD"
+}
+
 pub type Tons = Int where 0 <= it <= 10_000
 
 // After this long beset, her hull leaks, and a fiftieth of her load is spoiled each second.
@@ -19,6 +25,7 @@ pub type Freighter {
   pub readonly cargo: Tons,  // what's left of her load
   pub readonly cell: Cell,
   pub readonly facing: Compass = :east,
+  pub readonly order: ShipOrder = :follow,
   pub readonly activity: Activity = :waiting,
   pub readonly progress: Int = 0,  // ticks spent on her next step
 }
@@ -42,6 +49,8 @@ pub fn Freighter.needs_help(self) -> Bool { @activity is :calling | :beset(_) }
 pub fn Freighter.countdown(self) -> Countdown? {
   if @activity is :beset(countdown) { countdown } else { none }
 }
+
+pub fn Freighter.obey(edit self, order: ShipOrder) { @order = order }
 
 pub fn Freighter.start_countdown(edit self, countdown: Countdown) { @activity = :beset(countdown) }
 

@@ -3,6 +3,7 @@
 import extra/term_ui as ui
 import extra/tui { Frame }
 import ./app { App }
+import ./freighter { ShipOrder }
 import ./passage { Passage }
 import ./pilot { Pilot }
 import ./ticks
@@ -43,4 +44,16 @@ pub fn Game.skip(edit self, edit captain: Pilot, count: Int) {
     for order in captain.orders(@app.voyage) { @app.steer(order) }
     @app.tick()
   }
+}
+
+// Reads the order of each ship at sea off her entry on the screen.
+pub fn Game.orders(edit self) -> List<ShipOrder> {
+  screen = @screen()
+  screen.lines().last_items(3)[0].words().filter_map(word => order_for(word))
+}
+
+table order_for(word: Str) -> ShipOrder? {
+  "FOLLOW" or "FOL" or "F" => :follow
+  "HOLD" or "HLD" or "H"   => :hold
+  else                     => none
 }

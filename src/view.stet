@@ -6,6 +6,7 @@ import ./breaker { Order }
 import ./bridge
 import ./cards
 import ./chart
+import ./convoy { ShipIndex }
 import ./ticks
 
 const helm_keys: [(Key, Char, Order); 4] = [
@@ -13,6 +14,15 @@ const helm_keys: [(Key, Char, Order); 4] = [
   (:right, 'd', :starboard),
   (:up, 'w', :faster),
   (:down, 's', :slower),
+]
+
+const choice_keys: [(Char, ShipIndex?); 6] = [
+  ('0', none),
+  ('1', 0),
+  ('2', 1),
+  ('3', 2),
+  ('4', 3),
+  ('5', 4),
 ]
 
 // On a smaller screen, a warning could be cut off, so the game pauses.
@@ -41,13 +51,16 @@ pub fn show(edit app: App) {
 
 fn draw(app: App) {
   voyage = app.voyage
-  row(bridge.helm(voyage.breaker) + bridge.order(voyage.convoy) + bridge.score(app.score()))
+  row(
+    bridge.helm(voyage.breaker)
+      + bridge.order(voyage.convoy, app.chosen)
+      + bridge.score(app.score())
+  )
   row(bridge.forecast(voyage.weather, voyage.current.at(voyage.breaker.position)))
   ui.canvas((edit frame) => chart.draw(edit frame, voyage))
   row(bridge.signal(voyage.convoy, voyage.sea))
   row(bridge.fleet(voyage.convoy))
-  row(bridge.impact_report(voyage) else bridge.legend())
-  row(bridge.mark_legend() + bridge.keys())
+  for runs in bridge.footer(voyage) { row(runs) }
 }
 
 fn take_orders(edit app: App) {
@@ -55,8 +68,12 @@ fn take_orders(edit app: App) {
     if ui.is_pressed(arrow) or is_typed(letter) { app.steer(order) }
   }
 
-  if is_typed('h') { app.set_holding(true) }
-  if is_typed('f') { app.set_holding(false) }
+  for (digit, ship) in choice_keys {
+    if ui.is_pressed(:char(digit)) { app.choose(ship) }
+  }
+
+  if is_typed('h') { app.give_order(:hold) }
+  if is_typed('f') { app.give_order(:follow) }
 
   // q is next to the helm keys, so at sea it only pauses, and it takes a second one to quit.
   if is_typed('p') or is_typed('q') or ui.is_pressed(:escape) { app.pause() }

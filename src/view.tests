@@ -40,7 +40,7 @@ test "h holds the convoy, and f sends it on" {
   start = game.app.voyage.convoy.cells()
   expect game.play("hww", 4).contains("HOLD") and game.app.voyage.convoy.cells() == start
   screen = game.play("f", 1)
-  expect screen.contains("FOLLOW") and not screen.contains("800 t waits")
+  expect screen.contains("FOLLOW") and screen.contains("A 800 t FOLLOW")
   expect game.app.voyage.convoy.cells() != start
 }
 
@@ -143,4 +143,29 @@ test "no card says more for a pool than is true, or leaves out its dangers" {
   text = card_text(game.play(each("", "\rp")))
   expect text.contains("q: quit")
   expect not text.replace(truth_about_pools, "").lower_ascii().contains("pool")
+}
+
+test "the next order goes to the chosen ship alone, and steering and pausing keep the choice" {
+  var game = Game.new(4, :long_sound)
+  expect game.play("2wdp3p", 1).lines()[0].contains("Chosen Bergen")
+  expect game.play("h").contains("Convoy MIXED") and game.orders() == [:follow, :hold, :follow]
+  expect game.play("h").contains("Convoy  HOLD") and game.orders() == [:hold, :hold, :hold]
+  expect game.play("13f").contains("Convoy MIXED") and game.orders() == [:hold, :hold, :follow]
+  expect game.play("10f").contains("Convoy FOLLOW") and game.orders() == [:follow, :follow, :follow]
+}
+
+test "a voyage starts with every ship on follow, and none chosen" {
+  var game = Game.new()
+  expect game.play("h2pr\r").contains("Convoy FOLLOW") and game.orders() == [:follow, :follow]
+}
+
+test "a refusal ends the choice, changes no order, and is explained for two seconds" {
+  var game = Game.new(4, :long_sound)
+  expect game.play("5h").contains("Convoy FOLLOW")
+  for _ in 0..2 * ticks.per_second {
+    expect game.screen().contains("Refused: Eider isn't at sea.")
+    game.app.tick()
+  }
+
+  expect not game.screen().contains("Refused") and game.orders() == [:follow, :follow, :follow]
 }

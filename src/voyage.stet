@@ -1,8 +1,9 @@
 // One passage from the anchorage to the harbor, advanced a tick at a time.
 import random
 import ./breaker { Breaker, Impact, Order }
-import ./convoy { Convoy }
+import ./convoy { Convoy, Refusal, ShipIndex }
 import ./current { Current }
+import ./freighter { ShipOrder }
 import ./grid { Cell }
 import ./ice
 import ./passage { Passage }
@@ -11,7 +12,7 @@ import ./strait { Strait }
 import ./ticks
 import ./weather { Weather }
 
-// How long an impact is reported for.
+// How long an impact or a refusal is reported for.
 const report_ticks = 2 * ticks.per_second
 
 pub type Voyage {
@@ -23,6 +24,7 @@ pub type Voyage {
   pub readonly convoy: Convoy,
   pub readonly elapsed: Int = 0,  // in ticks
   last_impact: (Impact, Int)? = none,
+  last_refusal: (Refusal, Int)? = none,
 }
 
 pub fn Voyage.new(which: Passage, seed: u32) -> Voyage {
@@ -41,7 +43,9 @@ pub fn Voyage.new(which: Passage, seed: u32) -> Voyage {
 
 pub fn Voyage.steer(edit self, order: Order) { @breaker.obey(order) }
 
-pub fn Voyage.set_holding(edit self, is_holding: Bool) { @convoy.is_holding = is_holding }
+pub fn Voyage.give_order(edit self, order: ShipOrder, chosen: ShipIndex? = none) {
+  if @convoy.give_order(order, chosen) is some(refusal) { @last_refusal = (refusal, @elapsed) }
+}
 
 pub fn Voyage.is_over(self) -> Bool { not @convoy.ships.any(ship => ship.is_at_sea()) }
 
@@ -69,7 +73,8 @@ pub fn Voyage.tick(edit self) {
     identical(sea, @sea) and leader == @breaker.cell() and harbor == @harbor
   }
 
-  claim @convoy.is_holding == old @convoy.is_holding
+  claim @convoy.ships.size == old @convoy.ships.size
+  claim every i in 0..@convoy.ships.size { @convoy.ships[i].order == (old @convoy.ships)[i].order }
 
   // The drifting floes are told of every ship.
   claim every Sea.drift(_, _, _, ships) returned _ {
@@ -93,7 +98,11 @@ pub fn Voyage.tick(edit self) {
   @convoy.tick(@sea, @weather.now.force, @breaker.cell(), @harbor)
 }
 
-pub fn Voyage.recent_impact(self) -> Impact? {
-  (impact, when) = try @last_impact
-  if @elapsed - when < report_ticks { impact } else { none }
+pub fn Voyage.recent_impact(self) -> Impact? { if_recent(@last_impact, @elapsed) }
+
+pub fn Voyage.recent_refusal(self) -> Refusal? { if_recent(@last_refusal, @elapsed) }
+
+fn if_recent<T: Copy>(last: (T, Int)?, now: Int) -> T? {
+  (event, when) = try last
+  if now - when < report_ticks { event } else { none }
 }

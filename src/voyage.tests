@@ -204,7 +204,7 @@ test "under any orders, nothing overlaps, and water shows a skin before it close
   for _ in 0..40 {
     voyage.steer(Order.all[rng.below(4)])
     voyage.steer(:faster)
-    voyage.set_holding(rng.chance(0.2))
+    voyage.give_order(if rng.chance(0.2) { :hold } else { :follow })
     for _ in 0..ticks.per_second {
       voyage.tick()
       expect_nothing_overlaps(voyage)
@@ -229,7 +229,10 @@ test "no water anywhere closes without its warning, by frost or by floe" (seed: 
   var captain = Pilot.new(:racer), watcher = Lookout.new(voyage.sea)
   for tick in 0..350 {
     captain.command(edit voyage)
-    if tick % 30 == 0 { voyage.set_holding(rng.chance(0.3)) }
+    if tick % 30 == 0 {
+      voyage.give_order(if rng.chance(0.3) { :hold } else { :follow })
+    }
+
     voyage.tick_watched(edit watcher)
   }
 
@@ -332,11 +335,11 @@ test "when a freighter leaves a floe that was pressing on her, her cell is marke
   berth = Cell { x: 11, y: 10 }
   var voyage = staged(floe_beside_channel(), blowing(:south, :gale), Cell { x: 30, y: 10 }, berth)
   var watcher = Lookout.new(voyage.sea)
-  voyage.set_holding(true)
+  voyage.give_order(:hold)
   for _ in 0..each(80..95) { voyage.tick_watched(edit watcher) }
   expect voyage.convoy.cells() == [berth] and watcher.covered.is_empty()
 
-  voyage.set_holding(false)
+  voyage.give_order(:follow)
   for _ in 0..5 * ticks.per_second { voyage.tick_watched(edit watcher) }
   expect watcher.covered.has(berth)
 }
@@ -344,14 +347,14 @@ test "when a freighter leaves a floe that was pressing on her, her cell is marke
 // Returns a voyage in which the channel has just been marked, with the freighter holding beside it.
 fn just_marked(leader: Cell) -> Voyage {
   var voyage = staged(floe_beside_channel(), blowing(:south, :strong), leader, Cell { x: 8, y: 10 })
-  voyage.set_holding(true)
+  voyage.give_order(:hold)
   while voyage.sea.threat(Cell { x: 9, y: 10 }) is none { voyage.tick() }
   voyage
 }
 
 test "a freighter sails into marked water at her usual pace, and doesn't call for help" {
   var voyage = just_marked(Cell { x: 30, y: 10 })
-  voyage.set_holding(false)
+  voyage.give_order(:follow)
   for tick in 1..=36 {
     voyage.tick()
     ship = voyage.convoy.ships[0]
@@ -398,7 +401,7 @@ test "a pool never freezes, but ice closes round a ship in a small one, and floe
   sea.cut(puddle.center(), 2.0)
   sea.add_floe(Floe { cells: grid.cells_within(grid.vec(20.5, 12.5), 1.5), surface: :floe })
   var voyage = staged(sea, blowing(:south, :gale), Cell { x: 35, y: 25 }, puddle)
-  voyage.set_holding(true)
+  voyage.give_order(:hold)
   while not voyage.has_alarm() {
     expect voyage.elapsed < 300 * ticks.per_second
     voyage.tick()
@@ -424,7 +427,7 @@ test "a freighter on closing ice is drawn as A:, until she calls for help" {
   sea.cut(berth.center(), 0.5)
   var voyage = staged(sea, wind, Cell { x: 10, y: 0 }, berth)
   var seen = List<(Surface, Text)>()
-  voyage.set_holding(true)
+  voyage.give_order(:hold)
   for _ in 0..40 * ticks.per_second {
     voyage.tick()
     shown = voyage.chart_text()
