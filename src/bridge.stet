@@ -51,7 +51,11 @@ fn gauge_mark(knots: Int) -> Run {
 // The last two rows. The most urgent report takes the legend's place, and the next takes the keys',
 // so that none hides a countdown.
 pub fn footer(voyage: Voyage) -> List<List<Run>> {
-  reports = [refusal_report(voyage), impact_report(voyage)].filter_map(report => report)
+  reports = [
+    refusal_report(voyage),
+    obstruction_report(voyage.convoy),
+    impact_report(voyage),
+  ].filter_map(report => report)
   [reports.get(0) else legend(), reports.get(1) else (mark_legend() + keys())]
 }
 
@@ -61,6 +65,18 @@ fn refusal_report(voyage: Voyage) -> List<Run>? {
   }
 
   banner(" Refused: {reason}. ", caution)
+}
+
+fn obstruction_report(convoy: Convoy) -> List<Run>? {
+  var holders = List<Freighter>()
+  for i, holder in convoy.ships {
+    if holder.is_holding() and convoy.ships.any(ship => ship.activity == :behind(i)) {
+      holders.push(holder)
+    }
+  }
+
+  if holders.is_empty() { return none }
+  banner(" {subject(holders)} in the way, holding where there's no room to go round. ")
 }
 
 fn banner(text: Str, style: Style = Style {}) -> List<Run> {
@@ -199,7 +215,7 @@ fn status(ship: Freighter) -> Run {
   (text, style) = match ship.activity {
     :under_way => ("{ship.cargo} t", Style {})
     :waiting if ship.order is :hold => ("{ship.cargo} t", faint)
-    :waiting => ("waits", faint)
+    :waiting | :behind(_) => ("waits", faint)
     :calling => ("HELP!", caution)
     :beset(countdown) => ("BESET {countdown.seconds()}s", danger)
     :delivered => ("{ship.cargo} t in", Style { color: :green })

@@ -4,7 +4,7 @@ part convoy_orders, convoy_rules
 import ./freighter { Freighter, ShipOrder, Tons }
 import ./grid { Cell }
 import ./peril { Countdown }
-import ./route { Routes }
+import ./route { Routes, Way }
 import ./sea { Sea }
 import ./ticks
 import ./weather { Force }
@@ -30,6 +30,11 @@ const station_ticks = 2 * route.open_water_ticks
 
 // A ship leaves the icebreaker and makes for the harbor once a route this short is open.
 const homing_ticks = 20 * route.open_water_ticks
+
+// Tolls for a ship that's going round others. The first is more than any route takes, and the
+// second is more than the whole fleet's.
+const ship_toll = 1_000_000
+const straying_toll = 10 * ship_toll
 
 pub type Convoy { pub readonly ships: List<Freighter> }
 
@@ -132,10 +137,38 @@ fn Convoy.take_turn(
   }
 
   is_on_station = way_home is :closed and way is :open(_, total) and total <= station_ticks
+  if @ships[i].order is :hold or is_on_station or way is not :open(_, _) {
+    return @ships[i].sail(way, must_wait: true)
+  }
 
-  // A ship only waits for one that's nearer to the goal, so no two can wait for each other.
-  is_behind_another = way is :open(step, _) and @cells().has(step.to)
-  @ships[i].sail(way, @ships[i].order is :hold or is_on_station or is_behind_another)
+  goal = if way_home is :closed { leader } else { harbor }
+  @proceed(i, @way_round(i, sea, goal, to_harbor) else way)
+}
+
+// Returns her way to the goal past as few holding ships as she can, or none if none is holding.
+fn Convoy.way_round(self, i: Size, sea: Sea, goal: Cell, to_harbor: Routes) -> Way? {
+  ship = @ships[i]
+  if not @ships.any(other => other.is_holding()) { return none }
+  obstacles = @ships.filter(other => other.is_holding()).map(other => other.cell)
+
+  // Out of the harbor's reach she'd lose her route there, and turn back or call for help.
+  is_homing = to_harbor.way(sea, ship.cell) is not :closed
+  routes = Routes.with_tolls(sea, goal, none, cell => {
+    strays = is_homing and to_harbor.way(sea, cell) is :closed
+    if strays { straying_toll } else if obstacles.has(cell) { ship_toll } else { 0 }
+  })
+
+  routes.way(sea, ship.cell)
+}
+
+// Sails her along this way, unless another ship is in the next cell. Ships that follow only wait
+// for one that's nearer to the goal, so no two of them can wait for each other.
+fn Convoy.proceed(edit self, i: Size, way: Way) {
+  ahead = @ships.find_where(
+    other => other.is_at_sea() and way is :open(step, _) and other.cell == step.to
+  )
+  if ahead is some(j) and @ships[j].is_holding() { return @ships[i].wait_behind(j) }
+  @ships[i].sail(way, must_wait: ahead is not none)
 }
 
 // Works out how long a ship that's beset at `cell` can last.

@@ -1,10 +1,10 @@
 import ./drawings
 
-// A convoy and its sea. In the drawing, A and B are freighters and @ is the icebreaker.
+// A convoy and its sea. In the drawing, A, B and C are freighters and @ is the icebreaker.
 type Scene { sea: Sea, leader: Cell, convoy: Convoy, harbor: Cell = Cell { x: 99, y: 99 } }
 
 fn Scene.new(rows: [Str]) -> Scene {
-  shown = ["Aurora", "Bergen"].filter(name => rows.any(row => row.has(name[0])))
+  shown = ["Aurora", "Bergen", "Cygnet"].filter(name => rows.any(row => row.has(name[0])))
   ships = shown.map(name => Freighter.new(name, 1_000, drawings.find(rows, name[0])))
   Scene { sea: drawings.sea_of(rows), leader: drawings.find(rows, '@'), convoy: Convoy { ships } }
 }
@@ -132,4 +132,38 @@ test "an order to a ship that's delivered, crushed or not on the voyage is refus
   (before, ship) = (copy scene.convoy, each(0..5))
   expect scene.convoy.give_order(each(ShipOrder.all), ship) == some(:not_at_sea(ship))
   expect scene.convoy == before
+}
+
+test "a ship goes round one that's holding, even if she has to turn back for it" {
+  var scene = Scene.new(["...BA.......@", ".#######.####", ".........####"])
+  scene.order(:hold, 0)
+  scene.run(20)
+  expect scene.columns() == [4, 10]
+}
+
+test "she goes round the holding ship that she can, and waits behind the one that she can't" {
+  var scene = Scene.new(["C.B....A....@", ".....########"])
+  scene.order(:hold)
+  scene.order(:follow, 2)
+  scene.run(20)
+  expect scene.columns() == [7, 2, 6] and scene.convoy.ships[2].activity == :behind(0)
+}
+
+test "a ship that's making for the harbor goes round one that's holding, even at the limit" {
+  var scene = Scene.new(["@BA.....................", "........................"])
+  scene.harbor = Cell { x: each(4..=22), y: 0 }
+  scene.order(:hold, 0)
+  scene.run(20)
+  expect scene.convoy.ships.map(ship => ship.activity) == [:waiting, :delivered]
+}
+
+test "she waits if the only way round would lose her the route to the harbor" {
+  (harbor_x, activity) = each((12, freighter.Activity.delivered), (24, :behind(0)))
+  var scene = Scene.new([
+    "@...BA...................", ".#######.################", ".........################",
+  ])
+  scene.harbor = Cell { x: harbor_x, y: 0 }
+  scene.order(:hold, 0)
+  scene.run(20)
+  expect scene.convoy.ships[1].activity == activity
 }

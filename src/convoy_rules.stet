@@ -42,7 +42,10 @@ spec fn signals_truly(
 ) -> Bool {
   if not before.is_at_sea() { return after == before }
   if before.cell == harbor { return after.activity is :delivered }
-  if route.has_route(sea, before.cell, leader) { return after.activity is :under_way | :waiting }
+  if route.has_route(sea, before.cell, leader) {
+    return after.activity is :under_way | :waiting | :behind(_)
+  }
+
   if is_shut_in(sea, before.cell) { return after.activity is :beset(_) | :crushed }
   route.has_route(sea, before.cell, harbor)
     or after.activity is :calling and after.cell == before.cell
@@ -50,7 +53,8 @@ spec fn signals_truly(
 
 // A ship with a way open is under way along it, unless she's told to hold, or she's following the
 // icebreaker and is within two cells of her, or another ship is in the next cell. Ships take their
-// turns in order. With no way open, she signals.
+// turns in order. With no way open, she signals. She only takes another step than the quickest if
+// there's a ship for her to go round.
 spec fn keeps_going(
   sea: Sea,
   to_leader: Routes,
@@ -66,10 +70,23 @@ spec fn keeps_going(
   way = if way_home is :closed { to_leader.way(sea, was.cell) } else { way_home }
   if way is :closed { return now.activity is :calling | :beset(_) | :crushed }
   :open(step, _) = way else return was.cell == leader
+  others = after[..i] + before.ships[i + 1..]
   was.order == :hold
     or way_home is :closed and route.distance(was.cell, leader) <= 2
-    or is_taken(after[..i] + before.ships[i + 1..], step.to)
-    or now.activity is :under_way and advances(was, now, step.to)
+    or tries_step(others, was, now, step.to)
+    or may_go_round(others) and any next: Cell {
+      next != was.cell
+        and route.is_clear_step(sea, was.cell, next)
+        and tries_step(others, was, now, next)
+    }
+}
+
+spec fn may_go_round(others: [Freighter]) -> Bool {
+  any other in others { other.is_at_sea() and other.order == :hold }
+}
+
+spec fn tries_step(others: [Freighter], before: Freighter, after: Freighter, next: Cell) -> Bool {
+  is_taken(others, next) or after.activity is :under_way and advances(before, after, next)
 }
 
 spec fn is_taken(ships: [Freighter], cell: Cell) -> Bool {

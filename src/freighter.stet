@@ -5,8 +5,16 @@ import ./peril { Countdown }
 import ./route { Way }
 import ./ticks
 
-// She's `calling` for help when she has no route, and `beset` when she can't move at all.
-pub type Activity = under_way | waiting | calling | beset(Countdown) | crushed | delivered
+// She's `calling` for help when she has no route, and `beset` when she can't move at all. She's
+// `behind` a ship, given by her place in the convoy, that's holding where there's no way round.
+pub type Activity =
+  | under_way
+  | waiting
+  | behind(Size)
+  | calling
+  | beset(Countdown)
+  | crushed
+  | delivered
 
 // What the captain has told her to do. `short_title` is for where there's little room.
 pub table ShipOrder | title: Str | short_title: Str {
@@ -44,6 +52,8 @@ pub fn Freighter.letter(self) -> Str { @name.first_bytes(1) }
 
 pub fn Freighter.is_at_sea(self) -> Bool { @activity is not :crushed | :delivered }
 
+pub fn Freighter.is_holding(self) -> Bool { @is_at_sea() and @order is :hold }
+
 pub fn Freighter.needs_help(self) -> Bool { @activity is :calling | :beset(_) }
 
 pub fn Freighter.countdown(self) -> Countdown? {
@@ -63,6 +73,8 @@ pub fn Freighter.endure(edit self) {
 
   @activity = if countdown.after_tick() is some(rest) { :beset(rest) } else { :crushed }
 }
+
+pub fn Freighter.wait_behind(edit self, holder: Size) { @activity = :behind(holder) }
 
 pub fn Freighter.dock(edit self) { @activity = :delivered }
 

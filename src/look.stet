@@ -26,7 +26,7 @@ const mark_color = Color.numbered(226)
 // A ship that's calling for help flashes her lamp.
 pub fn of_freighter(ship: Freighter, is_lamp_lit: Bool) -> Style {
   match ship.activity {
-    :under_way | :waiting => sailing
+    :under_way | :waiting | :behind(_) => sailing
     :calling => Style { ..calling, reverse: is_lamp_lit }
     :beset(_) => Style { ..beset, reverse: is_lamp_lit }
     :delivered => harbor

@@ -72,8 +72,17 @@ fn step_from(sea: Sea, from: Cell, direction: Compass) -> Step? {
 // How many ticks away the goal is, from each cell that has a route to it.
 pub type Routes { ticks_to_go: Map<Cell, Int> }
 
-// Searches outward from the goal by Dijkstra's algorithm, for routes of up to `max_ticks`.
+// Finds the quickest routes, of up to `max_ticks`.
 pub fn Routes.to(sea: Sea, goal: Cell, max_ticks: Int? = none) -> Routes {
+  claim result.lead_to(sea, goal)
+  claim if max_ticks is none { result.are_complete(sea, goal) }
+
+  Routes.with_tolls(sea, goal, max_ticks, _ => 0)
+}
+
+// Searches outward from the goal by Dijkstra's algorithm. A cell's `toll` counts as extra ticks for
+// crossing it, so routes keep off it where they can, but it closes none.
+pub fn Routes.with_tolls(sea: Sea, goal: Cell, max_ticks: Int?, toll: fn(Cell) -> Size) -> Routes {
   claim result.lead_to(sea, goal)
   claim if max_ticks is none { result.are_complete(sea, goal) }
 
@@ -101,7 +110,7 @@ pub fn Routes.to(sea: Sea, goal: Cell, max_ticks: Int? = none) -> Routes {
     ticks_to_go[cell] = ticks
     proof one_more_known(known, ticks_to_go, sea, goal, cell, ticks)
     prove every entry in frontier.items() { leads_on(ticks_to_go, sea, goal, entry.1, entry.0) }
-    queue_neighbors(edit frontier, sea, ticks_to_go, cell, ticks)
+    queue_neighbors(edit frontier, sea, ticks_to_go, cell, ticks, toll)
   }
 
   Routes { ticks_to_go }
@@ -114,10 +123,11 @@ fn queue_neighbors(
   known: Map<Cell, Int>,
   cell: Cell,
   ticks: Int,
+  toll: fn(Cell) -> Size,
 ) {
   claim every entry in frontier.items() {
     (old frontier.items()).has(entry)
-      or joins(sea, entry.1, cell) and entry.0 == ticks + step_ticks(sea, entry.1, cell)
+      or joins(sea, entry.1, cell) and entry.0 >= ticks + step_ticks(sea, entry.1, cell)
   }
 
   claim every from: Cell {
@@ -129,7 +139,7 @@ fn queue_neighbors(
   for tried, direction in Compass.all {
     invariant every entry in frontier.items() {
       (old frontier.items()).has(entry)
-        or joins(sea, entry.1, cell) and entry.0 == ticks + step_ticks(sea, entry.1, cell)
+        or joins(sea, entry.1, cell) and entry.0 >= ticks + step_ticks(sea, entry.1, cell)
     }
 
     invariant every from: Cell {
@@ -145,7 +155,7 @@ fn queue_neighbors(
     from = cell.minus(direction.step)
     if known.has(from) or not is_passable(sea, from) { continue }
     step = step_from(sea, from, direction) else continue
-    frontier.push((ticks + step.ticks, from), is_nearer)
+    frontier.push((ticks + step.ticks + toll(from), from), is_nearer)
   }
 }
 

@@ -80,7 +80,7 @@ proof fn one_more_known(
   }
 
   claim every at: Cell, time: Int {
-    if joins(sea, at, cell) and time == ticks + step_ticks(sea, at, cell) {
+    if joins(sea, at, cell) and time >= ticks + step_ticks(sea, at, cell) {
       leads_on(more, sea, goal, at, time)
     }
   }

@@ -169,3 +169,12 @@ test "a refusal ends the choice, changes no order, and is explained for two seco
 
   expect not game.screen().contains("Refused") and game.orders() == [:follow, :follow, :follow]
 }
+
+test "with Bergen holding, Aurora follows and Cygnet goes round her" {
+  var game = Game.new(4, :long_sound)
+  start = game.app.voyage.convoy.cells()
+  expect game.play("2hww", 8).contains("Convoy MIXED")
+  now = game.app.voyage.convoy.cells()
+  expect now[1] == start[1] and now[0].x > start[0].x + 5 and now[2].x > now[1].x
+  expect game.play("f").contains("Convoy FOLLOW") and game.orders() == [:follow, :follow, :follow]
+}

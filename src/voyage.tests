@@ -289,15 +289,22 @@ fn blowing(toward: Compass, force: Force) -> Weather {
   panic("some seed gives that wind")
 }
 
-// A voyage with one freighter and no current, whose harbor is out of reach.
-fn staged(take sea: Sea, take wind: Weather, leader: Cell, freighter: Cell) -> Voyage {
+// A voyage with no current, whose harbor is out of reach. Any more freighters are astern of the
+// first.
+fn staged(
+  take sea: Sea,
+  take wind: Weather,
+  leader: Cell,
+  freighter: Cell,
+  count: convoy.ShipCount = 1,
+) -> Voyage {
   Voyage {
     sea,
     current: Current { top_knots: 0.0, offset: 0.0 },
     harbor: Cell { x: 99, y: 99 },
     weather: wind,
     breaker: Breaker.new(leader),
-    convoy: Convoy.new(freighter.plus(Cell { x: 2, y: 0 }), 1),
+    convoy: Convoy.new(freighter.plus(Cell { x: 2, y: 0 }), count),
   }
 }
 
@@ -326,7 +333,7 @@ test "in a gale, the pieces of a split floe mark the crack before they close it"
 
 // A channel one cell wide along row 10, which never freezes, with a floe on its north side.
 fn floe_beside_channel() -> Sea {
-  var sea = Sea.new(40, 20, cell => if cell.y == 10 { :pool } else { :freezing(ice.thin_from) })
+  var sea = narrow_channel()
   sea.add_floe(Floe { cells: grid.cells_within(grid.vec(10.5, 8.5), 1.5), surface: :floe })
   sea
 }
@@ -436,4 +443,37 @@ test "a freighter on closing ice is drawn as A:, until she calls for help" {
   }
 
   expect seen == [(:water, "A→"), (:slush, "A→"), (:skin, "A:"), (:skin, "A!"), (:thin, "A!")]
+}
+
+// The rows below the chart, each of which has to fit the smallest screen.
+fn Voyage.instruments(self) -> Text {
+  rows = [bridge.signal(@convoy, @sea), bridge.fleet(@convoy)] + bridge.footer(self)
+  lines = rows.map(runs => runs.map(run => run.text).join(""))
+  expect lines.all(line => line.trim_end().char_count() <= 80)
+  lines.join("\n")
+}
+
+fn Voyage.run(edit self, seconds: Int) {
+  for _ in 0..seconds * ticks.per_second { @tick() }
+}
+
+// A channel one cell wide along row 10, which never freezes.
+fn narrow_channel() -> Sea {
+  Sea.new(40, 20, cell => if cell.y == 10 { :pool } else { :freezing(ice.thin_from) })
+}
+
+test "in a narrow channel, a ship waits behind one that's holding, and the screen names her" {
+  var voyage =
+    staged(narrow_channel(), breeze_before(:gale), Cell { x: 20, y: 10 }, Cell { x: 10, y: 10 }, 2)
+  voyage.give_order(:hold, 0)
+  voyage.run(5)
+  shown = voyage.instruments()
+  expect voyage.convoy.cells().map(cell => cell.x) == [10, 9]
+  expect shown.contains("Aurora is in the way") and shown.contains("B waits FOLLOW")
+  expect not shown.contains("cut off")
+
+  voyage.give_order(:follow, 0)
+  expect not voyage.instruments().contains("in the way")
+  voyage.run(3)
+  expect voyage.convoy.cells().map(cell => cell.x) == [15, 13]  // Bergen starts a step later.
 }
