@@ -27,6 +27,8 @@ const responsiveness = 0.06
 
 const speed_after_ram = 0.45
 
+pub const towing_knots = 10.0
+
 // This is wide enough to take in the four cells beside hers, wherever in her own she is.
 const cut_radius = 1.6
 
@@ -83,7 +85,7 @@ pub table toughness(surface: Surface) -> Toughness? {
 pub type Impact = split | too_slow(needed_knots: Int) | aground
 
 // Returns what she hit, if anything.
-pub fn Breaker.tick(edit self, edit sea: Sea) -> Impact? {
+pub fn Breaker.tick(edit self, edit sea: Sea, is_towing: Bool = false) -> Impact? {
   claim is_no_thicker(old sea, sea)
 
   @heading += (@course - @heading).clamp(-turn_rate, turn_rate)
@@ -91,6 +93,7 @@ pub fn Breaker.tick(edit self, edit sea: Sea) -> Impact? {
   travel = if @knots < 0.0 { -bow } else { bow }
   ahead = sea.surface(Cell.containing(@position + travel * 2.1))
   @knots += (@engine.knots * headway(ahead) - @knots) * responsiveness
+  if is_towing and @knots > towing_knots { @knots = towing_knots }
 
   // Moving along one axis at a time lets her slide along a shore, and keeps her from slipping
   // between two corners where no freighter could follow.

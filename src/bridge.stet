@@ -60,8 +60,16 @@ pub fn footer(voyage: Voyage) -> List<List<Run>> {
 }
 
 fn refusal_report(voyage: Voyage) -> List<Run>? {
+  ships = voyage.convoy.ships
   reason = match try voyage.recent_refusal() {
     :not_at_sea(ship) => "{name_of(ship)} isn't at sea"
+    :already_towing(ship) => "you're already towing {ships[ship].name}"
+    :too_far(ship) =>
+      "{ships[ship].name} is too far off, with no route of {convoy.passing_steps} steps or fewer"
+    :none_near =>
+      "every ship is too far off, with no route of {convoy.passing_steps} steps or fewer"
+    :too_fast =>
+      "your speed is too high. Slow to {convoy.passing_knots} knots to take a ship in tow"
   }
 
   banner(" Refused: {reason}. ", caution)
@@ -135,7 +143,9 @@ pub fn order(convoy: Convoy, chosen: ShipIndex?) -> List<Run> {
 
   is_over = convoy.cells().is_empty()
   orders = convoy.ships.filter(ship => ship.is_at_sea() or is_over).map(ship => ship.order)
-  shown = if not orders.has(:hold) {
+  shown = if orders.all(given => given is :tow) {
+    Run { text: "TOW   ", style: strong }
+  } else if not orders.has(:hold) {
     Run { text: "FOLLOW", style: strong }
   } else if not orders.has(:follow) {
     Run { text: " HOLD ", style: Style { ..caution, reverse: true } }

@@ -1,6 +1,7 @@
 // The line of freighters, which follows the icebreaker.
 part convoy_orders, convoy_rules
 
+import ./breaker { Breaker }
 import ./freighter { Freighter, ShipOrder, Tons }
 import ./grid { Cell }
 import ./peril { Countdown }
@@ -145,11 +146,17 @@ fn Convoy.take_turn(
   @proceed(i, @way_round(i, sea, goal, to_harbor) else way)
 }
 
-// Returns her way to the goal past as few holding ships as she can, or none if none is holding.
+// Returns her way to the goal through as few holding ships as she can, or none if there's no ship
+// to go round. A tow goes round all the others.
 fn Convoy.way_round(self, i: Size, sea: Sea, goal: Cell, to_harbor: Routes) -> Way? {
   ship = @ships[i]
-  if not @ships.any(other => other.is_holding()) { return none }
-  obstacles = @ships.filter(other => other.is_holding()).map(other => other.cell)
+  obstacles = if ship.is_in_tow() {
+    @cells().filter(cell => cell != ship.cell)
+  } else {
+    @ships.filter(other => other.is_holding()).map(other => other.cell)
+  }
+
+  if obstacles.is_empty() { return none }
 
   // Out of the harbor's reach she'd lose her route there, and turn back or call for help.
   is_homing = to_harbor.way(sea, ship.cell) is not :closed

@@ -13,9 +13,13 @@ fn Scene.run(edit self, seconds: Int) {
   for _ in 0..seconds * ticks.per_second { @convoy.tick(@sea, :gale, @leader, @harbor) }
 }
 
+fn Scene.ask(edit self, order: ShipOrder, chosen: ShipIndex? = none) -> Refusal? {
+  @convoy.give_order(order, chosen, @sea, Breaker.new(@leader))
+}
+
 // Gives an order that has to be accepted.
 fn Scene.order(edit self, order: ShipOrder, chosen: ShipIndex? = none) {
-  expect @convoy.give_order(order, chosen) is none
+  expect @ask(order, chosen) is none
 }
 
 fn Scene.orders(self) -> List<ShipOrder> { @convoy.ships.map(ship => ship.order) }
@@ -130,7 +134,7 @@ test "an order to a ship that's delivered, crushed or not on the voyage is refus
   scene.run(60)
   expect scene.convoy.ships.map(ship => ship.activity) == [:delivered, :crushed]
   (before, ship) = (copy scene.convoy, each(0..5))
-  expect scene.convoy.give_order(each(ShipOrder.all), ship) == some(:not_at_sea(ship))
+  expect scene.ask(each(ShipOrder.all), ship) == some(:not_at_sea(ship))
   expect scene.convoy == before
 }
 
@@ -166,4 +170,53 @@ test "she waits if the only way round would lose her the route to the harbor" {
   scene.order(:hold, 0)
   scene.run(20)
   expect scene.convoy.ships[1].activity == activity
+}
+
+test "a tow needs a route of three steps or fewer, however slow they are" {
+  (rows, is_taken) = each(
+    (["A..@.", ".....", "....."], true),
+    (["A...@", ".....", "....."], false),
+    (["A::::", ":::::", ":::@:"], true),
+    (["AB.@.", "#####", "#####"], true),
+    (["A#@..", ".....", "....."], false),
+    (["A#@..", ".#...", ".#..."], false),
+  )
+
+  var scene = Scene.new(rows)
+  expect scene.ask(:tow, 0) == if is_taken { none } else { some(:too_far(0)) }
+  expect scene.orders()[0] == if is_taken { :tow } else { :follow }
+}
+
+test "with no choice, the tow is the ship with the fewest steps, and then the first by letter" {
+  (rows, nearest) =
+    each((["A.B@..", "......"], 1), (["B.@:A.", "######"], 0), (["A#@..B", "......"], 1))
+
+  var scene = Scene.new(rows)
+  scene.order(each(ShipOrder.hold, :follow))
+  scene.order(:tow)
+  expect scene.convoy.towed() is some(towed) and towed == nearest
+}
+
+test "with no ship near, there's none to tow" {
+  var scene = Scene.new(["A...@...B"])
+  expect scene.ask(:tow) == some(:none_near) and scene.orders() == [:follow, :follow]
+}
+
+test "a tow goes round a ship that's following, or else waits behind her" {
+  (beside, overtakes) = each(("..........", true), ("##########", false))
+  var scene = Scene.new(["AB.@......", beside])
+  scene.order(:tow, 0)
+  scene.leader = Cell { x: 9, y: 0 }
+  scene.run(3)
+  expect (scene.columns()[0] > scene.columns()[1]) == overtakes
+}
+
+test "closing ice doesn't slow a tow, and she stops two cells short" {
+  var scene = Scene.new([each("A.@............", "A.@::::::::::..")])
+  scene.order(:tow)
+  scene.leader = Cell { x: 14, y: 0 }
+  scene.run(3)
+  expect scene.columns() == [10]
+  scene.run(3)
+  expect scene.columns() == [12] and scene.orders() == [:tow]
 }

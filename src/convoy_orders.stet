@@ -1,16 +1,61 @@
 // The captain's orders to the freighters.
 part of convoy
 
-pub type Refusal = not_at_sea(ShipIndex)
+// A line can be passed to a ship that's this many steps away, at this speed.
+pub const passing_steps = 3
+pub const passing_knots = 4
+
+pub type Refusal =
+  | not_at_sea(ShipIndex)
+  | already_towing(Size)
+  | too_far(Size)
+  | none_near
+  | too_fast
+
+pub fn Convoy.towed(self) -> Size? { @ships.find_where(ship => ship.is_in_tow()) }
 
 // Gives an order to the chosen ship, or else to the convoy. Returns why not, if it's refused.
-pub fn Convoy.give_order(edit self, order: ShipOrder, chosen: ShipIndex?) -> Refusal? {
-  i = chosen else {
-    for edit ship in @ships { ship.obey(order) }
+pub fn Convoy.give_order(
+  edit self,
+  order: ShipOrder,
+  chosen: ShipIndex?,
+  sea: Sea,
+  leader: Breaker,
+) -> Refusal? {
+  if chosen is some(i) and (i >= @ships.size or not @ships[i].is_at_sea()) { return :not_at_sea(i) }
+  if order is :tow { return @tow_or_cast_off(chosen, sea, leader) }
+  if chosen is some(i) {
+    @ships[i].obey(order)
+  } else {
+    for edit ship in @ships {
+      if not ship.is_in_tow() { ship.obey(order) }
+    }
+  }
+
+  none
+}
+
+fn Convoy.tow_or_cast_off(edit self, chosen: Size?, sea: Sea, leader: Breaker) -> Refusal? {
+  if @towed() is some(towed) {
+    if chosen is some(other) and other != towed { return :already_towing(towed) }
+    @ships[towed].obey(:follow)
     return none
   }
 
-  if i >= @ships.size or not @ships[i].is_at_sea() { return :not_at_sea(i) }
-  @ships[i].obey(order)
+  i = chosen else @nearest(sea, leader.cell()) else return :none_near
+  if steps_to_tow(@ships[i], sea, leader.cell()) is none { return :too_far(i) }
+  if leader.speed() > passing_knots { return :too_fast }
+  @ships[i].obey(:tow)
   none
+}
+
+// Of the ships that are near enough to tow, returns the first with the fewest steps.
+fn Convoy.nearest(self, sea: Sea, leader: Cell) -> Size? {
+  steps = @ships.map(ship => steps_to_tow(ship, sea, leader))
+  fewest = try steps.filter_map(count => count).min()
+  steps.find(some(fewest))
+}
+
+fn steps_to_tow(ship: Freighter, sea: Sea, leader: Cell) -> Int? {
+  if ship.is_at_sea() { route.fewest_steps(sea, ship.cell, leader, passing_steps) } else { none }
 }

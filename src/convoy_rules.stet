@@ -74,15 +74,15 @@ spec fn keeps_going(
   was.order == :hold
     or way_home is :closed and route.distance(was.cell, leader) <= 2
     or tries_step(others, was, now, step.to)
-    or may_go_round(others) and any next: Cell {
+    or may_go_round(was, others) and any next: Cell {
       next != was.cell
         and route.is_clear_step(sea, was.cell, next)
         and tries_step(others, was, now, next)
     }
 }
 
-spec fn may_go_round(others: [Freighter]) -> Bool {
-  any other in others { other.is_at_sea() and other.order == :hold }
+spec fn may_go_round(ship: Freighter, others: [Freighter]) -> Bool {
+  ship.order == :tow or any other in others { other.is_at_sea() and other.order == :hold }
 }
 
 spec fn tries_step(others: [Freighter], before: Freighter, after: Freighter, next: Cell) -> Bool {

@@ -20,12 +20,17 @@ pub type Activity =
 pub table ShipOrder | title: Str | short_title: Str {
   follow            | "FOLLOW"   | "FOL"
   hold              | "HOLD"     | "HLD"
+  tow               | "TOW"      | "TOW"
 }
 
 pub type Tons = Int where 0 <= it <= 10_000
 
 // After this long beset, her hull leaks, and a fiftieth of her load is spoiled each second.
 const watertight_ticks = 10 * ticks.per_second
+
+// A step in tow takes this long in any water. At her best towing speed the icebreaker takes four
+// ticks over a cell, so a tow that has fallen behind catches up.
+const towed_step_ticks = 3
 
 pub type Freighter {
   pub readonly name: Text,
@@ -53,6 +58,8 @@ pub fn Freighter.letter(self) -> Str { @name.first_bytes(1) }
 pub fn Freighter.is_at_sea(self) -> Bool { @activity is not :crushed | :delivered }
 
 pub fn Freighter.is_holding(self) -> Bool { @is_at_sea() and @order is :hold }
+
+pub fn Freighter.is_in_tow(self) -> Bool { @is_at_sea() and @order is :tow }
 
 pub fn Freighter.needs_help(self) -> Bool { @activity is :calling | :beset(_) }
 
@@ -95,7 +102,9 @@ pub fn Freighter.sail(edit self, way: Way, must_wait: Bool) {
       @activity = :under_way
       @facing = step.direction
       @progress += 1
-      if @progress >= step.ticks { (@cell, @progress) = (step.to, 0) }
+      if @progress >= step.ticks or @order is :tow and @progress >= towed_step_ticks {
+        (@cell, @progress) = (step.to, 0)
+      }
     }
     :open(_, _) | :arrived => @activity = :waiting
   }

@@ -55,5 +55,6 @@ pub fn Game.orders(edit self) -> List<ShipOrder> {
 table order_for(word: Str) -> ShipOrder? {
   "FOLLOW" or "FOL" or "F" => :follow
   "HOLD" or "HLD" or "H"   => :hold
+  "TOW" or "T"             => :tow
   else                     => none
 }

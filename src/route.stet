@@ -69,6 +69,19 @@ fn step_from(sea: Sea, from: Cell, direction: Compass) -> Step? {
   Step { direction, to, ticks: ticks * 3 / 2 }
 }
 
+// Returns the fewest steps that lead to the goal, however slow, or none if that's over `max_steps`.
+pub fn fewest_steps(sea: Sea, from: Cell, goal: Cell, max_steps: Size) -> Int? {
+  var reached = Set.of([from])
+  for steps in 0..=max_steps {
+    if reached.has(goal) { return steps }
+    for cell in reached.keys() {
+      reached.extend(Compass.all.filter_map(direction => step_from(sea, cell, direction)?.to))
+    }
+  }
+
+  none
+}
+
 // How many ticks away the goal is, from each cell that has a route to it.
 pub type Routes { ticks_to_go: Map<Cell, Int> }
 

@@ -178,3 +178,26 @@ test "with Bergen holding, Aurora follows and Cygnet goes round her" {
   expect now[1] == start[1] and now[0].x > start[0].x + 5 and now[2].x > now[1].x
   expect game.play("f").contains("Convoy FOLLOW") and game.orders() == [:follow, :follow, :follow]
 }
+
+test "t takes the nearest ship in tow, orders to the convoy pass her by, and t casts her off" {
+  var game = Game.new(4, :long_sound)
+  pause = each(0, 2)
+  expect game.play("5h").contains("Eider isn't at sea")
+  _ = game.play("", pause)
+  expect game.play("3t").contains("Cygnet is too far off")
+  expect game.orders() == [:follow, :follow, :follow]
+  expect game.play("t", pause).contains("Convoy FOLLOW")
+    and game.orders() == [:tow, :follow, :follow]
+  expect game.play("2t").contains("you're already towing Aurora")
+  expect game.play("h", pause).contains("Convoy  HOLD") and game.orders() == [:tow, :hold, :hold]
+  expect game.play("t").contains("Convoy MIXED") and game.orders() == [:follow, :hold, :hold]
+}
+
+test "any order to my tow casts her off at any speed, and she follows unless it was h" {
+  var game = Game.new()
+  _ = game.play("twww", 2)
+  expect game.app.voyage.breaker.speed() > 4 and game.orders() == [:tow, :follow]
+  keys = each("t", "T", "1t", "1f", "1h")
+  _ = game.play(keys)
+  expect game.orders() == [if keys == "1h" { :hold } else { :follow }, :follow]
+}

@@ -44,7 +44,9 @@ pub fn Voyage.new(which: Passage, seed: u32) -> Voyage {
 pub fn Voyage.steer(edit self, order: Order) { @breaker.obey(order) }
 
 pub fn Voyage.give_order(edit self, order: ShipOrder, chosen: ShipIndex? = none) {
-  if @convoy.give_order(order, chosen) is some(refusal) { @last_refusal = (refusal, @elapsed) }
+  if @convoy.give_order(order, chosen, @sea, @breaker) is some(refusal) {
+    @last_refusal = (refusal, @elapsed)
+  }
 }
 
 pub fn Voyage.is_over(self) -> Bool { not @convoy.ships.any(ship => ship.is_at_sea()) }
@@ -94,7 +96,8 @@ pub fn Voyage.tick(edit self) {
   // The floes go first, so that they meet the water just as the chart last showed it.
   @sea.drift(@weather.now, @current, @convoy.cells() + [@breaker.cell()])
   @sea.freeze(@weather.now)
-  if @breaker.tick(edit @sea) is some(impact) { @last_impact = (impact, @elapsed) }
+  is_towing = @convoy.towed() is not none
+  if @breaker.tick(edit @sea, is_towing) is some(impact) { @last_impact = (impact, @elapsed) }
   @convoy.tick(@sea, @weather.now.force, @breaker.cell(), @harbor)
 }
 

@@ -477,3 +477,80 @@ test "in a narrow channel, a ship waits behind one that's holding, and the scree
   voyage.run(3)
   expect voyage.convoy.cells().map(cell => cell.x) == [15, 13]  // Bergen starts a step later.
 }
+
+const middle = Cell { x: 50, y: 50 }
+
+// Thin ice, but for a little water round the icebreaker. Aurora is two steps astern of her.
+fn in_thin_ice(floes: [Floe] = []) -> Voyage {
+  var sea = Sea.new(100, 100, _ => :freezing(ice.thin_from))
+  sea.cut(middle.center(), 3.0)
+  for one in floes { sea.add_floe(one) }
+  staged(sea, breeze_before(:gale), middle, middle.minus(Cell { x: 2, y: 0 }))
+}
+
+test "a tow is refused at 5 knots and taken at 4, ahead or astern" {
+  var voyage = in_thin_ice()
+  order = each(Order.faster, :slower)
+  for _ in 0..2 { voyage.steer(order) }
+  knots = each(4, 5)
+  while voyage.breaker.speed() < knots { voyage.tick() }
+  voyage.give_order(:tow)
+  expect voyage.instruments().contains("your speed is too high") == (knots == 5)
+  expect voyage.convoy.ships[0].order == if knots == 5 { :follow } else { :tow }
+  expect bridge.order(voyage.convoy, none)[1].text.trim()
+    == if knots == 5 { "FOLLOW" } else { "TOW" }
+}
+
+test "at full ahead on any heading, I make 10 knots and my tow keeps up" {
+  set_time_limit(120s)
+  var voyage = in_thin_ice(), top_speed = 0
+  course = 90.0 + 22.5 * F64(each(-7..=8))
+  voyage.give_order(:tow)
+  while (voyage.breaker.position - middle.center()).length() < 40.0 {
+    voyage.steer(:faster)
+    if voyage.breaker.course > course { voyage.steer(:port) }
+    if voyage.breaker.course < course { voyage.steer(:starboard) }
+    voyage.tick()
+    top_speed = max(top_speed, voyage.breaker.speed())
+    ship = voyage.convoy.ships[0]
+    expect ship.is_in_tow() and (ship.cell.center() - voyage.breaker.position).length() < 5.0
+  }
+
+  expect top_speed == 10 and voyage.breaker.heading == course
+}
+
+// Sails at full ahead until she hits something.
+fn Voyage.charge(edit self) -> Impact {
+  for _ in 0..4 { @steer(:faster) }
+  loop {
+    @tick()
+    if @recent_impact() is some(impact) { return impact }
+  }
+}
+
+fn towing_toward(surface: floe.FloeSurface) -> Voyage {
+  var voyage = in_thin_ice([Floe { cells: grid.cells_within(grid.vec(72.5, 50.5), 4.5), surface }])
+  voyage.give_order(:tow)
+  voyage
+}
+
+test "with a ship in tow, I can split a floe" {
+  var voyage = towing_toward(:floe)
+  expect voyage.charge() == :split
+  voyage.run(5)
+  expect voyage.convoy.ships[0].is_in_tow() and voyage.convoy.ships[0].cell.x > 75
+}
+
+test "with a ship in tow I only grind an old floe, and after casting off I can split it" {
+  var voyage = towing_toward(:old_floe)
+  whole = voyage.sea.floes[0].cells.size
+  expect voyage.charge() == :too_slow(12)
+  voyage.run(8)
+  expect voyage.sea.floes.size == 1 and voyage.sea.floes[0].cells.size < whole
+
+  for _ in 0..4 { voyage.steer(:slower) }
+  voyage.run(6)
+  expect voyage.breaker.speed() == 9 and voyage.convoy.ships[0].is_in_tow()
+  voyage.give_order(:tow)
+  expect voyage.charge() == :split
+}
