@@ -52,6 +52,7 @@ fn gauge_mark(knots: Int) -> Run {
 // so that none hides a countdown.
 pub fn footer(voyage: Voyage) -> List<List<Run>> {
   reports = [
+    line_report(voyage),
     refusal_report(voyage),
     obstruction_report(voyage.convoy),
     impact_report(voyage),
@@ -59,11 +60,25 @@ pub fn footer(voyage: Voyage) -> List<List<Run>> {
   [reports.get(0) else legend(), reports.get(1) else (mark_legend() + keys())]
 }
 
+fn line_report(voyage: Voyage) -> List<Run>? {
+  for ship in voyage.convoy.ships {
+    seconds = ship.seconds_to_parting() else continue
+    return banner(
+      " STRAIN! {ship.name}'s line parts in {seconds}s, unless you get back to her. ",
+      danger,
+    )
+  }
+
+  ship = voyage.convoy.ships[try voyage.recent_parting()]
+  banner(" {ship.name}'s line has parted! ", danger)
+}
+
 fn refusal_report(voyage: Voyage) -> List<Run>? {
   ships = voyage.convoy.ships
   reason = match try voyage.recent_refusal() {
     :not_at_sea(ship) => "{name_of(ship)} isn't at sea"
     :already_towing(ship) => "you're already towing {ships[ship].name}"
+    :near_harbor(ship) => "{ships[ship].name} has her own route to the harbor, and needs no tow"
     :too_far(ship) =>
       "{ships[ship].name} is too far off, with no route of {convoy.passing_steps} steps or fewer"
     :none_near =>

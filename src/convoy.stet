@@ -1,5 +1,5 @@
 // The line of freighters, which follows the icebreaker.
-part convoy_orders, convoy_rules
+part convoy_line, convoy_orders, convoy_rules
 
 import ./breaker { Breaker }
 import ./freighter { Freighter, ShipOrder, Tons }
@@ -158,10 +158,13 @@ fn Convoy.way_round(self, i: Size, sea: Sea, goal: Cell, to_harbor: Routes) -> W
 
   if obstacles.is_empty() { return none }
 
-  // Out of the harbor's reach she'd lose her route there, and turn back or call for help.
+  // Out of the harbor's reach she'd lose her route there, and turn back or call for help. Out of
+  // her line's reach, a tow would part it.
   is_homing = to_harbor.way(sea, ship.cell) is not :closed
+  is_tethered = ship.is_in_tow() and line_reaches(goal, ship.cell)
   routes = Routes.with_tolls(sea, goal, none, cell => {
     strays = is_homing and to_harbor.way(sea, cell) is :closed
+      or is_tethered and not line_reaches(goal, cell)
     if strays { straying_toll } else if obstacles.has(cell) { ship_toll } else { 0 }
   })
 

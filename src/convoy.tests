@@ -9,12 +9,17 @@ fn Scene.new(rows: [Str]) -> Scene {
   Scene { sea: drawings.sea_of(rows), leader: drawings.find(rows, '@'), convoy: Convoy { ships } }
 }
 
+fn Scene.tick(edit self) {
+  @convoy.tick(@sea, :gale, @leader, @harbor)
+  _ = @convoy.tend_line(@sea, @leader, @harbor)
+}
+
 fn Scene.run(edit self, seconds: Int) {
-  for _ in 0..seconds * ticks.per_second { @convoy.tick(@sea, :gale, @leader, @harbor) }
+  for _ in 0..seconds * ticks.per_second { @tick() }
 }
 
 fn Scene.ask(edit self, order: ShipOrder, chosen: ShipIndex? = none) -> Refusal? {
-  @convoy.give_order(order, chosen, @sea, Breaker.new(@leader))
+  @convoy.give_order(order, chosen, @sea, Breaker.new(@leader), @harbor)
 }
 
 // Gives an order that has to be accepted.
@@ -219,4 +224,29 @@ test "closing ice doesn't slow a tow, and she stops two cells short" {
   expect scene.columns() == [10]
   scene.run(3)
   expect scene.columns() == [12] and scene.orders() == [:tow]
+}
+
+test "the line strains at more than six cells, in a straight line" {
+  (x, y, strains) =
+    each((6, 0, false), (6, 1, true), (7, 0, true), (4, 4, false), (5, 3, false), (5, 4, true))
+  var scene = Scene.new(["A@......", "........", "........", "........", "........"])
+  scene.order(:tow)
+  scene.leader = Cell { x, y }
+  scene.tick()
+  expect scene.convoy.ships[0].seconds_to_parting() == if strains { some(3) } else { none }
+}
+
+test "a tow waits behind a holding ship if the only way round would part her line" {
+  var scene = Scene.new(["............AB.@", ".##############.", "................"])
+  scene.order(:hold)
+  scene.order(:tow, 0)
+  scene.run(10)
+  expect scene.orders() == [:tow, :hold] and scene.convoy.ships[0].activity == :behind(1)
+}
+
+test "a ship with a route to the harbor refuses a tow" {
+  (harbor_x, refusal) = each((21, some(Refusal.near_harbor(0))), (22, none))
+  var scene = Scene.new(["A.@...................."])
+  scene.harbor = Cell { x: harbor_x, y: 0 }
+  expect scene.ask(:tow, each(none, some(0))) == refusal
 }

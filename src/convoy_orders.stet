@@ -8,6 +8,7 @@ pub const passing_knots = 4
 pub type Refusal =
   | not_at_sea(ShipIndex)
   | already_towing(Size)
+  | near_harbor(Size)
   | too_far(Size)
   | none_near
   | too_fast
@@ -21,9 +22,10 @@ pub fn Convoy.give_order(
   chosen: ShipIndex?,
   sea: Sea,
   leader: Breaker,
+  harbor: Cell,
 ) -> Refusal? {
   if chosen is some(i) and (i >= @ships.size or not @ships[i].is_at_sea()) { return :not_at_sea(i) }
-  if order is :tow { return @tow_or_cast_off(chosen, sea, leader) }
+  if order is :tow { return @tow_or_cast_off(chosen, sea, leader, harbor) }
   if chosen is some(i) {
     @ships[i].obey(order)
   } else {
@@ -35,7 +37,13 @@ pub fn Convoy.give_order(
   none
 }
 
-fn Convoy.tow_or_cast_off(edit self, chosen: Size?, sea: Sea, leader: Breaker) -> Refusal? {
+fn Convoy.tow_or_cast_off(
+  edit self,
+  chosen: Size?,
+  sea: Sea,
+  leader: Breaker,
+  harbor: Cell,
+) -> Refusal? {
   if @towed() is some(towed) {
     if chosen is some(other) and other != towed { return :already_towing(towed) }
     @ships[towed].obey(:follow)
@@ -43,6 +51,7 @@ fn Convoy.tow_or_cast_off(edit self, chosen: Size?, sea: Sea, leader: Breaker) -
   }
 
   i = chosen else @nearest(sea, leader.cell()) else return :none_near
+  if has_way_home(sea, @ships[i].cell, harbor) { return :near_harbor(i) }
   if steps_to_tow(@ships[i], sea, leader.cell()) is none { return :too_far(i) }
   if leader.speed() > passing_knots { return :too_fast }
   @ships[i].obey(:tow)

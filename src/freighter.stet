@@ -32,6 +32,9 @@ const watertight_ticks = 10 * ticks.per_second
 // ticks over a cell, so a tow that has fallen behind catches up.
 const towed_step_ticks = 3
 
+// How long a tow line stands an unbroken strain.
+const line_ticks = 3 * ticks.per_second
+
 pub type Freighter {
   pub readonly name: Text,
   pub readonly loaded: Tons,
@@ -41,6 +44,7 @@ pub type Freighter {
   pub readonly order: ShipOrder = :follow,
   pub readonly activity: Activity = :waiting,
   pub readonly progress: Int = 0,  // ticks spent on her next step
+  pub readonly strain: Int = 0,    // ticks that her tow line has strained for, without a break
 }
   // Leaks spoil half of her load at most, so she's always worth saving.
   claim @loaded / 2 <= @cargo <= @loaded
@@ -67,7 +71,23 @@ pub fn Freighter.countdown(self) -> Countdown? {
   if @activity is :beset(countdown) { countdown } else { none }
 }
 
-pub fn Freighter.obey(edit self, order: ShipOrder) { @order = order }
+pub fn Freighter.obey(edit self, order: ShipOrder) { (@order, @strain) = (order, 0) }
+
+// Spends a tick on the end of the line. Returns true if it parts.
+pub fn Freighter.pull(edit self, is_strained: Bool) -> Bool {
+  if is_strained and @strain >= line_ticks {
+    @obey(:follow)
+    return true
+  }
+
+  @strain = if is_strained { @strain + 1 } else { 0 }
+  false
+}
+
+// Returns none unless her line is straining.
+pub fn Freighter.seconds_to_parting(self) -> Int? {
+  if @strain > 0 { ticks.seconds(line_ticks + 1 - @strain) } else { none }
+}
 
 pub fn Freighter.start_countdown(edit self, countdown: Countdown) { @activity = :beset(countdown) }
 

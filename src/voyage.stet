@@ -12,7 +12,7 @@ import ./strait { Strait }
 import ./ticks
 import ./weather { Weather }
 
-// How long an impact or a refusal is reported for.
+// How long an impact, a refusal or a parted line is reported for.
 const report_ticks = 2 * ticks.per_second
 
 pub type Voyage {
@@ -25,6 +25,7 @@ pub type Voyage {
   pub readonly elapsed: Int = 0,  // in ticks
   last_impact: (Impact, Int)? = none,
   last_refusal: (Refusal, Int)? = none,
+  last_parting: (Size, Int)? = none,
 }
 
 pub fn Voyage.new(which: Passage, seed: u32) -> Voyage {
@@ -44,7 +45,7 @@ pub fn Voyage.new(which: Passage, seed: u32) -> Voyage {
 pub fn Voyage.steer(edit self, order: Order) { @breaker.obey(order) }
 
 pub fn Voyage.give_order(edit self, order: ShipOrder, chosen: ShipIndex? = none) {
-  if @convoy.give_order(order, chosen, @sea, @breaker) is some(refusal) {
+  if @convoy.give_order(order, chosen, @sea, @breaker, @harbor) is some(refusal) {
     @last_refusal = (refusal, @elapsed)
   }
 }
@@ -76,7 +77,9 @@ pub fn Voyage.tick(edit self) {
   }
 
   claim @convoy.ships.size == old @convoy.ships.size
-  claim every i in 0..@convoy.ships.size { @convoy.ships[i].order == (old @convoy.ships)[i].order }
+  claim every i in 0..@convoy.ships.size {
+    (old @convoy.ships)[i].is_in_tow() or @convoy.ships[i].order == (old @convoy.ships)[i].order
+  }
 
   // The drifting floes are told of every ship.
   claim every Sea.drift(_, _, _, ships) returned _ {
@@ -99,11 +102,17 @@ pub fn Voyage.tick(edit self) {
   is_towing = @convoy.towed() is not none
   if @breaker.tick(edit @sea, is_towing) is some(impact) { @last_impact = (impact, @elapsed) }
   @convoy.tick(@sea, @weather.now.force, @breaker.cell(), @harbor)
+  if @convoy.tend_line(@sea, @breaker.cell(), @harbor) is some(ship) {
+    @last_parting = (ship, @elapsed)
+  }
 }
 
 pub fn Voyage.recent_impact(self) -> Impact? { if_recent(@last_impact, @elapsed) }
 
 pub fn Voyage.recent_refusal(self) -> Refusal? { if_recent(@last_refusal, @elapsed) }
+
+// Returns the ship whose line has just parted.
+pub fn Voyage.recent_parting(self) -> Size? { if_recent(@last_parting, @elapsed) }
 
 fn if_recent<T: Copy>(last: (T, Int)?, now: Int) -> T? {
   (event, when) = try last

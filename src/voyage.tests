@@ -554,3 +554,82 @@ test "with a ship in tow I only grind an old floe, and after casting off I can s
   voyage.give_order(:tow)
   expect voyage.charge() == :split
 }
+
+const gap = Cell { x: 11, y: 10 }
+
+// Aurora is in tow in a short channel, with `gap` between us. Cygnet is beset, further back.
+fn towing_during_an_alarm() -> Voyage {
+  sea = Sea.new(40, 20, cell => {
+    if cell.y == 10 and 8 <= cell.x <= 12 { :pool } else { :freezing(ice.thin_from) }
+  })
+
+  var voyage = staged(sea, blowing(:south, :calm), Cell { x: 12, y: 10 }, Cell { x: 10, y: 10 }, 3)
+  voyage.give_order(:hold)
+  voyage.give_order(:tow)
+  voyage.tick()
+  voyage
+}
+
+fn Voyage.shut_gap(edit self) { @sea.add_floe(Floe { cells: [gap], surface: :floe }) }
+
+fn Voyage.expect_strain(edit self, seconds: Int) {
+  for tick in 0..seconds * ticks.per_second {
+    @tick()
+    shown = @instruments()
+    time = @convoy.ships[2].countdown()?.seconds() else panic("Cygnet is beset")
+    expect shown.contains("STRAIN! Aurora's line parts in {(30 - tick) / 10}s")
+    expect shown.contains("SOS Cygnet is beset! Break the ice alongside within {time}s.")
+    expect shown.contains("A HELP! TOW") and shown.contains("C BESET {time}s HLD")
+    expect @convoy.ships[0].cell.x == 10
+  }
+}
+
+test "a line parts after three seconds of strain, which shows beside an SOS" {
+  var voyage = towing_during_an_alarm()
+  voyage.shut_gap()
+  voyage.expect_strain(3)
+  for _ in 0..2 * ticks.per_second {
+    voyage.tick()
+    shown = voyage.instruments()
+    expect shown.contains("Aurora's line has parted") and shown.contains("A HELP! FOLLOW")
+  }
+
+  voyage.tick()
+  expect not voyage.instruments().contains("line")
+}
+
+test "if her route opens again she's still in tow, and the next strain has its whole three seconds" {
+  var voyage = towing_during_an_alarm()
+  for seconds in [2, 3] {
+    voyage.shut_gap()
+    voyage.expect_strain(seconds)
+    voyage.sea.chip_floe(gap)
+    voyage.tick()
+    expect voyage.instruments().contains("A waits TOW")
+      and not voyage.instruments().contains("line")
+  }
+}
+
+test "a refusal hides neither the strain nor the SOS" {
+  var voyage = towing_during_an_alarm()
+  voyage.shut_gap()
+  voyage.give_order(:tow, 1)
+  voyage.expect_strain(1)
+  expect voyage.instruments().contains("Refused: you're already towing Aurora")
+}
+
+test "near the harbor my tow casts off and docks, and the others still hold" {
+  var voyage =
+    staged(narrow_channel(), breeze_before(:gale), Cell { x: 8, y: 10 }, Cell { x: 6, y: 10 }, 3)
+  voyage.harbor = Cell { x: 39, y: 10 }
+  voyage.give_order(:tow)
+  voyage.give_order(:hold)
+  for _ in 0..3 { voyage.steer(:faster) }
+  while voyage.convoy.towed() is not none { voyage.tick() }
+  expect voyage.convoy.ships[0].cell.x == 18 and voyage.recent_parting() is none
+
+  voyage.run(20)
+  expect voyage.convoy.delivered() == 800 and voyage.convoy.cells().map(cell => cell.x) == [4, 2]
+  expect voyage.instruments().contains(" A 800 t in      B 1000 t HOLD   C 1200 t HOLD")
+  expect bridge.order(voyage.convoy, none)[1].text == " HOLD "
+}
