@@ -271,7 +271,7 @@ pub fn legend() -> List<Run> {
 // in view, just when a split floe is about to close in.
 pub fn mark_legend() -> List<Run> {
   mark = look.of_mark(:south, look.of_surface(:water))
-  legend_entry(mark, "floe coming") + [Run { text: " │ ", style: faint }]
+  legend_entry(mark, "floe coming") + [Run { text: "│", style: faint }]
 }
 
 fn legend_entry(shown: Look, title: Str) -> List<Run> {
@@ -284,13 +284,15 @@ fn legend_entry(shown: Look, title: Str) -> List<Run> {
 
 pub fn keys() -> List<Run> {
   [
-    ("←→", "steer"),
-    ("↑↓", "engine"),
+    ("←→↑↓", "helm"),
+    ("1-5", "ship"),
+    ("0", "all"),
     ("h", "hold"),
     ("f", "follow"),
+    ("t", "tow"),
     ("p", "pause"),
     ("q", "quit"),
   ].flat_map(((key, action)) => {
-    [Run { text: " {key}", style: strong }, Run { text: " {action}  ", style: faint }]
+    [Run { text: " {key}", style: strong }, Run { text: ":{action}", style: faint }]
   })
 }

@@ -16,8 +16,15 @@ const ice_guide: [([Surface; 2], Str); 3] = [
   ([:floe, :old_floe], "Drifting floes. Ram them at speed, or go round."),
 ]
 
+const order_guide: [(Str, Str); 3] = [
+  ("1-5", "Choose one ship for your next order. 0 drops the choice."),
+  ("h f", "Hold or follow. With no choice, all but your tow obey."),
+  ("t", "Tow a ship within 3 steps, at 4 knots or less, or cast off."),
+]
+
 pub fn title(app: App) -> Text {
-  "Icebreaker Convoy · {app.passage.number()} of {Passage.all.size} · {passage.plan(app.passage).title}"
+  pause = if app.phase is :paused { " · Paused" } else { "" }
+  "Icebreaker Convoy · {app.passage.number()} of {Passage.all.size} · {passage.plan(app.passage).title}{pause}"
 }
 
 pub fn briefing(app: App) {
@@ -30,7 +37,6 @@ pub fn briefing(app: App) {
 }
 
 pub fn paused() {
-  ui.text("Paused.")
   guide()
   ui.label("Enter or p: sail on    r: start this voyage again    q: quit", style: strong)
 }
@@ -59,6 +65,12 @@ fn guide() {
       Run { text: "   You. Sail alongside a beset ship before she's crushed." },
     ])
   })
+
+  ui.column(
+    () => for (keys, meaning) in order_guide {
+      ui.styled_text([Run { text: keys.pad_end(5), style: strong }, Run { text: meaning }])
+    }
+  )
 }
 
 pub fn result(app: App) {

@@ -204,7 +204,7 @@ test "the legend and both cards explain the mark, and fit the smallest screen" {
   }
 
   expect game.play("p").lines()[17]
-    == " ⇓ floe coming  │  ←→ steer   ↑↓ engine   h hold   f follow   p pause   q quit"
+    == " ⇓ floe coming │ ←→↑↓:helm 1-5:ship 0:all h:hold f:follow t:tow p:pause q:quit"
 }
 
 test "the convoy stays in sight on the chart's bottom row while an impact is reported" {

@@ -45,7 +45,7 @@ pub fn show(edit app: App) {
     }
 
     draw(app)
-    if app.phase is :sailing { take_orders(edit app) } else { show_card(edit app) }
+    if app.phase is :sailing { take_orders(edit app) } else { show_card(edit app, rows) }
   })
 }
 
@@ -80,8 +80,10 @@ fn take_orders(edit app: App) {
   if is_typed('p') or is_typed('q') or ui.is_pressed(:escape) { app.pause() }
 }
 
-fn show_card(edit app: App) {
-  ui.dialog("card", cards.title(app), width: :fixed(68), gap: 1, () => {
+fn show_card(edit app: App, rows: Int) {
+  // On a short screen the pause card closes up, so that it covers no countdown.
+  gap = if app.phase is :paused and rows < 20 { 0 } else { 1 }
+  ui.dialog("card", cards.title(app), width: :fixed(68), gap: gap, () => {
     match app.phase {
       :briefing => cards.briefing(app)
       :finished => cards.result(app)

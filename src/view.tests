@@ -1,5 +1,8 @@
+import random
 import ./game { Game }
+import ./grid { Cell }
 import ./passage { Passage }
+import ./pilot { Pilot }
 
 const up = "\x1b[A"
 const left = "\x1b[D"
@@ -200,4 +203,59 @@ test "any order to my tow casts her off at any speed, and she follows unless it 
   keys = each("t", "T", "1t", "1f", "1h")
   _ = game.play(keys)
   expect game.orders() == [if keys == "1h" { :hold } else { :follow }, :follow]
+}
+
+test "both cards explain the orders, and are all in view at 80 by 18" {
+  var game = Game.at_briefing(1, each(Passage.all))
+  game.session.resize((80, 18))
+  text = card_text(game.play(each("", "\rp")))
+  expect ["1-5  Choose one ship", "0 drops", "h f  Hold or follow", "t    Tow a ship"].all(
+    words => text.contains(words)
+  )
+  expect text.ends_with("q: quit")
+}
+
+test "the pause card hides neither the countdowns nor the choice" {
+  set_time_limit(120s)
+  var game = Game.new(0, :polar_night), captain = Pilot.new(:deserter)
+  while not game.screen().contains("SOS") { game.skip(edit captain, 10) }
+  for rows in 18..=25 {
+    game.session.resize((80, rows))
+    (sailing, paused) = (game.play("2"), game.play("p"))
+    expect paused.contains("Paused") and paused.lines()[..2] == sailing.lines()[..2]
+    expect paused.lines().last_items(4) == sailing.lines().last_items(4)
+    _ = game.play("p")
+  }
+}
+
+// The keys are typed as the pilot sails, and the orders and warnings are read off the screen.
+test "under any keys, ships obey the orders shown, and no line parts unannounced" (seed: u32) {
+  set_time_limit(120s)
+  var game = Game.new(seed, :polar_night), rng = random.new(seed), captain = Pilot.new(:escort)
+  game.session.resize((80, 18))
+  _ = game.play("t")
+  var warned_for = 0
+  for _ in 0..300 {
+    if rng.chance(0.1) {
+      _ = game.play(
+        ["", "0", "1", "2", "3", "4", "5"][rng.below(7)] + ["h", "f", "f", "t", "t"][rng.below(5)]
+      )
+    }
+
+    (orders, before) = (game.orders(), game.app.voyage.convoy.cells())
+    warned_for = if game.screen().contains("STRAIN!") { warned_for + 1 } else { 0 }
+    game.skip(edit captain, 1)
+
+    (now, after) = (game.orders(), game.app.voyage.convoy.cells())
+    expect now.size == 5 and Set.of(after).size == 5
+    expect not orders.has(:tow) or game.app.voyage.breaker.speed() <= 10
+    for i, order in orders {
+      Cell { x, y } = after[i].minus(before[i])
+      expect after[i] == before[i]
+        or order != :hold
+          and max(x.abs(), y.abs()) == 1
+          and game.app.voyage.sea.surface(after[i]) is :water | :slush | :skin
+      expect now[i] == order or (order, now[i], warned_for) == (:tow, :follow, 30)
+    }
+  }
 }
