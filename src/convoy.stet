@@ -143,7 +143,8 @@ fn Convoy.take_turn(
   }
 
   goal = if way_home is :closed { leader } else { harbor }
-  @proceed(i, @way_round(i, sea, goal, to_harbor) else way)
+  detour = @way_round(i, sea, goal, to_harbor) else return @proceed(i, way)
+  @proceed(i, if @meets_tow(i, detour, sea, goal, to_harbor) { way } else { detour })
 }
 
 // Returns her way to the goal through as few holding ships as she can, or none if there's no ship
@@ -171,12 +172,19 @@ fn Convoy.way_round(self, i: Size, sea: Sea, goal: Cell, to_harbor: Routes) -> W
   routes.way(sea, ship.cell)
 }
 
+// A tow can't always take the same way round as the others, so a ship that turns back for it may
+// meet her head on. Then there's no water for that ship either.
+fn Convoy.meets_tow(self, i: Size, detour: Way, sea: Sea, goal: Cell, to_harbor: Routes) -> Bool {
+  @towed() is some(towed)
+    and detour.enters(@ships[towed].cell)
+    and @way_round(towed, sea, goal, to_harbor) is some(hers)
+    and hers.enters(@ships[i].cell)
+}
+
 // Sails her along this way, unless another ship is in the next cell. Ships that follow only wait
 // for one that's nearer to the goal, so no two of them can wait for each other.
 fn Convoy.proceed(edit self, i: Size, way: Way) {
-  ahead = @ships.find_where(
-    other => other.is_at_sea() and way is :open(step, _) and other.cell == step.to
-  )
+  ahead = @ships.find_where(other => other.is_at_sea() and way.enters(other.cell))
   if ahead is some(j) and @ships[j].is_holding() { return @ships[i].wait_behind(j) }
   @ships[i].sail(way, must_wait: ahead is not none)
 }

@@ -1,3 +1,4 @@
+import random
 import ./drawings
 
 // A convoy and its sea. In the drawing, A, B and C are freighters and @ is the icebreaker.
@@ -249,4 +250,53 @@ test "a ship with a route to the harbor refuses a tow" {
   var scene = Scene.new(["A.@...................."])
   scene.harbor = Cell { x: harbor_x, y: 0 }
   expect scene.ask(:tow, each(none, some(0))) == refusal
+}
+
+// Broken ice, eight cells square, with the icebreaker and three ships anywhere in it.
+fn Scene.random(edit rng: random.Rng) -> Scene {
+  var marks = List.filled_by(60, _ => [".", ".", ":", "#"][rng.below(4)]) + ["A", "B", "C", "@"]
+  rng.shuffle(edit marks)
+  rows = marks.chunks(8).map(row => row.join(""))
+  Scene.new(rows.map(row => row[..]))
+}
+
+// Says whether she'd still have a route if the holding ships were land.
+fn Scene.has_water_round(self, from: Cell) -> Bool {
+  holders = @convoy.ships.filter(ship => ship.order is :hold).map(ship => ship.cell)
+  sea = Sea.new(8, 8, cell => if holders.has(cell) { :land } else { @sea.ground(cell) })
+  Routes.to(sea, @leader).way(sea, from) is not :closed
+}
+
+test "in still ice the convoy comes to rest, and no ship waits for one that she could go round" (
+  seed: u32,
+) {
+  set_time_limit(120s)
+  var rng = random.new(seed), scene = Scene.random(edit rng)
+  for ship in 0..3 { _ = scene.ask(ShipOrder.all[rng.below(3)], ship) }
+  scene.run(60)
+  settled = scene.convoy.cells()
+  scene.run(2)
+  expect scene.convoy.cells() == settled and Set.of(settled).size == settled.size
+
+  ships = scene.convoy.ships
+  for ship in ships.filter(ship => ship.order is :follow and ship.activity is :behind(_)) {
+    expect not scene.has_water_round(ship.cell)
+  }
+
+  // A queue has a head, which is on station or behind a holding ship.
+  queue = ships.filter(ship => ship.order != :hold and ship.activity is :waiting | :behind(_))
+  expect queue.is_empty()
+    or queue.any(
+      ship => ship.activity is :behind(_)
+        or (ship.cell.center() - scene.leader.center()).length() <= 2.0
+    )
+}
+
+test "a ship whose way round is blocked by the tow waits behind the one that's holding" {
+  var scene = Scene.new(["..........AC@B..", ".##############.", "................"])
+  scene.order(:hold, 1)
+  scene.order(:tow, 0)
+  scene.leader = Cell { x: 15, y: 0 }
+  scene.run(10)
+  expect scene.columns() == [11, 13, 12] and scene.convoy.ships[2].activity == :behind(1)
 }

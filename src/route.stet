@@ -177,6 +177,8 @@ fn is_nearer(a: (Int, Cell), b: (Int, Cell)) -> Bool { a.0 < b.0 }
 // `open` has the first step of the route, and how many ticks all of it takes.
 pub type Way = closed | arrived | open(Step, Int)
 
+pub fn Way.enters(self, cell: Cell) -> Bool { self is :open(step, _) and step.to == cell }
+
 pub fn Routes.way(self, sea: Sea, from: Cell) -> Way {
   claim if result is :open(step, _) { is_clear_step(sea, from, step.to) }
   claim @is_best_way(sea, from, result)
