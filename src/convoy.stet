@@ -38,6 +38,10 @@ const ship_toll = 1_000_000
 const straying_toll = 10 * ship_toll
 
 pub type Convoy { pub readonly ships: List<Freighter> }
+  // There's only one line.
+  claim every i in 0..@ships.size {
+    every j in 0..i { not (@ships[i].is_in_tow() and @ships[j].is_in_tow()) }
+  }
 
 // The ships start in a line astern of the icebreaker.
 pub fn Convoy.new(leader: Cell, count: ShipCount) -> Convoy {
@@ -63,7 +67,8 @@ pub fn Convoy.cells(self) -> List<Cell> {
 
 pub fn Convoy.tick(edit self, sea: Sea, wind: Force, leader: Cell, harbor: Cell) {
   claim @ships.size == old @ships.size
-  claim every i in 0..@ships.size { @ships[i].order == (old @ships)[i].order }
+  claim every i in 0..@ships.size { keeps_order((old @ships)[i], @ships[i]) }
+  claim if are_apart(old @ships) { are_apart(@ships) }
   claim every i in 0..@ships.size { moves_fairly(sea, (old @ships)[i], @ships[i]) }
   claim every i in 0..@ships.size { is_warned_fairly(sea, leader, (old @ships)[i], @ships[i]) }
   claim every i in 0..@ships.size { is_counted_fairly(harbor, (old @ships)[i], @ships[i]) }
@@ -87,6 +92,7 @@ pub fn Convoy.tick(edit self, sea: Sea, wind: Force, leader: Cell, harbor: Cell)
   to_harbor = Routes.to(sea, harbor, homing_ticks)
   for i in 0..@ships.size {
     invariant @ships.size == old @ships.size
+    invariant if are_apart(old @ships) { are_apart(@ships) }
     invariant every j in i..@ships.size { @ships[j] == (old @ships)[j] }
     invariant every j in 0..i {
       is_fair_turn(sea, leader, harbor, (old @ships)[j], @ships[j])
@@ -116,6 +122,7 @@ fn Convoy.take_turn(
     to_leader.are_complete(sea, leader),
     to_harbor.lead_to(sea, harbor)
   claim @ships == (old @ships).with_item_at(i, @ships[i])
+  claim if are_apart(old @ships) { are_apart(@ships) }
   claim is_fair_turn(sea, leader, harbor, (old @ships)[i], @ships[i])
   claim keeps_going(sea, to_leader, to_harbor, leader, old self, @ships, i)
 
@@ -150,6 +157,17 @@ fn Convoy.take_turn(
 // Returns her way to the goal through as few holding ships as she can, or none if there's no ship
 // to go round. A tow goes round all the others.
 fn Convoy.way_round(self, i: Size, sea: Sea, goal: Cell, to_harbor: Routes) -> Way? {
+  claim if result is some(way)
+      and route.has_route(sea, @ships[i].cell, goal)
+      and @ships[i].cell != goal {
+    way is :open(step, _)
+      and step.ticks <= 15
+      and step.to != @ships[i].cell
+      and route.is_clear_step(sea, @ships[i].cell, step.to)
+  }
+
+  claim if result is not none { may_go_round(@ships[i], @ships) }
+
   ship = @ships[i]
   obstacles = if ship.is_in_tow() {
     @cells().filter(cell => cell != ship.cell)
@@ -169,7 +187,10 @@ fn Convoy.way_round(self, i: Size, sea: Sea, goal: Cell, to_harbor: Routes) -> W
     if strays { straying_toll } else if obstacles.has(cell) { ship_toll } else { 0 }
   })
 
-  routes.way(sea, ship.cell)
+  way = routes.way(sea, ship.cell)
+  proof route.way_is_real(routes, sea, ship.cell, goal, way)
+  proof route.no_route_is_missed(routes, sea, ship.cell, goal, way)
+  way
 }
 
 // A tow can't always take the same way round as the others, so a ship that turns back for it may
@@ -184,6 +205,8 @@ fn Convoy.meets_tow(self, i: Size, detour: Way, sea: Sea, goal: Cell, to_harbor:
 // Sails her along this way, unless another ship is in the next cell. Ships that follow only wait
 // for one that's nearer to the goal, so no two of them can wait for each other.
 fn Convoy.proceed(edit self, i: Size, way: Way) {
+  require i < @ships.size, @ships[i].is_at_sea()
+
   ahead = @ships.find_where(other => other.is_at_sea() and way.enters(other.cell))
   if ahead is some(j) and @ships[j].is_holding() { return @ships[i].wait_behind(j) }
   @ships[i].sail(way, must_wait: ahead is not none)

@@ -9,12 +9,22 @@ fn line_reaches(from: Cell, to: Cell) -> Bool {
 }
 
 fn has_way_home(sea: Sea, cell: Cell, harbor: Cell) -> Bool {
-  Routes.to(sea, harbor, homing_ticks).way(sea, cell) is not :closed
+  claim if result { route.has_route(sea, cell, harbor) }
+
+  to_harbor = Routes.to(sea, harbor, homing_ticks)
+  way = to_harbor.way(sea, cell)
+  proof route.way_is_real(to_harbor, sea, cell, harbor, way)
+  way is not :closed
 }
 
 // Gives the line its tick, once all the ships have moved. Returns the ship whose line parted, if
 // any.
 pub fn Convoy.tend_line(edit self, sea: Sea, leader: Cell, harbor: Cell) -> Size? {
+  claim @ships.size == old @ships.size
+  claim every i in 0..@ships.size {
+    is_towed_fairly(sea, leader, harbor, (old @ships)[i], @ships[i])
+  }
+
   i = try @towed()
   cell = @ships[i].cell
   if has_way_home(sea, cell, harbor) {
@@ -22,7 +32,34 @@ pub fn Convoy.tend_line(edit self, sea: Sea, leader: Cell, harbor: Cell) -> Size
     return none
   }
 
-  way = Routes.to(sea, leader).way(sea, cell)
+  to_leader = Routes.to(sea, leader)
+  way = to_leader.way(sea, cell)
+  proof route.way_is_real(to_leader, sea, cell, leader, way)
+  proof route.no_route_is_missed(to_leader, sea, cell, leader, way)
   has_parted = @ships[i].pull(is_strained: way is :closed or not line_reaches(leader, cell))
   if has_parted { i } else { none }
+}
+
+// Only the tow's order can change, and only to follow. Unless she has a route to the harbor, that
+// takes three seconds of strain, which is counted a tick at a time and starts again after any
+// break.
+spec fn is_towed_fairly(
+  sea: Sea,
+  leader: Cell,
+  harbor: Cell,
+  before: Freighter,
+  after: Freighter,
+) -> Bool {
+  if not before.is_in_tow() { return after == before }
+  if not freighter.is_undisturbed(before, after) { return false }
+  is_free = after.order == :follow and after.strain == 0
+  if is_free and route.has_route(sea, before.cell, harbor) { return true }
+  (x, y) = (before.cell.x - leader.x, before.cell.y - leader.y)
+  if route.has_route(sea, before.cell, leader) and x * x + y * y <= 36 {
+    after.order == :tow and after.strain == 0
+  } else if before.strain < 3 * ticks.per_second {
+    after.order == :tow and after.strain == before.strain + 1
+  } else {
+    is_free
+  }
 }

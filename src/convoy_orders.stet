@@ -24,6 +24,26 @@ pub fn Convoy.give_order(
   leader: Breaker,
   harbor: Cell,
 ) -> Refusal? {
+  claim @ships.size == old @ships.size
+  claim if result is not none { self == old self }
+  claim if result is none {
+    every i in 0..@ships.size { takes_order(order, chosen, i, (old @ships)[i], @ships[i]) }
+  }
+
+  // Only a tow is ever refused to a ship at sea, and it concerns just one ship, even with no
+  // choice.
+  claim if chosen is some(i) and not (i < old @ships.size and (old @ships)[i].is_at_sea()) {
+    result is not none
+  } else {
+    result is none or order == :tow
+  }
+
+  claim if order == :tow {
+    every i in 0..@ships.size {
+      every j in 0..i { @ships[i] == (old @ships)[i] or @ships[j] == (old @ships)[j] }
+    }
+  }
+
   if chosen is some(i) and (i >= @ships.size or not @ships[i].is_at_sea()) { return :not_at_sea(i) }
   if order is :tow { return @tow_or_cast_off(chosen, sea, leader, harbor) }
   if chosen is some(i) {
@@ -35,6 +55,22 @@ pub fn Convoy.give_order(
   }
 
   none
+}
+
+// What an order that's accepted does to the ship at place `i`. A new line starts with no strain.
+spec fn takes_order(
+  order: ShipOrder,
+  chosen: ShipIndex?,
+  i: Int,
+  before: Freighter,
+  after: Freighter,
+) -> Bool {
+  if chosen is some(other) and other != i { return after == before }
+  if chosen is none and order != :tow and before.is_in_tow() { return after == before }
+  if chosen is none and order == :tow and not before.is_in_tow() and after == before { return true }
+  after.order == (if order == :tow and before.is_in_tow() { :follow } else { order })
+    and after.strain == 0
+    and freighter.is_undisturbed(before, after)
 }
 
 fn Convoy.tow_or_cast_off(

@@ -7,6 +7,19 @@ spec fn moves_fairly(sea: Sea, before: Freighter, after: Freighter) -> Bool {
     or before.order != :hold and route.is_clear_step(sea, before.cell, after.cell)
 }
 
+spec fn keeps_order(before: Freighter, after: Freighter) -> Bool {
+  after.order == before.order and after.strain == before.strain
+}
+
+// No two freighters at sea share a cell.
+spec fn are_apart(ships: [Freighter]) -> Bool {
+  every i in 0..ships.size {
+    every j in 0..i {
+      if ships[i].is_at_sea() and ships[j].is_at_sea() { ships[i].cell != ships[j].cell }
+    }
+  }
+}
+
 // A countdown starts with at least 20 seconds more than the icebreaker's trip back, and loses one
 // tick at a time. A ship is only crushed at the end of one, and never with open water beside her.
 spec fn is_warned_fairly(sea: Sea, leader: Cell, before: Freighter, after: Freighter) -> Bool {
@@ -114,7 +127,7 @@ spec fn is_fair_turn(
   after: Freighter,
 ) -> Bool {
   opaque
-  after.order == before.order
+  keeps_order(before, after)
     and moves_fairly(sea, before, after)
     and is_warned_fairly(sea, leader, before, after)
     and is_counted_fairly(harbor, before, after)

@@ -71,6 +71,11 @@ pub fn Freighter.countdown(self) -> Countdown? {
   if @activity is :beset(countdown) { countdown } else { none }
 }
 
+// Nothing but her order and her line has changed.
+pub spec fn is_undisturbed(before: Freighter, after: Freighter) -> Bool {
+  after == Freighter { ..before, order: after.order, strain: after.strain }
+}
+
 pub fn Freighter.obey(edit self, order: ShipOrder) { (@order, @strain) = (order, 0) }
 
 // Spends a tick on the end of the line. Returns true if it parts.

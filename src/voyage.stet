@@ -76,6 +76,11 @@ pub fn Voyage.tick(edit self) {
     identical(sea, @sea) and leader == @breaker.cell() and harbor == @harbor
   }
 
+  claim Convoy.tend_line.calls.size == 1
+  claim every Convoy.tend_line(_, sea, leader, harbor) returned _ {
+    identical(sea, @sea) and leader == @breaker.cell() and harbor == @harbor
+  }
+
   claim @convoy.ships.size == old @convoy.ships.size
   claim every i in 0..@convoy.ships.size {
     (old @convoy.ships)[i].is_in_tow() or @convoy.ships[i].order == (old @convoy.ships)[i].order
