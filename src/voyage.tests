@@ -504,6 +504,13 @@ test "a tow is refused at 5 knots and taken at 4, ahead or astern" {
 test "at full ahead on any heading, I make 10 knots and my tow keeps up" {
   set_time_limit(120s)
   var voyage = in_thin_ice(), top_speed = 0
+
+  // With a whole convoy following, she has to get past them when I turn back.
+  if each(false, true) {
+    voyage.convoy = Convoy.new(middle, 5)
+    for cell in voyage.convoy.cells() { voyage.sea.cut(cell.center(), 1.6) }
+  }
+
   course = 90.0 + 22.5 * F64(each(-7..=8))
   voyage.give_order(:tow)
   while (voyage.breaker.position - middle.center()).length() < 40.0 {
@@ -632,4 +639,18 @@ test "near the harbor my tow casts off and docks, and the others still hold" {
   expect voyage.convoy.delivered() == 800 and voyage.convoy.cells().map(cell => cell.x) == [4, 2]
   expect voyage.instruments().contains(" A 800 t in      B 1000 t HOLD   C 1200 t HOLD")
   expect bridge.order(voyage.convoy, none)[1].text == " HOLD "
+}
+
+test "a captain who turns back at once with a ship in tow saves the ones that were left holding" {
+  set_time_limit(120s)
+  var voyage = in_thin_ice()
+  voyage.convoy = Convoy.new(middle, 2)
+  voyage.sea.cut(middle.center(), 6.0)
+  voyage.give_order(:tow)
+  voyage.give_order(:hold)
+  for _ in 0..3 { voyage.steer(:faster) }
+  while not voyage.has_alarm() { voyage.tick() }
+  expect voyage.breaker.cell().x > middle.x + 40 and voyage.convoy.ships[0].is_in_tow()
+  voyage.answer_alarm()
+  expect voyage.losses() == 0 and voyage.convoy.ships[0].is_in_tow()
 }

@@ -27,6 +27,11 @@ wait_for(b"cast off")
 # Racing off at full ahead leaves the convoy behind, so it soon calls for help.
 os.write(keyboard, b"\rhwww")
 wait_for(b"cut off")
+
+# Again with Aurora in tow, and three ships that have to go round Bergen.
+os.write(keyboard, b"pr\rt2hwww")
+wait_for(b"MIXED")
+wait_for(b"cut off")
 os.write(keyboard, b"qq")
 wait_for(b"You delivered 0 tons")
 assert program.wait() == 0
