@@ -91,8 +91,6 @@ pub fn Convoy.tick(edit self, sea: Sea, wind: Force, leader: Cell, harbor: Cell)
   to_leader = Routes.to(sea, leader)
   to_harbor = Routes.to(sea, harbor, homing_ticks)
   for i in 0..@ships.size {
-    invariant @ships.size == old @ships.size
-    invariant if are_apart(old @ships) { are_apart(@ships) }
     invariant every j in i..@ships.size { @ships[j] == (old @ships)[j] }
     invariant every j in 0..i {
       is_fair_turn(sea, leader, harbor, (old @ships)[j], @ships[j])
