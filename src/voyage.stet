@@ -71,7 +71,7 @@ pub fn Voyage.tick(edit self) {
   claim every Sea.drift(_, spell, _, _) returned _ { spell == @weather.now }
   claim every Convoy.tick(_, _, wind, _, _) returned _ { wind == @weather.now.force }
 
-  // The convoy goes by the sea, the icebreaker and the harbor that are then drawn, and by my order.
+  // The convoy goes by the sea, the icebreaker and the harbor that are then drawn.
   claim every Convoy.tick(_, sea, _, leader, harbor) returned _ {
     identical(sea, @sea) and leader == @breaker.cell() and harbor == @harbor
   }
@@ -81,9 +81,12 @@ pub fn Voyage.tick(edit self) {
     identical(sea, @sea) and leader == @breaker.cell() and harbor == @harbor
   }
 
+  // Only the line can change an order, by ending a tow.
+  claim Convoy.give_order never called
   claim @convoy.ships.size == old @convoy.ships.size
   claim every i in 0..@convoy.ships.size {
-    (old @convoy.ships)[i].is_in_tow() or @convoy.ships[i].order == (old @convoy.ships)[i].order
+    @convoy.ships[i].order == (old @convoy.ships)[i].order
+      or (old @convoy.ships)[i].order == :tow and @convoy.ships[i].order == :follow
   }
 
   // The drifting floes are told of every ship.
