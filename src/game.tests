@@ -47,8 +47,9 @@ pub fn Game.skip(edit self, edit captain: Pilot, count: Int) {
 }
 
 // Reads the order of each ship at sea off her entry on the screen.
-pub fn Game.orders(edit self) -> List<ShipOrder> {
-  screen = @screen()
+pub fn Game.orders(edit self) -> List<ShipOrder> { orders_on(@screen()) }
+
+pub fn orders_on(screen: Str) -> List<ShipOrder> {
   screen.lines().last_items(3)[0].words().filter_map(word => order_for(word))
 }
 

@@ -1,5 +1,5 @@
 import random
-import ./game { Game }
+import ./game { Game, orders_on }
 import ./grid { Cell }
 import ./passage { Passage }
 import ./pilot { Pilot }
@@ -233,20 +233,20 @@ test "under any keys, ships obey the orders shown, and no line parts unannounced
   set_time_limit(120s)
   var game = Game.new(seed, :polar_night), rng = random.new(seed), captain = Pilot.new(:escort)
   game.session.resize((80, 18))
-  _ = game.play("t")
-  var warned_for = 0
+  var screen = game.play("t"), warned_for = 0
   for _ in 0..300 {
     if rng.chance(0.1) {
-      _ = game.play(
+      screen = game.play(
         ["", "0", "1", "2", "3", "4", "5"][rng.below(7)] + ["h", "f", "f", "t", "t"][rng.below(5)]
       )
     }
 
-    (orders, before) = (game.orders(), game.app.voyage.convoy.cells())
-    warned_for = if game.screen().contains("STRAIN!") { warned_for + 1 } else { 0 }
+    (orders, before) = (orders_on(screen), game.app.voyage.convoy.cells())
+    warned_for = if screen.contains("STRAIN!") { warned_for + 1 } else { 0 }
     game.skip(edit captain, 1)
 
-    (now, after) = (game.orders(), game.app.voyage.convoy.cells())
+    screen = game.screen()
+    (now, after) = (orders_on(screen), game.app.voyage.convoy.cells())
     expect now.size == 5 and Set.of(after).size == 5
     expect not orders.has(:tow) or game.app.voyage.breaker.speed() <= 10
     for i, order in orders {
