@@ -1,10 +1,7 @@
 # Notes
 
 ## Open questions
-- How far should a ship go to get round another? Today one that's following me goes any distance.
-  One that's making for the harbor stays within about 20 cells of it, since by rule 2 she'd have no
-  route further out. My tow stays within six cells of me, so that she doesn't part her own line. If
-  the only way round is wider than that, they wait.
+None.
 
 ## Rules that must always hold
 1. A freighter only ever moves into water that she can pass through.
@@ -36,6 +33,10 @@
   order ends the choice too, and changes no order. Steering and pausing keep the choice.
 - A ship goes round one that's holding, if there's water for it. Otherwise she sails up to her and
   waits without calling, and the screen names the ship in the way. My tow goes round any ship.
+- A ship that's following me goes any distance to get round another. One that's making for the harbor
+  stays within about 20 cells of it, since by rule 2 she'd have no route further out. My tow stays
+  within six cells of me, so that she doesn't part her own line. If the only way round is wider than
+  that, they wait.
 - The steps to a ship that I want to tow are the fewest that a freighter could take, whatever ships
   lie between. A diagonal, or a step into closing ice, is one. With no choice, `t` asks only the
   nearest ship, and on a tie the first by letter.
