@@ -259,3 +259,22 @@ test "under any keys, ships obey the orders shown, and no line parts unannounced
     }
   }
 }
+
+const cast_off_and_ram = "To split it, cast off your tow first, then go astern and ram at 12 knots."
+
+test "an old floe's report says to cast off first, for just as long as I'm towing" {
+  var game = Game.new(4, :long_sound)
+  game.session.resize((80, 18))
+  _ = game.play("twwww")
+  while game.app.voyage.recent_impact() != some(:too_slow(12))
+      or game.app.voyage.breaker.speed() > 4 {
+    expect game.app.voyage.elapsed < 15 * ticks.per_second
+    game.app.tick()
+  }
+
+  expect game.screen().contains(cast_off_and_ram)
+  free = game.play("t")
+  expect free.contains("To split it, go astern and ram at 12 knots.")
+    and not free.contains("cast off")
+  expect game.play("t").contains(cast_off_and_ram)
+}
