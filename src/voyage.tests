@@ -562,6 +562,52 @@ test "with a ship in tow I only grind an old floe, and after casting off I can s
   expect voyage.charge() == :split
 }
 
+// Reads the speed that the screen tells me to ram at.
+fn advised_knots(shown: Str) -> Int? {
+  (_, rest) = shown.cut_text("ram at ")
+  (try (try rest).words().first()).to_int()
+}
+
+// Goes well astern, and charges until she hits something. Returns her best speed.
+fn Voyage.ram(edit self) -> Int {
+  for _ in 0..4 { @steer(:slower) }
+  @run(5)
+  for _ in 0..4 { @steer(:faster) }
+  var best = 0
+  while @recent_impact() is none {
+    best = max(best, @breaker.speed())
+    @tick()
+  }
+
+  best
+}
+
+// This captain knows nothing of floes or tows, but what the report says.
+test "whatever floe stops me, and whether I tow then or now, doing as I'm told splits it" {
+  set_time_limit(120s)
+  var voyage = towing_toward(each(Surface.floe, :old_floe))
+  if each(false, true) { voyage.give_order(:tow) }
+  for _ in 0..2 { voyage.steer(:faster) }
+  while voyage.recent_impact() is none { voyage.tick() }
+  voyage.run(1)
+  for _ in 0..each(0..3) {
+    voyage.give_order(:tow)
+    expect voyage.recent_refusal() is none
+  }
+
+  advice = voyage.instruments()
+  knots = advised_knots(advice) else panic("the report gives a speed")
+
+  // I'm never told to give up a tow for nothing.
+  if advice.contains("cast off") {
+    var stubborn = copy voyage
+    expect stubborn.convoy.towed() is not none and stubborn.ram() < knots
+    voyage.give_order(:tow)
+  }
+
+  expect voyage.ram() >= knots and voyage.recent_impact() == some(:split)
+}
+
 const gap = Cell { x: 11, y: 10 }
 
 // Aurora is in tow in a short channel, with `gap` between us. Cygnet is beset, further back.
