@@ -20,6 +20,7 @@ None.
    another's.
 9. A tow never drags a ship through ice that stops freighters, or onto another freighter.
 10. A line never parts without three seconds' warning.
+11. The screen never tells me to reach a speed that my tow rules out, without telling me to cast off.
 
 ## Other rules
 - A freighter stops two cells short of the icebreaker, and never shares a cell with another
@@ -66,8 +67,9 @@ None.
   is by a ship that sails into the marked water. Its next try gives two seconds' warning again.
 - Marked water is as passable as it was, for the freighters and for me. No course dot is drawn on it.
 - When two floes want the same water, the second waits for the first.
-- When a floe stops me, the screen says to go astern and ram. While a ship is beset, it says to keep
-  grinding instead. Such a report takes the legend's place for two seconds.
+- When a floe stops me, the screen says to go astern and ram. For an old floe it says to cast off
+  first, for just as long as I'm towing. While a ship is beset, it says to keep grinding instead. Such
+  a report takes the legend's place for two seconds.
 - A ship or harbor that's out of sight has a marker on the chart's edge, with its direction and
   distance. It moves along the edge to keep off marks and closing ice, if there's room.
 - A pool never freezes, but ice can close round a ship in a small one, and floes drift into any. No

@@ -113,6 +113,8 @@ pub fn impact_report(voyage: Voyage) -> List<Run>? {
     // A countdown allows for grinding, but not for backing off again and again in a jam.
     :too_slow(_) if voyage.convoy.ships.any(ship => ship.activity is :beset(_)) =>
       " Grinding through. With a ship beset, keep going, and don't back off to ram. "
+    :too_slow(knots) if voyage.convoy.towed() is not none and F64(knots) > breaker.towing_knots =>
+      " To split it, cast off your tow first, then go astern and ram at {knots} knots. "
     :too_slow(knots) =>
       " Only grinding at this speed. To split it, go astern and ram at {knots} knots. "
     :aground => " Aground! Steer away from the shore. "

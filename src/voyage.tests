@@ -562,6 +562,21 @@ test "with a ship in tow I only grind an old floe, and after casting off I can s
   expect voyage.charge() == :split
 }
 
+test "when an ordinary floe stops me with a tow, I'm told to ram it, and not to cast off" {
+  var voyage = in_thin_ice([Floe { cells: [middle.plus(Cell { x: 3, y: 0 })], surface: :floe }])
+  var knots = 0
+  voyage.give_order(:tow)
+  for _ in 0..2 { voyage.steer(:faster) }
+  while voyage.recent_impact() is none {
+    knots = voyage.breaker.speed()
+    voyage.tick()
+  }
+
+  shown = voyage.instruments()
+  expect knots == 6 and shown.contains(" TOW") and not shown.contains("cast off")
+  expect shown.contains("Only grinding at this speed. To split it, go astern and ram at 10 knots.")
+}
+
 // Reads the speed that the screen tells me to ram at.
 fn advised_knots(shown: Str) -> Int? {
   (_, rest) = shown.cut_text("ram at ")
@@ -669,6 +684,21 @@ test "a refusal hides neither the strain nor the SOS" {
   voyage.give_order(:tow, 1)
   voyage.expect_strain(1)
   expect voyage.instruments().contains("Refused: you're already towing Aurora")
+}
+
+test "with a ship beset I'm told to keep grinding either kind of floe, even with a tow" {
+  var voyage = towing_during_an_alarm()
+  voyage.sea.add_floe(Floe {
+    cells: [Cell { x: 13, y: 10 }],
+    surface: each(Surface.floe, :old_floe),
+  })
+
+  expect voyage.charge() is :too_slow(_)
+  shown = voyage.instruments()
+  expect shown.contains(
+    "Grinding through. With a ship beset, keep going, and don't back off to ram."
+  )
+  expect shown.contains("A waits TOW") and not shown.contains("cast off")
 }
 
 test "near the harbor my tow casts off and docks, and the others still hold" {
