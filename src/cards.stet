@@ -13,7 +13,7 @@ const strong = Style { bold: true }
 const ice_guide: [([Surface; 2], Str); 3] = [
   ([:slush, :skin], "Freighters can pass. The skin (::) is about to close."),
   ([:thin, :pack], "Stops freighters. You cut it at any speed."),
-  ([:floe, :old_floe], "Drifting floes. Ram them at speed, or go round."),
+  ([:floe, :old_floe], "Drifting floes. Ram or avoid. With a tow you make 10 knots at most."),
 ]
 
 const order_guide: [(Str, Str); 3] = [

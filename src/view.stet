@@ -83,7 +83,7 @@ fn take_orders(edit app: App) {
 fn show_card(edit app: App, rows: Int) {
   // On a short screen the pause card closes up, so that it covers no countdown.
   gap = if app.phase is :paused and rows < 20 { 0 } else { 1 }
-  ui.dialog("card", cards.title(app), width: :fixed(68), gap: gap, () => {
+  ui.dialog("card", cards.title(app), width: :fixed(76), gap: gap, () => {
     match app.phase {
       :briefing => cards.briefing(app)
       :finished => cards.result(app)

@@ -212,7 +212,7 @@ test "both cards explain the orders, and are all in view at 80 by 18" {
   expect ["1-5  Choose one ship", "0 drops", "h f  Hold or follow", "t    Tow a ship"].all(
     words => text.contains(words)
   )
-  expect text.ends_with("q: quit")
+  expect text.contains("With a tow you make 10 knots at most.") and text.ends_with("q: quit")
 }
 
 test "the pause card hides neither the countdowns nor the choice" {
