@@ -278,3 +278,26 @@ test "an old floe's report says to cast off first, for just as long as I'm towin
     and not free.contains("cast off")
   expect game.play("t").contains(cast_off_and_ram)
 }
+
+test "a refusal for my speed goes as soon as I slow down and take her in tow" {
+  var game = Game.new(4, :long_sound)
+  _ = game.play("ww")
+  while not game.screen().lines()[0].contains(" 5 kn") { game.app.tick() }
+  expect game.play("sst").contains("Refused: your speed is too high")
+  refused_at = game.app.voyage.elapsed
+  while not game.screen().lines()[0].contains(" 4 kn") { game.app.tick() }
+  expect game.app.voyage.elapsed < refused_at + ticks.per_second
+  expect not game.play("t").contains("Refused") and game.orders() == [:tow, :follow, :follow]
+}
+
+test "a refusal outlasts steering and choosing, but not an order that's accepted" {
+  var game = Game.new(4, :long_sound)
+  _ = game.play("5ha20")
+  for _ in 0..2 * ticks.per_second {
+    expect game.screen().contains("Refused: Eider isn't at sea.")
+    game.app.tick()
+  }
+
+  expect not game.screen().contains("Refused")
+  expect not game.play("5hh").contains("Refused") and game.orders() == [:hold, :hold, :hold]
+}

@@ -666,6 +666,24 @@ test "a line parts after three seconds of strain, which shows beside an SOS" {
   expect not voyage.instruments().contains("line")
 }
 
+test "the report of a parted line goes when I take her in tow again, and outlasts an f" {
+  var voyage = towing_during_an_alarm()
+  voyage.shut_gap()
+  voyage.expect_strain(3)
+  voyage.run(1)
+  voyage.sea.chip_floe(gap)
+  voyage.tick()
+  order = each(ShipOrder.tow, :follow)
+  voyage.give_order(order)
+  expect voyage.convoy.ships[0].order == order
+  for _ in 0..ticks.per_second {
+    expect voyage.instruments().contains("Aurora's line has parted") == (order is :follow)
+    voyage.tick()
+  }
+
+  expect not voyage.instruments().contains("line")
+}
+
 test "if her route opens again she's still in tow, and the next strain has its whole three seconds" {
   var voyage = towing_during_an_alarm()
   for seconds in [2, 3] {
