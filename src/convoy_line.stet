@@ -25,6 +25,8 @@ pub fn Convoy.tend_line(edit self, sea: Sea, leader: Cell, harbor: Cell) -> Size
     is_towed_fairly(sea, leader, harbor, (old @ships)[i], @ships[i])
   }
 
+  claim if result is not none { @towed() is none }
+
   i = try @towed()
   cell = @ships[i].cell
   if has_way_home(sea, cell, harbor) {

@@ -27,6 +27,8 @@ pub type Voyage {
   last_refusal: (Refusal, Int)? = none,
   last_parting: (Size, Int)? = none,
 }
+  // No line is reported as parted while I have a ship in tow.
+  claim @last_parting is none or @convoy.towed() is none
 
 pub fn Voyage.new(which: Passage, seed: u32) -> Voyage {
   var rng = random.stream(seed, Int(which))
@@ -45,6 +47,14 @@ pub fn Voyage.new(which: Passage, seed: u32) -> Voyage {
 pub fn Voyage.steer(edit self, order: Order) { @breaker.obey(order) }
 
 pub fn Voyage.give_order(edit self, order: ShipOrder, chosen: ShipIndex? = none) {
+  // Whatever was reported before, the refusal that's reported now is this order's, if it has one.
+  claim Convoy.give_order.calls.size == 1
+  claim every Convoy.give_order(_, _, _, _, _, _) returned refusal { @recent_refusal() == refusal }
+
+  // No other report that's still true is lost.
+  claim @recent_impact() == old @recent_impact()
+  claim if @convoy.towed() is none { @recent_parting() == old @recent_parting() }
+
   if @convoy.give_order(order, chosen, @sea, @breaker, @harbor) is some(refusal) {
     @last_refusal = (refusal, @elapsed)
   }
@@ -88,6 +98,9 @@ pub fn Voyage.tick(edit self) {
     @convoy.ships[i].order == (old @convoy.ships)[i].order
       or (old @convoy.ships)[i].order == :tow and @convoy.ships[i].order == :follow
   }
+
+  // Only an order changes what was last refused.
+  claim @last_refusal == old @last_refusal
 
   // The drifting floes are told of every ship.
   claim every Sea.drift(_, _, _, ships) returned _ {
