@@ -21,6 +21,7 @@ None.
 9. A tow never drags a ship through ice that stops freighters, or onto another freighter.
 10. A line never parts without three seconds' warning.
 11. The screen never tells me to reach a speed that my tow rules out, without telling me to cast off.
+12. A refusal on the screen is always about the last `h`, `f` or `t` that I gave.
 
 ## Other rules
 - A freighter stops two cells short of the icebreaker, and never shares a cell with another
@@ -48,9 +49,11 @@ None.
 - The line's six cells are measured from the middle of her cell to the middle of mine. Any break in
   the strain gives the next one its whole three seconds.
 - However a tow ends, she follows, unless I ended it with `h`.
-- A refusal, or a parted line, is reported for two seconds of sailing. Reports take the legend's row,
-  and then the keys'. With more than two, the line comes first, then a refusal, a ship in the way and
-  an impact.
+- A refusal, or a parted line, is reported for two seconds of sailing. A refusal goes sooner if any
+  `h`, `f` or `t` is accepted, and a parted line if I take any ship in tow. An accepted order clears no
+  other report that's still true.
+- Reports take the legend's row, and then the keys'. With more than two, the line comes first, then a
+  refusal, a ship in the way and an impact.
 - Once no ship is at sea, the top row goes by the orders that they all had last, and doesn't say TOW.
 - A countdown is 20 to 40 seconds by the pressure, plus an estimate of the trip back through the ice
   as it lies, grinding through any floes. It also outlasts each earlier countdown by the trip from

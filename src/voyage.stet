@@ -55,9 +55,9 @@ pub fn Voyage.give_order(edit self, order: ShipOrder, chosen: ShipIndex? = none)
   claim @recent_impact() == old @recent_impact()
   claim if @convoy.towed() is none { @recent_parting() == old @recent_parting() }
 
-  if @convoy.give_order(order, chosen, @sea, @breaker, @harbor) is some(refusal) {
-    @last_refusal = (refusal, @elapsed)
-  }
+  refusal = @convoy.give_order(order, chosen, @sea, @breaker, @harbor)
+  @last_refusal = refusal.map(reason => (reason, @elapsed))
+  if @convoy.towed() is not none { @last_parting = none }
 }
 
 pub fn Voyage.is_over(self) -> Bool { not @convoy.ships.any(ship => ship.is_at_sea()) }
