@@ -51,6 +51,9 @@ fn gauge_mark(knots: Int) -> Run {
 // The last two rows. The most urgent report takes the legend's place, and the next takes the keys',
 // so that none hides a countdown.
 pub fn footer(voyage: Voyage) -> List<List<Run>> {
+  // Whatever else is going on, a line that's straining has its warning in the first row.
+  claim if is_straining(voyage.convoy) { warns_of_strain(result[0]) }
+
   reports = [
     line_report(voyage),
     refusal_report(voyage),
@@ -60,7 +63,17 @@ pub fn footer(voyage: Voyage) -> List<List<Run>> {
   [reports.get(0) else legend(), reports.get(1) else (mark_legend() + keys())]
 }
 
+spec fn is_straining(convoy: Convoy) -> Bool {
+  any ship in convoy.ships { ship.strain > 0 }
+}
+
+spec fn warns_of_strain(row: [Run]) -> Bool {
+  any run in row { run.text.starts_with(" STRAIN! ") }
+}
+
 fn line_report(voyage: Voyage) -> List<Run>? {
+  claim if is_straining(voyage.convoy) { result is some(row) and warns_of_strain(row) }
+
   for ship in voyage.convoy.ships {
     seconds = ship.seconds_to_parting() else continue
     return banner(

@@ -696,6 +696,34 @@ test "if her route opens again she's still in tow, and the next strain has its w
   }
 }
 
+// Bergen is in tow, two cells behind Aurora, who is just astern of me. Land lies on both sides of
+// the channel, so that my wake can't widen it.
+fn towing_from_behind(auroras_order: ShipOrder) -> Voyage {
+  sea = Sea.new(60, 20, cell => if cell.y == 10 { :pool } else { :land })
+  var voyage = staged(sea, breeze_before(:gale), Cell { x: 10, y: 10 }, Cell { x: 9, y: 10 }, 2)
+  voyage.give_order(auroras_order, 0)
+  voyage.give_order(:tow, 1)
+  voyage
+}
+
+// Behind Aurora, Bergen is brought to a stop, or else slowed to her pace.
+test "a line that's stretched past six cells has its warning, though the tow never calls" {
+  (order, engine) = each((ShipOrder.hold, breaker.Engine.half), (:follow, :full))
+  var voyage = towing_from_behind(order), stretched_for = 0
+  while voyage.breaker.engine != engine { voyage.steer(:faster) }
+  while stretched_for < 5 * ticks.per_second {
+    expect voyage.elapsed < 20 * ticks.per_second
+    voyage.tick()
+    (bergen, shown) = (voyage.convoy.ships[1], voyage.instruments())
+    stretched_for = if voyage.breaker.cell().x - bergen.cell.x > 6 { stretched_for + 1 } else { 0 }
+    expect not bergen.needs_help() and bergen.is_in_tow() == (stretched_for <= 30)
+    expect shown.contains("STRAIN! Bergen's line parts in {(31 - stretched_for) / 10}s")
+      == (1 <= stretched_for <= 30)
+    expect shown.contains("Bergen's line has parted") == (stretched_for > 30)
+    expect stretched_for == 0 or shown.contains("Aurora is in the way") == (order is :hold)
+  }
+}
+
 test "a refusal hides neither the strain nor the SOS" {
   var voyage = towing_during_an_alarm()
   voyage.shut_gap()
