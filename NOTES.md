@@ -33,6 +33,7 @@ None.
   ship that's holding or in tow still calls for help, and can be beset.
 - Any of the five ships can be chosen, but an order to one that isn't at sea is refused. A refused
   order ends the choice too, and changes no order. Steering and pausing keep the choice.
+- A following ship takes a quickest route, unless a holding ship lies on one.
 - A ship goes round one that's holding, if there's water for it. Otherwise she sails up to her and
   waits without calling, and the screen names the ship in the way. My tow goes round any ship.
 - A ship that's following me goes any distance to get round another. One that's making for the harbor

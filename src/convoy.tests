@@ -178,6 +178,31 @@ test "she waits if the only way round would lose her the route to the harbor" {
   expect scene.convoy.ships[1].activity == activity
 }
 
+test "a ship that's holding far astern delays no other, on any row of a large pool" {
+  set_time_limit(120s)
+  row = each(0..10)
+  rows = List.filled_by(10, y => if y == row {
+    "..C.........B.A...........@..."
+  } else {
+    ".".repeat(30)
+  })
+
+  var following = Scene.new(rows.map(marks => marks[..]))
+
+  // They make for the icebreaker, or for a harbor where she is.
+  is_homing = each(false, true)
+  if is_homing { following.harbor = following.leader }
+  var holding = copy following
+  holding.order(:hold, 2)
+  for _ in 0..9 * ticks.per_second {
+    following.tick()
+    holding.tick()
+    expect holding.convoy.ships[..2] == following.convoy.ships[..2]
+  }
+
+  expect holding.columns() == if is_homing { [26, 26, 2] } else { [24, 23, 2] }
+}
+
 test "a tow needs a route of three steps or fewer, however slow they are" {
   (rows, is_taken) = each(
     (["A..@.", ".....", "....."], true),
