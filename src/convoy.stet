@@ -82,6 +82,7 @@ pub fn Convoy.tick(edit self, sea: Sea, wind: Force, leader: Cell, harbor: Cell)
       Routes.to(sea, leader),
       Routes.to(sea, harbor, homing_ticks),
       leader,
+      harbor,
       old self,
       @ships,
       i,
@@ -97,7 +98,7 @@ pub fn Convoy.tick(edit self, sea: Sea, wind: Force, leader: Cell, harbor: Cell)
     }
 
     invariant every j in 0..i {
-      keeps_going(sea, to_leader, to_harbor, leader, old self, @ships, j)
+      keeps_going(sea, to_leader, to_harbor, leader, harbor, old self, @ships, j)
     }
 
     @take_turn(i, sea, wind, leader, harbor, to_leader, to_harbor)
@@ -122,7 +123,7 @@ fn Convoy.take_turn(
   claim @ships == (old @ships).with_item_at(i, @ships[i])
   claim if are_apart(old @ships) { are_apart(@ships) }
   claim is_fair_turn(sea, leader, harbor, (old @ships)[i], @ships[i])
-  claim keeps_going(sea, to_leader, to_harbor, leader, old self, @ships, i)
+  claim keeps_going(sea, to_leader, to_harbor, leader, harbor, old self, @ships, i)
 
   if not @ships[i].is_at_sea() { return }
   cell = @ships[i].cell
@@ -131,8 +132,10 @@ fn Convoy.take_turn(
   way_home = to_harbor.way(sea, cell)
   way = if way_home is :closed { to_leader.way(sea, cell) } else { way_home }
   proof route.way_is_real(to_harbor, sea, cell, harbor, way_home)
+  proof route.way_has_timetable(to_harbor, sea, cell, harbor, way_home)
   if way_home is :closed {
     proof route.way_is_real(to_leader, sea, cell, leader, way)
+    proof route.way_has_timetable(to_leader, sea, cell, leader, way)
     proof route.no_route_is_missed(to_leader, sea, cell, leader, way)
   }
 
@@ -166,6 +169,24 @@ fn Convoy.way_round(self, i: Size, sea: Sea, goal: Cell, to_harbor: Routes) -> W
 
   claim if result is not none { may_go_round(@ships[i], @ships) }
 
+  // For a ship that's following, it's as quick as any route that has no holding ship on it, and
+  // doesn't leave the harbor's reach.
+  claim if result is some(:open(step, total)) {
+    route.starts_route(sea, @ships[i].cell, step.to, goal, total)
+  }
+
+  claim every timetable: route.Timetable, ticks: Int {
+    if result is some(:open(_, total))
+        and not @ships[i].is_in_tow()
+        and timetable.cells.size > 1
+        and route.is_timely(sea, timetable, @ships[i].cell, goal, ticks)
+        and not meets_holder(timetable, @ships)
+        and (to_harbor.way(sea, @ships[i].cell) is :closed
+          or every k in 1..timetable.cells.size { to_harbor.have(timetable.cells[k]) }) {
+      total <= ticks
+    }
+  }
+
   ship = @ships[i]
   obstacles = if ship.is_in_tow() {
     @cells().filter(cell => cell != ship.cell)
@@ -180,14 +201,19 @@ fn Convoy.way_round(self, i: Size, sea: Sea, goal: Cell, to_harbor: Routes) -> W
   is_homing = to_harbor.way(sea, ship.cell) is not :closed
   is_tethered = ship.is_in_tow() and line_reaches(goal, ship.cell)
   routes = Routes.with_tolls(sea, goal, none, cell => {
-    strays = is_homing and to_harbor.way(sea, cell) is :closed
-      or is_tethered and not line_reaches(goal, cell)
+    strays =
+      is_homing and not to_harbor.reach(sea, cell) or is_tethered and not line_reaches(goal, cell)
     if strays { straying_toll } else if obstacles.has(cell) { ship_toll } else { 0 }
   })
 
   way = routes.way(sea, ship.cell)
   proof route.way_is_real(routes, sea, ship.cell, goal, way)
   proof route.no_route_is_missed(routes, sea, ship.cell, goal, way)
+  proof route.way_has_timetable(routes, sea, ship.cell, goal, way)
+  prove every cell in obstacles {
+    ship.is_in_tow() or any other in @ships { other.is_holding() and other.cell == cell }
+  }
+
   way
 }
 

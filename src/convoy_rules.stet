@@ -67,12 +67,14 @@ spec fn signals_truly(
 // A ship with a way open is under way along it, unless she's told to hold, or she's following the
 // icebreaker and is within two cells of her, or another ship is in the next cell. Ships take their
 // turns in order. With no way open, she signals. She only takes another step than the quickest if
-// there's a ship for her to go round.
+// there's a ship for her to go round. Even then it starts a route that's just as quick, unless
+// she's in tow or a holding ship lies on such a route.
 spec fn keeps_going(
   sea: Sea,
   to_leader: Routes,
   to_harbor: Routes,
   leader: Cell,
+  harbor: Cell,
   before: Convoy,
   after: [Freighter],
   i: Int,
@@ -82,7 +84,8 @@ spec fn keeps_going(
   way_home = to_harbor.way(sea, was.cell)
   way = if way_home is :closed { to_leader.way(sea, was.cell) } else { way_home }
   if way is :closed { return now.activity is :calling | :beset(_) | :crushed }
-  :open(step, _) = way else return was.cell == leader
+  :open(step, total) = way else return was.cell == leader
+  goal = if way_home is :closed { leader } else { harbor }
   others = after[..i] + before.ships[i + 1..]
   was.order == :hold
     or way_home is :closed and route.distance(was.cell, leader) <= 2
@@ -91,11 +94,31 @@ spec fn keeps_going(
       next != was.cell
         and route.is_clear_step(sea, was.cell, next)
         and tries_step(others, was, now, next)
+        and (was.order == :tow
+          or has_holder_on_route(sea, others, was.cell, goal, total)
+          or route.starts_route(sea, was.cell, next, goal, total))
     }
 }
 
 spec fn may_go_round(ship: Freighter, others: [Freighter]) -> Bool {
   ship.order == :tow or any other in others { other.is_at_sea() and other.order == :hold }
+}
+
+// A holding ship lies on some route of `ticks` or fewer.
+spec fn has_holder_on_route(
+  sea: Sea,
+  ships: [Freighter],
+  from: Cell,
+  goal: Cell,
+  ticks: Int,
+) -> Bool {
+  any timetable: route.Timetable {
+    route.is_timely(sea, timetable, from, goal, ticks) and meets_holder(timetable, ships)
+  }
+}
+
+spec fn meets_holder(timetable: route.Timetable, ships: [Freighter]) -> Bool {
+  any ship in ships { ship.is_holding() and timetable.cells.has(ship.cell) }
 }
 
 spec fn tries_step(others: [Freighter], before: Freighter, after: Freighter, next: Cell) -> Bool {

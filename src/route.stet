@@ -1,5 +1,5 @@
 // Finds the quickest way to a goal through water that a freighter can pass.
-part route_proof
+part route_proof, route_quickest, route_timetable
 
 import ./compass { Compass }
 import ./grid { Cell }
@@ -48,6 +48,32 @@ pub spec fn is_route(sea: Sea, path: Path, from: Cell, goal: Cell) -> Bool {
     and every i in 1..cells.size { is_clear_step(sea, cells[i - 1], cells[i]) }
 }
 
+// A route, with the ticks that are left to go at each of its cells.
+pub spec data Timetable { cells: List<Cell>, to_go: List<Int> }
+
+// A freighter could keep to it, and so reach the goal in `ticks` or fewer.
+pub spec fn is_timely(sea: Sea, timetable: Timetable, from: Cell, goal: Cell, ticks: Int) -> Bool {
+  Timetable { cells, to_go } = timetable
+  cells.size > 0
+    and to_go.size == cells.size
+    and cells[0] == from
+    and to_go[0] <= ticks
+    and cells[cells.size - 1] == goal
+    and to_go[cells.size - 1] == 0
+    and every i in 1..cells.size {
+      cells[i - 1] != cells[i]
+        and is_clear_step(sea, cells[i - 1], cells[i])
+        and to_go[i - 1] >= to_go[i] + step_ticks(sea, cells[i - 1], cells[i])
+    }
+}
+
+// Some route of `ticks` or fewer begins with a step to `next`.
+pub spec fn starts_route(sea: Sea, from: Cell, next: Cell, goal: Cell, ticks: Int) -> Bool {
+  any timetable: Timetable {
+    is_timely(sea, timetable, from, goal, ticks) and timetable.cells.get(1) == some(next)
+  }
+}
+
 // The steps between two cells in open water.
 pub spec fn distance(a: Cell, b: Cell) -> Int { max((a.x - b.x).abs(), (a.y - b.y).abs()) }
 
@@ -89,6 +115,7 @@ pub type Routes { ticks_to_go: Map<Cell, Int> }
 pub fn Routes.to(sea: Sea, goal: Cell, max_ticks: Int? = none) -> Routes {
   claim result.lead_to(sea, goal)
   claim if max_ticks is none { result.are_complete(sea, goal) }
+  claim result.are_quickest(sea, goal, max_ticks, _ => 0)
 
   Routes.with_tolls(sea, goal, max_ticks, _ => 0)
 }
@@ -98,6 +125,7 @@ pub fn Routes.to(sea: Sea, goal: Cell, max_ticks: Int? = none) -> Routes {
 pub fn Routes.with_tolls(sea: Sea, goal: Cell, max_ticks: Int?, toll: fn(Cell) -> Size) -> Routes {
   claim result.lead_to(sea, goal)
   claim if max_ticks is none { result.are_complete(sea, goal) }
+  claim result.are_quickest(sea, goal, max_ticks, toll)
 
   var ticks_to_go = Map<Cell, Int>(), frontier = Heap<(Int, Cell)>()
   frontier.push((0, goal), is_nearer)
@@ -106,26 +134,33 @@ pub fn Routes.with_tolls(sea: Sea, goal: Cell, max_ticks: Int?, toll: fn(Cell) -
     invariant every entry in frontier.items() { leads_on(ticks_to_go, sea, goal, entry.1, entry.0) }
     invariant ticks_to_go.get(goal) == some(0)
       or ticks_to_go.size == 0 and frontier.items() == [(0, goal)]
-    invariant every to, _ in ticks_to_go {
-      every from: Cell {
-        if joins(sea, from, to) { ticks_to_go.has(from) or is_queued(frontier.items(), from) }
-      }
-    }
+    invariant is_heap(frontier.items(), is_nearer)
+    invariant is_nearer_than_all(ticks_to_go, frontier.items())
+    invariant misses_no_step(ticks_to_go, frontier.items(), sea, toll)
 
     spec queued = frontier.items()
     (ticks, cell) = frontier.pop(is_nearer) else break
-    proof one_more_queued(queued, frontier.items(), (ticks, cell))
+    prove queued.has((ticks, cell))
+    prove every entry in queued { entry.0 >= ticks }
+    prove every entry in queued { entry == (ticks, cell) or frontier.items().has(entry) }
+    prove every entry in frontier.items() { queued.has(entry) }
     prove leads_on(ticks_to_go, sea, goal, cell, ticks)
     prove every entry in frontier.items() { leads_on(ticks_to_go, sea, goal, entry.1, entry.0) }
     if max_ticks is some(limit) and ticks > limit { break }
-    if ticks_to_go.has(cell) { continue }
+    if ticks_to_go.has(cell) {
+      proof skips_known(ticks_to_go, queued, frontier.items(), sea, toll, cell, ticks)
+      continue
+    }
+
     spec known = ticks_to_go
     ticks_to_go[cell] = ticks
     proof one_more_known(known, ticks_to_go, sea, goal, cell, ticks)
     prove every entry in frontier.items() { leads_on(ticks_to_go, sea, goal, entry.1, entry.0) }
     queue_neighbors(edit frontier, sea, ticks_to_go, cell, ticks, toll)
+    proof settles_nearest(known, ticks_to_go, queued, frontier.items(), sea, toll, cell, ticks)
   }
 
+  proof no_route_is_quicker(Routes { ticks_to_go }, sea, goal, max_ticks, toll)
   Routes { ticks_to_go }
 }
 
@@ -143,11 +178,14 @@ fn queue_neighbors(
       or joins(sea, entry.1, cell) and entry.0 >= ticks + step_ticks(sea, entry.1, cell)
   }
 
+  claim every entry in old frontier.items() { frontier.items().has(entry) }
   claim every from: Cell {
-    if is_queued(old frontier.items(), from) or joins(sea, from, cell) and not known.has(from) {
-      is_queued(frontier.items(), from)
+    if joins(sea, from, cell) and not known.has(from) {
+      is_queued(frontier.items(), from, ticks + step_ticks(sea, from, cell) + toll(from))
     }
   }
+
+  claim if is_heap(old frontier.items(), is_nearer) { is_heap(frontier.items(), is_nearer) }
 
   for tried, direction in Compass.all {
     invariant every entry in frontier.items() {
@@ -155,13 +193,11 @@ fn queue_neighbors(
         or joins(sea, entry.1, cell) and entry.0 >= ticks + step_ticks(sea, entry.1, cell)
     }
 
-    invariant every from: Cell {
-      if is_queued(old frontier.items(), from) { is_queued(frontier.items(), from) }
-    }
-
+    invariant every entry in old frontier.items() { frontier.items().has(entry) }
+    invariant if is_heap(old frontier.items(), is_nearer) { is_heap(frontier.items(), is_nearer) }
     invariant every from: Cell {
       if joins(sea, from, cell) and not known.has(from) and Int(heading(from, cell)) < tried {
-        is_queued(frontier.items(), from)
+        is_queued(frontier.items(), from, ticks + step_ticks(sea, from, cell) + toll(from))
       }
     }
 
@@ -178,6 +214,15 @@ fn is_nearer(a: (Int, Cell), b: (Int, Cell)) -> Bool { a.0 < b.0 }
 pub type Way = closed | arrived | open(Step, Int)
 
 pub fn Way.enters(self, cell: Cell) -> Bool { self is :open(step, _) and step.to == cell }
+
+// Says whether there's a way from this cell.
+pub fn Routes.reach(self, sea: Sea, from: Cell) -> Bool {
+  claim every goal: Cell {
+    if @way(sea, from) returns way { not @lead_to(sea, goal) or result == (way is not :closed) }
+  }
+
+  @ticks_to_go.has(from) or @way(sea, from) is not :closed
+}
 
 pub fn Routes.way(self, sea: Sea, from: Cell) -> Way {
   claim if result is :open(step, _) { is_clear_step(sea, from, step.to) }

@@ -36,10 +36,6 @@ spec fn joins(sea: Sea, from: Cell, to: Cell) -> Bool {
   from != to and looks_open(sea, from) and is_clear_step(sea, from, to)
 }
 
-spec fn is_queued(queued: [(Int, Cell)], cell: Cell) -> Bool {
-  any entry in queued { entry.1 == cell }
-}
-
 // The direction of a step.
 spec fn heading(from: Cell, to: Cell) -> Compass {
   if to.x == from.x {
@@ -55,13 +51,6 @@ spec fn heading(from: Cell, to: Cell) -> Compass {
   }
 
   if to.x < from.x { :south_west } else { :south_east }
-}
-
-proof fn one_more_queued(more: [(Int, Cell)], fewer: [(Int, Cell)], extra: (Int, Cell)) {
-  require is_permutation(fewer + [extra], more)
-  claim every cell: Cell {
-    is_queued(more, cell) == (is_queued(fewer, cell) or cell == extra.1)
-  }
 }
 
 // What led on still does, and so does each cell that's a step from the new one.
@@ -115,39 +104,17 @@ pub proof fn way_is_real(routes: Routes, sea: Sea, from: Cell, goal: Cell, way: 
     total >= open_water_ticks * distance(from, goal) and step.ticks <= 15
   }
 
-  if way is :arrived { known_has_route(routes, sea, from, goal, 0) }
+  if way is :arrived { prove is_route(sea, Path { cells: [from] }, from, goal) }
   if way is :open(step, total) {
-    known_has_route(routes, sea, step.to, goal, total - step.ticks)
-    one_step_more(sea, from, step.to, goal)
-  }
-}
-
-proof fn known_has_route(routes: Routes, sea: Sea, cell: Cell, goal: Cell, ticks: Int) {
-  require routes.lead_to(sea, goal), routes.ticks_to_go.get(cell) is some(time) and time == ticks
-  claim has_route(sea, cell, goal)
-  decreases ticks
-
-  if ticks == 0 {
-    prove is_route(sea, Path { cells: [cell] }, cell, goal)
-    return
+    prove leads_on(routes.ticks_to_go, sea, goal, step.to, total - step.ticks)
+    prove total >= open_water_ticks * distance(from, goal)
   }
 
-  prove every next, rest in routes.ticks_to_go {
-    if 0 <= rest < ticks and is_clear_step(sea, cell, next) { has_route(sea, cell, goal) }
+  way_has_timetable(routes, sea, from, goal, way)
+  prove every timetable: Timetable {
+    if routes.bear_out(sea, timetable, from, goal, way) { has_route(sea, from, goal) }
   } by {
-    known_has_route(routes, sea, next, goal, rest)
-    one_step_more(sea, cell, next, goal)
-  }
-}
-
-proof fn one_step_more(sea: Sea, from: Cell, next: Cell, goal: Cell) {
-  require is_clear_step(sea, from, next), has_route(sea, next, goal)
-  claim has_route(sea, from, goal)
-
-  prove every path: Path {
-    if is_route(sea, path, next, goal) { has_route(sea, from, goal) }
-  } by {
-    prove is_route(sea, Path { cells: [from] + path.cells }, from, goal)
+    prove is_route(sea, Path { cells: timetable.cells }, from, goal)
   }
 }
 
