@@ -107,7 +107,6 @@ pub proof fn way_is_real(routes: Routes, sea: Sea, from: Cell, goal: Cell, way: 
   if way is :arrived { prove is_route(sea, Path { cells: [from] }, from, goal) }
   if way is :open(step, total) {
     prove leads_on(routes.ticks_to_go, sea, goal, step.to, total - step.ticks)
-    prove total >= open_water_ticks * distance(from, goal)
   }
 
   way_has_timetable(routes, sea, from, goal, way)

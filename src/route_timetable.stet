@@ -32,8 +32,6 @@ pub proof fn way_has_timetable(routes: Routes, sea: Sea, from: Cell, goal: Cell,
         and every on in timetable.cells { routes.ticks_to_go.has(on) } {
       routes.bear_out(sea, timetable.after_step(from, total), from, goal, way)
     }
-  } by {
-    one_stop_more(sea, timetable, from, step.to, goal, total, total - step.ticks)
   }
 }
 
@@ -71,7 +69,6 @@ proof fn known_has_timetable(routes: Routes, sea: Sea, cell: Cell, goal: Cell, t
       }
     } by {
       one_stop_more(sea, timetable, cell, next, goal, ticks, rest)
-      prove every on in timetable.after_step(cell, ticks).cells { routes.ticks_to_go.has(on) }
     }
   }
 }
