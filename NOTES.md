@@ -1,7 +1,12 @@
 # Notes
 
 ## Open questions
-None.
+- Should a ship at the very edge of the harbor's reach take a quickest route too? With no ship
+  holding, she only weighs the first steps that bring her within 20 cells of it. In closing ice
+  another can be quicker, by under a second in the seas that were tried. It's left, since the ships
+  are to behave as before.
+- Does rule 11 cover the legend? It says "old floe 12kn" even while I tow. That's taken as a label of
+  the ice, and not as advice.
 
 ## Rules that must always hold
 1. A freighter only ever moves into water that she can pass through.
