@@ -1,12 +1,10 @@
 # Notes
 
 ## Open questions
-- Should a ship at the very edge of the harbor's reach take a quickest route too? With no ship
-  holding, she only weighs the first steps that bring her within 20 cells of it. In closing ice
-  another can be quicker, by under a second in the seas that were tried. It's left, since the ships
-  are to behave as before.
-- Does rule 11 cover the legend? It says "old floe 12kn" even while I tow. That's taken as a label of
-  the ice, and not as advice.
+- What should `b` do when a ship's route would close before she's in? The ticket has it go straight to
+  the result, but that would either crush her with no countdown seen (rule 3), or score cargo that
+  never reached the harbor (rule 7). So there it skips nothing, and names the ship. That's about one
+  voyage in ten, if `b` is pressed as soon as it's offered, and most of them on voyage 4.
 
 ## Rules that must always hold
 1. A freighter only ever moves into water that she can pass through.
@@ -27,6 +25,9 @@
 10. A line never parts without three seconds' warning.
 11. The screen never tells me to reach a speed that my tow rules out, without telling me to cast off.
 12. A refusal on the screen is always about the last `h`, `f` or `t` that I gave.
+13. `b` does nothing unless the screen is offering it.
+14. In a voyage where I never press `b`, neither it nor its offer affects the ships, the ice or the
+    score.
 
 ## Other rules
 - A freighter stops two cells short of the icebreaker, and never shares a cell with another
@@ -38,7 +39,9 @@
   ship that's holding or in tow still calls for help, and can be beset.
 - Any of the five ships can be chosen, but an order to one that isn't at sea is refused. A refused
   order ends the choice too, and changes no order. Steering and pausing keep the choice.
-- A following ship takes a quickest route, unless a holding ship lies on one.
+- A following ship takes a quickest route, unless a holding ship lies on one. At the very edge of the
+  harbor's reach she may take a slightly slower one, since she only weighs the first steps that bring
+  her within 20 cells of it.
 - A ship goes round one that's holding, if there's water for it. Otherwise she sails up to her and
   waits without calling, and the screen names the ship in the way. My tow goes round any ship.
 - A ship that's following me goes any distance to get round another. One that's making for the harbor
@@ -79,12 +82,18 @@
 - When a floe stops me, the screen says to go astern and ram. For an old floe it says to cast off
   first, for just as long as I'm towing. While a ship is beset, it says to keep grinding instead. Such
   a report takes the legend's place for two seconds.
+- The legend's "old floe 12kn" is a label, and not advice, so rule 11 doesn't cover it.
 - A ship or harbor that's out of sight has a marker on the chart's edge, with its direction and
   distance. It moves along the edge to keep off marks and closing ice, if there's room.
 - A pool never freezes, but ice can close round a ship in a small one, and floes drift into any. No
   text in the game or in README.md promises more.
 - Running aground only stops the icebreaker. Nothing damages her.
 - Each shift of the wind is two degrees colder, down to -40°, and colder water freezes faster.
+- `b` is offered while the clock runs, a ship is at sea, and every ship at sea is following and has her
+  own route to the harbor. The offer shares the row of the convoy's signals, and isn't shown in a pause.
+- `b` gives just the result that I'd get by touching no key, with my helm and engine as they're set.
+- If a ship would be beset on the way, or would still be at sea after a minute, `b` skips nothing. The
+  offer then gives way for two seconds to a notice that names her, which isn't a refusal.
 - A voyage ends when every freighter is delivered or crushed. Sailing it again replaces its score.
   Nothing is saved, and the score and the seed are printed on leaving.
 - The game pauses if the terminal becomes too small.
