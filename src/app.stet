@@ -47,6 +47,9 @@ pub fn App.choose(edit self, ship: ShipIndex?) { @chosen = ship }
 // This ends the choice, even if the order is refused.
 pub fn App.give_order(edit self, order: ShipOrder) { @voyage.give_order(order, @chosen.take()) }
 
+// Whether the screen offers to bring the ships in.
+pub fn App.is_offering(self) -> Bool { @phase == :sailing and @voyage.is_homing() }
+
 pub fn App.pause(edit self) {
   if @phase == :sailing { @phase = :paused }
 }

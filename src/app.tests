@@ -1,5 +1,10 @@
 import ./pilot { Pilot }
 
+// A season that's partway through this voyage.
+pub fn sailing(take voyage: Voyage, which: Passage, banked: Int) -> App {
+  App { seed: 1, passage: which, voyage, banked, phase: :sailing }
+}
+
 fn App.sail_voyage(edit self) {
   var captain = Pilot.new(:escort)
   @proceed()

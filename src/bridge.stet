@@ -15,6 +15,7 @@ import ./weather { Spell, Weather }
 const faint = Style { color: Color.numbered(245) }
 const strong = Style { bold: true }
 
+const good_news = Style { color: :green, bold: true }
 const caution = Style { color: :yellow, bold: true }
 const danger = Style { color: Color.numbered(203), bold: true }
 
@@ -230,6 +231,17 @@ pub fn signal(convoy: Convoy, sea: Sea) -> List<Run> {
   } else {
     [Run { text: " {subject(lost)} lost, crushed by the ice.", style: danger }]
   }
+}
+
+// Ships with a route don't call for help, so any signal that shows beside the offer ends before
+// this.
+const offer_column = 48
+
+// The offer shares the signal's row, since the reports may need both of the footer's.
+pub fn with_offer(signal_row: [Run]) -> List<Run> {
+  gap = "".pad_end(offer_column - signal_row.sum(run => run.text.char_count()))
+  signal_row
+    + [Run { text: gap }, Run { text: "All bound for harbor. b:bring in", style: good_news }]
 }
 
 fn subject(ships: [Freighter]) -> Text {

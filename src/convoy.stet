@@ -65,6 +65,13 @@ pub fn Convoy.cells(self) -> List<Cell> {
   @ships.filter(ship => ship.is_at_sea()).map(ship => ship.cell)
 }
 
+// Every ship that's still at sea is following, and has her own route to the harbor.
+pub fn Convoy.is_homing(self, sea: Sea, harbor: Cell) -> Bool {
+  @ships.all(
+    ship => not ship.is_at_sea() or ship.order is :follow and has_way_home(sea, ship.cell, harbor)
+  )
+}
+
 pub fn Convoy.tick(edit self, sea: Sea, wind: Force, leader: Cell, harbor: Cell) {
   claim @ships.size == old @ships.size
   claim every i in 0..@ships.size { keeps_order((old @ships)[i], @ships[i]) }

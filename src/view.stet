@@ -58,7 +58,8 @@ fn draw(app: App) {
   )
   row(bridge.forecast(voyage.weather, voyage.current.at(voyage.breaker.position)))
   ui.canvas((edit frame) => chart.draw(edit frame, voyage))
-  row(bridge.signal(voyage.convoy, voyage.sea))
+  signal = bridge.signal(voyage.convoy, voyage.sea)
+  row(if app.is_offering() { bridge.with_offer(signal) } else { signal })
   row(bridge.fleet(voyage.convoy))
   for runs in bridge.footer(voyage) { row(runs) }
 }

@@ -62,6 +62,8 @@ pub fn Voyage.give_order(edit self, order: ShipOrder, chosen: ShipIndex? = none)
 
 pub fn Voyage.is_over(self) -> Bool { not @convoy.ships.any(ship => ship.is_at_sea()) }
 
+pub fn Voyage.is_homing(self) -> Bool { @convoy.is_homing(@sea, @harbor) }
+
 // The sheet takes at least two seconds to grow through the thicknesses that show as closing, and in
 // a pool it doesn't grow at all.
 spec fn closes_slowly(before: Sea, after: Sea, cell: Cell) -> Bool {

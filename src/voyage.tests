@@ -308,6 +308,11 @@ fn staged(
   }
 }
 
+// The same, with these ships and this harbor.
+pub fn bound_for(harbor: Cell, take sea: Sea, leader: Cell, take ships: Convoy) -> Voyage {
+  Voyage { ..staged(sea, breeze_before(:gale), leader, leader), harbor, convoy: ships }
+}
+
 fn Voyage.tick_watched(edit self, edit watcher: Lookout) {
   @tick()
   watcher.survey(@sea, @convoy.cells() + [@breaker.cell()])
