@@ -50,6 +50,12 @@ pub fn App.give_order(edit self, order: ShipOrder) { @voyage.give_order(order, @
 // Whether the screen offers to bring the ships in.
 pub fn App.is_offering(self) -> Bool { @phase == :sailing and @voyage.is_homing() }
 
+pub fn App.bring_in(edit self) {
+  if not @is_offering() { return }
+  @voyage.bring_in()
+  if @voyage.is_over() { @phase = :finished }
+}
+
 pub fn App.pause(edit self) {
   if @phase == :sailing { @phase = :paused }
 }

@@ -65,6 +65,9 @@ pub fn Convoy.cells(self) -> List<Cell> {
   @ships.filter(ship => ship.is_at_sea()).map(ship => ship.cell)
 }
 
+// Returns the first ship that's beset.
+pub fn Convoy.beset(self) -> Size? { @ships.find_where(ship => ship.activity is :beset(_)) }
+
 // Every ship that's still at sea is following, and has her own route to the harbor.
 pub fn Convoy.is_homing(self, sea: Sea, harbor: Cell) -> Bool {
   @ships.all(

@@ -76,6 +76,7 @@ fn take_orders(edit app: App) {
   if is_typed('h') { app.give_order(:hold) }
   if is_typed('f') { app.give_order(:follow) }
   if is_typed('t') { app.give_order(:tow) }
+  if is_typed('b') { app.bring_in() }
 
   // q is next to the helm keys, so at sea it only pauses, and it takes a second one to quit.
   if is_typed('p') or is_typed('q') or ui.is_pressed(:escape) { app.pause() }

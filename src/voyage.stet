@@ -15,6 +15,9 @@ import ./weather { Weather }
 // How long an impact, a refusal or a parted line is reported for.
 const report_ticks = 2 * ticks.per_second
 
+// A ship that loses her route to the harbor may wait for me for good, so a skip has to give up.
+const longest_skip = 60 * ticks.per_second
+
 pub type Voyage {
   pub readonly sea: Sea,
   pub readonly current: Current,
@@ -128,6 +131,18 @@ pub fn Voyage.tick(edit self) {
   if @convoy.tend_line(@sea, @breaker.cell(), @harbor) is some(ship) {
     @last_parting = (ship, @elapsed)
   }
+}
+
+// Skips to the end that the voyage would come to with no more orders. A route that's open now may
+// close before a ship is in, and I have to see her countdown to save her, so then it skips nothing.
+pub fn Voyage.bring_in(edit self) {
+  var ahead = copy self
+  for _ in 0..longest_skip {
+    if ahead.is_over() or ahead.convoy.beset() is not none { break }
+    ahead.tick()
+  }
+
+  if ahead.is_over() { self = ahead }
 }
 
 pub fn Voyage.recent_impact(self) -> Impact? { if_recent(@last_impact, @elapsed) }
