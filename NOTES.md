@@ -93,7 +93,8 @@
   own route to the harbor. The offer shares the row of the convoy's signals, and isn't shown in a pause.
 - `b` gives just the result that I'd get by touching no key, with my helm and engine as they're set.
 - If a ship would be beset on the way, or would still be at sea after a minute, `b` skips nothing. The
-  offer then gives way for two seconds to a notice that names her, which isn't a refusal.
+  offer then gives way for two seconds to a notice that names her, which isn't a refusal. The notice
+  goes sooner if the offer would have.
 - A voyage ends when every freighter is delivered or crushed. Sailing it again replaces its score.
   Nothing is saved, and the score and the seed are printed on leaving.
 - The game pauses if the terminal becomes too small.

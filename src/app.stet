@@ -3,7 +3,7 @@ import ./breaker { Order }
 import ./convoy { ShipIndex }
 import ./freighter { ShipOrder }
 import ./passage { Passage }
-import ./voyage { Voyage }
+import ./voyage { Offer, Voyage }
 
 pub type Phase = briefing | sailing | paused | finished
 
@@ -47,11 +47,13 @@ pub fn App.choose(edit self, ship: ShipIndex?) { @chosen = ship }
 // This ends the choice, even if the order is refused.
 pub fn App.give_order(edit self, order: ShipOrder) { @voyage.give_order(order, @chosen.take()) }
 
-// Whether the screen offers to bring the ships in.
-pub fn App.is_offering(self) -> Bool { @phase == :sailing and @voyage.is_homing() }
+// The screen and `bring_in` both go by this.
+pub fn App.offer(self) -> Offer? {
+  if @phase == :sailing { @voyage.offer() } else { none }
+}
 
 pub fn App.bring_in(edit self) {
-  if not @is_offering() { return }
+  if @offer() != some(:open) { return }
   @voyage.bring_in()
   if @voyage.is_over() { @phase = :finished }
 }

@@ -9,7 +9,7 @@ import ./ice { Surface }
 import ./look { Look }
 import ./sea { Sea }
 import ./ticks
-import ./voyage { Voyage }
+import ./voyage { Offer, Voyage }
 import ./weather { Spell, Weather }
 
 const faint = Style { color: Color.numbered(245) }
@@ -238,10 +238,19 @@ pub fn signal(convoy: Convoy, sea: Sea) -> List<Run> {
 const offer_column = 48
 
 // The offer shares the signal's row, since the reports may need both of the footer's.
-pub fn with_offer(signal_row: [Run]) -> List<Run> {
+pub fn signal_and_offer(voyage: Voyage, offer: Offer?) -> List<Run> {
+  signal_row = signal(voyage.convoy, voyage.sea)
+  standing = offer else return signal_row
+  shown = match standing {
+    :open => Run { text: "All bound for harbor. b:bring in", style: good_news }
+    :put_off(ship) => Run {
+      text: "Not yet: {voyage.convoy.ships[ship].name} would get stuck.",
+      style: Style { ..caution, reverse: true },
+    }
+  }
+
   gap = "".pad_end(offer_column - signal_row.sum(run => run.text.char_count()))
-  signal_row
-    + [Run { text: gap }, Run { text: "All bound for harbor. b:bring in", style: good_news }]
+  signal_row + [Run { text: gap }, shown]
 }
 
 fn subject(ships: [Freighter]) -> Text {

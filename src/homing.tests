@@ -12,6 +12,7 @@ import ./pilot { Habit, Pilot }
 import ./sea { Sea }
 import ./ticks
 import ./voyage
+import ./weather
 
 const offer = "All bound for harbor. b:bring in"
 const harbor = Cell { x: 50, y: 10 }
@@ -203,7 +204,7 @@ test "b does nothing on a screen that's too small to offer it, even before the g
 fn at_first_offer(which: Passage, seed: u32, habit: Habit) -> Game {
   var game = Game.new(seed, which), captain = Pilot.new(habit)
   while game.app.phase is :sailing
-      and not game.app.is_offering()
+      and game.app.offer() is none
       and game.app.voyage.elapsed < 300 * ticks.per_second {
     game.skip(edit captain, 1)
   }
@@ -237,18 +238,18 @@ test "b skips nothing if a ship's route would close and she'd be crushed, so I c
   var game = at_first_offer(:first_ice, 27, :racer), captain = Pilot.new(:escort)
   before = game.app
   expect game.screen().contains(offer) and losses(after_waiting(game)) > 0
-  _ = game.play("b")
+  expect game.play("b").contains("Not yet: Bergen would get stuck.")
   expect is_same(game.app, before)
   while game.app.phase is :sailing { game.skip(edit captain, 1) }
   expect losses(game.app) == 0
 }
 
-test "b skips nothing if a ship would lose her route, and wait for me for good" {
+test "b skips nothing if the ships would lose their route, and wait for me for good" {
   set_time_limit(120s)
   var game = at_first_offer(:first_ice, 36, :escort)
   before = game.app
   expect game.screen().contains(offer) and after_waiting(game).phase == :sailing
-  _ = game.play("b")
+  expect game.play("b").contains("Not yet: Aurora would get stuck.")
   expect is_same(game.app, before)
 }
 
@@ -262,4 +263,45 @@ test "on any sea, b either skips nothing, or brings every ship in as waiting wou
   _ = game.play("b")
   expect losses(game.app) == losses(before)
   expect is_same(game.app, waited) or is_same(game.app, before)
+}
+
+// A narrow channel to the harbor, with one cell that hardens in about five seconds.
+fn before_a_closing_gap(distances: [Int]) -> Game {
+  var sea = Sea.new(60, 20, cell => {
+    if cell == west(4) {
+      :freezing(ice.thin_from)
+    } else if cell.y == harbor.y {
+      :pool
+    } else {
+      :land
+    }
+  })
+
+  sea.cut(west(4).center(), 0.5)
+  for _ in 0..96 {
+    sea.freeze(weather.Spell { toward: :east, force: :calm, frost: 40 })
+  }
+
+  staged(sea, ships_at(distances))
+}
+
+test "for two seconds the offer gives way to the name of the ship that wouldn't get in" {
+  (distances, name) = each(([6, 19], "Bergen"), ([19, 6], "Aurora"))
+  var game = before_a_closing_gap(distances)
+  expect game.play("2").contains(offer)
+  _ = game.play("b")
+  for _ in 0..2 * ticks.per_second {
+    screen = game.screen()
+    expect screen.contains("Not yet: {name} would get stuck.") and not screen.contains("Refused")
+    expect screen.contains("Chosen Bergen")
+    expect_b_does_nothing(edit game)
+    game.app.tick()
+  }
+
+  expect game.screen().contains(offer) and not game.screen().contains("Not yet")
+}
+
+test "b brings in ships that would be through a gap before it closes" {
+  var game = before_a_closing_gap([6, 8])
+  expect is_full_result(game.play("b"))
 }

@@ -58,8 +58,7 @@ fn draw(app: App) {
   )
   row(bridge.forecast(voyage.weather, voyage.current.at(voyage.breaker.position)))
   ui.canvas((edit frame) => chart.draw(edit frame, voyage))
-  signal = bridge.signal(voyage.convoy, voyage.sea)
-  row(if app.is_offering() { bridge.with_offer(signal) } else { signal })
+  row(bridge.signal_and_offer(voyage, app.offer()))
   row(bridge.fleet(voyage.convoy))
   for runs in bridge.footer(voyage) { row(runs) }
 }

@@ -12,7 +12,7 @@ import ./strait { Strait }
 import ./ticks
 import ./weather { Weather }
 
-// How long an impact, a refusal or a parted line is reported for.
+// How long an impact, a refusal, a parted line or a straggler is reported for.
 const report_ticks = 2 * ticks.per_second
 
 // A ship that loses her route to the harbor may wait for me for good, so a skip has to give up.
@@ -29,6 +29,7 @@ pub type Voyage {
   last_impact: (Impact, Int)? = none,
   last_refusal: (Refusal, Int)? = none,
   last_parting: (Size, Int)? = none,
+  last_straggler: (Size, Int)? = none,
 }
   // No line is reported as parted while I have a ship in tow.
   claim @last_parting is none or @convoy.towed() is none
@@ -65,7 +66,14 @@ pub fn Voyage.give_order(edit self, order: ShipOrder, chosen: ShipIndex? = none)
 
 pub fn Voyage.is_over(self) -> Bool { not @convoy.ships.any(ship => ship.is_at_sea()) }
 
-pub fn Voyage.is_homing(self) -> Bool { @convoy.is_homing(@sea, @harbor) }
+// The offer to bring the ships in. It's `put_off` for a while when I take it, and this ship
+// wouldn't get in by herself.
+pub type Offer = open | put_off(Size)
+
+pub fn Voyage.offer(self) -> Offer? {
+  if not @convoy.is_homing(@sea, @harbor) { return none }
+  if if_recent(@last_straggler, @elapsed) is some(ship) { :put_off(ship) } else { :open }
+}
 
 // The sheet takes at least two seconds to grow through the thicknesses that show as closing, and in
 // a pool it doesn't grow at all.
@@ -142,7 +150,8 @@ pub fn Voyage.bring_in(edit self) {
     ahead.tick()
   }
 
-  if ahead.is_over() { self = ahead }
+  straggler = ahead.convoy.beset() else ahead.convoy.ships.find_where(ship => ship.is_at_sea())
+  if straggler is some(ship) { @last_straggler = (ship, @elapsed) } else { self = ahead }
 }
 
 pub fn Voyage.recent_impact(self) -> Impact? { if_recent(@last_impact, @elapsed) }
