@@ -49,10 +49,15 @@ pub fn App.give_order(edit self, order: ShipOrder) { @voyage.give_order(order, @
 
 // The screen and `bring_in` both go by this.
 pub fn App.offer(self) -> Offer? {
+  claim @phase == :sailing or result is none
+
   if @phase == :sailing { @voyage.offer() } else { none }
 }
 
 pub fn App.bring_in(edit self) {
+  claim if (old self).offer() != some(:open) { identical(self, old self) }
+  claim @banked == old @banked and @chosen == old @chosen
+
   if @offer() != some(:open) { return }
   @voyage.bring_in()
   if @voyage.is_over() { @phase = :finished }

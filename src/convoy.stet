@@ -70,6 +70,14 @@ pub fn Convoy.beset(self) -> Size? { @ships.find_where(ship => ship.activity is 
 
 // Every ship that's still at sea is following, and has her own route to the harbor.
 pub fn Convoy.is_homing(self, sea: Sea, harbor: Cell) -> Bool {
+  claim if result {
+    every ship in @ships {
+      if ship.is_at_sea() {
+        ship.order == :follow and route.has_route(sea, ship.cell, harbor)
+      }
+    }
+  }
+
   @ships.all(
     ship => not ship.is_at_sea() or ship.order is :follow and has_way_home(sea, ship.cell, harbor)
   )

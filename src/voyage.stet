@@ -3,10 +3,11 @@ import random
 import ./breaker { Breaker, Impact, Order }
 import ./convoy { Convoy, Refusal, ShipIndex }
 import ./current { Current }
-import ./freighter { ShipOrder }
+import ./freighter { Freighter, ShipOrder }
 import ./grid { Cell }
 import ./ice
 import ./passage { Passage }
+import ./route
 import ./sea { Sea, ages_truly }
 import ./strait { Strait }
 import ./ticks
@@ -71,6 +72,14 @@ pub fn Voyage.is_over(self) -> Bool { not @convoy.ships.any(ship => ship.is_at_s
 pub type Offer = open | put_off(Size)
 
 pub fn Voyage.offer(self) -> Offer? {
+  claim if result is not none {
+    every ship in @convoy.ships {
+      if ship.is_at_sea() {
+        ship.order == :follow and route.has_route(@sea, ship.cell, @harbor)
+      }
+    }
+  }
+
   if not @convoy.is_homing(@sea, @harbor) { return none }
   if if_recent(@last_straggler, @elapsed) is some(ship) { :put_off(ship) } else { :open }
 }
@@ -82,6 +91,14 @@ spec fn closes_slowly(before: Sea, after: Sea, cell: Cell) -> Bool {
   if before.ground(cell) is not :freezing(_) { return after.sheet(cell) <= before.sheet(cell) }
   growth = after.sheet(cell) - max(before.sheet(cell), ice.slush_from)
   growth * 2 * ticks.per_second <= ice.thin_from - ice.skin_from
+}
+
+// She has lost no cargo, hasn't been crushed or raised, and has only been delivered at the harbor.
+spec fn fares_safely(harbor: Cell, before: Freighter, after: Freighter) -> Bool {
+  if not before.is_at_sea() { return after == before }
+  after.cargo == before.cargo
+    and after.activity is not :crushed
+    and (after.activity is not :delivered or after.cell == harbor)
 }
 
 pub fn Voyage.tick(edit self) {
@@ -110,6 +127,13 @@ pub fn Voyage.tick(edit self) {
   claim every i in 0..@convoy.ships.size {
     @convoy.ships[i].order == (old @convoy.ships)[i].order
       or (old @convoy.ships)[i].order == :tow and @convoy.ships[i].order == :follow
+  }
+
+  // Only a ship that shows a countdown comes to harm.
+  claim @harbor == old @harbor
+  claim every i in 0..@convoy.ships.size {
+    (old @convoy.ships)[i].activity is :beset(_)
+      or fares_safely(@harbor, (old @convoy.ships)[i], @convoy.ships[i])
   }
 
   // Only an order changes what was last refused.
@@ -144,8 +168,22 @@ pub fn Voyage.tick(edit self) {
 // Skips to the end that the voyage would come to with no more orders. A route that's open now may
 // close before a ship is in, and I have to see her countdown to save her, so then it skips nothing.
 pub fn Voyage.bring_in(edit self) {
+  // I'm never put back at sea after time that I didn't see.
+  claim @is_over() or identical(self, Voyage { ..old self, last_straggler: @last_straggler })
+
+  // Skipping costs me no ship and no cargo, and scores nothing that didn't reach the harbor.
+  claim @convoy.ships.size == old @convoy.ships.size
+  claim every i in 0..@convoy.ships.size {
+    fares_safely(old @harbor, (old @convoy.ships)[i], @convoy.ships[i])
+  }
+
   var ahead = copy self
   for _ in 0..longest_skip {
+    invariant ahead.harbor == @harbor and ahead.convoy.ships.size == @convoy.ships.size
+    invariant every i in 0..@convoy.ships.size {
+      fares_safely(@harbor, @convoy.ships[i], ahead.convoy.ships[i])
+    }
+
     if ahead.is_over() or ahead.convoy.beset() is not none { break }
     ahead.tick()
   }
