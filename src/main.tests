@@ -79,3 +79,14 @@ test "on leaving, it prints the cargo of the first voyage and of the one that's 
   expect main() == 0
   expect Stdout.out.ends_with("You delivered 2,600 tons. For the same seas, use --seed 2.\n")
 }
+
+// In these seas, half ahead on a straight course brings the offer after 62 seconds.
+test "the cargo that b brings in is in the score that's printed on leaving" {
+  set_time_limit(120s)
+  run_as_written()
+  Env.arguments = ["--seed", "354"]
+  Stdin.after(1s, "\rww")
+  Stdin.after(64s, "bq")
+  expect main() == 0
+  expect Stdout.out.ends_with("You delivered 1,800 tons. For the same seas, use --seed 354.\n")
+}
