@@ -3,8 +3,8 @@
 ## Open questions
 - What should `b` do when a ship's route would close before she's in? The ticket has it go straight to
   the result, but that would either crush her with no countdown seen (rule 3), or score cargo that
-  never reached the harbor (rule 7). So there it skips nothing, and names the ship. That's about one
-  voyage in ten, if `b` is pressed as soon as it's offered, and most of them on voyage 4.
+  never reached the harbor (rule 7). So there it skips nothing, and names the ship. When the test
+  pilots press `b` as soon as it's offered, that's about one voyage in ten, and one in four of voyage 4.
 
 ## Rules that must always hold
 1. A freighter only ever moves into water that she can pass through.
