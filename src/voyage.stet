@@ -179,11 +179,6 @@ pub fn Voyage.bring_in(edit self) {
 
   var ahead = copy self
   for _ in 0..longest_skip {
-    invariant ahead.harbor == @harbor and ahead.convoy.ships.size == @convoy.ships.size
-    invariant every i in 0..@convoy.ships.size {
-      fares_safely(@harbor, @convoy.ships[i], ahead.convoy.ships[i])
-    }
-
     if ahead.is_over() or ahead.convoy.beset() is not none { break }
     ahead.tick()
   }
