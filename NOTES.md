@@ -1,10 +1,7 @@
 # Notes
 
 ## Open questions
-- What should `b` do when a ship's route would close before she's in? The ticket has it go straight to
-  the result, but that would either crush her with no countdown seen (rule 3), or score cargo that
-  never reached the harbor (rule 7). So there it skips nothing, and names the ship. When the test
-  pilots press `b` as soon as it's offered, that's about one voyage in ten, and one in four of voyage 4.
+None.
 
 ## Rules that must always hold
 1. A freighter only ever moves into water that she can pass through.
@@ -66,8 +63,9 @@
 - Once no ship is at sea, the top row goes by the orders that they all had last, and doesn't say TOW.
 - A countdown is 20 to 40 seconds by the pressure, plus an estimate of the trip back through the ice
   as it lies, grinding through any floes. It also outlasts each earlier countdown by the trip from
-  that ship. It's fixed when it starts, so that I can trust the number, even if floes then drift into
-  the way. README.md gives that limit.
+  that ship.
+- A countdown stays fixed once it starts, so that I can trust the number, even if floes then drift
+  into the way. So rule 3 holds with the limit that README.md gives.
 - After 10 seconds beset, a ship loses a fiftieth of her load each second, down to half of it.
 - A freighter that's freed and beset again gets a new countdown.
 - Floes stop against land, ships and each other, leave slush behind them, and stay out of the
@@ -92,9 +90,9 @@
 - `b` is offered while the clock runs, a ship is at sea, and every ship at sea is following and has her
   own route to the harbor. The offer shares the row of the convoy's signals, and isn't shown in a pause.
 - `b` gives just the result that I'd get by touching no key, with my helm and engine as they're set.
-- If a ship would be beset on the way, or would still be at sea after a minute, `b` skips nothing. The
-  offer then gives way for two seconds to a notice that names her, which isn't a refusal. The notice
-  goes sooner if the offer would have.
+- If a ship would be beset on the way, however briefly, or would still be at sea after a minute, `b`
+  skips nothing. The offer then gives way for two seconds to a notice that names her, which isn't a
+  refusal. The notice goes sooner if the offer would have.
 - A voyage ends when every freighter is delivered or crushed. Sailing it again replaces its score.
   Nothing is saved, and the score and the seed are printed on leaving.
 - The game pauses if the terminal becomes too small.
