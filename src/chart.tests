@@ -262,3 +262,19 @@ test "wherever she steers, no water on the screen closes unannounced" (which: Pa
     game.tick_watched(edit watcher)
   }
 }
+
+test "when a channel hardens under the ships, they show its ice until they call or sail on" {
+  var game = Game.new(5)
+  _ = game.play("ww", 5)
+  var screen = game.play("ss", 18)
+  expect screen.contains("B:A:") and screen.contains("A, B are in a channel that's closing.")
+  while not game.screen().contains("B░A:") {
+    expect game.app.voyage.elapsed < 31 * ticks.per_second
+    game.app.tick()
+  }
+
+  expect game.screen().contains("Bergen is in a channel that's closed.")
+  screen = game.play("", 2)
+  expect screen.contains("B!A░") and screen.contains("Bergen is cut off")
+  expect game.play("ww", 2).contains("B!░░A→")
+}

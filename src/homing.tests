@@ -305,3 +305,22 @@ test "b brings in ships that would be through a gap before it closes" {
   var game = before_a_closing_gap([6, 8])
   expect is_full_result(game.play("b"))
 }
+
+// The pool, with pack ice under each of the ships.
+fn on_pack(distances: [Int]) -> Game {
+  berths = distances.map(distance => west(distance))
+  sea = Sea.new(60, 20, cell => if berths.has(cell) { :freezing(ice.pack_from) } else { :pool })
+  staged(sea, ships_at(distances))
+}
+
+test "a ship that's holding on pack ice shows it, and her channel is said to be closed" {
+  var game = on_pack([24])
+  screen = game.play("h", 2)
+  expect screen.contains("A▒") and screen.contains("Aurora is in a channel that's closed.")
+}
+
+test "at 80 by 18, the offer is in view beside five ships in a channel that's closed" {
+  var game = on_pack([10, 12, 14, 16, 18])
+  game.app.tick()
+  expect game.screen().lines()[14] == " A, B, C, D, E are in a channel that's closed.  {offer}"
+}
