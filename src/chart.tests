@@ -1,6 +1,9 @@
 // These tests read the chart off the whole screen, and compare each cell with the sea.
 import random
+import ./app
 import ./breaker { Order }
+import ./convoy { Convoy }
+import ./freighter { ShipOrder }
 import ./game { Game }
 import ./ice { Surface }
 import ./lookout { Lookout }
@@ -102,13 +105,19 @@ fn expect_ships_in_place(rows: [List<Spot>], corner: Cell, voyage: Voyage) {
     if not ship.is_at_sea() or ship.cell == voyage.breaker.cell() { continue }
     Cell { x, y } = ship.cell.minus(corner)
     if rows.get(y) is some(row) and row.slice(2 * x, 2 * x + 2) is some([letter, sign]) {
-      expect ship.name.starts_with("{letter.glyph}") and (sign.glyph == '!') == ship.needs_help()
-      expect (sign.glyph == ':')
-        == (voyage.sea.surface(ship.cell) is :skin and not ship.needs_help())
+      expect ship.name.starts_with("{letter.glyph}")
+      expect "{sign.glyph}" == sign_for(ship, voyage.sea.surface(ship.cell))
     } else {
       expect_marker(rows, ship.letter(), ship.cell.minus(voyage.breaker.cell()))
     }
   }
+}
+
+// Unless she's calling, a ship only hides water that isn't about to close.
+fn sign_for(ship: Freighter, under: Surface) -> Text {
+  if ship.needs_help() { return "!" }
+  if under is :water | :slush { return ship.facing.arrow }
+  "{glyphs_for(under, true).char_list()[1]}"
 }
 
 // A marker gives the distance, and the nearest of the eight arrows.
@@ -277,4 +286,54 @@ test "when a channel hardens under the ships, they show its ice until they call 
   screen = game.play("", 2)
   expect screen.contains("B!A░") and screen.contains("Bergen is cut off")
   expect game.play("ww", 2).contains("B!░░A→")
+}
+
+// A patchwork of every thickness of ice, with five ships astern of me, each under any order.
+fn on_patchwork(edit rng: random.Rng) -> Game {
+  thicknesses = [0, ice.slush_from, ice.skin_from, ice.thin_from, ice.pack_from]
+  limits = List.filled_by(60 * 20, _ => thicknesses[rng.below(thicknesses.size)])
+  sea = Sea.new(60, 20, cell => :freezing(limits[cell.y * 60 + cell.x]))
+  (leader, harbor) = (Cell { x: 15, y: 10 }, Cell { x: 54, y: 10 })
+  var game = Game.new()
+  game.app =
+    app.sailing(voyage.bound_for(harbor, sea, leader, Convoy.new(leader, 5)), :first_ice, 0)
+  for ship in 0..5 {
+    game.app.choose(ship)
+    game.app.give_order(ShipOrder.all[rng.below(3)])
+  }
+
+  game
+}
+
+// The signal that's due while no ship is calling. It names the ships that are on the worst ice.
+fn channel_signal(voyage: Voyage) -> Text {
+  (ships, sea) = (voyage.convoy.ships, voyage.sea)
+  closed = ships.filter(ship => sea.surface(ship.cell) is :thin | :pack)
+  closing = ships.filter(ship => sea.surface(ship.cell) is :skin)
+  (named, state) = if closed.is_empty() { (closing, "closing") } else { (closed, "closed") }
+  match named {
+    [] => ""
+    [ship] => " {ship.name} is in a channel that's {state}."
+    else => " {named.map(ship => ship.letter()).join(", ")} are in a channel that's {state}."
+  }
+}
+
+test "whatever ice a ship is on, and whatever her order, the chart and the signal tell of it" (
+  seed: u32,
+) {
+  set_time_limit(120s)
+  var rng = random.new(seed), game = on_patchwork(edit rng)
+  game.session.resize((rng.between(80, 83), rng.between(18, 25)))
+  for _ in 0..5 {
+    (frame, now) = (game.frame(), game.app.voyage)
+    _ = expect_true_chart(frame, now)
+    signal = Text(frame.text().lines().last_items(4)[0])
+    if now.convoy.ships.any(ship => ship.needs_help()) {
+      expect signal.contains("SOS") or signal.contains("cut off")
+    } else {
+      expect signal == channel_signal(now)
+    }
+
+    for _ in 0..5 { game.app.tick() }
+  }
 }
