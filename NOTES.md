@@ -11,8 +11,8 @@ None.
 3. No ship is lost without warning. I see a countdown that is long enough to get back to her if I
    turn back at once, and opening the water beside her saves her.
 4. Ice behaves the way it looks. No water that a freighter could pass ever closes, by frost or by
-   floe, without two seconds' warning on the chart. A freighter on closing ice is drawn as `A:`. A
-   call for help's `!` comes first.
+   floe, without two seconds' warning on the chart. At any size of terminal, the chart shows where
+   water is closing or has closed, even under a ship, unless she's calling for help.
 5. The wind only shifts as the forecast said, and when it said.
 6. The ice never leaves my icebreaker stuck for good, and never drifts over a ship.
 7. My score is exactly the cargo that reached the harbor.
@@ -81,6 +81,8 @@ None.
   first, for just as long as I'm towing. While a ship is beset, it says to keep grinding instead. Such
   a report takes the legend's place for two seconds.
 - The legend's "old floe 12kn" is a label, and not advice, so rule 11 doesn't cover it.
+- The convoy's signal is the first of these that applies: an SOS, a call for help, the ships on
+  hardened ice ("in a channel that's closed"), the ships on closing ice, and the ships that are lost.
 - A ship or harbor that's out of sight has a marker on the chart's edge, with its direction and
   distance. It moves along the edge to keep off marks and closing ice, if there's room.
 - A pool never freezes, but ice can close round a ship in a small one, and floes drift into any. No

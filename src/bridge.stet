@@ -42,7 +42,7 @@ fn gauge_mark(knots: Int) -> Run {
   for surface in [Surface.old_floe, :floe] {
     if breaker.toughness(surface) is some(needed) and knots >= needed.ram_knots {
       shown = look.of_surface(surface)
-      return Run { text: "{shown.glyphs.char_list()[0]}", style: shown.style }
+      return Run { text: shown.sign(), style: shown.style }
     }
   }
 
@@ -213,15 +213,13 @@ pub fn signal(convoy: Convoy, sea: Sea) -> List<Run> {
     ]
   }
 
-  slowed = convoy.ships.filter(
-    ship => ship.is_at_sea() and sea.surface(ship.cell) is :skin | :thin | :pack
-  )
-  if not slowed.is_empty() {
+  at_sea = convoy.ships.filter(ship => ship.is_at_sea())
+  closed = at_sea.filter(ship => sea.surface(ship.cell).is_solid_ice)
+  closing = at_sea.filter(ship => sea.surface(ship.cell) is :skin)
+  (named, state) = if closed.is_empty() { (closing, "closing") } else { (closed, "closed") }
+  if not named.is_empty() {
     return [
-      Run {
-        text: " {subject(slowed)} in a channel that's closing.",
-        style: Style { color: :cyan },
-      },
+      Run { text: " {subject(named)} in a channel that's {state}.", style: Style { color: :cyan } },
     ]
   }
 

@@ -65,10 +65,11 @@ pub fn draw(edit frame: Frame, voyage: Voyage) {
   draw_breaker(edit frame, camera, voyage.breaker)
 }
 
-// What's drawn beside a freighter's letter. She fills her cell, so she shows its warning herself.
+// What's drawn beside a freighter's letter. She fills her cell, so she shows its ice herself.
 fn sign_of(ship: Freighter, sea: Sea) -> Text {
   if ship.needs_help() { return "!" }
-  if sea.surface(ship.cell) is :skin { ":" } else { ship.facing.arrow }
+  surface = sea.surface(ship.cell)
+  if surface is :water | :slush { ship.facing.arrow } else { look.of_surface(surface).sign() }
 }
 
 fn draw_sea(edit frame: Frame, camera: Camera, sea: Sea) {

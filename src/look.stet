@@ -10,6 +10,9 @@ import ./sea { Sea }
 // A cell is two columns wide, which makes it about square.
 pub data Look { glyphs: Str, style: Style }
 
+// Stands for a surface where there's only room for one column.
+pub fn Look.sign(self) -> Text { "{@glyphs.char_list()[0]}" }
+
 pub fn ink(color: u8, background: u8) -> Style {
   Style { color: Color.numbered(color), background: Color.numbered(background) }
 }
