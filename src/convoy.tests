@@ -327,3 +327,27 @@ test "a ship whose way round is blocked by the tow waits behind the one that's h
   scene.run(10)
   expect scene.columns() == [11, 13, 12] and scene.convoy.ships[2].activity == :behind(1)
 }
+
+test "a tow casts off as far from the harbor in closing ice as in open water" {
+  var scene = Scene.new(["A.@" + each(".", ":").repeat(22)])
+  scene.harbor = Cell { x: 24, y: 0 }
+  scene.order(:tow)
+  scene.leader = Cell { x: 6, y: 0 }
+  while scene.orders() == [:tow] and scene.columns()[0] < 4 { scene.tick() }
+  expect scene.columns() == [3] and scene.orders() == [:follow]
+}
+
+// The way round is quicker in both, but from 20 cells it leads 22 from the harbor.
+test "she takes the quicker route to the harbor, unless it would lead her out of reach" {
+  (cells, row) = each((14, 0), (20, 2))
+  var scene = Scene.new([
+    "..{".".repeat(cells)}.#@",
+    ".#{"#".repeat(cells)}.##",
+    "..A{":".repeat(cells - 1)}.##",
+  ])
+  scene.harbor = Cell { x: cells + 2, y: 2 }
+  scene.run(8)
+  expect scene.convoy.ships[0].cell.y == row
+  scene.run(12)
+  expect scene.convoy.delivered() == 1_000
+}

@@ -324,3 +324,40 @@ test "at 80 by 18, the offer is in view beside five ships in a channel that's cl
   game.app.tick()
   expect game.screen().lines()[14] == " A, B, C, D, E are in a channel that's closed.  {offer}"
 }
+
+// Thin ice cuts Aurora off from me. `between` runs from her cell to six cells short of the harbor.
+fn cut_off_at(distance: Int, between: sea.Ground) -> Game {
+  strait = Sea.new(60, 20, cell => {
+    if cell.x == west(distance + 1).x {
+      :freezing(ice.thin_from)
+    } else if west(distance).x <= cell.x <= west(6).x {
+      between
+    } else {
+      :pool
+    }
+  })
+
+  staged(strait, ships_at([distance]))
+}
+
+test "a ship sails in from as far off through closing ice as through a pool, and b is offered" {
+  set_time_limit(120s)
+  distance = each(16, 20, 21, 22)
+  var game = cut_off_at(distance, each(sea.Ground.freezing(ice.skin_from), :pool))
+  screen = game.play("", 1)
+  expect screen.contains(offer) == (distance <= 21)
+  expect screen.contains("Aurora is cut off") == (distance > 21)
+  for _ in 0..20 * ticks.per_second {
+    game.app.tick()
+    ship = game.app.voyage.convoy.ships[0]
+    expect if distance <= 21 { not ship.needs_help() } else { ship.cell == west(distance) }
+  }
+
+  expect game.screen().contains("Aurora   delivered 800 tons") == (distance <= 21)
+}
+
+test "a ship whose route to the harbor crosses closing ice refuses a tow" {
+  var game = cut_off_at(16, :freezing(ice.skin_from))
+  expect game.play("1t")
+    .contains("Refused: Aurora has her own route to the harbor, and needs no tow.")
+}
