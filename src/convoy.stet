@@ -70,11 +70,9 @@ pub fn Convoy.beset(self) -> Size? { @ships.find_where(ship => ship.activity is 
 
 // Every ship that's still at sea is following, and has her own route to the harbor.
 pub fn Convoy.is_homing(self, sea: Sea, harbor: Cell) -> Bool {
-  claim if result {
-    every ship in @ships {
-      if ship.is_at_sea() {
-        ship.order == :follow and route.has_route(sea, ship.cell, harbor)
-      }
+  claim result == every ship in @ships {
+    if ship.is_at_sea() {
+      ship.order == :follow and has_route_home(sea, ship.cell, harbor)
     }
   }
 

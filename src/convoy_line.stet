@@ -9,7 +9,7 @@ fn line_reaches(from: Cell, to: Cell) -> Bool {
 }
 
 fn has_way_home(sea: Sea, cell: Cell, harbor: Cell) -> Bool {
-  claim if result { route.has_route(sea, cell, harbor) }
+  claim result == has_route_home(sea, cell, harbor)
 
   to_harbor = Routes.to(sea, harbor, homing_ticks)
   way = to_harbor.way(sea, cell)
@@ -42,9 +42,9 @@ pub fn Convoy.tend_line(edit self, sea: Sea, leader: Cell, harbor: Cell) -> Size
   if has_parted { i } else { none }
 }
 
-// Only the tow's order can change, and only to follow. Unless she has a route to the harbor, that
-// takes three seconds of strain, which is counted a tick at a time and starts again after any
-// break.
+// Only the tow's order can change, and only to follow. With a route home, it does so at once.
+// Otherwise that takes three seconds of strain, which is counted a tick at a time and starts again
+// after any break.
 spec fn is_towed_fairly(
   sea: Sea,
   leader: Cell,
@@ -55,7 +55,7 @@ spec fn is_towed_fairly(
   if not before.is_in_tow() { return after == before }
   if not freighter.is_undisturbed(before, after) { return false }
   is_free = after.order == :follow and after.strain == 0
-  if is_free and route.has_route(sea, before.cell, harbor) { return true }
+  if has_route_home(sea, before.cell, harbor) { return is_free }
   (x, y) = (before.cell.x - leader.x, before.cell.y - leader.y)
   if route.has_route(sea, before.cell, leader) and x * x + y * y <= 36 {
     after.order == :tow and after.strain == 0

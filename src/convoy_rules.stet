@@ -44,8 +44,13 @@ spec fn is_counted_fairly(harbor: Cell, before: Freighter, after: Freighter) -> 
     and (after.cargo == before.cargo or after.cargo < before.cargo and before.activity is :beset(_))
 }
 
-// With no route to the icebreaker or the harbor, a ship stays where she is and calls for help, or
-// shows a countdown if she's shut in. With a route to the icebreaker, she does neither.
+// Her first step can bring her within 20 cells of the harbor, whatever passable water she crosses.
+pub spec fn has_route_home(sea: Sea, cell: Cell, harbor: Cell) -> Bool {
+  route.is_in_reach(sea, cell, harbor, 20)
+}
+
+// With no route to the icebreaker, and none home, a ship stays where she is and calls for help, or
+// shows a countdown if she's shut in. With either route, she does neither.
 spec fn signals_truly(
   sea: Sea,
   leader: Cell,
@@ -55,13 +60,12 @@ spec fn signals_truly(
 ) -> Bool {
   if not before.is_at_sea() { return after == before }
   if before.cell == harbor { return after.activity is :delivered }
-  if route.has_route(sea, before.cell, leader) {
+  if route.has_route(sea, before.cell, leader) or has_route_home(sea, before.cell, harbor) {
     return after.activity is :under_way | :waiting | :behind(_)
   }
 
   if is_shut_in(sea, before.cell) { return after.activity is :beset(_) | :crushed }
-  route.has_route(sea, before.cell, harbor)
-    or after.activity is :calling and after.cell == before.cell
+  after.activity is :calling and after.cell == before.cell
 }
 
 // A ship with a way open is under way along it, unless she's told to hold, or she's following the

@@ -1,5 +1,5 @@
 // Finds the quickest way to a goal through water that a freighter can pass.
-part route_proof, route_quickest, route_timetable
+part route_proof, route_quickest, route_reach, route_timetable
 
 import ./compass { Compass }
 import ./grid { Cell }

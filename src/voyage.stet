@@ -1,13 +1,12 @@
 // One passage from the anchorage to the harbor, advanced a tick at a time.
 import random
 import ./breaker { Breaker, Impact, Order }
-import ./convoy { Convoy, Refusal, ShipIndex }
+import ./convoy { Convoy, Refusal, ShipIndex, has_route_home }
 import ./current { Current }
 import ./freighter { Freighter, ShipOrder }
 import ./grid { Cell }
 import ./ice
 import ./passage { Passage }
-import ./route
 import ./sea { Sea, ages_truly }
 import ./strait { Strait }
 import ./ticks
@@ -72,11 +71,9 @@ pub fn Voyage.is_over(self) -> Bool { not @convoy.ships.any(ship => ship.is_at_s
 pub type Offer = open | put_off(Size)
 
 pub fn Voyage.offer(self) -> Offer? {
-  claim if result is not none {
-    every ship in @convoy.ships {
-      if ship.is_at_sea() {
-        ship.order == :follow and route.has_route(@sea, ship.cell, @harbor)
-      }
+  claim (result is not none) == every ship in @convoy.ships {
+    if ship.is_at_sea() {
+      ship.order == :follow and has_route_home(@sea, ship.cell, @harbor)
     }
   }
 
