@@ -7,7 +7,9 @@ None.
 1. A freighter only ever moves into water that she can pass through.
 2. A freighter with a route open follows it, unless I told her to hold. With none, she waits and
    signals for help. A route is one to the icebreaker, or one of about 20 cells or less to the harbor.
-   A ship with only a longer way to the harbor waits and calls. Other ships never close a route.
+   A following ship with an open route of 20 cells or less to the harbor never calls for help,
+   whatever passable water it crosses. A ship with only a longer way to the harbor waits and calls.
+   Other ships never close a route.
 3. No ship is lost without warning. I see a countdown that is long enough to get back to her if I
    turn back at once, and opening the water beside her saves her.
 4. Ice behaves the way it looks. No water that a freighter could pass ever closes, by frost or by
@@ -30,15 +32,17 @@ None.
 - A freighter stops two cells short of the icebreaker, and never shares a cell with another
   freighter. The icebreaker can pass through a freighter's cell, so that she's never shut out of a
   narrow channel.
-- A freighter leaves the icebreaker for the harbor once an open route of about 20 cells leads there.
+- The harbor's reach is a length, and not a time. A ship is in it if one step can bring her within 20
+  cells, so from 21 in a straight line. Closing ice counts just as open water does, and a diagonal step
+  is a cell and a half. In that reach she has her own route: she leaves the icebreaker, casts off,
+  refuses a tow and counts toward the offer of `b`.
 - A freighter with no route stops where she is, however far off the blockage is.
 - Each ship has her own order: follow, hold or tow. All start a voyage on follow, with none chosen. A
   ship that's holding or in tow still calls for help, and can be beset.
 - Any of the five ships can be chosen, but an order to one that isn't at sea is refused. A refused
   order ends the choice too, and changes no order. Steering and pausing keep the choice.
-- A following ship takes a quickest route, unless a holding ship lies on one. At the very edge of the
-  harbor's reach she may take a slightly slower one, since she only weighs the first steps that bring
-  her within 20 cells of it.
+- A following ship takes a quickest route, unless a holding ship lies on one. Making for the harbor,
+  she takes a slower one if the quicker would lead her out of its reach.
 - A ship goes round one that's holding, if there's water for it. Otherwise she sails up to her and
   waits without calling, and the screen names the ship in the way. My tow goes round any ship.
 - A ship that's following me goes any distance to get round another. One that's making for the harbor

@@ -29,8 +29,8 @@ pub fn name_of(ship: ShipIndex) -> Str { fleet[ship].0 }
 // The first ship keeps this far behind the icebreaker, in ticks of sailing.
 const station_ticks = 2 * route.open_water_ticks
 
-// A ship leaves the icebreaker and makes for the harbor once a route this short is open.
-const homing_ticks = 20 * route.open_water_ticks
+// A ship leaves the icebreaker and makes for the harbor once a step can bring her this near to it.
+const homing_cells = 20
 
 // Tolls for a ship that's going round others. The first is more than any route takes, and the
 // second is more than the whole fleet's.
@@ -76,9 +76,8 @@ pub fn Convoy.is_homing(self, sea: Sea, harbor: Cell) -> Bool {
     }
   }
 
-  @ships.all(
-    ship => not ship.is_at_sea() or ship.order is :follow and has_way_home(sea, ship.cell, harbor)
-  )
+  reach = harbor_reach(sea, harbor)
+  @ships.all(ship => not ship.is_at_sea() or ship.order is :follow and reach.has(ship.cell))
 }
 
 pub fn Convoy.tick(edit self, sea: Sea, wind: Force, leader: Cell, harbor: Cell) {
@@ -96,7 +95,7 @@ pub fn Convoy.tick(edit self, sea: Sea, wind: Force, leader: Cell, harbor: Cell)
     keeps_going(
       sea,
       Routes.to(sea, leader),
-      Routes.to(sea, harbor, homing_ticks),
+      Routes.within(sea, harbor, homing_cells),
       leader,
       harbor,
       old self,
@@ -106,7 +105,7 @@ pub fn Convoy.tick(edit self, sea: Sea, wind: Force, leader: Cell, harbor: Cell)
   }
 
   to_leader = Routes.to(sea, leader)
-  to_harbor = Routes.to(sea, harbor, homing_ticks)
+  to_harbor = Routes.within(sea, harbor, homing_cells)
   for i in 0..@ships.size {
     invariant every j in i..@ships.size { @ships[j] == (old @ships)[j] }
     invariant every j in 0..i {
@@ -135,7 +134,8 @@ fn Convoy.take_turn(
   require i < @ships.size
   proved require to_leader.lead_to(sea, leader),
     to_leader.are_complete(sea, leader),
-    to_harbor.lead_to(sea, harbor)
+    to_harbor.lead_to(sea, harbor),
+    to_harbor.fill_reach(sea, harbor, homing_cells)
   claim @ships == (old @ships).with_item_at(i, @ships[i])
   claim if are_apart(old @ships) { are_apart(@ships) }
   claim is_fair_turn(sea, leader, harbor, (old @ships)[i], @ships[i])
@@ -149,6 +149,8 @@ fn Convoy.take_turn(
   way = if way_home is :closed { to_leader.way(sea, cell) } else { way_home }
   proof route.way_is_real(to_harbor, sea, cell, harbor, way_home)
   proof route.way_has_timetable(to_harbor, sea, cell, harbor, way_home)
+  proof route.way_is_open_in_reach(to_harbor, sea, cell, harbor, homing_cells, way_home)
+  prove (way_home is not :closed) == has_route_home(sea, cell, harbor)
   if way_home is :closed {
     proof route.way_is_real(to_leader, sea, cell, leader, way)
     proof route.way_has_timetable(to_leader, sea, cell, leader, way)
@@ -198,7 +200,7 @@ fn Convoy.way_round(self, i: Size, sea: Sea, goal: Cell, to_harbor: Routes) -> W
         and route.is_timely(sea, timetable, @ships[i].cell, goal, ticks)
         and not meets_holder(timetable, @ships)
         and (to_harbor.way(sea, @ships[i].cell) is :closed
-          or every k in 1..timetable.cells.size { to_harbor.have(timetable.cells[k]) }) {
+          or every k in 1..timetable.cells.size { to_harbor.reach(timetable.cells[k]) }) {
       total <= ticks
     }
   }
@@ -217,8 +219,7 @@ fn Convoy.way_round(self, i: Size, sea: Sea, goal: Cell, to_harbor: Routes) -> W
   is_homing = to_harbor.way(sea, ship.cell) is not :closed
   is_tethered = ship.is_in_tow() and line_reaches(goal, ship.cell)
   routes = Routes.with_tolls(sea, goal, none, cell => {
-    strays =
-      is_homing and not to_harbor.reach(sea, cell) or is_tethered and not line_reaches(goal, cell)
+    strays = is_homing and not to_harbor.reach(cell) or is_tethered and not line_reaches(goal, cell)
     if strays { straying_toll } else if obstacles.has(cell) { ship_toll } else { 0 }
   })
 

@@ -8,13 +8,11 @@ fn line_reaches(from: Cell, to: Cell) -> Bool {
   x * x + y * y <= line_cells * line_cells
 }
 
-fn has_way_home(sea: Sea, cell: Cell, harbor: Cell) -> Bool {
-  claim result == has_route_home(sea, cell, harbor)
+// The cells from which a ship has her own route to the harbor.
+fn harbor_reach(sea: Sea, harbor: Cell) -> Set<Cell> {
+  claim every cell: Cell { result.has(cell) == has_route_home(sea, cell, harbor) }
 
-  to_harbor = Routes.to(sea, harbor, homing_ticks)
-  way = to_harbor.way(sea, cell)
-  proof route.way_is_real(to_harbor, sea, cell, harbor, way)
-  way is not :closed
+  route.reach_of(sea, harbor, homing_cells)
 }
 
 // Gives the line its tick, once all the ships have moved. Returns the ship whose line parted, if
@@ -29,7 +27,7 @@ pub fn Convoy.tend_line(edit self, sea: Sea, leader: Cell, harbor: Cell) -> Size
 
   i = try @towed()
   cell = @ships[i].cell
-  if has_way_home(sea, cell, harbor) {
+  if harbor_reach(sea, harbor).has(cell) {
     @ships[i].obey(:follow)
     return none
   }

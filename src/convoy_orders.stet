@@ -87,7 +87,7 @@ fn Convoy.tow_or_cast_off(
   }
 
   i = chosen else @nearest(sea, leader.cell()) else return :none_near
-  if has_way_home(sea, @ships[i].cell, harbor) { return :near_harbor(i) }
+  if harbor_reach(sea, harbor).has(@ships[i].cell) { return :near_harbor(i) }
   if steps_to_tow(@ships[i], sea, leader.cell()) is none { return :too_far(i) }
   if leader.speed() > passing_knots { return :too_fast }
   @ships[i].obey(:tow)

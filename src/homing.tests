@@ -223,11 +223,16 @@ fn losses(season: App) -> Int {
   season.voyage.convoy.ships.count(ship => ship.activity is :crushed)
 }
 
-// With all but seed 0, a ship loses her own route on the way, and then finds one again.
+// With seeds 36, 52 and 38, a ship loses her own route on the way, and then finds one again.
 test "b gives just what I'd get by waiting" {
   set_time_limit(120s)
-  (which, seed) =
-    each((Passage.first_ice, u32(0)), (:first_ice, 52), (:gale_reach, 38), (:polar_night, 26))
+  (which, seed) = each(
+    (Passage.first_ice, u32(0)),
+    (:first_ice, 36),
+    (:first_ice, 52),
+    (:gale_reach, 38),
+    (:polar_night, 26),
+  )
   var game = at_first_offer(which, seed, :escort)
   waited = after_waiting(game)
   expect game.play("b").contains("This voyage") and is_same(game.app, waited)
@@ -246,7 +251,7 @@ test "b skips nothing if a ship's route would close and she'd be crushed, so I c
 
 test "b skips nothing if the ships would lose their route, and wait for me for good" {
   set_time_limit(120s)
-  var game = at_first_offer(:first_ice, 36, :escort)
+  var game = at_first_offer(:first_ice, 67, :escort)
   before = game.app
   expect game.screen().contains(offer) and after_waiting(game).phase == :sailing
   expect game.play("b").contains("Not yet: Aurora would get stuck.")

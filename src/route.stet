@@ -1,5 +1,5 @@
 // Finds the quickest way to a goal through water that a freighter can pass.
-part route_proof, route_quickest, route_reach, route_timetable
+part route_proof, route_quickest, route_reach, route_reach_proof, route_timetable
 
 import ./compass { Compass }
 import ./grid { Cell }
@@ -108,24 +108,40 @@ pub fn fewest_steps(sea: Sea, from: Cell, goal: Cell, max_steps: Size) -> Int? {
   none
 }
 
-// How many ticks away the goal is, from each cell that has a route to it.
-pub type Routes { ticks_to_go: Map<Cell, Int> }
+// How many ticks away the goal is, from each cell that has a route to it. With `bounds`, a route
+// has to start in one of those cells, and keep to them.
+pub type Routes { ticks_to_go: Map<Cell, Int>, bounds: Set<Cell>? }
 
-// Finds the quickest routes, of up to `max_ticks`.
-pub fn Routes.to(sea: Sea, goal: Cell, max_ticks: Int? = none) -> Routes {
-  claim result.lead_to(sea, goal)
-  claim if max_ticks is none { result.are_complete(sea, goal) }
-  claim result.are_quickest(sea, goal, max_ticks, _ => 0)
+fn is_within(cell: Cell, bounds: Set<Cell>?) -> Bool { bounds?.has(cell) else true }
 
-  Routes.with_tolls(sea, goal, max_ticks, _ => 0)
+// Finds the quickest routes, of any length.
+pub fn Routes.to(sea: Sea, goal: Cell) -> Routes {
+  claim result.lead_to(sea, goal) and result.are_complete(sea, goal)
+  claim result.are_quickest(sea, goal, _ => 0)
+
+  Routes.with_tolls(sea, goal, none, _ => 0)
+}
+
+// Finds the quickest routes that never lead out of the goal's reach.
+pub fn Routes.within(sea: Sea, goal: Cell, max_cells: Size) -> Routes {
+  claim result.lead_to(sea, goal) and result.fill_reach(sea, goal, max_cells)
+  claim result.are_quickest(sea, goal, _ => 0)
+
+  Routes.with_tolls(sea, goal, reach_of(sea, goal, max_cells), _ => 0)
 }
 
 // Searches outward from the goal by Dijkstra's algorithm. A cell's `toll` counts as extra ticks for
 // crossing it, so routes keep off it where they can, but it closes none.
-pub fn Routes.with_tolls(sea: Sea, goal: Cell, max_ticks: Int?, toll: fn(Cell) -> Size) -> Routes {
-  claim result.lead_to(sea, goal)
-  claim if max_ticks is none { result.are_complete(sea, goal) }
-  claim result.are_quickest(sea, goal, max_ticks, toll)
+pub fn Routes.with_tolls(
+  sea: Sea,
+  goal: Cell,
+  take bounds: Set<Cell>?,
+  toll: fn(Cell) -> Size,
+) -> Routes {
+  proved require is_within(goal, bounds)
+  claim identical(result.bounds, bounds)
+  claim result.lead_to(sea, goal) and result.fill_bounds(sea, goal)
+  claim result.are_quickest(sea, goal, toll)
 
   var ticks_to_go = Map<Cell, Int>(), frontier = Heap<(Int, Cell)>()
   frontier.push((0, goal), is_nearer)
@@ -136,7 +152,8 @@ pub fn Routes.with_tolls(sea: Sea, goal: Cell, max_ticks: Int?, toll: fn(Cell) -
       or ticks_to_go.size == 0 and frontier.items() == [(0, goal)]
     invariant is_heap(frontier.items(), is_nearer)
     invariant is_nearer_than_all(ticks_to_go, frontier.items())
-    invariant misses_no_step(ticks_to_go, frontier.items(), sea, toll)
+    invariant misses_no_step(ticks_to_go, frontier.items(), sea, bounds, toll)
+    invariant every at, _ in ticks_to_go { is_within(at, bounds) }
 
     spec queued = frontier.items()
     (ticks, cell) = frontier.pop(is_nearer) else break
@@ -146,9 +163,8 @@ pub fn Routes.with_tolls(sea: Sea, goal: Cell, max_ticks: Int?, toll: fn(Cell) -
     prove every entry in frontier.items() { queued.has(entry) }
     prove leads_on(ticks_to_go, sea, goal, cell, ticks)
     prove every entry in frontier.items() { leads_on(ticks_to_go, sea, goal, entry.1, entry.0) }
-    if max_ticks is some(limit) and ticks > limit { break }
-    if ticks_to_go.has(cell) {
-      proof skips_known(ticks_to_go, queued, frontier.items(), sea, toll, cell, ticks)
+    if ticks_to_go.has(cell) or not is_within(cell, bounds) {
+      proof skips_cell(ticks_to_go, queued, frontier.items(), sea, bounds, toll, cell, ticks)
       continue
     }
 
@@ -157,11 +173,21 @@ pub fn Routes.with_tolls(sea: Sea, goal: Cell, max_ticks: Int?, toll: fn(Cell) -
     proof one_more_known(known, ticks_to_go, sea, goal, cell, ticks)
     prove every entry in frontier.items() { leads_on(ticks_to_go, sea, goal, entry.1, entry.0) }
     queue_neighbors(edit frontier, sea, ticks_to_go, cell, ticks, toll)
-    proof settles_nearest(known, ticks_to_go, queued, frontier.items(), sea, toll, cell, ticks)
+    proof settles_nearest(
+      known,
+      ticks_to_go,
+      queued,
+      frontier.items(),
+      sea,
+      bounds,
+      toll,
+      cell,
+      ticks,
+    )
   }
 
-  proof no_route_is_quicker(Routes { ticks_to_go }, sea, goal, max_ticks, toll)
-  Routes { ticks_to_go }
+  proof no_route_is_quicker(Routes { ticks_to_go, bounds }, sea, goal, toll)
+  Routes { ticks_to_go, bounds }
 }
 
 // Queues each new cell that's a step from `cell`, which is `ticks` from the goal.
@@ -215,19 +241,14 @@ pub type Way = closed | arrived | open(Step, Int)
 
 pub fn Way.enters(self, cell: Cell) -> Bool { self is :open(step, _) and step.to == cell }
 
-// Says whether there's a way from this cell.
-pub fn Routes.reach(self, sea: Sea, from: Cell) -> Bool {
-  claim every goal: Cell {
-    if @way(sea, from) returns way { not @lead_to(sea, goal) or result == (way is not :closed) }
-  }
-
-  @ticks_to_go.has(from) or @way(sea, from) is not :closed
-}
+// Says whether this cell is within their bounds.
+pub fn Routes.reach(self, cell: Cell) -> Bool { is_within(cell, @bounds) }
 
 pub fn Routes.way(self, sea: Sea, from: Cell) -> Way {
   claim if result is :open(step, _) { is_clear_step(sea, from, step.to) }
   claim @is_best_way(sea, from, result)
 
+  if not @reach(from) { return :closed }
   if @ticks_to_go.get(from) == some(0) { return :arrived }
   var best = Way.closed
   for tried, direction in Compass.all {

@@ -7,9 +7,12 @@ spec fn step_ticks(sea: Sea, from: Cell, to: Cell) -> Int {
   if to.x == from.x or to.y == from.y { straight } else { straight * 3 / 2 }
 }
 
-// The goal is no time away. From each other cell, a clear step leads to one that's nearer.
+// The goal is no time away. From each other cell, a clear step leads to one that's nearer. None is
+// out of bounds.
 pub spec fn Routes.lead_to(self, sea: Sea, goal: Cell) -> Bool {
-  every cell, ticks in @ticks_to_go { leads_on(@ticks_to_go, sea, goal, cell, ticks) }
+  every cell, ticks in @ticks_to_go {
+    @reach(cell) and leads_on(@ticks_to_go, sea, goal, cell, ticks)
+  }
 }
 
 spec fn leads_on(known: Map<Cell, Int>, sea: Sea, goal: Cell, cell: Cell, ticks: Int) -> Bool {
@@ -23,11 +26,15 @@ spec fn leads_on(known: Map<Cell, Int>, sea: Sea, goal: Cell, cell: Cell, ticks:
     })
 }
 
-// They have the goal, and each open cell that's a clear step from one that they have.
 pub spec fn Routes.are_complete(self, sea: Sea, goal: Cell) -> Bool {
+  @bounds is none and @fill_bounds(sea, goal)
+}
+
+// They have the goal, and each open cell in bounds that's a clear step from one that they have.
+pub spec fn Routes.fill_bounds(self, sea: Sea, goal: Cell) -> Bool {
   @ticks_to_go.get(goal) == some(0) and every to, _ in @ticks_to_go {
     every from: Cell {
-      if joins(sea, from, to) { @ticks_to_go.has(from) }
+      if joins(sea, from, to) and @reach(from) { @ticks_to_go.has(from) }
     }
   }
 }
@@ -85,8 +92,10 @@ spec fn Routes.is_real_way(self, sea: Sea, from: Cell, way: Way) -> Bool {
     and total == step.ticks + rest
 }
 
-// No other step to a known cell is quicker, and the way is only closed if there is no such step.
+// No other step to a known cell is quicker. In bounds, the way is only closed if there is no such
+// step.
 pub spec fn Routes.is_best_way(self, sea: Sea, from: Cell, way: Way) -> Bool {
+  if not @reach(from) { return way is :closed }
   if @ticks_to_go.get(from) == some(0) { return way is :arrived }
   way is not :arrived and @is_real_way(sea, from, way) and every to, rest in @ticks_to_go {
     if to != from and is_clear_step(sea, from, to) {
@@ -117,7 +126,7 @@ pub proof fn way_is_real(routes: Routes, sea: Sea, from: Cell, goal: Cell, way: 
   }
 }
 
-// A search with no limit gives a way whenever there's a route.
+// A search with no bounds gives a way whenever there's a route.
 pub proof fn no_route_is_missed(routes: Routes, sea: Sea, from: Cell, goal: Cell, way: Way) {
   require routes.lead_to(sea, goal),
     routes.are_complete(sea, goal),

@@ -1,7 +1,7 @@
 // Why a freighter can keep to the time that a way gives.
 part of route
 
-pub spec fn Routes.have(self, cell: Cell) -> Bool { @ticks_to_go.has(cell) }
+spec fn Routes.have(self, cell: Cell) -> Bool { @ticks_to_go.has(cell) }
 
 // The timetable takes the way's step, keeps to its time, and stays on cells that these routes have.
 pub spec fn Routes.bear_out(
