@@ -366,3 +366,15 @@ test "a ship whose route to the harbor crosses closing ice refuses a tow" {
   expect game.play("1t")
     .contains("Refused: Aurora has her own route to the harbor, and needs no tow.")
 }
+
+test "only the last voyage's result gives the seed, and it's all in view at 80 by 18" {
+  (which, count) = (each(Passage.all), each(2, 5))
+  var game = staged(pool(), ships_at([10, 14, 15, 16, 17][..count]), which)
+  card = game.play("b")
+  expect card.contains("For the same seas, use --seed 1.") == (which == :polar_night)
+  expect card.contains("seed") == (which == :polar_night)
+  expect card.count(" delivered ") == count
+  expect ["╭ Icebreaker Convoy", "This season", "sail this one again    q: quit", "─╯"].all(
+    words => card.contains(words)
+  )
+}
