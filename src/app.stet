@@ -7,6 +7,9 @@ import ./voyage { Offer, Voyage }
 
 pub type Phase = briefing | sailing | paused | finished
 
+// A season's seed, and its score.
+pub data Standing { seed: u32, tons: Int }
+
 // `banked` is the cargo that the season's earlier voyages delivered. `chosen` is the ship that
 // the next order will go to.
 pub type App {
@@ -17,6 +20,10 @@ pub type App {
   pub readonly phase: Phase = :briefing,
   pub readonly chosen: ShipIndex? = none,
 }
+  // Leaving goes on reporting the same season, until I cast off in another.
+  claim every method {
+    @standing().seed == (old self).standing().seed or old @phase == :briefing and @phase == :sailing
+  }
 
 pub fn App.new(seed: u32, first: Passage = :first_ice) -> App {
   App { seed, passage: first, voyage: Voyage.new(first, seed) }
@@ -31,6 +38,9 @@ pub fn App.score(self) -> Int {
 spec fn cargo_in_harbor(voyage: Voyage) -> Int {
   voyage.convoy.ships.filter(ship => ship.activity is :delivered).sum(ship => ship.cargo)
 }
+
+// What's reported on leaving.
+pub fn App.standing(self) -> Standing { Standing { seed: @seed, tons: @score() } }
 
 pub fn App.tick(edit self) {
   claim @banked == old @banked
@@ -72,6 +82,14 @@ pub fn App.proceed(edit self) {
   // The score carries over within a season, and a new season starts from nothing.
   claim @score()
     == if old @phase == :finished and old @passage == :polar_night { 0 } else { (old self).score() }
+
+  // Going on from a result loses nothing that leaving would report, and once I cast off it reports
+  // the season that I'm sailing.
+  claim if old @phase == :finished {
+    @standing() == (old self).standing()
+  } else {
+    @standing() == Standing { seed: @seed, tons: @score() }
+  }
 
   if @phase != :finished {
     @phase = :sailing

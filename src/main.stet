@@ -44,8 +44,9 @@ fn main() -> u8 {
     return io.report(1, "icebreaker: can't use the terminal: {e}")
   }
 
+  standing = app.standing()
   Console.print(
-    "You delivered {app.score().with_commas()} tons. For the same seas, use --seed {app.seed}."
+    "You delivered {standing.tons.with_commas()} tons. For the same seas, use --seed {standing.seed}."
   )
   match ending {
     :quit => 0
