@@ -27,6 +27,7 @@ None.
 13. `b` does nothing unless the screen is offering it.
 14. In a voyage where I never press `b`, neither it nor its offer affects the ships, the ice or the
     score.
+15. Leaving never reports a season that I haven't sailed in place of one that I've just finished.
 
 ## Other rules
 - A freighter stops two cells short of the icebreaker, and never shares a cell with another
@@ -100,5 +101,7 @@ None.
   skips nothing. The offer then gives way for two seconds to a notice that names her, which isn't a
   refusal. The notice goes sooner if the offer would have.
 - A voyage ends when every freighter is delivered or crushed. Sailing it again replaces its score.
-  Nothing is saved, and the score and the seed are printed on leaving.
+- Nothing is saved, and the score and the seed are printed on leaving in any way. After the last
+  voyage they're those of the season that I finished, until I first cast off in the new one. The last
+  voyage's result gives the seed too.
 - The game pauses if the terminal becomes too small.

@@ -11,7 +11,8 @@ pub type Phase = briefing | sailing | paused | finished
 pub data Standing { seed: u32, tons: Int }
 
 // `banked` is the cargo that the season's earlier voyages delivered. `chosen` is the ship that
-// the next order will go to.
+// the next order will go to. `last_season` is the one that I finished, until I cast off in this
+// one.
 pub type App {
   pub readonly seed: u32,
   pub readonly passage: Passage,
@@ -19,7 +20,10 @@ pub type App {
   pub readonly banked: Int = 0,
   pub readonly phase: Phase = :briefing,
   pub readonly chosen: ShipIndex? = none,
+  last_season: Standing? = none,
 }
+  claim @last_season is none or @phase == :briefing
+
   // Leaving goes on reporting the same season, until I cast off in another.
   claim every method {
     @standing().seed == (old self).standing().seed or old @phase == :briefing and @phase == :sailing
@@ -40,7 +44,7 @@ spec fn cargo_in_harbor(voyage: Voyage) -> Int {
 }
 
 // What's reported on leaving.
-pub fn App.standing(self) -> Standing { Standing { seed: @seed, tons: @score() } }
+pub fn App.standing(self) -> Standing { @last_season else Standing { seed: @seed, tons: @score() } }
 
 pub fn App.tick(edit self) {
   claim @banked == old @banked
@@ -92,11 +96,11 @@ pub fn App.proceed(edit self) {
   }
 
   if @phase != :finished {
-    @phase = :sailing
+    (@phase, @last_season) = (:sailing, none)
   } else if @passage.next() is some(next) {
     self = App { ..App.new(@seed, next), banked: @score() }
   } else {
-    self = App.new(@seed +% 1)
+    self = App { ..App.new(@seed +% 1), last_season: @standing() }
   }
 }
 
@@ -104,5 +108,8 @@ pub fn App.proceed(edit self) {
 pub fn App.retry(edit self) {
   claim @score() == old @banked
 
-  self = App { ..App.new(@seed, @passage), banked: @banked }
+  // It doesn't touch the score of a season that I've finished.
+  claim @standing() == (old @last_season else Standing { seed: old @seed, tons: old @banked })
+
+  self = App { ..App.new(@seed, @passage), banked: @banked, last_season: @last_season }
 }

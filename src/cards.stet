@@ -85,11 +85,16 @@ pub fn result(app: App) {
 
   onward = if app.passage.next() is none { "new season" } else { "next voyage" }
   if app.passage.next() is none {
-    ui.text("The strait has closed for the winter. That's your final score.")
+    ui.column(() => {
+      ui.text("The strait has closed for the winter. That's your final score.")
+      ui.text(same_seas(app.seed))
+    })
   }
 
   ui.label("Enter: {onward}    r: sail this one again    q: quit", style: strong)
 }
+
+pub fn same_seas(seed: u32) -> Text { "For the same seas, use --seed {seed}." }
 
 fn fate(ship: Freighter) -> Text {
   if ship.activity is :crushed { return "was crushed by the ice" }

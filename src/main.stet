@@ -7,6 +7,7 @@ import screen_io { ScreenIo }
 import terminal
 import extra/term_ui as ui
 import ./app { App }
+import ./cards
 import ./passage { Passage }
 import ./view
 
@@ -46,7 +47,7 @@ fn main() -> u8 {
 
   standing = app.standing()
   Console.print(
-    "You delivered {standing.tons.with_commas()} tons. For the same seas, use --seed {standing.seed}."
+    "You delivered {standing.tons.with_commas()} tons. {cards.same_seas(standing.seed)}"
   )
   match ending {
     :quit => 0

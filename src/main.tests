@@ -91,26 +91,36 @@ test "the cargo that b brings in is in the score that's printed on leaving" {
   expect Stdout.out.ends_with("You delivered 1,800 tons. For the same seas, use --seed 354.\n")
 }
 
-// Has the keys typed that deliver all of the last voyage's cargo, and then these.
-fn finish_season_and_type(keys: Str) {
+// Has the keys typed that deliver all of the last voyage's cargo, and then these. Returns when.
+fn finish_season_and_type(keys: Str) -> Duration {
   Env.arguments = ["--seed", "0", "--voyage", "4"]
   var app = App.new(0, :polar_night)
-  Stdin.after(rehearse(edit app, 1s, 5) + 1s, keys)
+  time = rehearse(edit app, 1s, 5) + 1s
+  Stdin.after(time, keys)
+  time
 }
 
 test "leaving from a new season's briefing prints the score and the seed of the one that I finished" {
   set_time_limit(120s)
   run_as_written()
   (keys, exit_code) = each(("\rq", 0), ("\rrq", 0), ("\r\x03", 130))
-  finish_season_and_type(keys)
+  _ = finish_season_and_type(keys)
   expect main() == exit_code
+  expect Stdout.out.ends_with("You delivered 6,500 tons. For the same seas, use --seed 0.\n")
+}
+
+test "a signal in a new season's briefing prints the season that I finished too" {
+  set_time_limit(120s)
+  run_as_written()
+  Signals.after(finish_season_and_type("\r") + 1s, :term)
+  _ = main()
   expect Stdout.out.ends_with("You delivered 6,500 tons. For the same seas, use --seed 0.\n")
 }
 
 test "once I've cast off in the new season, leaving prints that one's" {
   set_time_limit(120s)
   run_as_written()
-  finish_season_and_type("\r\rqq")
+  _ = finish_season_and_type("\r\rqq")
   expect main() == 0
   expect Stdout.out.ends_with("You delivered 0 tons. For the same seas, use --seed 1.\n")
 }
