@@ -378,3 +378,25 @@ test "only the last voyage's result gives the seed, and it's all in view at 80 b
     words => card.contains(words)
   )
 }
+
+test "at any width, the water at the chart's right edge is marked before a floe covers it" {
+  set_time_limit(120s)
+  var sea = Sea.new(90, 20, _ => :pool)
+  sea.add_floe(Floe { cells: [Cell { x: 39, y: 8 }], surface: :floe })
+  var game = staged(sea, ships_at([32]))
+  columns = each(80, 81, 82)
+  game.session.resize((columns, 18))
+
+  // The last cell that the chart shows any of, on the floe's row.
+  edge = (game.play("h").lines()[6].char_count() - 1) / 2 * 2
+  var marked = 0
+  loop {
+    expect game.app.voyage.elapsed < 19 * ticks.per_second
+    shown = game.screen().lines()[6].char_list()[edge..]
+    if shown[0] == '▓' { break }
+    marked = if shown.has('⇒') { marked + 1 } else { 0 }
+    game.app.tick()
+  }
+
+  expect marked >= 2 * ticks.per_second
+}
