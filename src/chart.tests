@@ -3,6 +3,7 @@ import random
 import ./app
 import ./breaker { Order }
 import ./convoy { Convoy }
+import ./floe { Floe }
 import ./freighter { ShipOrder }
 import ./game { Game }
 import ./ice { Surface }
@@ -45,6 +46,9 @@ fn corner_of(rows: [List<Spot>], breaker: Cell) -> Cell {
 // The ships, the quay and the markers are bold. No ice is.
 fn is_label(spot: Spot) -> Bool { spot.style.bold }
 
+// Nothing is drawn here, not even water.
+fn is_blank(spot: Spot) -> Bool { spot == Spot { glyph: ' ', style: Style {} } }
+
 // A ship or the quay is here.
 fn is_occupied(voyage: Voyage, cell: Cell) -> Bool {
   along_quay = cell.minus(voyage.harbor)
@@ -64,7 +68,7 @@ fn is_at_edge(rows: [List<Spot>], column: Int, y: Int) -> Bool {
 }
 
 // Expects each cell to show its own surface, in its own colors, and any mark beside that. Returns
-// the surfaces' glyphs that it saw.
+// the surfaces' glyphs that it saw. Half a cell at the right edge may be blank.
 fn expect_true_chart(frame: Frame, voyage: Voyage) -> Set<Text> {
   rows = spots_of(frame)[2..frame.rows - 4]  // between the instruments
   corner = corner_of(rows, voyage.breaker.cell())
@@ -77,6 +81,7 @@ fn expect_true_chart(frame: Frame, voyage: Voyage) -> Set<Text> {
       glyphs = glyphs_for(surface, voyage.sea.ground(cell) is :freezing(_))
       style = look.of_surface(surface).style
       threat = voyage.sea.threat(cell)
+      if column % 2 == 0 and column == row.size - 1 and is_blank(spot) { continue }
       if is_label(spot) {
         labeled += 1
         expect is_occupied(voyage, cell) or is_at_edge(rows, column, y)
@@ -239,7 +244,11 @@ fn Game.tick_watched(edit self, edit watcher: Lookout) {
   corner = corner_of(rows, @app.voyage.breaker.cell())
   watcher.watch(@app.voyage.sea, @app.voyage.convoy.cells(), cell => {
     Cell { x, y } = cell.minus(corner)
-    (try (try rows.get(y)).get(2 * x + 1)).glyph
+    row = try rows.get(y)
+
+    // A cell is in sight if any of it is drawn.
+    left = try row.get(2 * x)
+    if is_blank(left) { none } else { (row.get(2 * x + 1) else left).glyph }
   })
 }
 
@@ -336,4 +345,23 @@ test "whatever ice a ship is on, and whatever her order, the chart and the signa
 
     for _ in 0..5 { game.app.tick() }
   }
+}
+
+test "on a screen of any size, floes that drift across its edges mark all the water that it shows" (
+  seed: u32,
+) {
+  set_time_limit(120s)
+  var rng = random.new(seed), sea = Sea.new(70, 30, _ => :pool), game = Game.new()
+  for _ in 0..200 {
+    cell = Cell { x: rng.below(70), y: rng.below(30) }
+    if cell.y != 15 { sea.add_floe(Floe { cells: [cell], surface: :floe }) }
+  }
+
+  (leader, harbor) = (Cell { x: 35, y: 15 }, Cell { x: 99, y: 15 })
+  game.app =
+    app.sailing(voyage.bound_for(harbor, sea, leader, Convoy.new(leader, 1)), :first_ice, 0)
+  game.session.resize((2 * rng.between(40, 50) + each(0, 1), rng.between(18, 30)))
+  var watcher = Lookout.new(game.app.voyage.sea)
+  for _ in 0..10 * ticks.per_second { game.tick_watched(edit watcher) }
+  expect not watcher.covered.is_empty()
 }
