@@ -88,6 +88,7 @@ None.
 - The legend's "old floe 12kn" is a label, and not advice, so rule 11 doesn't cover it.
 - The convoy's signal is the first of these that applies: an SOS, a call for help, the ships on
   hardened ice ("in a channel that's closed"), the ships on closing ice, and the ships that are lost.
+- At an odd width, the chart shows no sea in its last column.
 - A ship or harbor that's out of sight has a marker on the chart's edge, with its direction and
   distance. It moves along the edge to keep off marks and closing ice, if there's room.
 - A pool never freezes, but ice can close round a ship in a small one, and floes drift into any. No

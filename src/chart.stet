@@ -72,9 +72,10 @@ fn sign_of(ship: Freighter, sea: Sea) -> Text {
   if surface is :water | :slush { ship.facing.arrow } else { look.of_surface(surface).sign() }
 }
 
+// An odd last column stays blank, since half a cell has no room for a mark.
 fn draw_sea(edit frame: Frame, camera: Camera, sea: Sea) {
   for y in 0..frame.rows {
-    for x in 0..frame.columns.ceil_div(2) {
+    for x in 0..frame.columns / 2 {
       cell = camera.corner.plus(Cell { x, y })
       surface = look.of_cell(sea, cell)
       camera.put(edit frame, cell, surface)

@@ -27,9 +27,17 @@ table glyphs_for(surface: Surface, can_freeze: Bool) -> Str {
 // One column of one row of the screen.
 data Spot { glyph: Char, style: Style }
 
+// Nothing is drawn here, not even water.
+const blank = Spot { glyph: ' ', style: Style {} }
+
+// A row's runs leave out any blanks at its end.
 fn spots_of(frame: Frame) -> List<List<Spot>> {
-  frame.runs().map(runs => runs.flat_map(run => run.text.char_list()
-    .map(glyph => Spot { glyph, style: run.style })))
+  frame.runs().map(runs => {
+    var row =
+      runs.flat_map(run => run.text.char_list().map(glyph => Spot { glyph, style: run.style }))
+    row.grow_to(frame.columns, blank)
+    row
+  })
 }
 
 // Returns the cell at the top left, going by where the icebreaker is drawn.
@@ -45,9 +53,6 @@ fn corner_of(rows: [List<Spot>], breaker: Cell) -> Cell {
 
 // The ships, the quay and the markers are bold. No ice is.
 fn is_label(spot: Spot) -> Bool { spot.style.bold }
-
-// Nothing is drawn here, not even water.
-fn is_blank(spot: Spot) -> Bool { spot == Spot { glyph: ' ', style: Style {} } }
 
 // A ship or the quay is here.
 fn is_occupied(voyage: Voyage, cell: Cell) -> Bool {
@@ -81,7 +86,7 @@ fn expect_true_chart(frame: Frame, voyage: Voyage) -> Set<Text> {
       glyphs = glyphs_for(surface, voyage.sea.ground(cell) is :freezing(_))
       style = look.of_surface(surface).style
       threat = voyage.sea.threat(cell)
-      if column % 2 == 0 and column == row.size - 1 and is_blank(spot) { continue }
+      if column % 2 == 0 and column == row.size - 1 and spot == blank { continue }
       if is_label(spot) {
         labeled += 1
         expect is_occupied(voyage, cell) or is_at_edge(rows, column, y)
@@ -248,7 +253,7 @@ fn Game.tick_watched(edit self, edit watcher: Lookout) {
 
     // A cell is in sight if any of it is drawn.
     left = try row.get(2 * x)
-    if is_blank(left) { none } else { (row.get(2 * x + 1) else left).glyph }
+    if left == blank { none } else { (row.get(2 * x + 1) else left).glyph }
   })
 }
 
