@@ -400,3 +400,20 @@ test "at any width, the water at the chart's right edge is marked before a floe 
 
   expect marked >= 2 * ticks.per_second
 }
+
+test "with no ship chosen or near, t says whether they all have their own route to the harbor" {
+  (distances, keys, reason) = each(
+    ([10, 14], "t", "every ship has her own route to the harbor, and needs no tow"),
+    ([10, 14], "ht", "every ship has her own route to the harbor, and needs no tow"),
+    ([10, 14], "2t", "Bergen has her own route to the harbor, and needs no tow"),
+    ([10, 23], "t", "every ship is too far off, with no route of 3 steps or fewer"),
+  )
+
+  var game = in_pool(distances)
+  expect game.play(keys).contains("Refused: {reason}.")
+}
+
+test "t goes by the ships that are still at sea" {
+  var game = after_a_hard_voyage()
+  expect game.play("t").contains("Refused: every ship has her own route to the harbor")
+}
