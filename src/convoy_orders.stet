@@ -44,6 +44,8 @@ pub fn Convoy.give_order(
     }
   }
 
+  claim if result is some(reason) { is_honest(reason, @ships, sea, harbor) }
+
   if chosen is some(i) and (i >= @ships.size or not @ships[i].is_at_sea()) { return :not_at_sea(i) }
   if order is :tow { return @tow_or_cast_off(chosen, sea, leader, harbor) }
   if chosen is some(i) {
@@ -71,6 +73,20 @@ spec fn takes_order(
   after.order == (if order == :tow and before.is_in_tow() { :follow } else { order })
     and after.strain == 0
     and freighter.is_undisturbed(before, after)
+}
+
+// I'm only sent after a ship that has no route home, and only told that she has one if she does.
+spec fn is_honest(reason: Refusal, ships: [Freighter], sea: Sea, harbor: Cell) -> Bool {
+  match reason {
+    :near_harbor(i) => i < ships.size and has_route_home(sea, ships[i].cell, harbor)
+    :too_far(i) => i < ships.size and could_use_tow(ships[i], sea, harbor)
+    :none_near | :too_fast => any ship in ships { could_use_tow(ship, sea, harbor) }
+    :not_at_sea(_) | :already_towing(_) => true
+  }
+}
+
+spec fn could_use_tow(ship: Freighter, sea: Sea, harbor: Cell) -> Bool {
+  ship.is_at_sea() and not has_route_home(sea, ship.cell, harbor)
 }
 
 fn Convoy.tow_or_cast_off(
