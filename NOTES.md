@@ -55,6 +55,8 @@ None.
   nearest ship, and on a tie the first by letter.
 - A refused tow gives the first of these reasons: she isn't at sea, I'm towing another, she has a
   route to the harbor, she's too far off, or I'm too fast, ahead or astern.
+- With no choice, and no ship within three steps, `t` says that every ship has her own route to the
+  harbor if all those at sea have, whatever their orders. Otherwise it says that they're too far off.
 - My tow takes a step in 0.3 seconds, in any water that she can pass. I gather speed as usual, up to
   10 knots, and the line never holds me back.
 - The line's six cells are measured from the middle of her cell to the middle of mine. Any break in

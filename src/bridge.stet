@@ -93,6 +93,7 @@ fn refusal_report(voyage: Voyage) -> List<Run>? {
     :not_at_sea(ship) => "{name_of(ship)} isn't at sea"
     :already_towing(ship) => "you're already towing {ships[ship].name}"
     :near_harbor(ship) => "{ships[ship].name} has her own route to the harbor, and needs no tow"
+    :all_near_harbor => "every ship has her own route to the harbor, and needs no tow"
     :too_far(ship) =>
       "{ships[ship].name} is too far off, with no route of {convoy.passing_steps} steps or fewer"
     :none_near =>

@@ -9,6 +9,7 @@ pub type Refusal =
   | not_at_sea(ShipIndex)
   | already_towing(Size)
   | near_harbor(Size)
+  | all_near_harbor
   | too_far(Size)
   | none_near
   | too_fast
@@ -79,6 +80,7 @@ spec fn takes_order(
 spec fn is_honest(reason: Refusal, ships: [Freighter], sea: Sea, harbor: Cell) -> Bool {
   match reason {
     :near_harbor(i) => i < ships.size and has_route_home(sea, ships[i].cell, harbor)
+    :all_near_harbor => every ship in ships { not could_use_tow(ship, sea, harbor) }
     :too_far(i) => i < ships.size and could_use_tow(ships[i], sea, harbor)
     :none_near | :too_fast => any ship in ships { could_use_tow(ship, sea, harbor) }
     :not_at_sea(_) | :already_towing(_) => true
@@ -102,8 +104,12 @@ fn Convoy.tow_or_cast_off(
     return none
   }
 
-  i = chosen else @nearest(sea, leader.cell()) else return :none_near
-  if harbor_reach(sea, harbor).has(@ships[i].cell) { return :near_harbor(i) }
+  reach = harbor_reach(sea, harbor)
+  i = chosen else @nearest(sea, leader.cell()) else {
+    return if @cells().all(cell => reach.has(cell)) { :all_near_harbor } else { :none_near }
+  }
+
+  if reach.has(@ships[i].cell) { return :near_harbor(i) }
   if steps_to_tow(@ships[i], sea, leader.cell()) is none { return :too_far(i) }
   if leader.speed() > passing_knots { return :too_fast }
   @ships[i].obey(:tow)
