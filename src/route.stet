@@ -219,8 +219,6 @@ fn queue_neighbors(
         or joins(sea, entry.1, cell) and entry.0 >= ticks + step_ticks(sea, entry.1, cell)
     }
 
-    invariant every entry in old frontier.items() { frontier.items().has(entry) }
-    invariant if is_heap(old frontier.items(), is_nearer) { is_heap(frontier.items(), is_nearer) }
     invariant every from: Cell {
       if joins(sea, from, cell) and not known.has(from) and Int(heading(from, cell)) < tried {
         is_queued(frontier.items(), from, ticks + step_ticks(sea, from, cell) + toll(from))

@@ -57,7 +57,6 @@ pub fn reach_of(sea: Sea, goal: Cell, max_cells: Size) -> Set<Cell> {
 
     ring = lengths.filter_map((cell, length) => if length == halves { cell } else { none })
     for done, cell in ring {
-      invariant are_true(lengths, sea, goal, max_cells)
       invariant every at in ring { lengths.get(at) == some(halves) }
       invariant every to, rest in lengths {
         rest > halves or ring[done..].has(to) or is_measured_round(lengths, sea, to, rest)
@@ -79,7 +78,6 @@ fn measure_round(edit lengths: Map<Cell, Int>, sea: Sea, cell: Cell, halves: Int
   claim is_measured_round(lengths, sea, cell, halves)
 
   for tried, direction in Compass.all {
-    invariant only_adds_steps(old lengths, lengths, sea, cell, halves)
     invariant every from: Cell {
       if is_step(sea, from, cell) and Int(heading(from, cell)) < tried {
         is_known(lengths, from, halves + step_halves(from, cell))

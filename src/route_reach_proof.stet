@@ -7,11 +7,6 @@ pub proof fn short_route_is_in_reach(sea: Sea, from: Cell, goal: Cell, cells: In
   claim is_in_reach(sea, from, goal, cells)
 
   has_first_step(sea, from, goal, halves)
-  prove every next: Cell {
-    if has_short_route(sea, next, goal, halves - step_halves(from, next)) {
-      has_short_route(sea, next, goal, 2 * cells)
-    }
-  }
 }
 
 proof fn goal_is_near(sea: Sea, goal: Cell, halves: Int) {
@@ -100,7 +95,6 @@ proof fn stay_true(
     if is_measured_round(before, sea, cell, halves) { is_measured_round(after, sea, cell, halves) }
   }
 
-  prove has_short_route(sea, to, goal, 2 * max_cells)
   prove every from: Cell {
     if is_step(sea, from, to) {
       has_short_route(sea, from, goal, rest + step_halves(from, to))
