@@ -29,6 +29,11 @@ pub type App {
     @standing().seed == (old self).standing().seed or old @phase == :briefing and @phase == :sailing
   }
 
+  // Until then, nothing changes the score of the one that I finished.
+  claim every method {
+    old @last_season is none or @phase == :sailing or @standing() == (old self).standing()
+  }
+
 pub fn App.new(seed: u32, first: Passage = :first_ice) -> App {
   App { seed, passage: first, voyage: Voyage.new(first, seed) }
 }
@@ -107,9 +112,6 @@ pub fn App.proceed(edit self) {
 // Starts this voyage again, and forgets what it delivered.
 pub fn App.retry(edit self) {
   claim @score() == old @banked
-
-  // It doesn't touch the score of a season that I've finished.
-  claim @standing() == (old @last_season else Standing { seed: old @seed, tons: old @banked })
 
   self = App { ..App.new(@seed, @passage), banked: @banked, last_season: @last_season }
 }
