@@ -1,7 +1,9 @@
 # Notes
 
 ## Open questions
-None.
+- Does rule 4 cover the markers on the chart's edge? A marker such as `←A 24` hides up to five cells
+  there. It keeps off marks and closing ice if there's room, but not off ice that has hardened, since
+  most of the edge is that. It can't be taken for open water, so I've left it so.
 
 ## Rules that must always hold
 1. A freighter only ever moves into water that she can pass through.
