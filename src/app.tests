@@ -1,4 +1,4 @@
-import ./pilot { Pilot }
+import ./testing/pilot { Pilot }
 
 // A season that's partway through this voyage.
 pub fn sailing(take voyage: Voyage, which: Passage, banked: Int) -> App {

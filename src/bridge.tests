@@ -1,8 +1,8 @@
 // These tests read the instruments off the whole screen, and compare them with what then happens.
-import ./game { Game }
+import ./testing/game { Game }
 import ./grid { Cell }
-import ./pilot { Pilot }
-import ./rescuer
+import ./testing/pilot { Pilot }
+import ./testing/rescuer
 
 // Returns the number of seconds that follows `words`, if they're on the screen.
 fn seconds_after(screen: Str, words: Str) -> Int? {

@@ -5,11 +5,11 @@ import ./breaker { Order }
 import ./convoy { Convoy }
 import ./floe { Floe }
 import ./freighter { ShipOrder }
-import ./game { Game }
+import ./testing/game { Game }
 import ./ice { Surface }
-import ./lookout { Lookout }
+import ./testing/lookout { Lookout }
 import ./passage { Passage }
-import ./pilot { Pilot }
+import ./testing/pilot { Pilot }
 
 // The key in README.md, written out again so that a slip in look.stet can't change both.
 table glyphs_for(surface: Surface, can_freeze: Bool) -> Str {

@@ -1,5 +1,5 @@
 import random
-import ./drawings
+import ./testing/drawings
 import ./grid
 
 pub fn of_ships(take ships: List<Freighter>) -> Convoy { Convoy { ships } }

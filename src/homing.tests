@@ -3,12 +3,12 @@ import ./app { App }
 import ./convoy
 import ./floe { Floe }
 import ./freighter { Freighter, Tons }
-import ./game { Game }
+import ./testing/game { Game }
 import ./grid { Cell }
 import ./ice
 import ./passage { Passage }
 import ./peril { Countdown }
-import ./pilot { Habit, Pilot }
+import ./testing/pilot { Habit, Pilot }
 import ./sea { Sea }
 import ./ticks
 import ./voyage

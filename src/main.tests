@@ -3,7 +3,7 @@ import sockets { FakeSignals }
 import system { FakeEnv, FakeLog, FakeStdin, FakeStdout }
 import unix { FakeTerminal }
 import ./breaker { Order }
-import ./pilot { Pilot }
+import ./testing/pilot { Pilot }
 import ./ticks
 
 with Env = FakeEnv.new(),

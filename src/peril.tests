@@ -1,4 +1,4 @@
-import ./drawings
+import ./testing/drawings
 import ./floe { Floe }
 
 test "a harder squeeze leaves less time, and a longer trip adds to it" {

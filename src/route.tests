@@ -1,5 +1,5 @@
 import random
-import ./drawings
+import ./testing/drawings
 import ./grid
 
 // Returns the directions from A to @, or none if there's no route.

@@ -1,5 +1,5 @@
 import ./grid { vec }
-import ./lookout { Lookout }
+import ./testing/lookout { Lookout }
 
 const still = Spell { toward: :south, force: :calm, frost: 15 }
 

@@ -1,8 +1,8 @@
 import random
-import ./game { Game, orders_on }
+import ./testing/game { Game, orders_on }
 import ./grid { Cell }
 import ./passage { Passage }
-import ./pilot { Pilot }
+import ./testing/pilot { Pilot }
 
 const up = "\x1b[A"
 const left = "\x1b[D"

@@ -5,9 +5,9 @@ import ./chart
 import ./compass { Compass }
 import ./floe { Floe }
 import ./ice { Surface }
-import ./lookout { Lookout }
-import ./pilot { Habit, Pilot }
-import ./rescuer
+import ./testing/lookout { Lookout }
+import ./testing/pilot { Habit, Pilot }
+import ./testing/rescuer
 import ./weather { Climate, Force }
 
 // Sails until the voyage is over, and returns it with the number of ticks that a ship was beset.

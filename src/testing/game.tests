@@ -2,12 +2,12 @@
 // terminal.
 import extra/term_ui as ui
 import extra/tui { Frame }
-import ./app { App }
-import ./freighter { ShipOrder }
-import ./passage { Passage }
+import ../app { App }
+import ../freighter { ShipOrder }
+import ../passage { Passage }
 import ./pilot { Pilot }
-import ./ticks
-import ./view
+import ../ticks
+import ../view
 
 pub data Game { app: App, session: ui.Session }
 

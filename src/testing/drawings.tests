@@ -1,7 +1,7 @@
 // Builds a small sea from a drawing, for other modules' tests.
-import ./grid { Cell }
-import ./ice
-import ./sea { Sea }
+import ../grid { Cell }
+import ../ice
+import ../sea { Sea }
 
 // `:` is a skin, `#` is thin ice and `^` is land. Anything else is open water.
 pub fn sea_of(rows: [Str]) -> Sea {

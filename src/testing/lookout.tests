@@ -1,8 +1,8 @@
 // Watches the chart a tick at a time, and expects a warning before any water closes.
-import ./grid { Cell, Grid }
-import ./ice { Surface }
-import ./look
-import ./sea { Sea }
+import ../grid { Cell, Grid }
+import ../ice { Surface }
+import ../look
+import ../sea { Sea }
 
 const two_seconds = 20
 

@@ -1,12 +1,12 @@
 // A captain who goes straight to the ship with the least time left, as a countdown supposes. It
 // grinds through any floe that it doesn't split, and never backs off. It goes by the ice as it
 // lies, and gives orders no faster than a Pilot does.
-import ./breaker { Order }
-import ./grid { Cell }
-import ./ice { Surface }
+import ../breaker { Order }
+import ../grid { Cell }
+import ../ice { Surface }
 import ./pilot
-import ./sea { Sea }
-import ./voyage { Voyage }
+import ../sea { Sea }
+import ../voyage { Voyage }
 
 // Roughly the ticks that a cell takes at full ahead, with no run-up.
 table effort(surface: Surface) -> Int? {

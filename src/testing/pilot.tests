@@ -2,12 +2,12 @@
 // and no more than one each to the helm and the engine in a fifth of a second. It's no
 // expert: it can sit against a rock, or keep backing off for a run-up that it has no room for.
 // rescuer.tests has a captain who does neither.
-import ./breaker { Breaker, Engine, Order }
-import ./compass { Compass }
-import ./grid { Cell, Vec }
-import ./ice { Surface }
-import ./sea { Sea }
-import ./voyage { Voyage }
+import ../breaker { Breaker, Engine, Order }
+import ../compass { Compass }
+import ../grid { Cell, Vec }
+import ../ice { Surface }
+import ../sea { Sea }
+import ../voyage { Voyage }
 
 // An escort keeps to the convoy's pace and goes back for any ship that calls. A racer runs for the
 // harbor at full ahead, and until she's there only turns round for a countdown. A deserter never
