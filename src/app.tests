@@ -1,10 +1,5 @@
 import ./testing/pilot { Pilot }
 
-// A season that's partway through this voyage.
-pub fn sailing(take voyage: Voyage, which: Passage, banked: Int) -> App {
-  App { seed: 1, passage: which, voyage, banked, phase: :sailing }
-}
-
 fn App.sail_voyage(edit self) {
   var captain = Pilot.new(:escort)
   @proceed()

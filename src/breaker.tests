@@ -2,6 +2,7 @@ import ./bridge
 import ./compass { Compass }
 import ./current { Current }
 import ./floe { Floe, FloeSurface }
+import ./testing/readings { text_of }
 import ./weather { Spell }
 
 const start = Cell { x: 10, y: 20 }
@@ -87,7 +88,7 @@ test "the gauge lights a mark for each knot, and shows a floe just when she woul
   knots = (tenths + 5) / 10
   touching = start.center() + vec(0.499, 0.0)
   var breaker = Breaker { ..Breaker.new(start), position: touching, knots: F64(tenths) / 10.0 }
-  gauge = bridge.helm(breaker).map(run => run.text).join("")
+  gauge = text_of(bridge.helm(breaker))
   marks = "■■■■■■■■■▓▓█████".char_list()[..knots].map(mark => "{mark}").join("")
   expect gauge == " Engine STOP   {marks}{"·".repeat(16 - knots)}{"{knots} kn".pad_start(6)}"
 

@@ -1,6 +1,5 @@
 // These tests read the chart off the whole screen, and compare each cell with the sea.
 import random
-import ./app
 import ./breaker { Order }
 import ./convoy { Convoy }
 import ./floe { Floe }
@@ -10,6 +9,7 @@ import ./ice { Surface }
 import ./testing/lookout { Lookout }
 import ./passage { Passage }
 import ./testing/pilot { Pilot }
+import ./testing/stage { Stage }
 
 // The key in README.md, written out again so that a slip in look.stet can't change both.
 table glyphs_for(surface: Surface, can_freeze: Bool) -> Str {
@@ -308,9 +308,7 @@ fn on_patchwork(edit rng: random.Rng) -> Game {
   limits = List.filled_by(60 * 20, _ => thicknesses[rng.below(thicknesses.size)])
   sea = Sea.new(60, 20, cell => :freezing(limits[cell.y * 60 + cell.x]))
   (leader, harbor) = (Cell { x: 15, y: 10 }, Cell { x: 54, y: 10 })
-  var game = Game.new()
-  game.app =
-    app.sailing(voyage.bound_for(harbor, sea, leader, Convoy.new(leader, 5)), :first_ice, 0)
+  var game = Stage { sea, leader, convoy: Convoy.new(leader, 5), harbor }.game()
   for ship in 0..5 {
     game.app.choose(ship)
     game.app.give_order(ShipOrder.all[rng.below(3)])
@@ -356,15 +354,14 @@ test "on a screen of any size, floes that drift across its edges mark all the wa
   seed: u32,
 ) {
   set_time_limit(120s)
-  var rng = random.new(seed), sea = Sea.new(70, 30, _ => :pool), game = Game.new()
+  var rng = random.new(seed), sea = Sea.new(70, 30, _ => :pool)
   for _ in 0..200 {
     cell = Cell { x: rng.below(70), y: rng.below(30) }
     if cell.y != 15 { sea.add_floe(Floe { cells: [cell], surface: :floe }) }
   }
 
   (leader, harbor) = (Cell { x: 35, y: 15 }, Cell { x: 99, y: 15 })
-  game.app =
-    app.sailing(voyage.bound_for(harbor, sea, leader, Convoy.new(leader, 1)), :first_ice, 0)
+  var game = Stage { sea, leader, convoy: Convoy.new(leader, 1), harbor }.game()
   game.session.resize((2 * rng.between(40, 50) + each(0, 1), rng.between(18, 30)))
   var watcher = Lookout.new(game.app.voyage.sea)
   for _ in 0..10 * ticks.per_second { game.tick_watched(edit watcher) }

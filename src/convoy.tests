@@ -2,8 +2,6 @@ import random
 import ./testing/drawings
 import ./grid
 
-pub fn of_ships(take ships: List<Freighter>) -> Convoy { Convoy { ships } }
-
 // A convoy and its sea. In the drawing, A, B and C are freighters and @ is the icebreaker.
 type Scene { sea: Sea, leader: Cell, convoy: Convoy, harbor: Cell = Cell { x: 99, y: 99 } }
 

@@ -11,7 +11,8 @@ import ./peril { Countdown }
 import ./testing/pilot { Habit, Pilot }
 import ./sea { Sea }
 import ./ticks
-import ./voyage
+import ./testing/readings { losses }
+import ./testing/stage { Stage }
 import ./weather
 
 const offer = "All bound for harbor. b:bring in"
@@ -30,21 +31,12 @@ fn ships_at(distances: [Int]) -> List<Freighter> {
 
 fn pool() -> Sea { Sea.new(60, 20, _ => :pool) }
 
-// I'm stopped, 28 cells west of the harbor, on the smallest screen.
-fn staged(
-  take sea: Sea,
-  take ships: List<Freighter>,
-  which: Passage = :first_ice,
-  banked: Int = 0,
-) -> Game {
-  var game = Game.new()
-  game.app =
-    app.sailing(voyage.bound_for(harbor, sea, west(28), convoy.of_ships(ships)), which, banked)
-  game.session.resize((80, 18))
-  game
+// I'm stopped, 28 cells west of the harbor.
+fn approach(take sea: Sea, take ships: List<Freighter>) -> Stage {
+  Stage { sea, leader: west(28), convoy: convoy.of_ships(ships), harbor }
 }
 
-fn in_pool(distances: [Int]) -> Game { staged(pool(), ships_at(distances)) }
+fn in_pool(distances: [Int]) -> Game { approach(pool(), ships_at(distances)).game() }
 
 // Aurora is in, Bergen was crushed, and Cygnet has lost 96 tons to leaks.
 fn after_a_hard_voyage() -> Game {
@@ -53,7 +45,7 @@ fn after_a_hard_voyage() -> Game {
   for i in [1, 2] { ships[i].start_countdown(Countdown.new(:severe, 0, 0)) }
   while ships[1].is_at_sea() { ships[1].endure() }
   while ships[2].cargo > 1_104 { ships[2].endure() }
-  var game = staged(pool(), ships, :long_sound, 1_800)
+  var game = approach(pool(), ships).game(:long_sound, 1_800)
   game.app.tick()
   game
 }
@@ -72,7 +64,7 @@ test "there's no offer while a ship is holding or in tow, or in a pause" {
   // My tow has a route to the harbor once the ice opens, and casts off in the next tick.
   var ship = ships_at([10])[0]
   ship.obey(:tow)
-  game = staged(pool(), [ship])
+  game = approach(pool(), [ship]).game()
   expect not game.screen().contains(offer)
   game.app.tick()
   expect game.screen().contains(offer)
@@ -80,7 +72,7 @@ test "there's no offer while a ship is holding or in tow, or in a pause" {
 
 test "there's no offer while ice lies between a ship and the harbor" {
   sea = Sea.new(60, 20, cell => if cell.x == west(12).x { :freezing(ice.thin_from) } else { :pool })
-  var game = staged(sea, ships_at([10, 14]))
+  var game = approach(sea, ships_at([10, 14])).game()
   expect not game.play("", 2).contains(offer)
 }
 
@@ -93,7 +85,7 @@ test "ships that are in or crushed don't stand in the way, even if they were tol
 test "at 80 by 18, the offer hides neither the longest signal, nor a refusal, nor an impact" {
   var sea = Sea.new(60, 20, cell => if cell.x >= 30 { :freezing(ice.skin_from) } else { :pool })
   sea.add_floe(Floe { cells: [west(27)], surface: :floe })
-  var game = staged(sea, ships_at([7, 8, 9, 10, 11]))
+  var game = approach(sea, ships_at([7, 8, 9, 10, 11])).game()
   _ = game.play("ww")
   while game.app.voyage.recent_impact() is none { game.app.tick() }
   rows = game.play("1t").lines().last_items(4).map(row => Text(row.trim()))
@@ -219,10 +211,6 @@ fn after_waiting(game: Game) -> App {
   waited
 }
 
-fn losses(season: App) -> Int {
-  season.voyage.convoy.ships.count(ship => ship.activity is :crushed)
-}
-
 // With seeds 36, 52 and 38, a ship loses her own route on the way, and then finds one again.
 test "b gives just what I'd get by waiting" {
   set_time_limit(120s)
@@ -242,11 +230,11 @@ test "b skips nothing if a ship's route would close and she'd be crushed, so I c
   set_time_limit(120s)
   var game = at_first_offer(:first_ice, 27, :racer), captain = Pilot.new(:escort)
   before = game.app
-  expect game.screen().contains(offer) and losses(after_waiting(game)) > 0
+  expect game.screen().contains(offer) and losses(after_waiting(game).voyage) > 0
   expect game.play("b").contains("Not yet: Bergen would get stuck.")
   expect is_same(game.app, before)
   while game.app.phase is :sailing { game.skip(edit captain, 1) }
-  expect losses(game.app) == 0
+  expect losses(game.app.voyage) == 0
 }
 
 test "b skips nothing if the ships would lose their route, and wait for me for good" {
@@ -266,7 +254,7 @@ test "on any sea, b either skips nothing, or brings every ship in as waiting wou
   var game = at_first_offer(which, seed, :escort)
   (before, waited) = (game.app, after_waiting(game))
   _ = game.play("b")
-  expect losses(game.app) == losses(before)
+  expect losses(game.app.voyage) == losses(before.voyage)
   expect is_same(game.app, waited) or is_same(game.app, before)
 }
 
@@ -287,7 +275,7 @@ fn before_a_closing_gap(distances: [Int]) -> Game {
     sea.freeze(weather.Spell { toward: :east, force: :calm, frost: 40 })
   }
 
-  staged(sea, ships_at(distances))
+  approach(sea, ships_at(distances)).game()
 }
 
 test "for two seconds the offer gives way to the name of the ship that wouldn't get in" {
@@ -315,7 +303,7 @@ test "b brings in ships that would be through a gap before it closes" {
 fn on_pack(distances: [Int]) -> Game {
   berths = distances.map(distance => west(distance))
   sea = Sea.new(60, 20, cell => if berths.has(cell) { :freezing(ice.pack_from) } else { :pool })
-  staged(sea, ships_at(distances))
+  approach(sea, ships_at(distances)).game()
 }
 
 test "a ship that's holding on pack ice shows it, and her channel is said to be closed" {
@@ -342,7 +330,7 @@ fn cut_off_at(distance: Int, between: sea.Ground) -> Game {
     }
   })
 
-  staged(strait, ships_at([distance]))
+  approach(strait, ships_at([distance])).game()
 }
 
 test "a ship sails in from as far off through closing ice as through a pool, and b is offered" {
@@ -369,7 +357,7 @@ test "a ship whose route to the harbor crosses closing ice refuses a tow" {
 
 test "only the last voyage's result gives the seed, and it's all in view at 80 by 18" {
   (which, count) = (each(Passage.all), each(2, 5))
-  var game = staged(pool(), ships_at([10, 14, 15, 16, 17][..count]), which)
+  var game = approach(pool(), ships_at([10, 14, 15, 16, 17][..count])).game(which)
   card = game.play("b")
   expect card.contains("For the same seas, use --seed 1.") == (which == :polar_night)
   expect card.contains("seed") == (which == :polar_night)
@@ -383,7 +371,7 @@ test "at any width, the water at the chart's right edge is marked before a floe 
   set_time_limit(120s)
   var sea = Sea.new(90, 20, _ => :pool)
   sea.add_floe(Floe { cells: [Cell { x: 39, y: 8 }], surface: :floe })
-  var game = staged(sea, ships_at([32]))
+  var game = approach(sea, ships_at([32])).game()
   columns = each(80, 81, 82)
   game.session.resize((columns, 18))
 

@@ -3,6 +3,7 @@ import ./testing/game { Game, orders_on }
 import ./grid { Cell }
 import ./passage { Passage }
 import ./testing/pilot { Pilot }
+import ./testing/readings { text_of }
 
 const up = "\x1b[A"
 const left = "\x1b[D"
@@ -114,8 +115,7 @@ test "the signals tell of a closing channel, then a call for help, then a countd
   _ = game.play("hw")
   while game.app.phase is :sailing {
     game.app.tick()
-    signal =
-      bridge.signal(game.app.voyage.convoy, game.app.voyage.sea).map(run => run.text).join("")
+    signal = text_of(bridge.signal(game.app.voyage.convoy, game.app.voyage.sea))
     for words in ["lost", "SOS", "cut off", "closing"] {
       if signal.contains(words) { heard.push_unique(words) }
     }

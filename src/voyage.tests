@@ -2,13 +2,14 @@
 import extra/tui { Frame }
 import ./bridge
 import ./chart
-import ./compass { Compass }
 import ./floe { Floe }
 import ./ice { Surface }
 import ./testing/lookout { Lookout }
 import ./testing/pilot { Habit, Pilot }
+import ./testing/readings { has_alarm, instruments, losses, text_of }
 import ./testing/rescuer
-import ./weather { Climate, Force }
+import ./testing/stage { Stage, blowing, breeze_before, line_from, narrow_channel, sail_for }
+import ./weather { Force }
 
 // Sails until the voyage is over, and returns it with the number of ticks that a ship was beset.
 fn sail(which: Passage, seed: u32, habit: Habit) -> (Voyage, Int) {
@@ -18,7 +19,7 @@ fn sail(which: Passage, seed: u32, habit: Habit) -> (Voyage, Int) {
     captain.command(edit voyage)
     voyage.tick()
     expect_nothing_overlaps(voyage)
-    if voyage.has_alarm() { beset_ticks += 1 }
+    if has_alarm(voyage) { beset_ticks += 1 }
   }
 
   (voyage, beset_ticks)
@@ -66,21 +67,17 @@ test "racing ahead gets ships beset, and turning back saves them but not all the
   expect_floes_are_charted(voyage.sea)
 }
 
-fn Voyage.has_alarm(self) -> Bool { @convoy.ships.any(ship => ship.activity is :beset(_)) }
-
-fn Voyage.losses(self) -> Int { @convoy.ships.count(ship => ship.activity is :crushed) }
-
 // The rescuer takes the helm some seconds after the alarm, and keeps it until no ship is beset.
 fn Voyage.answer_alarm(edit self, seconds: Int = 1) {
   sounded = @elapsed
-  while @has_alarm() {
+  while has_alarm(self) {
     expect @elapsed < sounded + 300 * ticks.per_second
     if @elapsed >= sounded + seconds * ticks.per_second {
       for order in rescuer.orders(self) { @steer(order) }
     }
 
     // The rescuer never backs off, so its rescues are only fair if the player isn't told to.
-    advice = (bridge.impact_report(self) else []).map(run => run.text).join("")
+    advice = text_of(bridge.impact_report(self) else [])
     expect not advice.contains("astern")
     @tick()
   }
@@ -94,7 +91,7 @@ test "racing ahead, and going straight back at each alarm, brings every ship in 
     expect voyage.elapsed < 900 * ticks.per_second
     captain.command(edit voyage)
     voyage.tick()
-    if voyage.has_alarm() {
+    if has_alarm(voyage) {
       alarms += 1
       voyage.answer_alarm()
     }
@@ -107,27 +104,27 @@ test "racing ahead, and going straight back at each alarm, brings every ship in 
 test "the first ships that a racer leaves behind can be saved" (which: Passage, seed: u32) {
   set_time_limit(120s)
   var voyage = Voyage.new(which, seed), captain = Pilot.new(:racer)
-  while not voyage.has_alarm() and not voyage.is_over() {
+  while not has_alarm(voyage) and not voyage.is_over() {
     captain.command(edit voyage)
     voyage.tick()
   }
 
   voyage.answer_alarm()
-  expect voyage.losses() == 0
+  expect losses(voyage) == 0
 }
 
 // Lets the pilot sail the last voyage until it ends or a ship is lost. At each alarm, it expects
 // that the rescuer would have freed every ship from there.
 fn sail_with_second_opinion(seed: u32, habit: Habit) -> Voyage {
   var voyage = Voyage.new(:polar_night, seed), captain = Pilot.new(habit)
-  while voyage.losses() == 0 and not voyage.is_over() {
-    was_quiet = not voyage.has_alarm()
+  while losses(voyage) == 0 and not voyage.is_over() {
+    was_quiet = not has_alarm(voyage)
     captain.command(edit voyage)
     voyage.tick()
-    if was_quiet and voyage.has_alarm() {
+    if was_quiet and has_alarm(voyage) {
       var answered = copy voyage
       answered.answer_alarm()
-      expect answered.losses() == 0
+      expect losses(answered) == 0
     }
   }
 
@@ -138,7 +135,7 @@ fn sail_with_second_opinion(seed: u32, habit: Habit) -> Voyage {
 test "where the pilot loses ships, a better captain could have saved them in the time shown" {
   set_time_limit(120s)
   (seed, habit) = each((u32(21), Habit.escort), (21, :racer), (22, :escort))
-  expect sail_with_second_opinion(seed, habit).losses() > 0
+  expect losses(sail_with_second_opinion(seed, habit)) > 0
 }
 
 // Lets the pilot sail up to the alarm that sounds at this tick.
@@ -149,7 +146,7 @@ fn at_alarm(which: Passage, seed: u32, habit: Habit, tick: Int) -> Voyage {
     voyage.tick()
   }
 
-  expect voyage.has_alarm()
+  expect has_alarm(voyage)
   voyage
 }
 
@@ -175,7 +172,7 @@ test "a captain who turns back at once saves the ships, even with only seconds t
 
   var voyage = at_alarm(which, seed, habit, alarm)
   voyage.answer_alarm()
-  expect voyage.losses() == 0
+  expect losses(voyage) == 0
 }
 
 // These are all the alarms at which the rescuer lost a ship, in that survey. Its way changes as the
@@ -186,7 +183,7 @@ test "where the rescuer loses a ship, it saves her if it takes the helm sooner" 
   var late = at_alarm(:polar_night, seed, :racer, alarm), prompt = copy late
   late.answer_alarm(3)
   prompt.answer_alarm(1)
-  expect late.losses() > 0 and prompt.losses() == 0
+  expect losses(late) > 0 and losses(prompt) == 0
 }
 
 test "a convoy that's deserted is crushed, and scores nothing" {
@@ -239,28 +236,18 @@ test "no water anywhere closes without its warning, by frost or by floe" (seed: 
   expect not watcher.covered.is_empty()
 }
 
-fn breeze_before(force: Force) -> Weather {
-  for seed in 0..100 {
-    made = Weather.new(Climate { frost: 15, worst: :gale }, random.new(seed))
-    if made.forecast.force == force { return made }
-  }
-
-  panic("some seed gives that forecast")
-}
-
 // A fresh channel, a floe and a freighter that's frozen in, in a breeze with `force` to come.
 fn under_forecast(force: Force) -> Voyage {
   var sea = Sea.new(40, 24, _ => :freezing(ice.thin_from))
   for x in 10..20 { sea.cut(Cell { x, y: 4 }.center(), 1.2) }
   sea.add_floe(Floe { cells: grid.cells_within(grid.vec(20.0, 14.0), 2.3), surface: :floe })
-  Voyage {
+  Stage {
     sea,
-    current: Current { top_knots: 0.0, offset: 0.0 },
+    leader: Cell { x: 20, y: 4 },
+    convoy: line_from(Cell { x: 3, y: 4 }),
+    wind: breeze_before(force),
     harbor: Cell { x: 38, y: 4 },
-    weather: breeze_before(force),
-    breaker: Breaker.new(Cell { x: 20, y: 4 }),
-    convoy: Convoy.new(Cell { x: 5, y: 4 }, 1),
-  }
+  }.voyage()
 }
 
 test "a forecast does nothing to the ice or the ships until its time is up" {
@@ -277,42 +264,6 @@ test "a forecast does nothing to the ice or the ships until its time is up" {
   expect one.sea != other.sea
 }
 
-// Weather that has just shifted to this wind, with next to no frost.
-fn blowing(toward: Compass, force: Force) -> Weather {
-  for seed in 0..1000 {
-    var made = Weather.new(Climate { frost: 0, worst: force }, random.new(seed))
-    if made.forecast.toward != toward or made.forecast.force != force { continue }
-    while made.now.toward != toward { made.tick() }
-    return made
-  }
-
-  panic("some seed gives that wind")
-}
-
-// A voyage with no current, whose harbor is out of reach. Any more freighters are astern of the
-// first.
-fn staged(
-  take sea: Sea,
-  take wind: Weather,
-  leader: Cell,
-  freighter: Cell,
-  count: convoy.ShipCount = 1,
-) -> Voyage {
-  Voyage {
-    sea,
-    current: Current { top_knots: 0.0, offset: 0.0 },
-    harbor: Cell { x: 99, y: 99 },
-    weather: wind,
-    breaker: Breaker.new(leader),
-    convoy: Convoy.new(freighter.plus(Cell { x: 2, y: 0 }), count),
-  }
-}
-
-// The same, with these ships and this harbor.
-pub fn bound_for(harbor: Cell, take sea: Sea, leader: Cell, take ships: Convoy) -> Voyage {
-  Voyage { ..staged(sea, breeze_before(:gale), leader, leader), harbor, convoy: ships }
-}
-
 fn Voyage.tick_watched(edit self, edit watcher: Lookout) {
   @tick()
   watcher.survey(@sea, @convoy.cells() + [@breaker.cell()])
@@ -321,7 +272,13 @@ fn Voyage.tick_watched(edit self, edit watcher: Lookout) {
 test "in a gale, the pieces of a split floe mark the crack before they close it" {
   var sea = Sea.new(60, 40, _ => :freezing(ice.thin_from))
   sea.add_floe(Floe { cells: grid.cells_within(grid.vec(20.5, 18.5), 4.5), surface: :floe })
-  var voyage = staged(sea, blowing(:south, :gale), Cell { x: 8, y: 20 }, Cell { x: 1, y: 1 })
+  var voyage = Stage {
+    sea,
+    leader: Cell { x: 8, y: 20 },
+    convoy: line_from(Cell { x: 1, y: 1 }),
+    wind: blowing(:south, :gale),
+  }.voyage()
+
   var watcher = Lookout.new(voyage.sea), whole = List<Cell>()
   for _ in 0..3 { voyage.steer(:faster) }
   while voyage.recent_impact() is not :split {
@@ -345,7 +302,13 @@ fn floe_beside_channel() -> Sea {
 
 test "when a freighter leaves a floe that was pressing on her, her cell is marked before it's taken" {
   berth = Cell { x: 11, y: 10 }
-  var voyage = staged(floe_beside_channel(), blowing(:south, :gale), Cell { x: 30, y: 10 }, berth)
+  var voyage = Stage {
+    sea: floe_beside_channel(),
+    leader: Cell { x: 30, y: 10 },
+    convoy: line_from(berth),
+    wind: blowing(:south, :gale),
+  }.voyage()
+
   var watcher = Lookout.new(voyage.sea)
   voyage.give_order(:hold)
   for _ in 0..each(80..95) { voyage.tick_watched(edit watcher) }
@@ -358,7 +321,13 @@ test "when a freighter leaves a floe that was pressing on her, her cell is marke
 
 // Returns a voyage in which the channel has just been marked, with the freighter holding beside it.
 fn just_marked(leader: Cell) -> Voyage {
-  var voyage = staged(floe_beside_channel(), blowing(:south, :strong), leader, Cell { x: 8, y: 10 })
+  var voyage = Stage {
+    sea: floe_beside_channel(),
+    leader,
+    convoy: line_from(Cell { x: 8, y: 10 }),
+    wind: blowing(:south, :strong),
+  }.voyage()
+
   voyage.give_order(:hold)
   while voyage.sea.threat(Cell { x: 9, y: 10 }) is none { voyage.tick() }
   voyage
@@ -375,8 +344,15 @@ test "a freighter sails into marked water at her usual pace, and doesn't call fo
 }
 
 test "the icebreaker sails through marked water just as through any other" {
-  var voyage = just_marked(Cell { x: 7, y: 10 })
-  var unmarked = Voyage { ..voyage, sea: floe_beside_channel(), weather: blowing(:south, :calm) }
+  leader = Cell { x: 7, y: 10 }
+  var voyage = just_marked(leader)
+  var unmarked = Stage {
+    sea: floe_beside_channel(),
+    leader,
+    convoy: voyage.convoy,
+    wind: blowing(:south, :calm),
+  }.voyage()
+
   for _ in 0..3 * ticks.per_second {
     voyage.steer(:faster)
     unmarked.steer(:faster)
@@ -395,7 +371,14 @@ test "a floe that's waiting on a skin doesn't take it in the very tick that it h
   wind = blowing(:south, :gale)
   for _ in 0..45 { sea.freeze(wind.now) }
   sea.add_floe(Floe { cells: grid.cells_within(grid.vec(10.5, 8.5), 1.5), surface: :floe })
-  var voyage = staged(sea, wind, Cell { x: 4, y: 1 }, Cell { x: 1, y: 1 }), marked = 0
+  var voyage = Stage {
+    sea,
+    leader: Cell { x: 4, y: 1 },
+    convoy: line_from(Cell { x: 1, y: 1 }),
+    wind,
+  }.voyage()
+
+  var marked = 0
   while voyage.sea.surface(ahead).is_open {
     voyage.tick()
     if voyage.sea.threat(ahead) is not none { marked += 1 }
@@ -412,9 +395,15 @@ test "a pool never freezes, but ice closes round a ship in a small one, and floe
 
   sea.cut(puddle.center(), 2.0)
   sea.add_floe(Floe { cells: grid.cells_within(grid.vec(20.5, 12.5), 1.5), surface: :floe })
-  var voyage = staged(sea, blowing(:south, :gale), Cell { x: 35, y: 25 }, puddle)
+  var voyage = Stage {
+    sea,
+    leader: Cell { x: 35, y: 25 },
+    convoy: line_from(puddle),
+    wind: blowing(:south, :gale),
+  }.voyage()
+
   voyage.give_order(:hold)
-  while not voyage.has_alarm() {
+  while not has_alarm(voyage) {
     expect voyage.elapsed < 300 * ticks.per_second
     voyage.tick()
   }
@@ -437,7 +426,7 @@ test "a freighter on closing ice is drawn as A:, until she calls for help" {
   wind = breeze_before(:gale)
   for _ in 0..3 * ticks.per_second { sea.freeze(wind.now) }
   sea.cut(berth.center(), 0.5)
-  var voyage = staged(sea, wind, Cell { x: 10, y: 0 }, berth)
+  var voyage = Stage { sea, leader: Cell { x: 10, y: 0 }, convoy: line_from(berth), wind }.voyage()
   var seen = List<(Surface, Text)>()
   voyage.give_order(:hold)
   for _ in 0..40 * ticks.per_second {
@@ -450,57 +439,44 @@ test "a freighter on closing ice is drawn as A:, until she calls for help" {
   expect seen == [(:water, "A→"), (:slush, "A→"), (:skin, "A:"), (:skin, "A!"), (:thin, "A!")]
 }
 
-// The rows below the chart, each of which has to fit the smallest screen.
-fn Voyage.instruments(self) -> Text {
-  rows = [bridge.signal(@convoy, @sea), bridge.fleet(@convoy)] + bridge.footer(self)
-  lines = rows.map(runs => runs.map(run => run.text).join(""))
-  expect lines.all(line => line.trim_end().char_count() <= 80)
-  lines.join("\n")
-}
-
-fn Voyage.run(edit self, seconds: Int) {
-  for _ in 0..seconds * ticks.per_second { @tick() }
-}
-
-// A channel one cell wide along row 10, which never freezes.
-fn narrow_channel() -> Sea {
-  Sea.new(40, 20, cell => if cell.y == 10 { :pool } else { :freezing(ice.thin_from) })
-}
-
 test "in a narrow channel, a ship waits behind one that's holding, and the screen names her" {
-  var voyage =
-    staged(narrow_channel(), breeze_before(:gale), Cell { x: 20, y: 10 }, Cell { x: 10, y: 10 }, 2)
+  var voyage = Stage {
+    sea: narrow_channel(),
+    leader: Cell { x: 20, y: 10 },
+    convoy: line_from(Cell { x: 10, y: 10 }, 2),
+  }.voyage()
+
   voyage.give_order(:hold, 0)
-  voyage.run(5)
-  shown = voyage.instruments()
+  sail_for(edit voyage, 5)
+  shown = instruments(voyage)
   expect voyage.convoy.cells().map(cell => cell.x) == [10, 9]
   expect shown.contains("Aurora is in the way") and shown.contains("B waits FOLLOW")
   expect not shown.contains("cut off")
 
   voyage.give_order(:follow, 0)
-  expect not voyage.instruments().contains("in the way")
-  voyage.run(3)
+  expect not instruments(voyage).contains("in the way")
+  sail_for(edit voyage, 3)
   expect voyage.convoy.cells().map(cell => cell.x) == [15, 13]  // Bergen starts a step later.
 }
 
 const middle = Cell { x: 50, y: 50 }
 
 // Thin ice, but for a little water round the icebreaker. Aurora is two steps astern of her.
-fn in_thin_ice(floes: [Floe] = []) -> Voyage {
+fn in_thin_ice(floes: [Floe] = []) -> Stage {
   var sea = Sea.new(100, 100, _ => :freezing(ice.thin_from))
   sea.cut(middle.center(), 3.0)
   for one in floes { sea.add_floe(one) }
-  staged(sea, breeze_before(:gale), middle, middle.minus(Cell { x: 2, y: 0 }))
+  Stage { sea, leader: middle, convoy: Convoy.new(middle, 1) }
 }
 
 test "a tow is refused at 5 knots and taken at 4, ahead or astern" {
-  var voyage = in_thin_ice()
+  var voyage = in_thin_ice().voyage()
   order = each(Order.faster, :slower)
   for _ in 0..2 { voyage.steer(order) }
   knots = each(4, 5)
   while voyage.breaker.speed() < knots { voyage.tick() }
   voyage.give_order(:tow)
-  expect voyage.instruments().contains("your speed is too high") == (knots == 5)
+  expect instruments(voyage).contains("your speed is too high") == (knots == 5)
   expect voyage.convoy.ships[0].order == if knots == 5 { :follow } else { :tow }
   expect bridge.order(voyage.convoy, none)[1].text.trim()
     == if knots == 5 { "FOLLOW" } else { "TOW" }
@@ -508,14 +484,15 @@ test "a tow is refused at 5 knots and taken at 4, ahead or astern" {
 
 test "at full ahead on any heading, I make 10 knots and my tow keeps up" {
   set_time_limit(120s)
-  var voyage = in_thin_ice(), top_speed = 0
+  var stage = in_thin_ice()
 
   // With a whole convoy following, she has to get past them when I turn back.
   if each(false, true) {
-    voyage.convoy = Convoy.new(middle, 5)
-    for cell in voyage.convoy.cells() { voyage.sea.cut(cell.center(), 1.6) }
+    stage.convoy = Convoy.new(middle, 5)
+    for cell in stage.convoy.cells() { stage.sea.cut(cell.center(), 1.6) }
   }
 
+  var voyage = stage.voyage(), top_speed = 0
   course = 90.0 + 22.5 * F64(each(-7..=8))
   voyage.give_order(:tow)
   while (voyage.breaker.position - middle.center()).length() < 40.0 {
@@ -541,7 +518,8 @@ fn Voyage.charge(edit self) -> Impact {
 }
 
 fn towing_toward(surface: floe.FloeSurface) -> Voyage {
-  var voyage = in_thin_ice([Floe { cells: grid.cells_within(grid.vec(72.5, 50.5), 4.5), surface }])
+  ahead = Floe { cells: grid.cells_within(grid.vec(72.5, 50.5), 4.5), surface }
+  var voyage = in_thin_ice([ahead]).voyage()
   voyage.give_order(:tow)
   voyage
 }
@@ -549,7 +527,7 @@ fn towing_toward(surface: floe.FloeSurface) -> Voyage {
 test "with a ship in tow, I can split a floe" {
   var voyage = towing_toward(:floe)
   expect voyage.charge() == :split
-  voyage.run(5)
+  sail_for(edit voyage, 5)
   expect voyage.convoy.ships[0].is_in_tow() and voyage.convoy.ships[0].cell.x > 75
 }
 
@@ -557,19 +535,19 @@ test "with a ship in tow I only grind an old floe, and after casting off I can s
   var voyage = towing_toward(:old_floe)
   whole = voyage.sea.floes[0].cells.size
   expect voyage.charge() == :too_slow(12)
-  voyage.run(8)
+  sail_for(edit voyage, 8)
   expect voyage.sea.floes.size == 1 and voyage.sea.floes[0].cells.size < whole
 
   for _ in 0..4 { voyage.steer(:slower) }
-  voyage.run(6)
+  sail_for(edit voyage, 6)
   expect voyage.breaker.speed() == 9 and voyage.convoy.ships[0].is_in_tow()
   voyage.give_order(:tow)
   expect voyage.charge() == :split
 }
 
 test "when an ordinary floe stops me with a tow, I'm told to ram it, and not to cast off" {
-  var voyage = in_thin_ice([Floe { cells: [middle.plus(Cell { x: 3, y: 0 })], surface: :floe }])
-  var knots = 0
+  ahead = Floe { cells: [middle.plus(Cell { x: 3, y: 0 })], surface: :floe }
+  var voyage = in_thin_ice([ahead]).voyage(), knots = 0
   voyage.give_order(:tow)
   for _ in 0..2 { voyage.steer(:faster) }
   while voyage.recent_impact() is none {
@@ -577,7 +555,7 @@ test "when an ordinary floe stops me with a tow, I'm told to ram it, and not to 
     voyage.tick()
   }
 
-  shown = voyage.instruments()
+  shown = instruments(voyage)
   expect knots == 6 and shown.contains(" TOW") and not shown.contains("cast off")
   expect shown.contains("Only grinding at this speed. To split it, go astern and ram at 10 knots.")
 }
@@ -591,7 +569,7 @@ fn advised_knots(shown: Str) -> Int? {
 // Goes well astern, and charges until she hits something. Returns her best speed.
 fn Voyage.ram(edit self) -> Int {
   for _ in 0..4 { @steer(:slower) }
-  @run(5)
+  sail_for(edit self, 5)
   for _ in 0..4 { @steer(:faster) }
   var best = 0
   while @recent_impact() is none {
@@ -609,13 +587,13 @@ test "whatever floe stops me, and whether I tow then or now, doing as I'm told s
   if each(false, true) { voyage.give_order(:tow) }
   for _ in 0..2 { voyage.steer(:faster) }
   while voyage.recent_impact() is none { voyage.tick() }
-  voyage.run(1)
+  sail_for(edit voyage, 1)
   for _ in 0..each(0..3) {
     voyage.give_order(:tow)
     expect voyage.recent_refusal() is none
   }
 
-  advice = voyage.instruments()
+  advice = instruments(voyage)
   knots = advised_knots(advice) else panic("the report gives a speed")
 
   // I'm never told to give up a tow for nothing.
@@ -636,19 +614,29 @@ fn towing_during_an_alarm() -> Voyage {
     if cell.y == 10 and 8 <= cell.x <= 12 { :pool } else { :freezing(ice.thin_from) }
   })
 
-  var voyage = staged(sea, blowing(:south, :calm), Cell { x: 12, y: 10 }, Cell { x: 10, y: 10 }, 3)
+  var voyage = Stage {
+    sea,
+    leader: Cell { x: 12, y: 10 },
+    convoy: line_from(Cell { x: 10, y: 10 }, 3),
+    wind: blowing(:south, :calm),
+  }.voyage()
+
   voyage.give_order(:hold)
   voyage.give_order(:tow)
   voyage.tick()
   voyage
 }
 
-fn Voyage.shut_gap(edit self) { @sea.add_floe(Floe { cells: [gap], surface: :floe }) }
+fn Voyage.shut_gap(edit self) {
+  change_ice(edit self, (edit sea) => sea.add_floe(Floe { cells: [gap], surface: :floe }))
+}
+
+fn Voyage.open_gap(edit self) { change_ice(edit self, (edit sea) => sea.chip_floe(gap)) }
 
 fn Voyage.expect_strain(edit self, seconds: Int) {
   for tick in 0..seconds * ticks.per_second {
     @tick()
-    shown = @instruments()
+    shown = instruments(self)
     time = @convoy.ships[2].countdown()?.seconds() else panic("Cygnet is beset")
     expect shown.contains("STRAIN! Aurora's line parts in {(30 - tick) / 10}s")
     expect shown.contains("SOS Cygnet is beset! Break the ice alongside within {time}s.")
@@ -663,30 +651,30 @@ test "a line parts after three seconds of strain, which shows beside an SOS" {
   voyage.expect_strain(3)
   for _ in 0..2 * ticks.per_second {
     voyage.tick()
-    shown = voyage.instruments()
+    shown = instruments(voyage)
     expect shown.contains("Aurora's line has parted") and shown.contains("A HELP! FOLLOW")
   }
 
   voyage.tick()
-  expect not voyage.instruments().contains("line")
+  expect not instruments(voyage).contains("line")
 }
 
 test "the report of a parted line goes when I take her in tow again, and outlasts an f" {
   var voyage = towing_during_an_alarm()
   voyage.shut_gap()
   voyage.expect_strain(3)
-  voyage.run(1)
-  voyage.sea.chip_floe(gap)
+  sail_for(edit voyage, 1)
+  voyage.open_gap()
   voyage.tick()
   order = each(ShipOrder.tow, :follow)
   voyage.give_order(order)
   expect voyage.convoy.ships[0].order == order
   for _ in 0..ticks.per_second {
-    expect voyage.instruments().contains("Aurora's line has parted") == (order is :follow)
+    expect instruments(voyage).contains("Aurora's line has parted") == (order is :follow)
     voyage.tick()
   }
 
-  expect not voyage.instruments().contains("line")
+  expect not instruments(voyage).contains("line")
 }
 
 test "if her route opens again she's still in tow, and the next strain has its whole three seconds" {
@@ -694,10 +682,9 @@ test "if her route opens again she's still in tow, and the next strain has its w
   for seconds in [2, 3] {
     voyage.shut_gap()
     voyage.expect_strain(seconds)
-    voyage.sea.chip_floe(gap)
+    voyage.open_gap()
     voyage.tick()
-    expect voyage.instruments().contains("A waits TOW")
-      and not voyage.instruments().contains("line")
+    expect instruments(voyage).contains("A waits TOW") and not instruments(voyage).contains("line")
   }
 }
 
@@ -705,7 +692,12 @@ test "if her route opens again she's still in tow, and the next strain has its w
 // the channel, so that my wake can't widen it.
 fn towing_from_behind(auroras_order: ShipOrder) -> Voyage {
   sea = Sea.new(60, 20, cell => if cell.y == 10 { :pool } else { :land })
-  var voyage = staged(sea, breeze_before(:gale), Cell { x: 10, y: 10 }, Cell { x: 9, y: 10 }, 2)
+  var voyage = Stage {
+    sea,
+    leader: Cell { x: 10, y: 10 },
+    convoy: line_from(Cell { x: 9, y: 10 }, 2),
+  }.voyage()
+
   voyage.give_order(auroras_order, 0)
   voyage.give_order(:tow, 1)
   voyage
@@ -719,7 +711,7 @@ test "a line that's stretched past six cells has its warning, though the tow nev
   while stretched_for < 5 * ticks.per_second {
     expect voyage.elapsed < 20 * ticks.per_second
     voyage.tick()
-    (bergen, shown) = (voyage.convoy.ships[1], voyage.instruments())
+    (bergen, shown) = (voyage.convoy.ships[1], instruments(voyage))
     stretched_for = if voyage.breaker.cell().x - bergen.cell.x > 6 { stretched_for + 1 } else { 0 }
     expect not bergen.needs_help() and bergen.is_in_tow() == (stretched_for <= 30)
     expect shown.contains("STRAIN! Bergen's line parts in {(31 - stretched_for) / 10}s")
@@ -734,18 +726,15 @@ test "a refusal hides neither the strain nor the SOS" {
   voyage.shut_gap()
   voyage.give_order(:tow, 1)
   voyage.expect_strain(1)
-  expect voyage.instruments().contains("Refused: you're already towing Aurora")
+  expect instruments(voyage).contains("Refused: you're already towing Aurora")
 }
 
 test "with a ship beset I'm told to keep grinding either kind of floe, even with a tow" {
   var voyage = towing_during_an_alarm()
-  voyage.sea.add_floe(Floe {
-    cells: [Cell { x: 13, y: 10 }],
-    surface: each(Surface.floe, :old_floe),
-  })
-
+  ahead = Floe { cells: [Cell { x: 13, y: 10 }], surface: each(Surface.floe, :old_floe) }
+  change_ice(edit voyage, (edit sea) => sea.add_floe(ahead))
   expect voyage.charge() is :too_slow(_)
-  shown = voyage.instruments()
+  shown = instruments(voyage)
   expect shown.contains(
     "Grinding through. With a ship beset, keep going, and don't back off to ram."
   )
@@ -753,31 +742,31 @@ test "with a ship beset I'm told to keep grinding either kind of floe, even with
 }
 
 test "near the harbor my tow casts off and docks, and the others still hold" {
+  (leader, harbor) = (Cell { x: 8, y: 10 }, Cell { x: 39, y: 10 })
   var voyage =
-    staged(narrow_channel(), breeze_before(:gale), Cell { x: 8, y: 10 }, Cell { x: 6, y: 10 }, 3)
-  voyage.harbor = Cell { x: 39, y: 10 }
+    Stage { sea: narrow_channel(), leader, convoy: Convoy.new(leader, 3), harbor }.voyage()
   voyage.give_order(:tow)
   voyage.give_order(:hold)
   for _ in 0..3 { voyage.steer(:faster) }
   while voyage.convoy.towed() is not none { voyage.tick() }
   expect voyage.convoy.ships[0].cell.x == 18 and voyage.recent_parting() is none
 
-  voyage.run(20)
+  sail_for(edit voyage, 20)
   expect voyage.convoy.delivered() == 800 and voyage.convoy.cells().map(cell => cell.x) == [4, 2]
-  expect voyage.instruments().contains(" A 800 t in      B 1000 t HOLD   C 1200 t HOLD")
+  expect instruments(voyage).contains(" A 800 t in      B 1000 t HOLD   C 1200 t HOLD")
   expect bridge.order(voyage.convoy, none)[1].text == " HOLD "
 }
 
 test "a captain who turns back at once with a ship in tow saves the ones that were left holding" {
   set_time_limit(120s)
-  var voyage = in_thin_ice()
-  voyage.convoy = Convoy.new(middle, 2)
-  voyage.sea.cut(middle.center(), 6.0)
+  var stage = Stage { ..in_thin_ice(), convoy: Convoy.new(middle, 2) }
+  stage.sea.cut(middle.center(), 6.0)
+  var voyage = stage.voyage()
   voyage.give_order(:tow)
   voyage.give_order(:hold)
   for _ in 0..3 { voyage.steer(:faster) }
-  while not voyage.has_alarm() { voyage.tick() }
+  while not has_alarm(voyage) { voyage.tick() }
   expect voyage.breaker.cell().x > middle.x + 40 and voyage.convoy.ships[0].is_in_tow()
   voyage.answer_alarm()
-  expect voyage.losses() == 0 and voyage.convoy.ships[0].is_in_tow()
+  expect losses(voyage) == 0 and voyage.convoy.ships[0].is_in_tow()
 }

@@ -1,0 +1,20 @@
+// What tests read off a voyage, without drawing the whole screen.
+import extra/tui { Run }
+import ../bridge
+import ../voyage { Voyage }
+
+pub fn text_of(runs: [Run]) -> Text { runs.map(run => run.text).join("") }
+
+// The rows below the chart, each of which has to fit the smallest screen.
+pub fn instruments(voyage: Voyage) -> Text {
+  rows = [bridge.signal(voyage.convoy, voyage.sea), bridge.fleet(voyage.convoy)]
+  lines = (rows + bridge.footer(voyage)).map(runs => text_of(runs))
+  expect lines.all(line => line.trim_end().char_count() <= 80)
+  lines.join("\n")
+}
+
+pub fn has_alarm(voyage: Voyage) -> Bool { voyage.convoy.beset() is not none }
+
+pub fn losses(voyage: Voyage) -> Int {
+  voyage.convoy.ships.count(ship => ship.activity is :crushed)
+}
