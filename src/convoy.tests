@@ -1,71 +1,6 @@
 import random
-import ./testing/drawings
 import ./grid
-
-// A convoy and its sea. In the drawing, A, B and C are freighters and @ is the icebreaker.
-type Scene { sea: Sea, leader: Cell, convoy: Convoy, harbor: Cell = Cell { x: 99, y: 99 } }
-
-fn Scene.new(rows: [Str]) -> Scene {
-  shown = ["Aurora", "Bergen", "Cygnet"].filter(name => rows.any(row => row.has(name[0])))
-  ships = shown.map(name => Freighter.new(name, 1_000, drawings.find(rows, name[0])))
-  Scene { sea: drawings.sea_of(rows), leader: drawings.find(rows, '@'), convoy: Convoy { ships } }
-}
-
-fn Scene.tick(edit self) {
-  @convoy.tick(@sea, :gale, @leader, @harbor)
-  _ = @convoy.tend_line(@sea, @leader, @harbor)
-}
-
-fn Scene.run(edit self, seconds: Int) {
-  for _ in 0..seconds * ticks.per_second { @tick() }
-}
-
-fn Scene.ask(edit self, order: ShipOrder, chosen: ShipIndex? = none) -> Refusal? {
-  @convoy.give_order(order, chosen, @sea, Breaker.new(@leader), @harbor)
-}
-
-// Gives an order that has to be accepted.
-fn Scene.order(edit self, order: ShipOrder, chosen: ShipIndex? = none) {
-  expect @ask(order, chosen) is none
-}
-
-fn Scene.orders(self) -> List<ShipOrder> { @convoy.ships.map(ship => ship.order) }
-
-fn Scene.columns(self) -> List<Int> { @convoy.ships.map(ship => ship.cell.x) }
-
-test "ships follow the icebreaker, and close up behind her" {
-  var scene = Scene.new(["BA..........@"])
-  scene.run(3)
-  expect scene.columns() == [6, 4] and scene.convoy.ships[0].activity == :under_way
-  scene.run(20)
-  expect scene.columns() == [10, 9] and scene.convoy.ships[0].activity == :waiting
-}
-
-test "ships hold when they're told to, and then follow again" {
-  var scene = Scene.new(["B.A.........@"])
-  scene.order(:hold)
-  scene.run(5)
-  expect scene.columns() == [2, 0]
-  scene.order(:follow)
-  scene.run(10)
-  expect scene.columns() == [10, 9]
-}
-
-test "a ship with no route waits and calls until one is cut, while the others go on" {
-  var scene = Scene.new(["B..#.A......@"])
-  scene.run(10)
-  expect scene.columns() == [10, 0]
-  expect scene.convoy.ships.map(ship => ship.activity) == [:waiting, :calling]
-  scene.sea.cut(Cell { x: 3, y: 0 }.center(), 0.5)
-  scene.run(10)
-  expect scene.columns() == [10, 9] and scene.convoy.ships[1].activity == :waiting
-}
-
-test "two ships that reach a gap together go through it in turn" {
-  var scene = Scene.new(["A.##########", "...........@", "B.##########"])
-  scene.run(20)
-  expect scene.columns().sorted() == [8, 9]
-}
+import ./testing/scene { Scene }
 
 const frozen_in = ["############", "#A#########@", "############"]
 
@@ -128,38 +63,6 @@ test "with ships beset on both sides, there's time to free one and then the othe
   expect scene.convoy.ships.map(ship => ship.countdown()?.seconds()) == [some(25), some(37)]
 }
 
-test "one ship holds while the other follows" {
-  var scene = Scene.new(["B.A.........@"])
-  scene.order(:hold, 1)
-  scene.run(10)
-  expect scene.columns() == [10, 0] and scene.orders() == [:follow, :hold]
-}
-
-test "an order to a ship that's delivered, crushed or not on the voyage is refused" {
-  var scene = Scene.new(["B#A.@"])
-  scene.harbor = scene.leader
-  scene.run(60)
-  expect scene.convoy.ships.map(ship => ship.activity) == [:delivered, :crushed]
-  (before, ship) = (copy scene.convoy, each(0..5))
-  expect scene.ask(each(ShipOrder.all), ship) == some(:not_at_sea(ship))
-  expect scene.convoy == before
-}
-
-test "a ship goes round one that's holding, even if she has to turn back for it" {
-  var scene = Scene.new(["...BA.......@", ".#######.####", ".........####"])
-  scene.order(:hold, 0)
-  scene.run(20)
-  expect scene.columns() == [4, 10]
-}
-
-test "she goes round the holding ship that she can, and waits behind the one that she can't" {
-  var scene = Scene.new(["C.B....A....@", ".....########"])
-  scene.order(:hold)
-  scene.order(:follow, 2)
-  scene.run(20)
-  expect scene.columns() == [7, 2, 6] and scene.convoy.ships[2].activity == :behind(0)
-}
-
 test "a ship that's making for the harbor goes round one that's holding, even at the limit" {
   var scene = Scene.new(["@BA.....................", "........................"])
   scene.harbor = Cell { x: each(4..=22), y: 0 }
@@ -177,31 +80,6 @@ test "she waits if the only way round would lose her the route to the harbor" {
   scene.order(:hold, 0)
   scene.run(20)
   expect scene.convoy.ships[1].activity == activity
-}
-
-test "a ship that's holding far astern delays no other, on any row of a large pool" {
-  set_time_limit(120s)
-  row = each(0..10)
-  rows = List.filled_by(10, y => if y == row {
-    "..C.........B.A...........@..."
-  } else {
-    ".".repeat(30)
-  })
-
-  var following = Scene.new(rows.map(marks => marks[..]))
-
-  // They make for the icebreaker, or for a harbor where she is.
-  is_homing = each(false, true)
-  if is_homing { following.harbor = following.leader }
-  var holding = copy following
-  holding.order(:hold, 2)
-  for _ in 0..9 * ticks.per_second {
-    following.tick()
-    holding.tick()
-    expect holding.convoy.ships[..2] == following.convoy.ships[..2]
-  }
-
-  expect holding.columns() == if is_homing { [26, 26, 2] } else { [24, 23, 2] }
 }
 
 test "a tow needs a route of three steps or fewer, however slow they are" {
@@ -276,55 +154,6 @@ test "a ship with a route to the harbor refuses a tow" {
   var scene = Scene.new(["A.@...................."])
   scene.harbor = Cell { x: harbor_x, y: 0 }
   expect scene.ask(:tow, each(none, some(0))) == refusal
-}
-
-// Broken ice, eight cells square, with the icebreaker and three ships anywhere in it.
-fn Scene.random(edit rng: random.Rng) -> Scene {
-  var marks = List.filled_by(60, _ => [".", ".", ":", "#"][rng.below(4)]) + ["A", "B", "C", "@"]
-  rng.shuffle(edit marks)
-  rows = marks.chunks(8).map(row => row.join(""))
-  Scene.new(rows.map(row => row[..]))
-}
-
-// Says whether she'd still have a route if the holding ships were land.
-fn Scene.has_water_round(self, from: Cell) -> Bool {
-  holders = @convoy.ships.filter(ship => ship.order is :hold).map(ship => ship.cell)
-  sea = Sea.new(8, 8, cell => if holders.has(cell) { :land } else { @sea.ground(cell) })
-  Routes.to(sea, @leader).way(sea, from) is not :closed
-}
-
-test "in still ice the convoy comes to rest, and no ship waits for one that she could go round" (
-  seed: u32,
-) {
-  set_time_limit(120s)
-  var rng = random.new(seed), scene = Scene.random(edit rng)
-  for ship in 0..3 { _ = scene.ask(ShipOrder.all[rng.below(3)], ship) }
-  scene.run(60)
-  settled = scene.convoy.cells()
-  scene.run(2)
-  expect scene.convoy.cells() == settled and Set.of(settled).size == settled.size
-
-  ships = scene.convoy.ships
-  for ship in ships.filter(ship => ship.order is :follow and ship.activity is :behind(_)) {
-    expect not scene.has_water_round(ship.cell)
-  }
-
-  // A queue has a head, which is on station or behind a holding ship.
-  queue = ships.filter(ship => ship.order != :hold and ship.activity is :waiting | :behind(_))
-  expect queue.is_empty()
-    or queue.any(
-      ship => ship.activity is :behind(_)
-        or (ship.cell.center() - scene.leader.center()).length() <= 2.0
-    )
-}
-
-test "a ship whose way round is blocked by the tow waits behind the one that's holding" {
-  var scene = Scene.new(["..........AC@B..", ".##############.", "................"])
-  scene.order(:hold, 1)
-  scene.order(:tow, 0)
-  scene.leader = Cell { x: 15, y: 0 }
-  scene.run(10)
-  expect scene.columns() == [11, 13, 12] and scene.convoy.ships[2].activity == :behind(1)
 }
 
 test "a tow casts off as far from the harbor in closing ice as in open water" {

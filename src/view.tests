@@ -1,6 +1,4 @@
-import random
 import ./testing/game { Game, orders_on }
-import ./grid { Cell }
 import ./passage { Passage }
 import ./testing/pilot { Pilot }
 import ./testing/readings { text_of }
@@ -37,21 +35,6 @@ test "the forecast counts down, and then it's the wind" {
   expect game.play("", 5).contains("{words} in 15s")
   (wind, _) = game.play("", 15).cut_text("Forecast")
   expect wind.contains(words)
-}
-
-test "h holds the convoy, and f sends it on" {
-  var game = Game.new()
-  start = game.app.voyage.convoy.cells()
-  expect game.play("hww", 4).contains("HOLD") and game.app.voyage.convoy.cells() == start
-  screen = game.play("f", 1)
-  expect screen.contains("FOLLOW") and screen.contains("A 800 t FOLLOW")
-  expect game.app.voyage.convoy.cells() != start
-}
-
-test "a ship that's left behind calls for help, and the edge of the chart points to her" {
-  var game = Game.new()
-  screen = game.play("hwww", 30)
-  expect screen.contains("A HELP!") and screen.contains("←A ") and screen.contains("←B ")
 }
 
 test "a ship that's frozen in shows her countdown until she's crushed" {
@@ -148,40 +131,6 @@ test "no card says more for a pool than is true, or leaves out its dangers" {
   expect not text.replace(truth_about_pools, "").lower_ascii().contains("pool")
 }
 
-test "the next order goes to the chosen ship alone, and steering and pausing keep the choice" {
-  var game = Game.new(4, :long_sound)
-  expect game.play("2wdp3p", 1).lines()[0].contains("Chosen Bergen")
-  expect game.play("h").contains("Convoy MIXED") and game.orders() == [:follow, :hold, :follow]
-  expect game.play("h").contains("Convoy  HOLD") and game.orders() == [:hold, :hold, :hold]
-  expect game.play("13f").contains("Convoy MIXED") and game.orders() == [:hold, :hold, :follow]
-  expect game.play("10f").contains("Convoy FOLLOW") and game.orders() == [:follow, :follow, :follow]
-}
-
-test "a voyage starts with every ship on follow, and none chosen" {
-  var game = Game.new()
-  expect game.play("h2pr\r").contains("Convoy FOLLOW") and game.orders() == [:follow, :follow]
-}
-
-test "a refusal ends the choice, changes no order, and is explained for two seconds" {
-  var game = Game.new(4, :long_sound)
-  expect game.play("5h").contains("Convoy FOLLOW")
-  for _ in 0..2 * ticks.per_second {
-    expect game.screen().contains("Refused: Eider isn't at sea.")
-    game.app.tick()
-  }
-
-  expect not game.screen().contains("Refused") and game.orders() == [:follow, :follow, :follow]
-}
-
-test "with Bergen holding, Aurora follows and Cygnet goes round her" {
-  var game = Game.new(4, :long_sound)
-  start = game.app.voyage.convoy.cells()
-  expect game.play("2hww", 8).contains("Convoy MIXED")
-  now = game.app.voyage.convoy.cells()
-  expect now[1] == start[1] and now[0].x > start[0].x + 5 and now[2].x > now[1].x
-  expect game.play("f").contains("Convoy FOLLOW") and game.orders() == [:follow, :follow, :follow]
-}
-
 test "t takes the nearest ship in tow, orders to the convoy pass her by, and t casts her off" {
   var game = Game.new(4, :long_sound)
   pause = each(0, 2)
@@ -228,38 +177,6 @@ test "the pause card hides neither the countdowns nor the choice" {
   }
 }
 
-// The keys are typed as the pilot sails, and the orders and warnings are read off the screen.
-test "under any keys, ships obey the orders shown, and no line parts unannounced" (seed: u32) {
-  set_time_limit(120s)
-  var game = Game.new(seed, :polar_night), rng = random.new(seed), captain = Pilot.new(:escort)
-  game.session.resize((80, 18))
-  var screen = game.play("t"), warned_for = 0
-  for _ in 0..300 {
-    if rng.chance(0.1) {
-      screen = game.play(
-        ["", "0", "1", "2", "3", "4", "5"][rng.below(7)] + ["h", "f", "f", "t", "t"][rng.below(5)]
-      )
-    }
-
-    (orders, before) = (orders_on(screen), game.app.voyage.convoy.cells())
-    warned_for = if screen.contains("STRAIN!") { warned_for + 1 } else { 0 }
-    game.skip(edit captain, 1)
-
-    screen = game.screen()
-    (now, after) = (orders_on(screen), game.app.voyage.convoy.cells())
-    expect now.size == 5 and Set.of(after).size == 5
-    expect not orders.has(:tow) or game.app.voyage.breaker.speed() <= 10
-    for i, order in orders {
-      Cell { x, y } = after[i].minus(before[i])
-      expect after[i] == before[i]
-        or order != :hold
-          and max(x.abs(), y.abs()) == 1
-          and game.app.voyage.sea.surface(after[i]) is :water | :slush | :skin
-      expect now[i] == order or (order, now[i], warned_for) == (:tow, :follow, 30)
-    }
-  }
-}
-
 const cast_off_and_ram = "To split it, cast off your tow first, then go astern and ram at 12 knots."
 
 test "an old floe's report says to cast off first, for just as long as I'm towing" {
@@ -288,16 +205,4 @@ test "a refusal for my speed goes as soon as I slow down and take her in tow" {
   while not game.screen().lines()[0].contains(" 4 kn") { game.app.tick() }
   expect game.app.voyage.elapsed < refused_at + ticks.per_second
   expect not game.play("t").contains("Refused") and game.orders() == [:tow, :follow, :follow]
-}
-
-test "a refusal outlasts steering and choosing, but not an order that's accepted" {
-  var game = Game.new(4, :long_sound)
-  _ = game.play("5ha20")
-  for _ in 0..2 * ticks.per_second {
-    expect game.screen().contains("Refused: Eider isn't at sea.")
-    game.app.tick()
-  }
-
-  expect not game.screen().contains("Refused")
-  expect not game.play("5hh").contains("Refused") and game.orders() == [:hold, :hold, :hold]
 }

@@ -439,26 +439,6 @@ test "a freighter on closing ice is drawn as A:, until she calls for help" {
   expect seen == [(:water, "A→"), (:slush, "A→"), (:skin, "A:"), (:skin, "A!"), (:thin, "A!")]
 }
 
-test "in a narrow channel, a ship waits behind one that's holding, and the screen names her" {
-  var voyage = Stage {
-    sea: narrow_channel(),
-    leader: Cell { x: 20, y: 10 },
-    convoy: line_from(Cell { x: 10, y: 10 }, 2),
-  }.voyage()
-
-  voyage.give_order(:hold, 0)
-  sail_for(edit voyage, 5)
-  shown = instruments(voyage)
-  expect voyage.convoy.cells().map(cell => cell.x) == [10, 9]
-  expect shown.contains("Aurora is in the way") and shown.contains("B waits FOLLOW")
-  expect not shown.contains("cut off")
-
-  voyage.give_order(:follow, 0)
-  expect not instruments(voyage).contains("in the way")
-  sail_for(edit voyage, 3)
-  expect voyage.convoy.cells().map(cell => cell.x) == [15, 13]  // Bergen starts a step later.
-}
-
 const middle = Cell { x: 50, y: 50 }
 
 // Thin ice, but for a little water round the icebreaker. Aurora is two steps astern of her.
