@@ -82,73 +82,6 @@ test "she waits if the only way round would lose her the route to the harbor" {
   expect scene.convoy.ships[1].activity == activity
 }
 
-test "a tow needs a route of three steps or fewer, however slow they are" {
-  (rows, is_taken) = each(
-    (["A..@.", ".....", "....."], true),
-    (["A...@", ".....", "....."], false),
-    (["A::::", ":::::", ":::@:"], true),
-    (["AB.@.", "#####", "#####"], true),
-    (["A#@..", ".....", "....."], false),
-    (["A#@..", ".#...", ".#..."], false),
-  )
-
-  var scene = Scene.new(rows)
-  expect scene.ask(:tow, 0) == if is_taken { none } else { some(:too_far(0)) }
-  expect scene.orders()[0] == if is_taken { :tow } else { :follow }
-}
-
-test "with no choice, the tow is the ship with the fewest steps, and then the first by letter" {
-  (rows, nearest) =
-    each((["A.B@..", "......"], 1), (["B.@:A.", "######"], 0), (["A#@..B", "......"], 1))
-
-  var scene = Scene.new(rows)
-  scene.order(each(ShipOrder.hold, :follow))
-  scene.order(:tow)
-  expect scene.convoy.towed() is some(towed) and towed == nearest
-}
-
-test "with no ship near, there's none to tow" {
-  var scene = Scene.new(["A...@...B"])
-  expect scene.ask(:tow) == some(:none_near) and scene.orders() == [:follow, :follow]
-}
-
-test "a tow goes round a ship that's following, or else waits behind her" {
-  (beside, overtakes) = each(("..........", true), ("##########", false))
-  var scene = Scene.new(["AB.@......", beside])
-  scene.order(:tow, 0)
-  scene.leader = Cell { x: 9, y: 0 }
-  scene.run(3)
-  expect (scene.columns()[0] > scene.columns()[1]) == overtakes
-}
-
-test "closing ice doesn't slow a tow, and she stops two cells short" {
-  var scene = Scene.new([each("A.@............", "A.@::::::::::..")])
-  scene.order(:tow)
-  scene.leader = Cell { x: 14, y: 0 }
-  scene.run(3)
-  expect scene.columns() == [10]
-  scene.run(3)
-  expect scene.columns() == [12] and scene.orders() == [:tow]
-}
-
-test "the line strains at more than six cells, in a straight line" {
-  (x, y, strains) =
-    each((6, 0, false), (6, 1, true), (7, 0, true), (4, 4, false), (5, 3, false), (5, 4, true))
-  var scene = Scene.new(["A@......", "........", "........", "........", "........"])
-  scene.order(:tow)
-  scene.leader = Cell { x, y }
-  scene.tick()
-  expect scene.convoy.ships[0].seconds_to_parting() == if strains { some(3) } else { none }
-}
-
-test "a tow waits behind a holding ship if the only way round would part her line" {
-  var scene = Scene.new(["............AB.@", ".##############.", "................"])
-  scene.order(:hold)
-  scene.order(:tow, 0)
-  scene.run(10)
-  expect scene.orders() == [:tow, :hold] and scene.convoy.ships[0].activity == :behind(1)
-}
-
 test "a ship with a route to the harbor refuses a tow" {
   (harbor_x, refusal) = each((21, some(Refusal.near_harbor(0))), (22, none))
   var scene = Scene.new(["A.@...................."])

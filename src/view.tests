@@ -131,29 +131,6 @@ test "no card says more for a pool than is true, or leaves out its dangers" {
   expect not text.replace(truth_about_pools, "").lower_ascii().contains("pool")
 }
 
-test "t takes the nearest ship in tow, orders to the convoy pass her by, and t casts her off" {
-  var game = Game.new(4, :long_sound)
-  pause = each(0, 2)
-  expect game.play("5h").contains("Eider isn't at sea")
-  _ = game.play("", pause)
-  expect game.play("3t").contains("Cygnet is too far off")
-  expect game.orders() == [:follow, :follow, :follow]
-  expect game.play("t", pause).contains("Convoy FOLLOW")
-    and game.orders() == [:tow, :follow, :follow]
-  expect game.play("2t").contains("you're already towing Aurora")
-  expect game.play("h", pause).contains("Convoy  HOLD") and game.orders() == [:tow, :hold, :hold]
-  expect game.play("t").contains("Convoy MIXED") and game.orders() == [:follow, :hold, :hold]
-}
-
-test "any order to my tow casts her off at any speed, and she follows unless it was h" {
-  var game = Game.new()
-  _ = game.play("twww", 2)
-  expect game.app.voyage.breaker.speed() > 4 and game.orders() == [:tow, :follow]
-  keys = each("t", "T", "1t", "1f", "1h")
-  _ = game.play(keys)
-  expect game.orders() == [if keys == "1h" { :hold } else { :follow }, :follow]
-}
-
 test "both cards explain the orders, and are all in view at 80 by 18" {
   var game = Game.at_briefing(1, each(Passage.all))
   game.session.resize((80, 18))
@@ -175,34 +152,4 @@ test "the pause card hides neither the countdowns nor the choice" {
     expect paused.lines().last_items(4) == sailing.lines().last_items(4)
     _ = game.play("p")
   }
-}
-
-const cast_off_and_ram = "To split it, cast off your tow first, then go astern and ram at 12 knots."
-
-test "an old floe's report says to cast off first, for just as long as I'm towing" {
-  var game = Game.new(4, :long_sound)
-  game.session.resize((80, 18))
-  _ = game.play("twwww")
-  while game.app.voyage.recent_impact() != some(:too_slow(12))
-      or game.app.voyage.breaker.speed() > 4 {
-    expect game.app.voyage.elapsed < 15 * ticks.per_second
-    game.app.tick()
-  }
-
-  expect game.screen().contains(cast_off_and_ram)
-  free = game.play("t")
-  expect free.contains("To split it, go astern and ram at 12 knots.")
-    and not free.contains("cast off")
-  expect game.play("t").contains(cast_off_and_ram)
-}
-
-test "a refusal for my speed goes as soon as I slow down and take her in tow" {
-  var game = Game.new(4, :long_sound)
-  _ = game.play("ww")
-  while not game.screen().lines()[0].contains(" 5 kn") { game.app.tick() }
-  expect game.play("sst").contains("Refused: your speed is too high")
-  refused_at = game.app.voyage.elapsed
-  while not game.screen().lines()[0].contains(" 4 kn") { game.app.tick() }
-  expect game.app.voyage.elapsed < refused_at + ticks.per_second
-  expect not game.play("t").contains("Refused") and game.orders() == [:tow, :follow, :follow]
 }

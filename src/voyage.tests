@@ -8,7 +8,9 @@ import ./testing/lookout { Lookout }
 import ./testing/pilot { Habit, Pilot }
 import ./testing/readings { has_alarm, instruments, losses, text_of }
 import ./testing/rescuer
-import ./testing/stage { Stage, blowing, breeze_before, line_from, narrow_channel, sail_for }
+import ./testing/stage {
+  Stage, blowing, breeze_before, in_thin_ice, line_from, middle, narrow_channel, sail_for,
+}
 import ./weather { Force }
 
 // Sails until the voyage is over, and returns it with the number of ticks that a ship was beset.
@@ -437,288 +439,6 @@ test "a freighter on closing ice is drawn as A:, until she calls for help" {
   }
 
   expect seen == [(:water, "A→"), (:slush, "A→"), (:skin, "A:"), (:skin, "A!"), (:thin, "A!")]
-}
-
-const middle = Cell { x: 50, y: 50 }
-
-// Thin ice, but for a little water round the icebreaker. Aurora is two steps astern of her.
-fn in_thin_ice(floes: [Floe] = []) -> Stage {
-  var sea = Sea.new(100, 100, _ => :freezing(ice.thin_from))
-  sea.cut(middle.center(), 3.0)
-  for one in floes { sea.add_floe(one) }
-  Stage { sea, leader: middle, convoy: Convoy.new(middle, 1) }
-}
-
-test "a tow is refused at 5 knots and taken at 4, ahead or astern" {
-  var voyage = in_thin_ice().voyage()
-  order = each(Order.faster, :slower)
-  for _ in 0..2 { voyage.steer(order) }
-  knots = each(4, 5)
-  while voyage.breaker.speed() < knots { voyage.tick() }
-  voyage.give_order(:tow)
-  expect instruments(voyage).contains("your speed is too high") == (knots == 5)
-  expect voyage.convoy.ships[0].order == if knots == 5 { :follow } else { :tow }
-  expect bridge.order(voyage.convoy, none)[1].text.trim()
-    == if knots == 5 { "FOLLOW" } else { "TOW" }
-}
-
-test "at full ahead on any heading, I make 10 knots and my tow keeps up" {
-  set_time_limit(120s)
-  var stage = in_thin_ice()
-
-  // With a whole convoy following, she has to get past them when I turn back.
-  if each(false, true) {
-    stage.convoy = Convoy.new(middle, 5)
-    for cell in stage.convoy.cells() { stage.sea.cut(cell.center(), 1.6) }
-  }
-
-  var voyage = stage.voyage(), top_speed = 0
-  course = 90.0 + 22.5 * F64(each(-7..=8))
-  voyage.give_order(:tow)
-  while (voyage.breaker.position - middle.center()).length() < 40.0 {
-    voyage.steer(:faster)
-    if voyage.breaker.course > course { voyage.steer(:port) }
-    if voyage.breaker.course < course { voyage.steer(:starboard) }
-    voyage.tick()
-    top_speed = max(top_speed, voyage.breaker.speed())
-    ship = voyage.convoy.ships[0]
-    expect ship.is_in_tow() and (ship.cell.center() - voyage.breaker.position).length() < 5.0
-  }
-
-  expect top_speed == 10 and voyage.breaker.heading == course
-}
-
-// Sails at full ahead until she hits something.
-fn Voyage.charge(edit self) -> Impact {
-  for _ in 0..4 { @steer(:faster) }
-  loop {
-    @tick()
-    if @recent_impact() is some(impact) { return impact }
-  }
-}
-
-fn towing_toward(surface: floe.FloeSurface) -> Voyage {
-  ahead = Floe { cells: grid.cells_within(grid.vec(72.5, 50.5), 4.5), surface }
-  var voyage = in_thin_ice([ahead]).voyage()
-  voyage.give_order(:tow)
-  voyage
-}
-
-test "with a ship in tow, I can split a floe" {
-  var voyage = towing_toward(:floe)
-  expect voyage.charge() == :split
-  sail_for(edit voyage, 5)
-  expect voyage.convoy.ships[0].is_in_tow() and voyage.convoy.ships[0].cell.x > 75
-}
-
-test "with a ship in tow I only grind an old floe, and after casting off I can split it" {
-  var voyage = towing_toward(:old_floe)
-  whole = voyage.sea.floes[0].cells.size
-  expect voyage.charge() == :too_slow(12)
-  sail_for(edit voyage, 8)
-  expect voyage.sea.floes.size == 1 and voyage.sea.floes[0].cells.size < whole
-
-  for _ in 0..4 { voyage.steer(:slower) }
-  sail_for(edit voyage, 6)
-  expect voyage.breaker.speed() == 9 and voyage.convoy.ships[0].is_in_tow()
-  voyage.give_order(:tow)
-  expect voyage.charge() == :split
-}
-
-test "when an ordinary floe stops me with a tow, I'm told to ram it, and not to cast off" {
-  ahead = Floe { cells: [middle.plus(Cell { x: 3, y: 0 })], surface: :floe }
-  var voyage = in_thin_ice([ahead]).voyage(), knots = 0
-  voyage.give_order(:tow)
-  for _ in 0..2 { voyage.steer(:faster) }
-  while voyage.recent_impact() is none {
-    knots = voyage.breaker.speed()
-    voyage.tick()
-  }
-
-  shown = instruments(voyage)
-  expect knots == 6 and shown.contains(" TOW") and not shown.contains("cast off")
-  expect shown.contains("Only grinding at this speed. To split it, go astern and ram at 10 knots.")
-}
-
-// Reads the speed that the screen tells me to ram at.
-fn advised_knots(shown: Str) -> Int? {
-  (_, rest) = shown.cut_text("ram at ")
-  (try (try rest).words().first()).to_int()
-}
-
-// Goes well astern, and charges until she hits something. Returns her best speed.
-fn Voyage.ram(edit self) -> Int {
-  for _ in 0..4 { @steer(:slower) }
-  sail_for(edit self, 5)
-  for _ in 0..4 { @steer(:faster) }
-  var best = 0
-  while @recent_impact() is none {
-    best = max(best, @breaker.speed())
-    @tick()
-  }
-
-  best
-}
-
-// This captain knows nothing of floes or tows, but what the report says.
-test "whatever floe stops me, and whether I tow then or now, doing as I'm told splits it" {
-  set_time_limit(120s)
-  var voyage = towing_toward(each(Surface.floe, :old_floe))
-  if each(false, true) { voyage.give_order(:tow) }
-  for _ in 0..2 { voyage.steer(:faster) }
-  while voyage.recent_impact() is none { voyage.tick() }
-  sail_for(edit voyage, 1)
-  for _ in 0..each(0..3) {
-    voyage.give_order(:tow)
-    expect voyage.recent_refusal() is none
-  }
-
-  advice = instruments(voyage)
-  knots = advised_knots(advice) else panic("the report gives a speed")
-
-  // I'm never told to give up a tow for nothing.
-  if advice.contains("cast off") {
-    var stubborn = copy voyage
-    expect stubborn.convoy.towed() is not none and stubborn.ram() < knots
-    voyage.give_order(:tow)
-  }
-
-  expect voyage.ram() >= knots and voyage.recent_impact() == some(:split)
-}
-
-const gap = Cell { x: 11, y: 10 }
-
-// Aurora is in tow in a short channel, with `gap` between us. Cygnet is beset, further back.
-fn towing_during_an_alarm() -> Voyage {
-  sea = Sea.new(40, 20, cell => {
-    if cell.y == 10 and 8 <= cell.x <= 12 { :pool } else { :freezing(ice.thin_from) }
-  })
-
-  var voyage = Stage {
-    sea,
-    leader: Cell { x: 12, y: 10 },
-    convoy: line_from(Cell { x: 10, y: 10 }, 3),
-    wind: blowing(:south, :calm),
-  }.voyage()
-
-  voyage.give_order(:hold)
-  voyage.give_order(:tow)
-  voyage.tick()
-  voyage
-}
-
-fn Voyage.shut_gap(edit self) {
-  change_ice(edit self, (edit sea) => sea.add_floe(Floe { cells: [gap], surface: :floe }))
-}
-
-fn Voyage.open_gap(edit self) { change_ice(edit self, (edit sea) => sea.chip_floe(gap)) }
-
-fn Voyage.expect_strain(edit self, seconds: Int) {
-  for tick in 0..seconds * ticks.per_second {
-    @tick()
-    shown = instruments(self)
-    time = @convoy.ships[2].countdown()?.seconds() else panic("Cygnet is beset")
-    expect shown.contains("STRAIN! Aurora's line parts in {(30 - tick) / 10}s")
-    expect shown.contains("SOS Cygnet is beset! Break the ice alongside within {time}s.")
-    expect shown.contains("A HELP! TOW") and shown.contains("C BESET {time}s HLD")
-    expect @convoy.ships[0].cell.x == 10
-  }
-}
-
-test "a line parts after three seconds of strain, which shows beside an SOS" {
-  var voyage = towing_during_an_alarm()
-  voyage.shut_gap()
-  voyage.expect_strain(3)
-  for _ in 0..2 * ticks.per_second {
-    voyage.tick()
-    shown = instruments(voyage)
-    expect shown.contains("Aurora's line has parted") and shown.contains("A HELP! FOLLOW")
-  }
-
-  voyage.tick()
-  expect not instruments(voyage).contains("line")
-}
-
-test "the report of a parted line goes when I take her in tow again, and outlasts an f" {
-  var voyage = towing_during_an_alarm()
-  voyage.shut_gap()
-  voyage.expect_strain(3)
-  sail_for(edit voyage, 1)
-  voyage.open_gap()
-  voyage.tick()
-  order = each(ShipOrder.tow, :follow)
-  voyage.give_order(order)
-  expect voyage.convoy.ships[0].order == order
-  for _ in 0..ticks.per_second {
-    expect instruments(voyage).contains("Aurora's line has parted") == (order is :follow)
-    voyage.tick()
-  }
-
-  expect not instruments(voyage).contains("line")
-}
-
-test "if her route opens again she's still in tow, and the next strain has its whole three seconds" {
-  var voyage = towing_during_an_alarm()
-  for seconds in [2, 3] {
-    voyage.shut_gap()
-    voyage.expect_strain(seconds)
-    voyage.open_gap()
-    voyage.tick()
-    expect instruments(voyage).contains("A waits TOW") and not instruments(voyage).contains("line")
-  }
-}
-
-// Bergen is in tow, two cells behind Aurora, who is just astern of me. Land lies on both sides of
-// the channel, so that my wake can't widen it.
-fn towing_from_behind(auroras_order: ShipOrder) -> Voyage {
-  sea = Sea.new(60, 20, cell => if cell.y == 10 { :pool } else { :land })
-  var voyage = Stage {
-    sea,
-    leader: Cell { x: 10, y: 10 },
-    convoy: line_from(Cell { x: 9, y: 10 }, 2),
-  }.voyage()
-
-  voyage.give_order(auroras_order, 0)
-  voyage.give_order(:tow, 1)
-  voyage
-}
-
-// Behind Aurora, Bergen is brought to a stop, or else slowed to her pace.
-test "a line that's stretched past six cells has its warning, though the tow never calls" {
-  (order, engine) = each((ShipOrder.hold, breaker.Engine.half), (:follow, :full))
-  var voyage = towing_from_behind(order), stretched_for = 0
-  while voyage.breaker.engine != engine { voyage.steer(:faster) }
-  while stretched_for < 5 * ticks.per_second {
-    expect voyage.elapsed < 20 * ticks.per_second
-    voyage.tick()
-    (bergen, shown) = (voyage.convoy.ships[1], instruments(voyage))
-    stretched_for = if voyage.breaker.cell().x - bergen.cell.x > 6 { stretched_for + 1 } else { 0 }
-    expect not bergen.needs_help() and bergen.is_in_tow() == (stretched_for <= 30)
-    expect shown.contains("STRAIN! Bergen's line parts in {(31 - stretched_for) / 10}s")
-      == (1 <= stretched_for <= 30)
-    expect shown.contains("Bergen's line has parted") == (stretched_for > 30)
-    expect stretched_for == 0 or shown.contains("Aurora is in the way") == (order is :hold)
-  }
-}
-
-test "a refusal hides neither the strain nor the SOS" {
-  var voyage = towing_during_an_alarm()
-  voyage.shut_gap()
-  voyage.give_order(:tow, 1)
-  voyage.expect_strain(1)
-  expect instruments(voyage).contains("Refused: you're already towing Aurora")
-}
-
-test "with a ship beset I'm told to keep grinding either kind of floe, even with a tow" {
-  var voyage = towing_during_an_alarm()
-  ahead = Floe { cells: [Cell { x: 13, y: 10 }], surface: each(Surface.floe, :old_floe) }
-  change_ice(edit voyage, (edit sea) => sea.add_floe(ahead))
-  expect voyage.charge() is :too_slow(_)
-  shown = instruments(voyage)
-  expect shown.contains(
-    "Grinding through. With a ship beset, keep going, and don't back off to ram."
-  )
-  expect shown.contains("A waits TOW") and not shown.contains("cast off")
 }
 
 test "near the harbor my tow casts off and docks, and the others still hold" {

@@ -3,6 +3,7 @@ import random
 import ../app
 import ../compass { Compass }
 import ../convoy { Convoy, ShipCount }
+import ../floe { Floe }
 import ../grid { Cell }
 import ../ice
 import ../passage { Passage }
@@ -65,4 +66,35 @@ pub fn narrow_channel() -> Sea {
 
 pub fn sail_for(edit voyage: Voyage, seconds: Int) {
   for _ in 0..seconds * ticks.per_second { voyage.tick() }
+}
+
+pub const middle = Cell { x: 50, y: 50 }
+
+// Thin ice, but for a little water round the icebreaker. Aurora is two steps astern of her.
+pub fn in_thin_ice(floes: [Floe] = []) -> Stage {
+  var sea = Sea.new(100, 100, _ => :freezing(ice.thin_from))
+  sea.cut(middle.center(), 3.0)
+  for one in floes { sea.add_floe(one) }
+  Stage { sea, leader: middle, convoy: Convoy.new(middle, 1) }
+}
+
+pub const gap = Cell { x: 11, y: 10 }
+
+// Aurora is in tow in a short channel, with `gap` between us. Cygnet is beset, further back.
+pub fn towing_during_an_alarm() -> Voyage {
+  sea = Sea.new(40, 20, cell => {
+    if cell.y == 10 and 8 <= cell.x <= 12 { :pool } else { :freezing(ice.thin_from) }
+  })
+
+  var voyage = Stage {
+    sea,
+    leader: Cell { x: 12, y: 10 },
+    convoy: line_from(Cell { x: 10, y: 10 }, 3),
+    wind: blowing(:south, :calm),
+  }.voyage()
+
+  voyage.give_order(:hold)
+  voyage.give_order(:tow)
+  voyage.tick()
+  voyage
 }
