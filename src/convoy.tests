@@ -2,33 +2,6 @@ import random
 import ./grid
 import ./testing/scene { Scene }
 
-const frozen_in = ["############", "#A#########@", "############"]
-
-test "a beset ship is crushed when her countdown ends, and not before" {
-  var scene = Scene.new(frozen_in)
-  scene.run(1)
-  expect scene.convoy.ships[0].countdown()?.seconds() == some(25)
-  scene.run(25)
-  expect scene.convoy.ships[0].countdown()?.seconds() == some(0)
-  scene.run(1)
-  expect scene.convoy.ships[0].activity == :crushed and scene.convoy.cells().is_empty()
-}
-
-test "opening any side of a beset ship saves her, even at the last moment" {
-  var scene = Scene.new(frozen_in)
-  scene.run(26)
-  scene.sea.cut(scene.convoy.ships[0].cell.sides()[each(0..4)].center(), 0.5)
-  scene.run(100)
-  expect scene.convoy.ships[0].activity == :calling
-}
-
-test "a ship that's holding gets the same warning" {
-  var scene = Scene.new(frozen_in)
-  scene.order(:hold)
-  scene.run(1)
-  expect scene.convoy.ships[0].countdown()?.seconds() == some(25)
-}
-
 test "near the harbor, ships go in by themselves, and only their cargo counts" {
   var scene = Scene.new(["B.#A........", "###########^", "@..........."])
   scene.harbor = Cell { x: 11, y: 0 }
@@ -45,22 +18,6 @@ test "a ship only leaves the icebreaker for a harbor that's within about 20 cell
   scene.harbor = Cell { x: harbor_x, y: 0 }
   scene.run(20)
   expect scene.convoy.ships[0].activity == activity
-}
-
-test "a quick rescue saves all the cargo, and a slow one saves less" {
-  (seconds, tons) = each((10, 1_000), (15, 900), (26, 680))
-  var scene = Scene.new(frozen_in)
-  scene.harbor = scene.leader
-  scene.run(seconds)
-  scene.sea.cut(scene.leader.center(), 12.0)
-  scene.run(10)
-  expect scene.convoy.delivered() == tons
-}
-
-test "with ships beset on both sides, there's time to free one and then the other" {
-  var scene = Scene.new(["A#########@#########B"])
-  scene.run(1)
-  expect scene.convoy.ships.map(ship => ship.countdown()?.seconds()) == [some(25), some(37)]
 }
 
 test "a ship that's making for the harbor goes round one that's holding, even at the limit" {

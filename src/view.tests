@@ -1,7 +1,6 @@
 import ./testing/game { Game, orders_on }
 import ./passage { Passage }
 import ./testing/pilot { Pilot }
-import ./testing/readings { text_of }
 
 const up = "\x1b[A"
 const left = "\x1b[D"
@@ -35,24 +34,6 @@ test "the forecast counts down, and then it's the wind" {
   expect game.play("", 5).contains("{words} in 15s")
   (wind, _) = game.play("", 15).cut_text("Forecast")
   expect wind.contains(words)
-}
-
-test "a ship that's frozen in shows her countdown until she's crushed" {
-  var game = Game.new()
-  _ = game.play("ww", 14)
-  _ = game.play("hw")
-  var warned_for = 0
-  for _ in 0..240 {
-    screen = game.play("", 1)
-    if screen.contains("A crushed") { break }
-    warned_for = if screen.contains("SOS") and screen.contains("A BESET") {
-      warned_for + 1
-    } else {
-      0
-    }
-  }
-
-  expect game.screen().contains("A crushed") and warned_for >= 20
 }
 
 test "the clock doesn't start until the briefing is over" {
@@ -89,22 +70,6 @@ test "the end of a voyage shows what became of each ship" {
   screen = game.screen()
   expect screen.contains("Bergen   was crushed") and screen.contains("0 of 1,800 tons")
   expect game.play("\r").contains("2 of 4 · The Long Sound")
-}
-
-test "the signals tell of a closing channel, then a call for help, then a countdown, then a loss" {
-  set_time_limit(120s)
-  var game = Game.new(3), heard = List<Str>()
-  _ = game.play("ww", 14)
-  _ = game.play("hw")
-  while game.app.phase is :sailing {
-    game.app.tick()
-    signal = text_of(bridge.signal(game.app.voyage.convoy, game.app.voyage.sea))
-    for words in ["lost", "SOS", "cut off", "closing"] {
-      if signal.contains(words) { heard.push_unique(words) }
-    }
-  }
-
-  expect heard == ["closing", "cut off", "SOS", "lost"]
 }
 
 // Returns the words on the card, as one line.

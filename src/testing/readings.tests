@@ -1,4 +1,4 @@
-// What tests read off a voyage, without drawing the whole screen.
+// What tests read off a voyage, or out of the screen's text.
 import extra/tui { Run }
 import ../bridge
 import ../voyage { Voyage }
@@ -17,4 +17,15 @@ pub fn has_alarm(voyage: Voyage) -> Bool { voyage.convoy.beset() is not none }
 
 pub fn losses(voyage: Voyage) -> Int {
   voyage.convoy.ships.count(ship => ship.activity is :crushed)
+}
+
+// Returns the number of seconds that follows `words`, if they're on the screen.
+pub fn seconds_after(screen: Str, words: Str) -> Int? {
+  (_, rest) = screen.cut_text(words)
+  (digits, _) = (try rest).cut('s')
+  digits.to_int() else panic("a time follows {words}")
+}
+
+pub fn has_every_ship_in(voyage: Voyage) -> Bool {
+  voyage.convoy.ships.all(ship => ship.activity is :delivered)
 }
