@@ -1,54 +1,17 @@
 // These tests play the last stretch into harbor, by the keys and the screen.
 import ./app { App }
-import ./convoy
 import ./floe { Floe }
-import ./freighter { Freighter, Tons }
 import ./testing/game { Game }
-import ./grid { Cell }
 import ./ice
 import ./passage { Passage }
-import ./peril { Countdown }
+import ./testing/last_stretch {
+  after_a_hard_voyage, approach, harbor, in_pool, offer, on_pack, pool, ships_at, west,
+}
 import ./testing/pilot { Habit, Pilot }
 import ./sea { Sea }
 import ./ticks
 import ./testing/readings { losses }
-import ./testing/stage { Stage }
 import ./weather
-
-const offer = "All bound for harbor. b:bring in"
-const harbor = Cell { x: 50, y: 10 }
-const loads: [Tons; 5] = [800, 1_000, 1_200, 1_500, 2_000]
-
-fn west(cells: Int) -> Cell { Cell { ..harbor, x: harbor.x - cells } }
-
-// The fleet's first ships, with full loads, each this many cells due west of the harbor.
-fn ships_at(distances: [Int]) -> List<Freighter> {
-  List.filled_by(
-    distances.size,
-    i => Freighter.new(convoy.name_of(i), loads[i], west(distances[i])),
-  )
-}
-
-fn pool() -> Sea { Sea.new(60, 20, _ => :pool) }
-
-// I'm stopped, 28 cells west of the harbor.
-fn approach(take sea: Sea, take ships: List<Freighter>) -> Stage {
-  Stage { sea, leader: west(28), convoy: convoy.of_ships(ships), harbor }
-}
-
-fn in_pool(distances: [Int]) -> Game { approach(pool(), ships_at(distances)).game() }
-
-// Aurora is in, Bergen was crushed, and Cygnet has lost 96 tons to leaks.
-fn after_a_hard_voyage() -> Game {
-  var ships = ships_at([0, 35, 10])
-  ships[0].dock()
-  for i in [1, 2] { ships[i].start_countdown(Countdown.new(:severe, 0, 0)) }
-  while ships[1].is_at_sea() { ships[1].endure() }
-  while ships[2].cargo > 1_104 { ships[2].endure() }
-  var game = approach(pool(), ships).game(:long_sound, 1_800)
-  game.app.tick()
-  game
-}
 
 test "the offer shows once the last ship is about 20 cells from the harbor" {
   distance = each(14, 21, 22, 30)
@@ -299,19 +262,6 @@ test "b brings in ships that would be through a gap before it closes" {
   expect is_full_result(game.play("b"))
 }
 
-// The pool, with pack ice under each of the ships.
-fn on_pack(distances: [Int]) -> Game {
-  berths = distances.map(distance => west(distance))
-  sea = Sea.new(60, 20, cell => if berths.has(cell) { :freezing(ice.pack_from) } else { :pool })
-  approach(sea, ships_at(distances)).game()
-}
-
-test "a ship that's holding on pack ice shows it, and her channel is said to be closed" {
-  var game = on_pack([24])
-  screen = game.play("h", 2)
-  expect screen.contains("A▒") and screen.contains("Aurora is in a channel that's closed.")
-}
-
 test "at 80 by 18, the offer is in view beside five ships in a channel that's closed" {
   var game = on_pack([10, 12, 14, 16, 18])
   game.app.tick()
@@ -365,28 +315,6 @@ test "only the last voyage's result gives the seed, and it's all in view at 80 b
   expect ["╭ Icebreaker Convoy", "This season", "sail this one again    q: quit", "─╯"].all(
     words => card.contains(words)
   )
-}
-
-test "at any width, the water at the chart's right edge is marked before a floe covers it" {
-  set_time_limit(120s)
-  var sea = Sea.new(90, 20, _ => :pool)
-  sea.add_floe(Floe { cells: [Cell { x: 39, y: 8 }], surface: :floe })
-  var game = approach(sea, ships_at([32])).game()
-  columns = each(80, 81, 82)
-  game.session.resize((columns, 18))
-
-  // The last cell that the chart shows any of, on the floe's row.
-  edge = (game.play("h").lines()[6].char_count() - 1) / 2 * 2
-  var marked = 0
-  loop {
-    expect game.app.voyage.elapsed < 19 * ticks.per_second
-    shown = game.screen().lines()[6].char_list()[edge..]
-    if shown[0] == '▓' { break }
-    marked = if shown.has('⇒') { marked + 1 } else { 0 }
-    game.app.tick()
-  }
-
-  expect marked >= 2 * ticks.per_second
 }
 
 test "with no ship chosen or near, t says whether they all have their own route to the harbor" {

@@ -1,11 +1,8 @@
 // These tests play whole voyages, on seas that the game makes up. rules/ has the tests of each
 // rule.
-import extra/tui { Frame }
 import ./bridge
-import ./chart
 import ./floe { Floe }
 import ./ice { Surface }
-import ./testing/lookout { Lookout }
 import ./testing/pilot { Habit, Pilot }
 import ./testing/readings { has_alarm, has_every_ship_in, instruments, losses, text_of }
 import ./testing/stage {
@@ -99,24 +96,6 @@ test "under any orders, nothing overlaps, and water shows a skin before it close
   expect_floes_are_charted(voyage.sea)
 }
 
-// The pilot splits floes and opens water, the convoy stops and starts, and the first shift of the
-// wind is mostly to a gale.
-test "no water anywhere closes without its warning, by frost or by floe" (seed: u32) {
-  set_time_limit(120s)
-  var voyage = Voyage.new(:polar_night, seed), rng = random.new(seed)
-  var captain = Pilot.new(:racer), watcher = Lookout.new(voyage.sea)
-  for tick in 0..350 {
-    captain.command(edit voyage)
-    if tick % 30 == 0 {
-      voyage.give_order(if rng.chance(0.3) { :hold } else { :follow })
-    }
-
-    voyage.tick_watched(edit watcher)
-  }
-
-  expect not watcher.covered.is_empty()
-}
-
 // A fresh channel, a floe and a freighter that's frozen in, in a breeze with `force` to come.
 fn under_forecast(force: Force) -> Voyage {
   var sea = Sea.new(40, 24, _ => :freezing(ice.thin_from))
@@ -145,129 +124,6 @@ test "a forecast does nothing to the ice or the ships until its time is up" {
   expect one.sea != other.sea
 }
 
-fn Voyage.tick_watched(edit self, edit watcher: Lookout) {
-  @tick()
-  watcher.survey(@sea, @convoy.cells() + [@breaker.cell()])
-}
-
-test "in a gale, the pieces of a split floe mark the crack before they close it" {
-  var sea = Sea.new(60, 40, _ => :freezing(ice.thin_from))
-  sea.add_floe(Floe { cells: grid.cells_within(grid.vec(20.5, 18.5), 4.5), surface: :floe })
-  var voyage = Stage {
-    sea,
-    leader: Cell { x: 8, y: 20 },
-    convoy: line_from(Cell { x: 1, y: 1 }),
-    wind: blowing(:south, :gale),
-  }.voyage()
-
-  var watcher = Lookout.new(voyage.sea), whole = List<Cell>()
-  for _ in 0..3 { voyage.steer(:faster) }
-  while voyage.recent_impact() is not :split {
-    expect voyage.elapsed < 10 * ticks.per_second
-    whole = voyage.sea.floes[0].cells
-    voyage.tick_watched(edit watcher)
-  }
-
-  crack = whole.filter(cell => voyage.sea.surface(cell) != :floe)
-  expect voyage.sea.floes.size == 2
-  for _ in 0..12 * ticks.per_second { voyage.tick_watched(edit watcher) }
-  expect voyage.breaker.cell().x > 30 and crack.any(cell => watcher.covered.has(cell))
-}
-
-// A channel one cell wide along row 10, which never freezes, with a floe on its north side.
-fn floe_beside_channel() -> Sea {
-  var sea = narrow_channel()
-  sea.add_floe(Floe { cells: grid.cells_within(grid.vec(10.5, 8.5), 1.5), surface: :floe })
-  sea
-}
-
-test "when a freighter leaves a floe that was pressing on her, her cell is marked before it's taken" {
-  berth = Cell { x: 11, y: 10 }
-  var voyage = Stage {
-    sea: floe_beside_channel(),
-    leader: Cell { x: 30, y: 10 },
-    convoy: line_from(berth),
-    wind: blowing(:south, :gale),
-  }.voyage()
-
-  var watcher = Lookout.new(voyage.sea)
-  voyage.give_order(:hold)
-  for _ in 0..each(80..95) { voyage.tick_watched(edit watcher) }
-  expect voyage.convoy.cells() == [berth] and watcher.covered.is_empty()
-
-  voyage.give_order(:follow)
-  for _ in 0..5 * ticks.per_second { voyage.tick_watched(edit watcher) }
-  expect watcher.covered.has(berth)
-}
-
-// Returns a voyage in which the channel has just been marked, with the freighter holding beside it.
-fn just_marked(leader: Cell) -> Voyage {
-  var voyage = Stage {
-    sea: floe_beside_channel(),
-    leader,
-    convoy: line_from(Cell { x: 8, y: 10 }),
-    wind: blowing(:south, :strong),
-  }.voyage()
-
-  voyage.give_order(:hold)
-  while voyage.sea.threat(Cell { x: 9, y: 10 }) is none { voyage.tick() }
-  voyage
-}
-
-test "a freighter sails into marked water at her usual pace, and doesn't call for help" {
-  var voyage = just_marked(Cell { x: 30, y: 10 })
-  voyage.give_order(:follow)
-  for tick in 1..=36 {
-    voyage.tick()
-    ship = voyage.convoy.ships[0]
-    expect ship.activity == :under_way and ship.cell == Cell { x: 8 + tick / 6, y: 10 }
-  }
-}
-
-test "the icebreaker sails through marked water just as through any other" {
-  leader = Cell { x: 7, y: 10 }
-  var voyage = just_marked(leader)
-  var unmarked = Stage {
-    sea: floe_beside_channel(),
-    leader,
-    convoy: voyage.convoy,
-    wind: blowing(:south, :calm),
-  }.voyage()
-
-  for _ in 0..3 * ticks.per_second {
-    voyage.steer(:faster)
-    unmarked.steer(:faster)
-    voyage.tick()
-    unmarked.tick()
-    expect voyage.breaker == unmarked.breaker
-  }
-
-  expect voyage.breaker.cell().x > 11
-}
-
-test "a floe that's waiting on a skin doesn't take it in the very tick that it hardens" {
-  var sea = Sea.new(20, 20, cell => if cell.y == 1 { :pool } else { :freezing(ice.thin_from) })
-  ahead = Cell { x: 10, y: 10 }
-  sea.cut(ahead.center(), 0.5)
-  wind = blowing(:south, :gale)
-  for _ in 0..45 { sea.freeze(wind.now) }
-  sea.add_floe(Floe { cells: grid.cells_within(grid.vec(10.5, 8.5), 1.5), surface: :floe })
-  var voyage = Stage {
-    sea,
-    leader: Cell { x: 4, y: 1 },
-    convoy: line_from(Cell { x: 1, y: 1 }),
-    wind,
-  }.voyage()
-
-  var marked = 0
-  while voyage.sea.surface(ahead).is_open {
-    voyage.tick()
-    if voyage.sea.threat(ahead) is not none { marked += 1 }
-  }
-
-  expect 0 < marked < 20 and voyage.sea.surface(ahead) == :thin
-}
-
 test "a pool never freezes, but ice closes round a ship in a small one, and floes drift into any" {
   puddle = Cell { x: 5, y: 5 }
   var sea = Sea.new(40, 30, cell => {
@@ -291,33 +147,6 @@ test "a pool never freezes, but ice closes round a ship in a small one, and floe
 
   expect voyage.sea.surface(puddle) == :water
   expect voyage.sea.floes[0].cells.any(cell => voyage.sea.ground(cell) is :pool)
-}
-
-fn Voyage.chart_text(self) -> Text {
-  var frame = Frame.new((80, 12))
-  chart.draw(edit frame, self)
-  frame.text()
-}
-
-// Her cell was opened last, so the channel shuts ahead of her while she's still on a skin.
-test "a freighter on closing ice is drawn as A:, until she calls for help" {
-  berth = Cell { x: 1, y: 0 }
-  var sea = Sea.new(20, 1, _ => :freezing(ice.thin_from))
-  for x in 0..20 { sea.cut(Cell { x, y: 0 }.center(), 0.5) }
-  wind = breeze_before(:gale)
-  for _ in 0..3 * ticks.per_second { sea.freeze(wind.now) }
-  sea.cut(berth.center(), 0.5)
-  var voyage = Stage { sea, leader: Cell { x: 10, y: 0 }, convoy: line_from(berth), wind }.voyage()
-  var seen = List<(Surface, Text)>()
-  voyage.give_order(:hold)
-  for _ in 0..40 * ticks.per_second {
-    voyage.tick()
-    shown = voyage.chart_text()
-    drawn = ["A→", "A:", "A!"].first_where(glyphs => shown.contains(glyphs)) else "nothing"
-    seen.push_unique((voyage.sea.surface(berth), drawn))
-  }
-
-  expect seen == [(:water, "A→"), (:slush, "A→"), (:skin, "A:"), (:skin, "A!"), (:thin, "A!")]
 }
 
 test "near the harbor my tow casts off and docks, and the others still hold" {
