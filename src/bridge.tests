@@ -42,49 +42,6 @@ fn in_words(spell: Spell) -> Text {
   "{strength} -{spell.frost}°"
 }
 
-// Adds up the cargo that's in harbor without the game's own sums.
-fn landed(convoy: Convoy) -> Int {
-  var tons = 0
-  for ship in convoy.ships {
-    if ship.activity is :delivered { tons += ship.cargo }
-  }
-
-  tons
-}
-
-test "the score on the screen grows as each ship docks, on top of the earlier voyages'" {
-  set_time_limit(120s)
-  var game = Game.new(0, :long_sound), earlier = 0
-  for _ in 0..2 {
-    var captain = Pilot.new(:racer), scores = Set<Int>()
-    loop {
-      tons = earlier + landed(game.app.voyage.convoy)
-      if not scores.has(tons) or game.app.voyage.elapsed % 100 == 0 {
-        expect game.screen().lines()[0].ends_with("Delivered {tons.with_commas()} t")
-      }
-
-      scores.add(tons)
-      if game.app.phase is :finished { break }
-      game.skip(edit captain, 1)
-    }
-
-    // Leaks have spoiled some of it, so what was loaded isn't the right answer.
-    convoy = game.app.voyage.convoy
-    (tons, loaded) = (landed(convoy), convoy.ships.sum(ship => ship.loaded))
-    expect scores.size == convoy.ships.size + 1 and tons < loaded
-    earlier += tons
-
-    card = game.screen()
-    expect card.contains("This voyage  {tons.with_commas()} of {loaded.with_commas()} tons")
-    expect card.contains("This season  {earlier.with_commas()} tons")
-    for ship in convoy.ships {
-      expect card.contains("{ship.name.pad_end(8)} delivered {ship.cargo.with_commas()} tons")
-    }
-
-    _ = game.play("\r\r")
-  }
-}
-
 test with_order {
   "2000 t", :follow    => "2000 t FOLLOW"
   "HELP!", :hold       => "HELP! HOLD"

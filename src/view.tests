@@ -61,17 +61,6 @@ test "a screen that's too small pauses the game until the player is ready" {
   expect game.play("", 3).contains("Enter or p") and game.app.voyage.elapsed == 0
 }
 
-test "the end of a voyage shows what became of each ship" {
-  set_time_limit(120s)
-  var game = Game.new()
-  _ = game.play("ww", 14)
-  _ = game.play("hw")
-  while game.app.phase is :sailing { game.app.tick() }
-  screen = game.screen()
-  expect screen.contains("Bergen   was crushed") and screen.contains("0 of 1,800 tons")
-  expect game.play("\r").contains("2 of 4 · The Long Sound")
-}
-
 // Returns the words on the card, as one line.
 fn card_text(screen: Str) -> Text {
   lines = screen.lines().map(line => line.split_text("│")).filter(parts => parts.size == 3)

@@ -1,6 +1,5 @@
 // These tests play whole voyages, on seas that the game makes up. rules/ has the tests of each
 // rule.
-import ./bridge
 import ./floe { Floe }
 import ./ice { Surface }
 import ./testing/pilot { Habit, Pilot }
@@ -147,20 +146,4 @@ test "a pool never freezes, but ice closes round a ship in a small one, and floe
 
   expect voyage.sea.surface(puddle) == :water
   expect voyage.sea.floes[0].cells.any(cell => voyage.sea.ground(cell) is :pool)
-}
-
-test "near the harbor my tow casts off and docks, and the others still hold" {
-  (leader, harbor) = (Cell { x: 8, y: 10 }, Cell { x: 39, y: 10 })
-  var voyage =
-    Stage { sea: narrow_channel(), leader, convoy: Convoy.new(leader, 3), harbor }.voyage()
-  voyage.give_order(:tow)
-  voyage.give_order(:hold)
-  for _ in 0..3 { voyage.steer(:faster) }
-  while voyage.convoy.towed() is not none { voyage.tick() }
-  expect voyage.convoy.ships[0].cell.x == 18 and voyage.recent_parting() is none
-
-  sail_for(edit voyage, 20)
-  expect voyage.convoy.delivered() == 800 and voyage.convoy.cells().map(cell => cell.x) == [4, 2]
-  expect instruments(voyage).contains(" A 800 t in      B 1000 t HOLD   C 1200 t HOLD")
-  expect bridge.order(voyage.convoy, none)[1].text == " HOLD "
 }

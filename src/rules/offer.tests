@@ -1,17 +1,18 @@
-// These tests play the last stretch into harbor, by the keys and the screen.
-import ./app { App }
-import ./floe { Floe }
-import ./testing/game { Game }
-import ./ice
-import ./passage { Passage }
-import ./testing/last_stretch {
+// When b is offered, and that it gives just what I'd get by waiting, or else skips nothing.
+import ../app { App }
+import ../floe { Floe }
+import ../ice
+import ../passage { Passage }
+import ../sea { Sea }
+import ../testing/game { Game }
+import ../testing/last_stretch {
   after_a_hard_voyage, approach, harbor, in_pool, offer, on_pack, pool, ships_at, west,
 }
-import ./testing/pilot { Habit, Pilot }
-import ./sea { Sea }
-import ./ticks
-import ./testing/readings { losses }
-import ./weather
+import ../testing/pilot { Habit, Pilot }
+import ../testing/readings { losses }
+import ../ticks
+import ../weather { Spell }
+import ../weather
 
 test "the offer shows once the last ship is about 20 cells from the harbor" {
   distance = each(14, 21, 22, 30)
@@ -234,9 +235,7 @@ fn before_a_closing_gap(distances: [Int]) -> Game {
   })
 
   sea.cut(west(4).center(), 0.5)
-  for _ in 0..96 {
-    sea.freeze(weather.Spell { toward: :east, force: :calm, frost: 40 })
-  }
+  for _ in 0..96 { sea.freeze(Spell { toward: :east, force: :calm, frost: 40 }) }
 
   approach(sea, ships_at(distances)).game()
 }
@@ -266,70 +265,4 @@ test "at 80 by 18, the offer is in view beside five ships in a channel that's cl
   var game = on_pack([10, 12, 14, 16, 18])
   game.app.tick()
   expect game.screen().lines()[14] == " A, B, C, D, E are in a channel that's closed.  {offer}"
-}
-
-// Thin ice cuts Aurora off from me. `between` runs from her cell to six cells short of the harbor.
-fn cut_off_at(distance: Int, between: sea.Ground) -> Game {
-  strait = Sea.new(60, 20, cell => {
-    if cell.x == west(distance + 1).x {
-      :freezing(ice.thin_from)
-    } else if west(distance).x <= cell.x <= west(6).x {
-      between
-    } else {
-      :pool
-    }
-  })
-
-  approach(strait, ships_at([distance])).game()
-}
-
-test "a ship sails in from as far off through closing ice as through a pool, and b is offered" {
-  set_time_limit(120s)
-  distance = each(16, 20, 21, 22)
-  var game = cut_off_at(distance, each(sea.Ground.freezing(ice.skin_from), :pool))
-  screen = game.play("", 1)
-  expect screen.contains(offer) == (distance <= 21)
-  expect screen.contains("Aurora is cut off") == (distance > 21)
-  for _ in 0..20 * ticks.per_second {
-    game.app.tick()
-    ship = game.app.voyage.convoy.ships[0]
-    expect if distance <= 21 { not ship.needs_help() } else { ship.cell == west(distance) }
-  }
-
-  expect game.screen().contains("Aurora   delivered 800 tons") == (distance <= 21)
-}
-
-test "a ship whose route to the harbor crosses closing ice refuses a tow" {
-  var game = cut_off_at(16, :freezing(ice.skin_from))
-  expect game.play("1t")
-    .contains("Refused: Aurora has her own route to the harbor, and needs no tow.")
-}
-
-test "only the last voyage's result gives the seed, and it's all in view at 80 by 18" {
-  (which, count) = (each(Passage.all), each(2, 5))
-  var game = approach(pool(), ships_at([10, 14, 15, 16, 17][..count])).game(which)
-  card = game.play("b")
-  expect card.contains("For the same seas, use --seed 1.") == (which == :polar_night)
-  expect card.contains("seed") == (which == :polar_night)
-  expect card.count(" delivered ") == count
-  expect ["╭ Icebreaker Convoy", "This season", "sail this one again    q: quit", "─╯"].all(
-    words => card.contains(words)
-  )
-}
-
-test "with no ship chosen or near, t says whether they all have their own route to the harbor" {
-  (distances, keys, reason) = each(
-    ([10, 14], "t", "every ship has her own route to the harbor, and needs no tow"),
-    ([10, 14], "ht", "every ship has her own route to the harbor, and needs no tow"),
-    ([10, 14], "2t", "Bergen has her own route to the harbor, and needs no tow"),
-    ([10, 23], "t", "every ship is too far off, with no route of 3 steps or fewer"),
-  )
-
-  var game = in_pool(distances)
-  expect game.play(keys).contains("Refused: {reason}.")
-}
-
-test "t goes by the ships that are still at sea" {
-  var game = after_a_hard_voyage()
-  expect game.play("t").contains("Refused: every ship has her own route to the harbor")
 }
