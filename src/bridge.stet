@@ -331,3 +331,11 @@ pub fn keys() -> List<Run> {
     [Run { text: " {key}", style: strong }, Run { text: ":{action}", style: faint }]
   })
 }
+
+test with_order {
+  "2000 t", :follow    => "2000 t FOLLOW"
+  "HELP!", :hold       => "HELP! HOLD"
+  "BESET 25s", :follow => "BESET 25s FOL"
+  "BESET 25s", :hold   => "BESET 25s HLD"
+  "BESET 125s", :hold  => "BESET 125s H"
+}

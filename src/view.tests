@@ -1,6 +1,8 @@
+// The keys, the clock and the cards. rules/ has the tests of each rule.
 import ./testing/game { Game, orders_on }
 import ./passage { Passage }
 import ./testing/pilot { Pilot }
+import ./testing/readings { card_text }
 
 const up = "\x1b[A"
 const left = "\x1b[D"
@@ -27,15 +29,6 @@ test "she keeps moving while no key is pressed" {
   expect game.app.voyage.breaker.cell().x > start.x + 3
 }
 
-test "the forecast counts down, and then it's the wind" {
-  var game = Game.new()
-  coming = game.app.voyage.weather.forecast
-  words = "{coming.toward.arrow} {coming.force.name} -{coming.frost}°"
-  expect game.play("", 5).contains("{words} in 15s")
-  (wind, _) = game.play("", 15).cut_text("Forecast")
-  expect wind.contains(words)
-}
-
 test "the clock doesn't start until the briefing is over" {
   var game = Game.at_briefing()
   expect game.play("www", 3).contains("Lead 2 freighters") and game.app.voyage.elapsed == 0
@@ -59,30 +52,6 @@ test "a screen that's too small pauses the game until the player is ready" {
   _ = game.play("", 3)
   game.session.resize((80, 18))
   expect game.play("", 3).contains("Enter or p") and game.app.voyage.elapsed == 0
-}
-
-// Returns the words on the card, as one line.
-fn card_text(screen: Str) -> Text {
-  lines = screen.lines().map(line => line.split_text("│")).filter(parts => parts.size == 3)
-  lines.map(parts => parts[1].trim()).join(" ")
-}
-
-const truth_about_pools = "A rippled pool never freezes, but ice can close round a ship in a small one, and floes drift into any."
-
-test "voyage 3's briefing warns of the dangers in a pool, and is all in view at 80 by 18" {
-  var game = Game.at_briefing(8, :gale_reach)
-  game.session.resize((80, 18))
-  text = card_text(game.screen())
-  expect not text.contains("until the wind drops") and text.contains(truth_about_pools)
-  expect text.starts_with("Lead 4 freighters") and text.ends_with("Enter: cast off    q: quit")
-  expect text.contains("a floe is coming the way the arrow points")
-}
-
-test "no card says more for a pool than is true, or leaves out its dangers" {
-  var game = Game.at_briefing(1, each(Passage.all))
-  text = card_text(game.play(each("", "\rp")))
-  expect text.contains("q: quit")
-  expect not text.replace(truth_about_pools, "").lower_ascii().contains("pool")
 }
 
 test "both cards explain the orders, and are all in view at 80 by 18" {

@@ -1,12 +1,8 @@
 // These tests play whole voyages, on seas that the game makes up. rules/ has the tests of each
 // rule.
-import ./floe { Floe }
 import ./ice { Surface }
 import ./testing/pilot { Habit, Pilot }
 import ./testing/readings { has_alarm, has_every_ship_in, instruments, losses, text_of }
-import ./testing/stage {
-  Stage, blowing, breeze_before, in_thin_ice, line_from, middle, narrow_channel, sail_for,
-}
 import ./weather { Force }
 
 // Sails until the voyage is over, and returns it with the number of ticks that a ship was beset.
@@ -93,57 +89,4 @@ test "under any orders, nothing overlaps, and water shows a skin before it close
   }
 
   expect_floes_are_charted(voyage.sea)
-}
-
-// A fresh channel, a floe and a freighter that's frozen in, in a breeze with `force` to come.
-fn under_forecast(force: Force) -> Voyage {
-  var sea = Sea.new(40, 24, _ => :freezing(ice.thin_from))
-  for x in 10..20 { sea.cut(Cell { x, y: 4 }.center(), 1.2) }
-  sea.add_floe(Floe { cells: grid.cells_within(grid.vec(20.0, 14.0), 2.3), surface: :floe })
-  Stage {
-    sea,
-    leader: Cell { x: 20, y: 4 },
-    convoy: line_from(Cell { x: 3, y: 4 }),
-    wind: breeze_before(force),
-    harbor: Cell { x: 38, y: 4 },
-  }.voyage()
-}
-
-test "a forecast does nothing to the ice or the ships until its time is up" {
-  var one = under_forecast(:strong), other = under_forecast(:gale)
-  for _ in 0..199 {
-    one.tick()
-    other.tick()
-    expect one.sea == other.sea and one.convoy == other.convoy
-  }
-
-  expect one.convoy.ships[0].activity is :beset(_) and one.sea.floes[0].center().x > 23.0
-  one.tick()
-  other.tick()
-  expect one.sea != other.sea
-}
-
-test "a pool never freezes, but ice closes round a ship in a small one, and floes drift into any" {
-  puddle = Cell { x: 5, y: 5 }
-  var sea = Sea.new(40, 30, cell => {
-    if cell == puddle or cell.y >= 15 { :pool } else { :freezing(ice.thin_from) }
-  })
-
-  sea.cut(puddle.center(), 2.0)
-  sea.add_floe(Floe { cells: grid.cells_within(grid.vec(20.5, 12.5), 1.5), surface: :floe })
-  var voyage = Stage {
-    sea,
-    leader: Cell { x: 35, y: 25 },
-    convoy: line_from(puddle),
-    wind: blowing(:south, :gale),
-  }.voyage()
-
-  voyage.give_order(:hold)
-  while not has_alarm(voyage) {
-    expect voyage.elapsed < 300 * ticks.per_second
-    voyage.tick()
-  }
-
-  expect voyage.sea.surface(puddle) == :water
-  expect voyage.sea.floes[0].cells.any(cell => voyage.sea.ground(cell) is :pool)
 }

@@ -29,3 +29,9 @@ pub fn seconds_after(screen: Str, words: Str) -> Int? {
 pub fn has_every_ship_in(voyage: Voyage) -> Bool {
   voyage.convoy.ships.all(ship => ship.activity is :delivered)
 }
+
+// Returns the words on the card, as one line.
+pub fn card_text(screen: Str) -> Text {
+  lines = screen.lines().map(line => line.split_text("│")).filter(parts => parts.size == 3)
+  lines.map(parts => parts[1].trim()).join(" ")
+}
