@@ -2,6 +2,7 @@
 import sockets { FakeSignals }
 import system { FakeEnv, FakeLog, FakeStdin, FakeStdout }
 import unix { FakeTerminal }
+import extra/tui { Pane }
 import ./breaker { Order }
 import ./testing/pilot { Pilot }
 import ./ticks
@@ -12,6 +13,8 @@ with Env = FakeEnv.new(),
   Stdin = FakeStdin { input: [], stays_open: true },
   Stdout, Console = FakeStdout.new(),
   Terminal = FakeTerminal.new()
+
+const leave_full_screen = "\x1b[?1049l"
 
 test "q quits, and the terminal is put back" {
   // If the q were lost, the program would rightly keep running.
@@ -37,6 +40,38 @@ test "the terminal is put back after SIGTERM" {
 test "it says so if there's no terminal" {
   Terminal.attached = false
   expect main() == 1 and Log.lines.any(line => line.contains("can't use the terminal"))
+}
+
+test "a terminal that's too small shows only why the game has paused, and one q quits" {
+  run_as_written()
+  Env.arguments = ["--seed", "1"]
+  Stdin.after(1s, "\r")
+  Terminal.after(2s, 79, 24)
+  Signals.after(2s, :winch)
+  Stdin.after(3s, "q")
+  expect main() == 0
+  expect Stdout.out.ends_with("You delivered 0 tons. For the same seas, use --seed 1.\n")
+
+  // This is all that was drawn before the terminal was put back.
+  (drawn, _) = Stdout.out.cut_bytes(leave_full_screen)
+  var screen = Pane.new(80, 24, 0)
+  _ = screen.push(drawn)
+  expect drawn.contains("Harbor")
+  expect screen.frame(0).text().trim_end()
+    == "Paused. Enlarge the terminal to 80 by 18, or press q to quit."
+}
+
+test "a voyage or a seed that's out of range is refused" {
+  (option, value, range) = each(
+    ("--voyage", "0", "1 to 4"),
+    ("--voyage", "5", "1 to 4"),
+    ("--seed", "-1", "from 0 to 4294967295"),
+    ("--seed", "4294967296", "from 0 to 4294967295"),
+  )
+
+  Env.arguments = [option, value]
+  expect main() == 2 and Stdout.out.is_empty()
+  expect Log.lines == ["icebreaker: {option} must be {range} (see --help)"]
 }
 
 table key_for(order: Order) -> Str {

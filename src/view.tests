@@ -5,7 +5,10 @@ import ./testing/pilot { Pilot }
 import ./testing/readings { card_text }
 
 const up = "\x1b[A"
+const down = "\x1b[B"
+const right = "\x1b[C"
 const left = "\x1b[D"
+const escape = "\x1b"
 
 test "the chart fills the terminal" {
   var game = Game.new()
@@ -44,6 +47,18 @@ test "p pauses, r starts again, and it takes two q's to quit at sea" {
   expect game.play("\rq").contains("Paused") and not game.session.has_quit()
   _ = game.play("q")
   expect game.session.has_quit()
+}
+
+test "Escape pauses but doesn't sail on, and after p the arrows turn her and send her astern" {
+  var game = Game.new()
+  _ = game.play("", 1)
+  for _ in 0..2 {
+    expect game.play(escape, 1).contains("Paused") and game.app.voyage.elapsed == 10
+  }
+
+  expect not game.play("p").contains("Paused")
+  screen = game.play("{right}{right}{down}", 1)
+  expect screen.starts_with(" Engine ASTERN") and screen.contains("@↘")
 }
 
 test "a screen that's too small pauses the game until the player is ready" {

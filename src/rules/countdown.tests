@@ -3,8 +3,9 @@ import ../bridge
 import ../freighter { ShipOrder }
 import ../testing/game { Game }
 import ../testing/pilot { Pilot }
-import ../testing/readings { seconds_after, text_of }
+import ../testing/readings { in_reverse_video, seconds_after, text_of }
 import ../testing/scene { Scene }
+import ../ticks
 
 const frozen_in = ["############", "#A#########@", "############"]
 
@@ -65,6 +66,29 @@ test "a ship that's frozen in shows her countdown until she's crushed" {
   }
 
   expect game.screen().contains("A crushed") and warned_for >= 20
+}
+
+test "a ship that's calling flashes, and once both are crushed the top row still says HOLD" {
+  set_time_limit(120s)
+  var game = Game.new(), watched = 0
+  game.session.resize((240, 24))  // This keeps the ships on the chart as I race off.
+  _ = game.play("ww", 14)
+  _ = game.play("hw")
+  while game.app.phase is :sailing {
+    is_lit = game.app.voyage.elapsed % 10 < 5
+    for row in game.frame().runs()[2..20] {
+      for call in ["A!", "B!"].filter(call => text_of(row).contains(call)) {
+        expect in_reverse_video(row).contains(call) == is_lit
+        watched += 1
+      }
+    }
+
+    game.app.tick()
+  }
+
+  screen = game.screen()
+  expect watched >= ticks.per_second and screen.count("was crushed") == 2
+  expect screen.lines()[0].contains("Convoy  HOLD")
 }
 
 test "the signals tell of a closing channel, then a call for help, then a countdown, then a loss" {

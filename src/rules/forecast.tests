@@ -5,8 +5,9 @@ import ../ice
 import ../sea { Sea }
 import ../testing/game { Game }
 import ../testing/pilot { Pilot }
-import ../testing/readings { seconds_after }
+import ../testing/readings { in_reverse_video, seconds_after, text_of }
 import ../testing/stage { Stage, breeze_before, line_from }
+import ../ticks
 import ../voyage { Voyage }
 import ../weather { Force, Spell }
 
@@ -17,6 +18,23 @@ test "the forecast counts down, and then it's the wind" {
   expect game.play("", 5).contains("{words} in 15s")
   (wind, _) = game.play("", 15).cut_text("Forecast")
   expect wind.contains(words)
+}
+
+test "the forecast is in reverse video for its last ten seconds, and the next is plain again" {
+  var game = Game.at_briefing(5)
+  expect game.screen().lines()[1]
+    == " Wind   → breeze -18°    Current ↓ 1.0 kn  Forecast  ↖↖ strong -20° in 20s"
+  _ = game.play("\r")
+  for left in reverse 1..=20 * ticks.per_second {
+    row = game.frame().runs()[1]
+    forecast = "↖↖ strong -20° in {left / 10}s"
+    expect text_of(row).trim_end().ends_with(forecast)
+    expect in_reverse_video(row).trim() == if left / 10 <= 9 { forecast } else { "" }
+    game.app.tick()
+  }
+
+  next = game.frame().runs()[1]
+  expect text_of(next).starts_with(" Wind   ↖↖ strong -20°") and in_reverse_video(next).is_empty()
 }
 
 // An arrow for each step of force, pointing the way that the wind blows.

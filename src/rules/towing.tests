@@ -6,6 +6,7 @@ import ../convoy { Convoy }
 import ../freighter { ShipOrder }
 import ../grid { Cell }
 import ../testing/game { Game }
+import ../testing/last_stretch { in_pool }
 import ../testing/readings { instruments }
 import ../testing/scene { Scene }
 import ../testing/stage { in_thin_ice, middle }
@@ -86,6 +87,16 @@ test "a refusal for my speed goes as soon as I slow down and take her in tow" {
   while not game.screen().lines()[0].contains(" 4 kn") { game.app.tick() }
   expect game.app.voyage.elapsed < refused_at + ticks.per_second
   expect not game.play("t").contains("Refused") and game.orders() == [:tow, :follow, :follow]
+}
+
+test "when she's too far off and I'm too fast, I'm told that she's too far off" {
+  var game = in_pool([30, 40])
+  _ = game.play("2hww")
+  while game.app.voyage.breaker.speed() < 5 { game.app.tick() }
+  expect game.screen().lines()[0].contains(" 5 kn")
+  expect game.play("1t").contains("Refused: your speed is too high.")
+  expect game.play("2t")
+    .contains("Refused: Bergen is too far off, with no route of 3 steps or fewer.")
 }
 
 test "at full ahead on any heading, I make 10 knots and my tow keeps up" {

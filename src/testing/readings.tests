@@ -5,6 +5,8 @@ import ../voyage { Voyage }
 
 pub fn text_of(runs: [Run]) -> Text { runs.map(run => run.text).join("") }
 
+pub fn in_reverse_video(runs: [Run]) -> Text { text_of(runs.filter(run => run.style.reverse)) }
+
 // The rows below the chart, each of which has to fit the smallest screen.
 pub fn instruments(voyage: Voyage) -> Text {
   rows = [bridge.signal(voyage.convoy, voyage.sea), bridge.fleet(voyage.convoy)]
