@@ -11,13 +11,7 @@ import ./sea { Sea }
 import ./ticks
 import ./voyage { Offer, Voyage }
 import ./weather { Spell, Weather }
-
-const faint = Style { color: Color.numbered(245) }
-const strong = Style { bold: true }
-
-const good_news = Style { color: :green, bold: true }
-const caution = Style { color: :yellow, bold: true }
-const danger = Style { color: Color.numbered(203), bold: true }
+import ./wording { caution, danger, faint, good_news, strong, subject }
 
 // The forecast is highlighted for this long before it comes true.
 const shift_alert = 10 * ticks.per_second
@@ -252,14 +246,6 @@ pub fn signal_and_offer(voyage: Voyage, offer: Offer?) -> List<Run> {
   signal_row + [Run { text: gap }, shown]
 }
 
-fn subject(ships: [Freighter]) -> Text {
-  if ships is [ship] {
-    "{ship.name} is"
-  } else {
-    "{ships.map(ship => ship.letter()).join(", ")} are"
-  }
-}
-
 // Each ship has 16 columns, of which her letter and the spaces round it take three.
 const status_columns = 13
 
@@ -310,11 +296,7 @@ pub fn mark_legend() -> List<Run> {
 }
 
 fn legend_entry(shown: Look, title: Str) -> List<Run> {
-  [
-    Run { text: " " },
-    Run { text: shown.glyphs, style: shown.style },
-    Run { text: " {title} ", style: faint },
-  ]
+  [Run { text: " " }, shown.run(), Run { text: " {title} ", style: faint }]
 }
 
 pub fn keys() -> List<Run> {

@@ -1,14 +1,13 @@
 // The cards that cover the chart while the clock is stopped.
 import extra/term_ui as ui
-import extra/tui { Run, Style }
+import extra/tui { Run }
 import ./app { App }
 import ./compass { Compass }
 import ./freighter { Freighter }
 import ./ice { Surface }
 import ./look
 import ./passage { Passage }
-
-const strong = Style { bold: true }
+import ./wording { strong }
 
 const ice_guide: [([Surface; 2], Str); 3] = [
   ([:slush, :skin], "Freighters can pass. The skin (::) is about to close."),
@@ -44,19 +43,12 @@ pub fn paused() {
 fn guide() {
   ui.column(() => {
     for (surfaces, meaning) in ice_guide {
-      swatches = surfaces.map(surface => {
-        shown = look.of_surface(surface)
-        Run { text: shown.glyphs, style: shown.style }
-      })
-
+      swatches = surfaces.map(surface => look.of_surface(surface).run())
       ui.styled_text(swatches + [Run { text: " {meaning}" }])
     }
 
-    marks = [Compass.north, :east, :south, :west].map(toward => {
-      shown = look.of_mark(toward, look.of_surface(:water))
-      Run { text: shown.glyphs, style: shown.style }
-    })
-
+    water = look.of_surface(:water)
+    marks = [Compass.north, :east, :south, :west].map(toward => look.of_mark(toward, water).run())
     ui.styled_text(
       marks + [Run { text: " Still open, but a floe is coming the way the arrow points." }]
     )

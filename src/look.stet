@@ -10,6 +10,8 @@ import ./sea { Sea }
 // A cell is two columns wide, which makes it about square.
 pub data Look { glyphs: Str, style: Style }
 
+pub fn Look.run(self) -> Run { Run { text: @glyphs, style: @style } }
+
 // Stands for a surface where there's only room for one column.
 pub fn Look.sign(self) -> Text { "{@glyphs.char_list()[0]}" }
 
