@@ -7,6 +7,8 @@ import ./bridge
 import ./cards
 import ./chart
 import ./convoy { ShipIndex }
+import ./reports
+import ./signals
 import ./ticks
 
 const helm_keys: [(Key, Char, Order); 4] = [
@@ -58,9 +60,9 @@ fn draw(app: App) {
   )
   row(bridge.forecast(voyage.weather, voyage.current.at(voyage.breaker.position)))
   ui.canvas((edit frame) => chart.draw(edit frame, voyage))
-  row(bridge.signal_and_offer(voyage, app.offer()))
+  row(signals.row(voyage, app.offer()))
   row(bridge.fleet(voyage.convoy))
-  for runs in bridge.footer(voyage) { row(runs) }
+  for runs in reports.footer(voyage) { row(runs) }
 }
 
 fn take_orders(edit app: App) {

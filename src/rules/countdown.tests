@@ -1,5 +1,5 @@
 // No ship is lost without warning. rescue.tests has the tests that the warning is long enough.
-import ../bridge
+import ../signals
 import ../freighter { ShipOrder }
 import ../testing/game { Game }
 import ../testing/pilot { Pilot }
@@ -98,7 +98,7 @@ test "the signals tell of a closing channel, then a call for help, then a countd
   _ = game.play("hw")
   while game.app.phase is :sailing {
     game.app.tick()
-    signal = text_of(bridge.signal(game.app.voyage.convoy, game.app.voyage.sea))
+    signal = text_of(signals.most_urgent(game.app.voyage.convoy, game.app.voyage.sea))
     for words in ["lost", "SOS", "cut off", "closing"] {
       if signal.contains(words) { heard.push_unique(words) }
     }

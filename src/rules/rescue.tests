@@ -1,5 +1,5 @@
 // A countdown is long enough to get back to the ship, if I turn back at once.
-import ../bridge
+import ../reports
 import ../convoy { Convoy }
 import ../passage { Passage }
 import ../testing/game { Game }
@@ -20,7 +20,7 @@ fn Voyage.answer_alarm(edit self, seconds: Int = 1) {
     }
 
     // The rescuer never backs off, so its rescues are only fair if the player isn't told to.
-    advice = text_of(bridge.impact_report(self) else [])
+    advice = text_of(reports.impact_report(self) else [])
     expect not advice.contains("astern")
     @tick()
   }

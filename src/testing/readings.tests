@@ -1,6 +1,8 @@
 // What tests read off a voyage, or out of the screen's text.
 import extra/tui { Run }
 import ../bridge
+import ../reports
+import ../signals
 import ../voyage { Voyage }
 
 pub fn text_of(runs: [Run]) -> Text { runs.map(run => run.text).join("") }
@@ -9,8 +11,8 @@ pub fn in_reverse_video(runs: [Run]) -> Text { text_of(runs.filter(run => run.st
 
 // The rows below the chart, each of which has to fit the smallest screen.
 pub fn instruments(voyage: Voyage) -> Text {
-  rows = [bridge.signal(voyage.convoy, voyage.sea), bridge.fleet(voyage.convoy)]
-  lines = (rows + bridge.footer(voyage)).map(runs => text_of(runs))
+  rows = [signals.most_urgent(voyage.convoy, voyage.sea), bridge.fleet(voyage.convoy)]
+  lines = (rows + reports.footer(voyage)).map(runs => text_of(runs))
   expect lines.all(line => line.trim_end().char_count() <= 80)
   lines.join("\n")
 }
