@@ -1,6 +1,6 @@
 // A season of voyages, and whether the clock is running. It knows nothing about the screen.
 import ./breaker { Order }
-import ./convoy { ShipIndex }
+import ./fleet { ShipIndex }
 import ./freighter { ShipOrder }
 import ./passage { Passage }
 import ./voyage { Offer, Voyage }

@@ -3,7 +3,8 @@
 import extra/tui { Run, Style }
 import ./breaker { Breaker, Engine }
 import ./compass { Compass }
-import ./convoy { Convoy, ShipIndex, name_of }
+import ./convoy { Convoy }
+import ./fleet { ShipIndex, name_of }
 import ./freighter { Freighter, ShipOrder }
 import ./grid { Vec }
 import ./ice { Surface }
@@ -104,7 +105,7 @@ pub fn score(tons: Int) -> List<Run> {
 // Each ship has 16 columns, of which her letter and the spaces round it take three.
 const status_columns = 13
 
-pub fn fleet(convoy: Convoy) -> List<Run> {
+pub fn entries(convoy: Convoy) -> List<Run> {
   convoy.ships.flat_map(ship => [
     Run { text: " " },
     Run { text: ship.letter(), style: look.of_freighter(ship, false) },

@@ -2,29 +2,14 @@
 part convoy_line, convoy_orders, convoy_rules
 
 import ./breaker { Breaker }
-import ./freighter { Freighter, ShipOrder, Tons }
+import ./fleet { ShipCount, ShipIndex }
+import ./freighter { Freighter, ShipOrder }
 import ./grid { Cell }
 import ./peril { Countdown }
 import ./route { Routes, Way }
 import ./sea { Sea }
 import ./ticks
 import ./weather { Force }
-
-// The ships at the back carry the most, and are the hardest to bring in.
-const fleet: [(Str, Tons); 5] = [
-  ("Aurora", 800),
-  ("Bergen", 1_000),
-  ("Cygnet", 1_200),
-  ("Dunlin", 1_500),
-  ("Eider", 2_000),
-]
-
-pub type ShipCount = Int where 1 <= it <= 5
-
-// A ship's place in the fleet. A voyage may sail without her.
-pub type ShipIndex = Int where 0 <= it < 5
-
-pub fn name_of(ship: ShipIndex) -> Str { fleet[ship].0 }
 
 // The first ship keeps this far behind the icebreaker, in ticks of sailing.
 const station_ticks = 2 * route.open_water_ticks
@@ -38,6 +23,9 @@ const ship_toll = 1_000_000
 const straying_toll = 10 * ship_toll
 
 pub type Convoy { pub readonly ships: List<Freighter> }
+  // Each ship's place is a ShipIndex.
+  claim @ships.size <= 5
+
   // There's only one line.
   claim every i in 0..@ships.size {
     every j in 0..i { not (@ships[i].is_in_tow() and @ships[j].is_in_tow()) }
@@ -46,8 +34,7 @@ pub type Convoy { pub readonly ships: List<Freighter> }
 // The ships start in a line astern of the icebreaker.
 pub fn Convoy.new(leader: Cell, count: ShipCount) -> Convoy {
   ships = List.filled_by(count, i => {
-    (name, tons) = fleet[i]
-    Freighter.new(name, tons, Cell { ..leader, x: leader.x - 2 * (i + 1) })
+    Freighter.new(fleet.name_of(i), fleet.load_of(i), Cell { ..leader, x: leader.x - 2 * (i + 1) })
   })
 
   Convoy { ships }
@@ -66,7 +53,7 @@ pub fn Convoy.cells(self) -> List<Cell> {
 }
 
 // Returns the first ship that's beset.
-pub fn Convoy.beset(self) -> Size? { @ships.find_where(ship => ship.activity is :beset(_)) }
+pub fn Convoy.beset(self) -> ShipIndex? { @ships.find_where(ship => ship.activity is :beset(_)) }
 
 // Every ship that's still at sea is following, and has her own route to the harbor.
 pub fn Convoy.is_homing(self, sea: Sea, harbor: Cell) -> Bool {
@@ -123,7 +110,7 @@ pub fn Convoy.tick(edit self, sea: Sea, wind: Force, leader: Cell, harbor: Cell)
 // Gives one ship her tick.
 fn Convoy.take_turn(
   edit self,
-  i: Size,
+  i: ShipIndex,
   sea: Sea,
   wind: Force,
   leader: Cell,
@@ -175,7 +162,7 @@ fn Convoy.take_turn(
 
 // Returns her way to the goal through as few holding ships as she can, or none if there's no ship
 // to go round. A tow goes round all the others.
-fn Convoy.way_round(self, i: Size, sea: Sea, goal: Cell, to_harbor: Routes) -> Way? {
+fn Convoy.way_round(self, i: ShipIndex, sea: Sea, goal: Cell, to_harbor: Routes) -> Way? {
   claim if result is some(way)
       and route.has_route(sea, @ships[i].cell, goal)
       and @ships[i].cell != goal {
@@ -236,7 +223,14 @@ fn Convoy.way_round(self, i: Size, sea: Sea, goal: Cell, to_harbor: Routes) -> W
 
 // A tow can't always take the same way round as the others, so a ship that turns back for it may
 // meet her head on. Then there's no water for that ship either.
-fn Convoy.meets_tow(self, i: Size, detour: Way, sea: Sea, goal: Cell, to_harbor: Routes) -> Bool {
+fn Convoy.meets_tow(
+  self,
+  i: ShipIndex,
+  detour: Way,
+  sea: Sea,
+  goal: Cell,
+  to_harbor: Routes,
+) -> Bool {
   @towed() is some(towed)
     and detour.enters(@ships[towed].cell)
     and @way_round(towed, sea, goal, to_harbor) is some(hers)
@@ -245,7 +239,7 @@ fn Convoy.meets_tow(self, i: Size, detour: Way, sea: Sea, goal: Cell, to_harbor:
 
 // Sails her along this way, unless another ship is in the next cell. Ships that follow only wait
 // for one that's nearer to the goal, so no two of them can wait for each other.
-fn Convoy.proceed(edit self, i: Size, way: Way) {
+fn Convoy.proceed(edit self, i: ShipIndex, way: Way) {
   require i < @ships.size, @ships[i].is_at_sea()
 
   ahead = @ships.find_where(other => other.is_at_sea() and way.enters(other.cell))

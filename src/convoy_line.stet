@@ -17,7 +17,7 @@ fn harbor_reach(sea: Sea, harbor: Cell) -> Set<Cell> {
 
 // Gives the line its tick, once all the ships have moved. Returns the ship whose line parted, if
 // any.
-pub fn Convoy.tend_line(edit self, sea: Sea, leader: Cell, harbor: Cell) -> Size? {
+pub fn Convoy.tend_line(edit self, sea: Sea, leader: Cell, harbor: Cell) -> ShipIndex? {
   claim @ships.size == old @ships.size
   claim every i in 0..@ships.size {
     is_towed_fairly(sea, leader, harbor, (old @ships)[i], @ships[i])

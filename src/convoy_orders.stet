@@ -7,14 +7,14 @@ pub const passing_knots = 4
 
 pub type Refusal =
   | not_at_sea(ShipIndex)
-  | already_towing(Size)
-  | near_harbor(Size)
+  | already_towing(ShipIndex)
+  | near_harbor(ShipIndex)
   | all_near_harbor
-  | too_far(Size)
+  | too_far(ShipIndex)
   | none_near
   | too_fast
 
-pub fn Convoy.towed(self) -> Size? { @ships.find_where(ship => ship.is_in_tow()) }
+pub fn Convoy.towed(self) -> ShipIndex? { @ships.find_where(ship => ship.is_in_tow()) }
 
 // Gives an order to the chosen ship, or else to the convoy. Returns why not, if it's refused.
 pub fn Convoy.give_order(
@@ -93,7 +93,7 @@ spec fn could_use_tow(ship: Freighter, sea: Sea, harbor: Cell) -> Bool {
 
 fn Convoy.tow_or_cast_off(
   edit self,
-  chosen: Size?,
+  chosen: ShipIndex?,
   sea: Sea,
   leader: Breaker,
   harbor: Cell,
@@ -117,7 +117,7 @@ fn Convoy.tow_or_cast_off(
 }
 
 // Of the ships that are near enough to tow, returns the first with the fewest steps.
-fn Convoy.nearest(self, sea: Sea, leader: Cell) -> Size? {
+fn Convoy.nearest(self, sea: Sea, leader: Cell) -> ShipIndex? {
   steps = @ships.map(ship => steps_to_tow(ship, sea, leader))
   fewest = try steps.filter_map(count => count).min()
   steps.find(some(fewest))

@@ -1,16 +1,17 @@
 // One freighter, and what she does about the way ahead of her.
 import ./compass { Compass }
+import ./fleet { ShipIndex }
 import ./grid { Cell }
 import ./peril { Countdown }
 import ./route { Way }
 import ./ticks
 
 // She's `calling` for help when she has no route, and `beset` when she can't move at all. She's
-// `behind` a ship, given by her place in the convoy, that's holding where there's no way round.
+// `behind` a ship that's holding where there's no way round.
 pub type Activity =
   | under_way
   | waiting
-  | behind(Size)
+  | behind(ShipIndex)
   | calling
   | beset(Countdown)
   | crushed
@@ -106,7 +107,7 @@ pub fn Freighter.endure(edit self) {
   @activity = if countdown.after_tick() is some(rest) { :beset(rest) } else { :crushed }
 }
 
-pub fn Freighter.wait_behind(edit self, holder: Size) { @activity = :behind(holder) }
+pub fn Freighter.wait_behind(edit self, holder: ShipIndex) { @activity = :behind(holder) }
 
 pub fn Freighter.dock(edit self) { @activity = :delivered }
 

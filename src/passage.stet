@@ -1,5 +1,5 @@
 // The voyages of a season, from the easiest to the hardest.
-import ./convoy { ShipCount }
+import ./fleet { ShipCount }
 import ./strait { Layout }
 import ./weather { Climate }
 

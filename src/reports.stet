@@ -1,7 +1,8 @@
 // What the last two rows report: the tow line, a refused order, a ship in the way and an impact.
 import extra/tui { Run, Style }
 import ./breaker
-import ./convoy { Convoy, name_of }
+import ./convoy { Convoy }
+import ./fleet { name_of }
 import ./freighter { Freighter }
 import ./legend
 import ./voyage { Voyage }

@@ -6,7 +6,7 @@ import ./breaker { Order }
 import ./bridge
 import ./cards
 import ./chart
-import ./convoy { ShipIndex }
+import ./fleet { ShipIndex }
 import ./reports
 import ./signals
 import ./ticks
@@ -61,7 +61,7 @@ fn draw(app: App) {
   row(bridge.forecast(voyage.weather, voyage.current.at(voyage.breaker.position)))
   ui.canvas((edit frame) => chart.draw(edit frame, voyage))
   row(signals.row(voyage, app.offer()))
-  row(bridge.fleet(voyage.convoy))
+  row(bridge.entries(voyage.convoy))
   for runs in reports.footer(voyage) { row(runs) }
 }
 

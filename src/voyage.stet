@@ -1,8 +1,9 @@
 // One passage from the anchorage to the harbor, advanced a tick at a time.
 import random
 import ./breaker { Breaker, Impact, Order }
-import ./convoy { Convoy, Refusal, ShipIndex, has_route_home }
+import ./convoy { Convoy, Refusal, has_route_home }
 import ./current { Current }
+import ./fleet { ShipIndex }
 import ./freighter { Freighter, ShipOrder }
 import ./grid { Cell }
 import ./ice
@@ -28,8 +29,8 @@ pub type Voyage {
   pub readonly elapsed: Int = 0,  // in ticks
   last_impact: (Impact, Int)? = none,
   last_refusal: (Refusal, Int)? = none,
-  last_parting: (Size, Int)? = none,
-  last_straggler: (Size, Int)? = none,
+  last_parting: (ShipIndex, Int)? = none,
+  last_straggler: (ShipIndex, Int)? = none,
 }
   // No line is reported as parted while I have a ship in tow.
   claim @last_parting is none or @convoy.towed() is none
@@ -68,7 +69,7 @@ pub fn Voyage.is_over(self) -> Bool { not @convoy.ships.any(ship => ship.is_at_s
 
 // The offer to bring the ships in. It's `put_off` for a while when I take it, and this ship
 // wouldn't get in by herself.
-pub type Offer = open | put_off(Size)
+pub type Offer = open | put_off(ShipIndex)
 
 pub fn Voyage.offer(self) -> Offer? {
   claim (result is not none) == every ship in @convoy.ships {
@@ -189,7 +190,7 @@ pub fn Voyage.recent_impact(self) -> Impact? { if_recent(@last_impact, @elapsed)
 pub fn Voyage.recent_refusal(self) -> Refusal? { if_recent(@last_refusal, @elapsed) }
 
 // Returns the ship whose line has just parted.
-pub fn Voyage.recent_parting(self) -> Size? { if_recent(@last_parting, @elapsed) }
+pub fn Voyage.recent_parting(self) -> ShipIndex? { if_recent(@last_parting, @elapsed) }
 
 fn if_recent<T: Copy>(last: (T, Int)?, now: Int) -> T? {
   (event, when) = try last

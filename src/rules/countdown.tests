@@ -1,5 +1,6 @@
 // No ship is lost without warning. rescue.tests has the tests that the warning is long enough.
 import ../signals
+import ../fleet { ShipIndex }
 import ../freighter { ShipOrder }
 import ../testing/game { Game }
 import ../testing/pilot { Pilot }
@@ -114,7 +115,7 @@ test "a ship's BESET time is the time that she has, and the SOS gives the shorte
   set_time_limit(120s)
   var game = Game.new(0, :polar_night), captain = Pilot.new(:deserter)
   game.session.resize((80, 18))
-  var readings = List<Reading>(), crushed_at = Map<Size, Int>()
+  var readings = List<Reading>(), crushed_at = Map<ShipIndex, Int>()
   while game.app.phase is :sailing {
     if game.app.voyage.elapsed % 7 == 0 {
       screen = game.screen()

@@ -1,5 +1,6 @@
 // Stages the last stretch into harbor, where each ship is so many cells due west of it.
 import ../convoy
+import ../fleet
 import ../freighter { Freighter, Tons }
 import ../grid { Cell }
 import ../ice
@@ -16,10 +17,7 @@ pub fn west(cells: Int) -> Cell { Cell { ..harbor, x: harbor.x - cells } }
 
 // The fleet's first ships, with full loads, each this many cells due west of the harbor.
 pub fn ships_at(distances: [Int]) -> List<Freighter> {
-  List.filled_by(
-    distances.size,
-    i => Freighter.new(convoy.name_of(i), loads[i], west(distances[i])),
-  )
+  List.filled_by(distances.size, i => Freighter.new(fleet.name_of(i), loads[i], west(distances[i])))
 }
 
 pub fn pool() -> Sea { Sea.new(60, 20, _ => :pool) }

@@ -11,7 +11,7 @@ pub fn in_reverse_video(runs: [Run]) -> Text { text_of(runs.filter(run => run.st
 
 // The rows below the chart, each of which has to fit the smallest screen.
 pub fn instruments(voyage: Voyage) -> Text {
-  rows = [signals.most_urgent(voyage.convoy, voyage.sea), bridge.fleet(voyage.convoy)]
+  rows = [signals.most_urgent(voyage.convoy, voyage.sea), bridge.entries(voyage.convoy)]
   lines = (rows + reports.footer(voyage)).map(runs => text_of(runs))
   expect lines.all(line => line.trim_end().char_count() <= 80)
   lines.join("\n")

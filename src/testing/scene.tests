@@ -1,7 +1,8 @@
 // Runs a convoy by itself in still ice, from a drawing, with an icebreaker that a test moves by
 // hand.
 import ../breaker { Breaker }
-import ../convoy { Convoy, Refusal, ShipIndex }
+import ../convoy { Convoy, Refusal }
+import ../fleet { ShipIndex }
 import ../freighter { Freighter, ShipOrder }
 import ../grid { Cell }
 import ../sea { Sea }

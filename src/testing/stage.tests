@@ -2,7 +2,8 @@
 import random
 import ../app
 import ../compass { Compass }
-import ../convoy { Convoy, ShipCount }
+import ../convoy { Convoy }
+import ../fleet { ShipCount }
 import ../floe { Floe }
 import ../grid { Cell }
 import ../ice
