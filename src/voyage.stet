@@ -19,6 +19,9 @@ const report_ticks = 2 * ticks.per_second
 // A ship that loses her route to the harbor may wait for me for good, so a skip has to give up.
 const longest_skip = 60 * ticks.per_second
 
+// Something that happened, and the voyage's `elapsed` when it did.
+data Report<T> { event: T, tick: Int }
+
 pub type Voyage {
   pub readonly sea: Sea,
   pub readonly current: Current,
@@ -27,10 +30,10 @@ pub type Voyage {
   pub readonly breaker: Breaker,
   pub readonly convoy: Convoy,
   pub readonly elapsed: Int = 0,  // in ticks
-  last_impact: (Impact, Int)? = none,
-  last_refusal: (Refusal, Int)? = none,
-  last_parting: (ShipIndex, Int)? = none,
-  last_straggler: (ShipIndex, Int)? = none,
+  last_impact: Report<Impact>? = none,
+  last_refusal: Report<Refusal>? = none,
+  last_parting: Report<ShipIndex>? = none,
+  last_straggler: Report<ShipIndex>? = none,
 }
   // No line is reported as parted while I have a ship in tow.
   claim @last_parting is none or @convoy.towed() is none
@@ -61,7 +64,7 @@ pub fn Voyage.give_order(edit self, order: ShipOrder, chosen: ShipIndex? = none)
   claim if @convoy.towed() is none { @recent_parting() == old @recent_parting() }
 
   refusal = @convoy.give_order(order, chosen, @sea, @breaker, @harbor)
-  @last_refusal = refusal.map(reason => (reason, @elapsed))
+  @last_refusal = refusal.map(reason => Report { event: reason, tick: @elapsed })
   if @convoy.towed() is not none { @last_parting = none }
 }
 
@@ -156,10 +159,13 @@ pub fn Voyage.tick(edit self) {
   @sea.drift(@weather.now, @current, @convoy.cells() + [@breaker.cell()])
   @sea.freeze(@weather.now)
   is_towing = @convoy.towed() is not none
-  if @breaker.tick(edit @sea, is_towing) is some(impact) { @last_impact = (impact, @elapsed) }
+  if @breaker.tick(edit @sea, is_towing) is some(impact) {
+    @last_impact = Report { event: impact, tick: @elapsed }
+  }
+
   @convoy.tick(@sea, @weather.now.force, @breaker.cell(), @harbor)
   if @convoy.tend_line(@sea, @breaker.cell(), @harbor) is some(ship) {
-    @last_parting = (ship, @elapsed)
+    @last_parting = Report { event: ship, tick: @elapsed }
   }
 }
 
@@ -182,7 +188,11 @@ pub fn Voyage.bring_in(edit self) {
   }
 
   straggler = ahead.convoy.beset() else ahead.convoy.ships.find_where(ship => ship.is_at_sea())
-  if straggler is some(ship) { @last_straggler = (ship, @elapsed) } else { self = ahead }
+  if straggler is some(ship) {
+    @last_straggler = Report { event: ship, tick: @elapsed }
+  } else {
+    self = ahead
+  }
 }
 
 pub fn Voyage.recent_impact(self) -> Impact? { if_recent(@last_impact, @elapsed) }
@@ -192,7 +202,7 @@ pub fn Voyage.recent_refusal(self) -> Refusal? { if_recent(@last_refusal, @elaps
 // Returns the ship whose line has just parted.
 pub fn Voyage.recent_parting(self) -> ShipIndex? { if_recent(@last_parting, @elapsed) }
 
-fn if_recent<T: Copy>(last: (T, Int)?, now: Int) -> T? {
-  (event, when) = try last
-  if now - when < report_ticks { event } else { none }
+fn if_recent<T: Copy>(last: Report<T>?, now: Int) -> T? {
+  Report { event, tick } = try last
+  if now - tick < report_ticks { event } else { none }
 }
