@@ -1,5 +1,5 @@
 // A season of voyages, and whether the clock is running. It knows nothing about the screen.
-import ./breaker { Order }
+import ./breaker { Steering }
 import ./fleet { ShipIndex }
 import ./freighter { ShipOrder }
 import ./passage { Passage }
@@ -59,7 +59,7 @@ pub fn App.tick(edit self) {
   if @voyage.is_over() { @phase = :finished }
 }
 
-pub fn App.steer(edit self, order: Order) { @voyage.steer(order) }
+pub fn App.steer(edit self, steering: Steering) { @voyage.steer(steering) }
 
 pub fn App.choose(edit self, ship: ShipIndex?) { @chosen = ship }
 

@@ -14,7 +14,8 @@ pub table Engine | title: Str | knots: F64 {
   full           | "FULL"     | 16.0
 }
 
-pub type Order = port | starboard | faster | slower
+// One press of a key for the helm or the engine.
+pub type Steering = port | starboard | faster | slower
 
 // In degrees. The helm can't be ordered far ahead of the bow, so that a held key doesn't wind it
 // up.
@@ -52,8 +53,8 @@ pub fn Breaker.cell(self) -> Cell { Cell.containing(@position) }
 // In whole knots, ahead or astern. Ramming goes by the same number that the gauge shows.
 pub fn Breaker.speed(self) -> Int { grid.floor(@knots.abs() + 0.5) }
 
-pub fn Breaker.obey(edit self, order: Order) {
-  match order {
+pub fn Breaker.steer(edit self, steering: Steering) {
+  match steering {
     :port => if @course - helm_step >= @heading - max_helm { @course -= helm_step }
     :starboard => if @course + helm_step <= @heading + max_helm { @course += helm_step }
     :faster => if Engine.all.get(Int(@engine) + 1) is some(next) { @engine = next }

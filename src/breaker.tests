@@ -9,9 +9,9 @@ const start = Cell { x: 10, y: 20 }
 
 fn frozen_sea(thickness: ice.Thickness) -> Sea { Sea.new(100, 40, _ => :freezing(thickness)) }
 
-fn ordered(orders: [Order]) -> Breaker {
+fn steered(steering: [Steering]) -> Breaker {
   var breaker = Breaker.new(start)
-  for order in orders { breaker.obey(order) }
+  for press in steering { breaker.steer(press) }
   breaker
 }
 
@@ -20,7 +20,7 @@ fn Breaker.run(edit self, edit sea: Sea, seconds: Int) {
 }
 
 test "she leaves a channel three cells wide, even at slow ahead" {
-  var sea = frozen_sea(ice.thin_from), breaker = ordered([:faster])
+  var sea = frozen_sea(ice.thin_from), breaker = steered([:faster])
   breaker.run(edit sea, 15)
   expect breaker.cell().x > 19
   for y in 18..=22 {
@@ -30,7 +30,7 @@ test "she leaves a channel three cells wide, even at slow ahead" {
 
 test "thicker ice slows her more" {
   speeds = [0, ice.thin_from, ice.pack_from].map(thickness => {
-    var sea = frozen_sea(thickness), breaker = ordered([:faster, :faster, :faster])
+    var sea = frozen_sea(thickness), breaker = steered([:faster, :faster, :faster])
     breaker.run(edit sea, 15)
     grid.floor(breaker.knots)
   })
@@ -39,20 +39,21 @@ test "thicker ice slows her more" {
 }
 
 test "the engine stops at each end of its range" {
-  expect ordered([Order.faster; 9]).engine == :full and ordered([Order.slower; 9]).engine == :astern
+  expect steered([Steering.faster; 9]).engine == :full
+    and steered([Steering.slower; 9]).engine == :astern
 }
 
 test "a held helm key turns her no more than a quarter circle past where she was" {
-  var sea = frozen_sea(0), breaker = ordered([Order.port; 30])
+  var sea = frozen_sea(0), breaker = steered([Steering.port; 30])
   breaker.run(edit sea, 3)
   expect breaker.heading == 0.0
 }
 
 test "the shore stops her, and she can back off it" {
-  var sea = Sea.new(16, 40, _ => :pool), breaker = ordered([:faster, :faster, :faster])
+  var sea = Sea.new(16, 40, _ => :pool), breaker = steered([:faster, :faster, :faster])
   breaker.run(edit sea, 10)
   expect breaker.cell().x == 15 and breaker.knots < 2.0
-  for _ in 0..4 { breaker.obey(:slower) }
+  for _ in 0..4 { breaker.steer(:slower) }
   breaker.run(edit sea, 4)
   expect breaker.cell().x < 14
 }
@@ -65,14 +66,14 @@ fn sea_with_floe(surface: FloeSurface, gap: Int) -> Sea {
   sea
 }
 
-fn first_impact(surface: FloeSurface, gap: Int, orders: [Order]) -> Impact {
-  var sea = sea_with_floe(surface, gap), breaker = ordered(orders)
+fn first_impact(surface: FloeSurface, gap: Int, steering: [Steering]) -> Impact {
+  var sea = sea_with_floe(surface, gap), breaker = steered(steering)
   loop {
     if breaker.tick(edit sea) is some(impact) { return impact }
   }
 }
 
-const full_ahead = [Order.faster; 3]
+const full_ahead = [Steering.faster; 3]
 
 test "a floe takes a run-up, and an old floe takes a longer one" {
   expect first_impact(:floe, 2, full_ahead) == :too_slow(10)
@@ -98,16 +99,16 @@ test "the gauge lights a mark for each knot, and shows a floe just when she woul
 }
 
 test "a rammed floe lets her through, in two pieces that move apart" {
-  var sea = sea_with_floe(:floe, 10), breaker = ordered(full_ahead)
+  var sea = sea_with_floe(:floe, 10), breaker = steered(full_ahead)
   breaker.run(edit sea, 10)
   expect breaker.cell().x > start.x + 19
   expect sea.floes.size == 2 and sea.floes[0].velocity.y * sea.floes[1].velocity.y < 0.0
 }
 
 test "backing off and charging splits a floe that stopped her" {
-  var sea = sea_with_floe(:old_floe, 1), breaker = ordered([:slower])
+  var sea = sea_with_floe(:old_floe, 1), breaker = steered([:slower])
   breaker.run(edit sea, 5)
-  for _ in 0..4 { breaker.obey(:faster) }
+  for _ in 0..4 { breaker.steer(:faster) }
   breaker.run(edit sea, 7)
   expect sea.floes.size == 2
 }

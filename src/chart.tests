@@ -1,7 +1,7 @@
 // The chart shows the sea and every ship. rules/ has the tests of marks and of the ice under a
 // ship.
 import random
-import ./breaker { Order }
+import ./breaker { Steering }
 import ./testing/chart_reader { expect_marker, expect_true_chart, is_at_edge, is_label, spots_of }
 import ./testing/game { Game }
 import ./passage { Passage }
@@ -29,7 +29,7 @@ test "wherever she steers, the chart shows the sea and every ship" (which: Passa
   game.session.resize((rng.between(80, 83), rng.between(18, 25)))
   for _ in 0..3 { game.app.steer(:faster) }
   for _ in 0..15 {
-    turn = if rng.chance(0.5) { Order.port } else { :starboard }
+    turn = if rng.chance(0.5) { Steering.port } else { :starboard }
     for _ in 0..rng.below(5) { game.app.steer(turn) }
     game.app.give_order(if rng.chance(0.3) { :hold } else { :follow })
     for _ in 0..15 { game.app.tick() }

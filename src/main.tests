@@ -3,7 +3,7 @@ import sockets { FakeSignals }
 import system { FakeEnv, FakeLog, FakeStdin, FakeStdout }
 import unix { FakeTerminal }
 import extra/tui { Pane }
-import ./breaker { Order }
+import ./breaker { Steering }
 import ./testing/pilot { Pilot }
 import ./ticks
 
@@ -74,7 +74,7 @@ test "a voyage or a seed that's out of range is refused" {
   expect Log.lines == ["icebreaker: {option} must be {range} (see --help)"]
 }
 
-table key_for(order: Order) -> Str {
+table key_for(steering: Steering) -> Str {
   :port      => "a"
   :starboard => "d"
   :faster    => "w"
@@ -88,9 +88,9 @@ fn rehearse(edit app: App, start: Duration, count: Size) -> Duration {
   Stdin.after(start, "\r")
   app.proceed()
   while app.voyage.convoy.ships.count(ship => ship.activity is :delivered) < count {
-    for order in captain.orders(app.voyage) {
-      Stdin.after(time, key_for(order))
-      app.steer(order)
+    for steering in captain.steering(app.voyage) {
+      Stdin.after(time, key_for(steering))
+      app.steer(steering)
     }
 
     app.tick()

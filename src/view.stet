@@ -2,7 +2,7 @@
 import extra/term_ui as ui
 import extra/tui { Key, Run }
 import ./app { App }
-import ./breaker { Order }
+import ./breaker { Steering }
 import ./bridge
 import ./cards
 import ./chart
@@ -11,7 +11,7 @@ import ./reports
 import ./signals
 import ./ticks
 
-const helm_keys: [(Key, Char, Order); 4] = [
+const helm_keys: [(Key, Char, Steering); 4] = [
   (:left, 'a', :port),
   (:right, 'd', :starboard),
   (:up, 'w', :faster),
@@ -66,8 +66,8 @@ fn draw(app: App) {
 }
 
 fn take_orders(edit app: App) {
-  for (arrow, letter, order) in helm_keys {
-    if ui.is_pressed(arrow) or is_typed(letter) { app.steer(order) }
+  for (arrow, letter, steering) in helm_keys {
+    if ui.is_pressed(arrow) or is_typed(letter) { app.steer(steering) }
   }
 
   for (digit, ship) in choice_keys {

@@ -1,6 +1,6 @@
 // One passage from the anchorage to the harbor, advanced a tick at a time.
 import random
-import ./breaker { Breaker, Impact, Order }
+import ./breaker { Breaker, Impact, Steering }
 import ./convoy { Convoy, Refusal, has_route_home }
 import ./current { Current }
 import ./fleet { ShipIndex }
@@ -52,7 +52,7 @@ pub fn Voyage.new(which: Passage, seed: u32) -> Voyage {
   }
 }
 
-pub fn Voyage.steer(edit self, order: Order) { @breaker.obey(order) }
+pub fn Voyage.steer(edit self, steering: Steering) { @breaker.steer(steering) }
 
 pub fn Voyage.give_order(edit self, order: ShipOrder, chosen: ShipIndex? = none) {
   // Whatever was reported before, the refusal that's reported now is this order's, if it has one.

@@ -72,7 +72,7 @@ test "under any orders, nothing overlaps, and water shows a skin before it close
   for _ in 0..3 { voyage.steer(:faster) }
   var before = surfaces(voyage.sea)
   for _ in 0..40 {
-    voyage.steer(Order.all[rng.below(4)])
+    voyage.steer(Steering.all[rng.below(4)])
     voyage.steer(:faster)
     voyage.give_order(if rng.chance(0.2) { :hold } else { :follow })
     for _ in 0..ticks.per_second {

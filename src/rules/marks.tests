@@ -1,7 +1,7 @@
 // No water closes without two seconds' warning on the chart. sea.tests has which cells a floe
 // marks.
 import random
-import ../breaker { Order }
+import ../breaker { Steering }
 import ../convoy { Convoy }
 import ../floe { Floe }
 import ../grid { Cell }
@@ -193,8 +193,8 @@ test "wherever she steers, no water on the screen closes unannounced" (which: Pa
   game.session.resize((rng.between(80, 83), rng.between(18, 25)))
   var watcher = Lookout.new(game.app.voyage.sea)
   for tick in 0..300 {
-    for order in captain.orders(game.app.voyage) { game.app.steer(order) }
-    if rng.chance(0.2) { game.app.steer(Order.all[rng.below(4)]) }
+    for steering in captain.steering(game.app.voyage) { game.app.steer(steering) }
+    if rng.chance(0.2) { game.app.steer(Steering.all[rng.below(4)]) }
     if tick % 30 == 0 {
       game.app.give_order(if rng.chance(0.3) { :hold } else { :follow })
     }

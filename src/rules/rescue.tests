@@ -16,7 +16,7 @@ fn Voyage.answer_alarm(edit self, seconds: Int = 1) {
   while has_alarm(self) {
     expect @elapsed < sounded + 300 * ticks.per_second
     if @elapsed >= sounded + seconds * ticks.per_second {
-      for order in rescuer.orders(self) { @steer(order) }
+      for steering in rescuer.steering(self) { @steer(steering) }
     }
 
     // The rescuer never backs off, so its rescues are only fair if the player isn't told to.
@@ -165,7 +165,7 @@ test "a captain who turns back at once, and does as the screen says, saves the s
     if advice.contains("go astern") and game.app.voyage.breaker.speed() < 2 {
       game.back_off_and_ram()
     } else {
-      for order in rescuer.orders(game.app.voyage) { game.app.steer(order) }
+      for steering in rescuer.steering(game.app.voyage) { game.app.steer(steering) }
       game.app.tick()
     }
   }

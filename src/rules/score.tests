@@ -10,7 +10,7 @@ fn App.sail_voyage(edit self) {
   var captain = Pilot.new(:escort)
   @proceed()
   while @phase is :sailing {
-    for order in captain.orders(@voyage) { @steer(order) }
+    for steering in captain.steering(@voyage) { @steer(steering) }
     @tick()
   }
 }

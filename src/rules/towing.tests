@@ -1,6 +1,6 @@
 // Which ship I can take in tow, and how she keeps up. harbor.tests has the tow that ends at the
 // harbor.
-import ../breaker { Order }
+import ../breaker { Steering }
 import ../bridge
 import ../convoy { Convoy }
 import ../freighter { ShipOrder }
@@ -67,8 +67,8 @@ test "with no ship near, there's none to tow" {
 
 test "a tow is refused at 5 knots and taken at 4, ahead or astern" {
   var voyage = in_thin_ice().voyage()
-  order = each(Order.faster, :slower)
-  for _ in 0..2 { voyage.steer(order) }
+  steering = each(Steering.faster, :slower)
+  for _ in 0..2 { voyage.steer(steering) }
   knots = each(4, 5)
   while voyage.breaker.speed() < knots { voyage.tick() }
   voyage.give_order(:tow)

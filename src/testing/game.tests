@@ -41,7 +41,7 @@ pub fn Game.play(edit self, keys: Str, seconds: Int = 0) -> Text {
 // Lets a pilot sail for some ticks, without the cost of drawing them.
 pub fn Game.skip(edit self, edit captain: Pilot, count: Int) {
   for _ in 0..count {
-    for order in captain.orders(@app.voyage) { @app.steer(order) }
+    for steering in captain.steering(@app.voyage) { @app.steer(steering) }
     @app.tick()
   }
 }

@@ -1,8 +1,8 @@
-// A simple captain, for tests that play whole voyages. It gives only the orders that a player can,
-// and no more than one each to the helm and the engine in a fifth of a second. It's no
-// expert: it can sit against a rock, or keep backing off for a run-up that it has no room for.
+// A simple captain, for tests that play whole voyages. It only steers as a player can, with no more
+// than one key each for the helm and the engine in a fifth of a second. It's no expert: it can sit
+// against a rock, or keep backing off for a run-up that it has no room for.
 // rescuer.tests has a captain who does neither.
-import ../breaker { Breaker, Engine, Order }
+import ../breaker { Breaker, Engine, Steering }
 import ../compass { Compass }
 import ../grid { Cell, Vec }
 import ../ice { Surface }
@@ -73,7 +73,7 @@ fn Pilot.goal(self, voyage: Voyage) -> Cell? {
   voyage.convoy.ships.first_where(ship => ship.needs_help())?.cell
 }
 
-pub fn Pilot.orders(edit self, voyage: Voyage) -> List<Order> {
+pub fn Pilot.steering(edit self, voyage: Voyage) -> List<Steering> {
   if voyage.elapsed % 2 != 0 { return [] }
   ship = voyage.breaker
   if @habit == :racer and voyage.sea.ground(ship.cell()) is :harbor { @habit = :escort }
@@ -84,25 +84,25 @@ pub fn Pilot.orders(edit self, voyage: Voyage) -> List<Order> {
     @navigate(voyage)
   }
 
-  orders_for(ship, turn, engine)
+  steering_for(ship, turn, engine)
 }
 
-// Returns the orders that bring her a step nearer to this turn, in degrees, and this setting.
-pub fn orders_for(ship: Breaker, turn: F64, engine: Engine) -> List<Order> {
-  var orders = List<Order>()
+// Returns the steering that brings her a step nearer to this turn, in degrees, and this setting.
+pub fn steering_for(ship: Breaker, turn: F64, engine: Engine) -> List<Steering> {
+  var steering = List<Steering>()
   if turn.abs() > 13.0 {
-    orders.push(if turn < 0.0 { :port } else { :starboard })
+    steering.push(if turn < 0.0 { :port } else { :starboard })
   }
 
   if engine != ship.engine {
-    orders.push(if Int(engine) > Int(ship.engine) { :faster } else { :slower })
+    steering.push(if Int(engine) > Int(ship.engine) { :faster } else { :slower })
   }
 
-  orders
+  steering
 }
 
 pub fn Pilot.command(edit self, edit voyage: Voyage) {
-  for order in @orders(voyage) { voyage.steer(order) }
+  for steering in @steering(voyage) { voyage.steer(steering) }
 }
 
 // When a floe stops her, she backs off and charges it. If she had no room, she grinds for a while.

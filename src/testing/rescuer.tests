@@ -1,7 +1,7 @@
 // A captain who goes straight to the ship with the least time left, as a countdown supposes. It
 // grinds through any floe that it doesn't split, and never backs off. It goes by the ice as it
-// lies, and gives orders no faster than a Pilot does.
-import ../breaker { Order }
+// lies, and steers no faster than a Pilot does.
+import ../breaker { Steering }
 import ../grid { Cell }
 import ../ice { Surface }
 import ./pilot
@@ -42,11 +42,11 @@ fn aim(sea: Sea, from: Cell, path: [Cell]) -> Cell {
   if swept.any(cell => sea.surface(cell) is :land | :floe | :old_floe) { first } else { second }
 }
 
-pub fn orders(voyage: Voyage) -> List<Order> {
+pub fn steering(voyage: Voyage) -> List<Steering> {
   if voyage.elapsed % 2 != 0 { return [] }
   ship = voyage.breaker
   goal = pilot.most_urgent(voyage) else return []
   target = aim(voyage.sea, ship.cell(), plot(voyage.sea, ship.cell(), goal))
   turn = pilot.turn_toward(ship.course, target.center() - ship.position)
-  pilot.orders_for(ship, turn, if turn.abs() > 70.0 { :slow } else { :full })
+  pilot.steering_for(ship, turn, if turn.abs() > 70.0 { :slow } else { :full })
 }
