@@ -2,15 +2,15 @@
 import math { tau }
 import ./grid { Cell, Vec, vec }
 
-pub table Compass | letters: Str | arrow: Str | step: Cell {
-  north           | "N"          | "↑"        | Cell { x: 0, y: -1 }
-  north_east      | "NE"         | "↗"        | Cell { x: 1, y: -1 }
-  east            | "E"          | "→"        | Cell { x: 1, y: 0 }
-  south_east      | "SE"         | "↘"        | Cell { x: 1, y: 1 }
-  south           | "S"          | "↓"        | Cell { x: 0, y: 1 }
-  south_west      | "SW"         | "↙"        | Cell { x: -1, y: 1 }
-  west            | "W"          | "←"        | Cell { x: -1, y: 0 }
-  north_west      | "NW"         | "↖"        | Cell { x: -1, y: -1 }
+pub table Compass | arrow: Str | step: Cell {
+  north           | "↑"        | Cell { x: 0, y: -1 }
+  north_east      | "↗"        | Cell { x: 1, y: -1 }
+  east            | "→"        | Cell { x: 1, y: 0 }
+  south_east      | "↘"        | Cell { x: 1, y: 1 }
+  south           | "↓"        | Cell { x: 0, y: 1 }
+  south_west      | "↙"        | Cell { x: -1, y: 1 }
+  west            | "←"        | Cell { x: -1, y: 0 }
+  north_west      | "↖"        | Cell { x: -1, y: -1 }
 }
 
 // Returns the unit vector for a bearing, in degrees clockwise from north.

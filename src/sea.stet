@@ -152,6 +152,9 @@ pub fn Sea.freeze(edit self, spell: Spell) {
   }
 }
 
+// The sheet can grow by this much in a tick, and still show as closing for the whole of a warning.
+const max_growth = (ice.thin_from - ice.skin_from) / warning_ticks
+
 // The cells before this column of this row have had their tick's growth, and the rest are as they
 // were.
 spec fn is_frozen_up_to(before: Sea, after: Sea, x: Int, y: Int) -> Bool {
@@ -162,7 +165,7 @@ spec fn is_frozen_up_to(before: Sea, after: Sea, x: Int, y: Int) -> Bool {
       now.ground == was.ground
         and now.floe == was.floe
         and (now.thickness == was.thickness
-          or is_done and was.ground is :freezing(_) and now.thickness <= was.thickness + 60)
+          or is_done and was.ground is :freezing(_) and now.thickness <= was.thickness + max_growth)
     }
   }
 }

@@ -47,10 +47,17 @@ pub fn Weather.new(climate: Climate, take seeded: random.Rng) -> Weather {
   Weather { now, forecast, ticks_to_shift: shortest_spell, worst: climate.worst, rng }
 }
 
-// The wind always swings by at least a quarter circle. A lull follows the worst of it.
+// The wind always swings by at least a quarter circle. A calm or a breeze follows the worst of it.
+// Otherwise the worst comes next, except that one time in three it's a force less.
 fn spell_after(spell: Spell, worst: Force, edit rng: random.Rng) -> Spell {
   toward = Compass.all[(Int(spell.toward) + rng.between(2, 6)) % 8]
-  strength = if spell.force == worst { rng.below(2) } else { max(Int(worst) - rng.below(3) / 2, 0) }
+  strength = if spell.force == worst {
+    rng.below(2)
+  } else {
+    easing = if rng.below(3) == 2 { 1 } else { 0 }
+    max(Int(worst) - easing, 0)
+  }
+
   Spell { toward, force: Force.all[strength], frost: min(spell.frost + frost_per_spell, max_frost) }
 }
 
