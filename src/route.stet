@@ -1,5 +1,22 @@
 // Finds the quickest way to a goal through water that a freighter can pass.
-part route_proof, route_quickest, route_reach, route_reach_proof, route_timetable
+//
+// Only this file and route_reach have code that runs. Read the module in this order:
+//
+//   route_terms          what a step and a route are, in the words that the claims use
+//   route                the search by time, and the way that it gives a ship
+//   route_reach          the search by length, for the cells that are near a goal
+//   route_answers        what the first search claims of its answers
+//   route_results        what follows for a ship, as lemmas for other modules
+//
+// The other three are the proofs of the two searches and of the results. You only need them to
+// change one of those.
+part route_answers
+part route_reach
+part route_reach_proof
+part route_results
+part route_results_proof
+part route_search_proof
+part route_terms
 
 import ./compass { Compass }
 import ./grid { Cell }
@@ -16,66 +33,6 @@ table crossing_ticks(surface: Surface) -> Int? {
 }
 
 pub fn is_passable(sea: Sea, cell: Cell) -> Bool { crossing_ticks(sea.surface(cell)) is not none }
-
-// The rule as a player reads it off the chart: the next cell shows water, slush or a skin, and so
-// do both corners of a diagonal step.
-pub spec fn is_clear_step(sea: Sea, from: Cell, to: Cell) -> Bool {
-  (to.x - from.x).abs() <= 1
-    and (to.y - from.y).abs() <= 1
-    and looks_open(sea, to)
-    and (to.x == from.x
-      or to.y == from.y
-      or looks_open(sea, Cell { x: to.x, y: from.y })
-        and looks_open(sea, Cell { x: from.x, y: to.y }))
-}
-
-pub spec fn looks_open(sea: Sea, cell: Cell) -> Bool {
-  sea.surface(cell) is :water | :slush | :skin
-}
-
-pub spec data Path { cells: List<Cell> }
-
-// Some chain of clear steps leads from one cell to the other. This knows nothing of the search.
-pub spec fn has_route(sea: Sea, from: Cell, goal: Cell) -> Bool {
-  any path: Path { is_route(sea, path, from, goal) }
-}
-
-pub spec fn is_route(sea: Sea, path: Path, from: Cell, goal: Cell) -> Bool {
-  cells = path.cells
-  cells.size > 0
-    and cells[0] == from
-    and cells[cells.size - 1] == goal
-    and every i in 1..cells.size { is_clear_step(sea, cells[i - 1], cells[i]) }
-}
-
-// A route, with the ticks that are left to go at each of its cells.
-pub spec data Timetable { cells: List<Cell>, to_go: List<Int> }
-
-// A freighter could keep to it, and so reach the goal in `ticks` or fewer.
-pub spec fn is_timely(sea: Sea, timetable: Timetable, from: Cell, goal: Cell, ticks: Int) -> Bool {
-  Timetable { cells, to_go } = timetable
-  cells.size > 0
-    and to_go.size == cells.size
-    and cells[0] == from
-    and to_go[0] <= ticks
-    and cells[cells.size - 1] == goal
-    and to_go[cells.size - 1] == 0
-    and every i in 1..cells.size {
-      cells[i - 1] != cells[i]
-        and is_clear_step(sea, cells[i - 1], cells[i])
-        and to_go[i - 1] >= to_go[i] + step_ticks(sea, cells[i - 1], cells[i])
-    }
-}
-
-// Some route of `ticks` or fewer begins with a step to `next`.
-pub spec fn starts_route(sea: Sea, from: Cell, next: Cell, goal: Cell, ticks: Int) -> Bool {
-  any timetable: Timetable {
-    is_timely(sea, timetable, from, goal, ticks) and timetable.cells.get(1) == some(next)
-  }
-}
-
-// The steps between two cells in open water.
-pub spec fn distance(a: Cell, b: Cell) -> Int { max((a.x - b.x).abs(), (a.y - b.y).abs()) }
 
 pub data Step { direction: Compass, to: Cell, ticks: Int }
 

@@ -2,47 +2,6 @@
 // difference to it. Lengths are in half cells, since a diagonal step is a cell and a half.
 part of route
 
-spec fn step_halves(from: Cell, to: Cell) -> Int {
-  if to.x == from.x or to.y == from.y { 2 } else { 3 }
-}
-
-// A route, with the length that's left to go at each of its cells.
-spec data Track { cells: List<Cell>, to_go: List<Int> }
-
-spec fn is_track(sea: Sea, track: Track, from: Cell, goal: Cell, halves: Int) -> Bool {
-  Track { cells, to_go } = track
-  cells.size > 0
-    and to_go.size == cells.size
-    and cells[0] == from
-    and 0 <= to_go[0] <= halves
-    and cells[cells.size - 1] == goal
-    and to_go[cells.size - 1] == 0
-    and every i in 1..cells.size {
-      is_step(sea, cells[i - 1], cells[i])
-        and to_go[i] >= 0
-        and to_go[i - 1] >= to_go[i] + step_halves(cells[i - 1], cells[i])
-    }
-}
-
-spec fn is_step(sea: Sea, from: Cell, to: Cell) -> Bool {
-  from != to and is_clear_step(sea, from, to)
-}
-
-// Some chain of clear steps that's no longer than this leads to the goal. This knows nothing of the
-// search.
-pub spec fn has_short_route(sea: Sea, from: Cell, goal: Cell, halves: Int) -> Bool {
-  opaque
-  any track: Track { is_track(sea, track, from, goal, halves) }
-}
-
-// She's at the goal, or her first step can bring her within this many cells of it.
-pub spec fn is_in_reach(sea: Sea, from: Cell, goal: Cell, cells: Int) -> Bool {
-  opaque
-  from == goal or any next: Cell {
-    is_step(sea, from, next) and has_short_route(sea, next, goal, 2 * cells)
-  }
-}
-
 // Returns the cells that are in the goal's reach. It measures outward, half a cell at a time.
 pub fn reach_of(sea: Sea, goal: Cell, max_cells: Size) -> Set<Cell> {
   claim every cell: Cell { result.has(cell) == is_in_reach(sea, cell, goal, max_cells) }

@@ -1,13 +1,5 @@
-// Why the reach has just the cells that it should, and each of them has a way to the goal.
+// Why the reach has just the cells that it should.
 part of route
-
-// A ship with a route that's no longer than the reach is in it.
-pub proof fn short_route_is_in_reach(sea: Sea, from: Cell, goal: Cell, cells: Int, halves: Int) {
-  require has_short_route(sea, from, goal, halves), halves <= 2 * cells
-  claim is_in_reach(sea, from, goal, cells)
-
-  has_first_step(sea, from, goal, halves)
-}
 
 proof fn goal_is_near(sea: Sea, goal: Cell, halves: Int) {
   require halves >= 0
@@ -145,51 +137,5 @@ proof fn is_measured(
     }
   } by {
     is_measured(lengths, sea, next, goal, max_cells, halves - step_halves(from, next))
-  }
-}
-
-// Their bounds are the goal's reach, and they miss no cell in it.
-pub spec fn Routes.fill_reach(self, sea: Sea, goal: Cell, max_cells: Int) -> Bool {
-  opaque
-  @fill_bounds(sea, goal)
-    and every cell: Cell { @reach(cell) == is_in_reach(sea, cell, goal, max_cells) }
-}
-
-// A search that's bounded by the goal's reach gives a way from just those cells.
-pub proof fn way_is_open_in_reach(
-  routes: Routes,
-  sea: Sea,
-  from: Cell,
-  goal: Cell,
-  max_cells: Int,
-  way: Way,
-) {
-  require routes.fill_reach(sea, goal, max_cells), routes.is_best_way(sea, from, way)
-  claim (way is not :closed) == is_in_reach(sea, from, goal, max_cells)
-
-  prove every next: Cell {
-    if looks_open(sea, next) and has_short_route(sea, next, goal, 2 * max_cells) {
-      routes.ticks_to_go.has(next)
-    }
-  } by {
-    has_time(routes, sea, next, goal, max_cells, 2 * max_cells)
-  }
-}
-
-proof fn has_time(routes: Routes, sea: Sea, from: Cell, goal: Cell, max_cells: Int, halves: Int) {
-  require routes.fill_reach(sea, goal, max_cells), looks_open(sea, from)
-  require has_short_route(sea, from, goal, halves), halves <= 2 * max_cells
-  claim routes.ticks_to_go.has(from)
-  decreases halves
-
-  has_first_step(sea, from, goal, halves)
-  short_route_is_in_reach(sea, from, goal, max_cells, halves)
-  prove every next: Cell {
-    if is_step(sea, from, next)
-        and has_short_route(sea, next, goal, halves - step_halves(from, next)) {
-      routes.ticks_to_go.has(from)
-    }
-  } by {
-    has_time(routes, sea, next, goal, max_cells, halves - step_halves(from, next))
   }
 }

@@ -1,37 +1,35 @@
-// Why a freighter can keep to the time that a way gives.
+// The steps toward the lemmas in route_results.stet.
 part of route
 
-spec fn Routes.have(self, cell: Cell) -> Bool { @ticks_to_go.has(cell) }
-
-// The timetable takes the way's step, keeps to its time, and stays on cells that these routes have.
-pub spec fn Routes.bear_out(
-  self,
-  sea: Sea,
-  timetable: Timetable,
-  from: Cell,
-  goal: Cell,
-  way: Way,
-) -> Bool {
-  way is :open(step, total)
-    and is_timely(sea, timetable, from, goal, total)
-    and timetable.cells.get(1) == some(step.to)
-    and every i in 1..timetable.cells.size { @have(timetable.cells[i]) }
-}
-
-// A way can be sailed in the time that it gives.
-pub proof fn way_has_timetable(routes: Routes, sea: Sea, from: Cell, goal: Cell, way: Way) {
-  require routes.lead_to(sea, goal), routes.is_best_way(sea, from, way)
-  claim if way is :open(_, _) {
-    any timetable: Timetable { routes.bear_out(sea, timetable, from, goal, way) }
+proof fn is_next_to_known(routes: Routes, sea: Sea, path: Path, from: Cell, goal: Cell, i: Int) {
+  require routes.are_complete(sea, goal), is_route(sea, path, from, goal), 0 <= i < path.cells.size
+  claim path.cells[i] == goal or any to, _ in routes.ticks_to_go {
+    to != path.cells[i] and is_clear_step(sea, path.cells[i], to)
   }
 
-  :open(step, total) = way else return
-  known_has_timetable(routes, sea, step.to, goal, total - step.ticks)
-  prove every timetable: Timetable {
-    if is_timely(sea, timetable, step.to, goal, total - step.ticks)
-        and every on in timetable.cells { routes.ticks_to_go.has(on) } {
-      routes.bear_out(sea, timetable.after_step(from, total), from, goal, way)
+  decreases path.cells.size - i
+
+  if i + 1 < path.cells.size {
+    is_next_to_known(routes, sea, path, from, goal, i + 1)
+    prove routes.ticks_to_go.has(path.cells[i + 1])
+  }
+}
+
+proof fn has_time(routes: Routes, sea: Sea, from: Cell, goal: Cell, max_cells: Int, halves: Int) {
+  require routes.fill_reach(sea, goal, max_cells), looks_open(sea, from)
+  require has_short_route(sea, from, goal, halves), halves <= 2 * max_cells
+  claim routes.ticks_to_go.has(from)
+  decreases halves
+
+  has_first_step(sea, from, goal, halves)
+  short_route_is_in_reach(sea, from, goal, max_cells, halves)
+  prove every next: Cell {
+    if is_step(sea, from, next)
+        and has_short_route(sea, next, goal, halves - step_halves(from, next)) {
+      routes.ticks_to_go.has(from)
     }
+  } by {
+    has_time(routes, sea, next, goal, max_cells, halves - step_halves(from, next))
   }
 }
 

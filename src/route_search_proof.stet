@@ -1,31 +1,5 @@
-// Why the search misses no quicker route.
+// Why the search finds only real routes, and misses no quicker one.
 part of route
-
-// No route that keeps in bounds is quicker than the way that a search without tolls gives.
-pub proof fn way_is_quickest(routes: Routes, sea: Sea, from: Cell, goal: Cell, way: Way) {
-  require routes.lead_to(sea, goal),
-    routes.are_quickest(sea, goal, _ => 0),
-    routes.is_best_way(sea, from, way)
-  claim every timetable: Timetable, ticks: Int {
-    if from != goal
-        and is_timely(sea, timetable, from, goal, ticks)
-        and every i in 0..timetable.cells.size { routes.reach(timetable.cells[i]) } {
-      way is :open(_, total) and total <= ticks
-    }
-  }
-}
-
-// They give as good a time as any route that keeps in bounds, and pays no toll.
-pub spec fn Routes.are_quickest(self, sea: Sea, goal: Cell, toll: fn(Cell) -> Size) -> Bool {
-  every timetable: Timetable, from: Cell, ticks: Int {
-    Timetable { cells, to_go } = timetable
-    if is_timely(sea, timetable, from, goal, ticks)
-        and cells.size > 1
-        and every i in 1..cells.size { @reach(cells[i]) and toll(cells[i]) == 0 } {
-      is_known(@ticks_to_go, cells[1], to_go[1])
-    }
-  }
-}
 
 // No step from a cell in bounds to one that they have is a short cut.
 spec fn Routes.have_no_short_cut(self, sea: Sea, goal: Cell, toll: fn(Cell) -> Size) -> Bool {
@@ -38,11 +12,7 @@ spec fn Routes.have_no_short_cut(self, sea: Sea, goal: Cell, toll: fn(Cell) -> S
   }
 }
 
-// These two say that the cell is there, with this time or a better one.
-spec fn is_known(known: Map<Cell, Int>, cell: Cell, ticks: Int) -> Bool {
-  known.get(cell) is some(time) and time <= ticks
-}
-
+// The cell is waiting its turn, with this time or a better one.
 spec fn is_queued(queued: [(Int, Cell)], cell: Cell, ticks: Int) -> Bool {
   any entry in queued { entry.1 == cell and entry.0 <= ticks }
 }
@@ -67,6 +37,28 @@ spec fn misses_no_step(
       if joins(sea, from, to) and is_within(from, bounds) {
         is_known(known, from, ticks) or is_queued(queued, from, ticks)
       }
+    }
+  }
+}
+
+// What led on still does, and so does each cell that's a step from the new one.
+proof fn one_more_known(
+  fewer: Map<Cell, Int>,
+  more: Map<Cell, Int>,
+  sea: Sea,
+  goal: Cell,
+  cell: Cell,
+  ticks: Int,
+) {
+  require every at, time in fewer { more.get(at) == some(time) }
+  require more.get(cell) is some(time) and time == ticks, leads_on(fewer, sea, goal, cell, ticks)
+  claim every at: Cell, time: Int {
+    if leads_on(fewer, sea, goal, at, time) { leads_on(more, sea, goal, at, time) }
+  }
+
+  claim every at: Cell, time: Int {
+    if joins(sea, at, cell) and time >= ticks + step_ticks(sea, at, cell) {
+      leads_on(more, sea, goal, at, time)
     }
   }
 }
