@@ -187,7 +187,7 @@ fn Convoy.way_round(self, i: ShipIndex, sea: Sea, goal: Cell, to_harbor: Routes)
         and route.is_timely(sea, timetable, @ships[i].cell, goal, ticks)
         and not meets_holder(timetable, @ships)
         and (to_harbor.way(sea, @ships[i].cell) is :closed
-          or every k in 1..timetable.cells.size { to_harbor.reach(timetable.cells[k]) }) {
+          or every k in 1..timetable.cells.size { to_harbor.is_in_bounds(timetable.cells[k]) }) {
       total <= ticks
     }
   }
@@ -206,7 +206,8 @@ fn Convoy.way_round(self, i: ShipIndex, sea: Sea, goal: Cell, to_harbor: Routes)
   is_homing = to_harbor.way(sea, ship.cell) is not :closed
   is_tethered = ship.is_in_tow() and line_reaches(goal, ship.cell)
   routes = Routes.with_tolls(sea, goal, none, cell => {
-    strays = is_homing and not to_harbor.reach(cell) or is_tethered and not line_reaches(goal, cell)
+    strays =
+      is_homing and not to_harbor.is_in_bounds(cell) or is_tethered and not line_reaches(goal, cell)
     if strays { straying_toll } else if obstacles.has(cell) { ship_toll } else { 0 }
   })
 

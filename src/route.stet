@@ -158,12 +158,13 @@ fn queue_neighbors(
 ) {
   claim every entry in frontier.items() {
     (old frontier.items()).has(entry)
-      or joins(sea, entry.1, cell) and entry.0 >= ticks + step_ticks(sea, entry.1, cell)
+      or is_step_from_water(sea, entry.1, cell)
+        and entry.0 >= ticks + step_ticks(sea, entry.1, cell)
   }
 
   claim every entry in old frontier.items() { frontier.items().has(entry) }
   claim every from: Cell {
-    if joins(sea, from, cell) and not known.has(from) {
+    if is_step_from_water(sea, from, cell) and not known.has(from) {
       is_queued(frontier.items(), from, ticks + step_ticks(sea, from, cell) + toll(from))
     }
   }
@@ -173,11 +174,14 @@ fn queue_neighbors(
   for tried, direction in Compass.all {
     invariant every entry in frontier.items() {
       (old frontier.items()).has(entry)
-        or joins(sea, entry.1, cell) and entry.0 >= ticks + step_ticks(sea, entry.1, cell)
+        or is_step_from_water(sea, entry.1, cell)
+          and entry.0 >= ticks + step_ticks(sea, entry.1, cell)
     }
 
     invariant every from: Cell {
-      if joins(sea, from, cell) and not known.has(from) and Int(heading(from, cell)) < tried {
+      if is_step_from_water(sea, from, cell)
+          and not known.has(from)
+          and Int(heading(from, cell)) < tried {
         is_queued(frontier.items(), from, ticks + step_ticks(sea, from, cell) + toll(from))
       }
     }
@@ -196,20 +200,19 @@ pub type Way = closed | arrived | open(Step, Int)
 
 pub fn Way.enters(self, cell: Cell) -> Bool { self is :open(step, _) and step.to == cell }
 
-// Says whether this cell is within their bounds.
-pub fn Routes.reach(self, cell: Cell) -> Bool { is_within(cell, @bounds) }
+pub fn Routes.is_in_bounds(self, cell: Cell) -> Bool { is_within(cell, @bounds) }
 
 pub fn Routes.way(self, sea: Sea, from: Cell) -> Way {
   claim if result is :open(step, _) { is_clear_step(sea, from, step.to) }
   claim @is_best_way(sea, from, result)
 
-  if not @reach(from) { return :closed }
+  if not @is_in_bounds(from) { return :closed }
   if @ticks_to_go.get(from) == some(0) { return :arrived }
   var best = Way.closed
   for tried, direction in Compass.all {
     invariant best is not :arrived and @is_real_way(sea, from, best)
     invariant every to, rest in @ticks_to_go {
-      if to != from and is_clear_step(sea, from, to) and Int(heading(from, to)) < tried {
+      if is_step(sea, from, to) and Int(heading(from, to)) < tried {
         best is :open(_, total) and total <= step_ticks(sea, from, to) + rest
       }
     }

@@ -11,7 +11,7 @@ spec fn is_known(known: Map<Cell, Int>, cell: Cell, ticks: Int) -> Bool {
 // out of bounds.
 pub spec fn Routes.lead_to(self, sea: Sea, goal: Cell) -> Bool {
   every cell, ticks in @ticks_to_go {
-    @reach(cell) and leads_on(@ticks_to_go, sea, goal, cell, ticks)
+    @is_in_bounds(cell) and leads_on(@ticks_to_go, sea, goal, cell, ticks)
   }
 }
 
@@ -19,10 +19,7 @@ spec fn leads_on(known: Map<Cell, Int>, sea: Sea, goal: Cell, cell: Cell, ticks:
   opaque
   ticks >= open_water_ticks * distance(cell, goal)
     and (ticks == 0 or any next, rest in known {
-      next != cell
-        and rest >= 0
-        and rest + step_ticks(sea, cell, next) <= ticks
-        and is_clear_step(sea, cell, next)
+      is_step(sea, cell, next) and rest >= 0 and rest + step_ticks(sea, cell, next) <= ticks
     })
 }
 
@@ -30,7 +27,7 @@ spec fn leads_on(known: Map<Cell, Int>, sea: Sea, goal: Cell, cell: Cell, ticks:
 pub spec fn Routes.fill_bounds(self, sea: Sea, goal: Cell) -> Bool {
   @ticks_to_go.get(goal) == some(0) and every to, _ in @ticks_to_go {
     every from: Cell {
-      if joins(sea, from, to) and @reach(from) { @ticks_to_go.has(from) }
+      if is_step_from_water(sea, from, to) and @is_in_bounds(from) { @ticks_to_go.has(from) }
     }
   }
 }
@@ -43,8 +40,9 @@ pub spec fn Routes.are_complete(self, sea: Sea, goal: Cell) -> Bool {
 // Their bounds are the goal's reach, and they miss no cell in it.
 pub spec fn Routes.fill_reach(self, sea: Sea, goal: Cell, max_cells: Int) -> Bool {
   opaque
-  @fill_bounds(sea, goal)
-    and every cell: Cell { @reach(cell) == is_in_reach(sea, cell, goal, max_cells) }
+  @fill_bounds(sea, goal) and every cell: Cell {
+    @is_in_bounds(cell) == is_in_reach(sea, cell, goal, max_cells)
+  }
 }
 
 // They give as good a time as any route that keeps in bounds, and pays no toll.
@@ -53,7 +51,7 @@ pub spec fn Routes.are_quickest(self, sea: Sea, goal: Cell, toll: fn(Cell) -> Si
     Timetable { cells, to_go } = timetable
     if is_timely(sea, timetable, from, goal, ticks)
         and cells.size > 1
-        and every i in 1..cells.size { @reach(cells[i]) and toll(cells[i]) == 0 } {
+        and every i in 1..cells.size { @is_in_bounds(cells[i]) and toll(cells[i]) == 0 } {
       is_known(@ticks_to_go, cells[1], to_go[1])
     }
   }
@@ -62,8 +60,7 @@ pub spec fn Routes.are_quickest(self, sea: Sea, goal: Cell, toll: fn(Cell) -> Si
 // An open way is a clear step to a known cell, and its time adds up.
 spec fn Routes.is_real_way(self, sea: Sea, from: Cell, way: Way) -> Bool {
   :open(step, total) = way else return true
-  step.to != from
-    and is_clear_step(sea, from, step.to)
+  is_step(sea, from, step.to)
     and step.ticks == step_ticks(sea, from, step.to)
     and @ticks_to_go.get(step.to) is some(rest)
     and total == step.ticks + rest
@@ -72,10 +69,10 @@ spec fn Routes.is_real_way(self, sea: Sea, from: Cell, way: Way) -> Bool {
 // No other step to a known cell is quicker. In bounds, the way is only closed if there is no such
 // step.
 pub spec fn Routes.is_best_way(self, sea: Sea, from: Cell, way: Way) -> Bool {
-  if not @reach(from) { return way is :closed }
+  if not @is_in_bounds(from) { return way is :closed }
   if @ticks_to_go.get(from) == some(0) { return way is :arrived }
   way is not :arrived and @is_real_way(sea, from, way) and every to, rest in @ticks_to_go {
-    if to != from and is_clear_step(sea, from, to) {
+    if is_step(sea, from, to) {
       way is :open(_, total) and total <= step_ticks(sea, from, to) + rest
     }
   }

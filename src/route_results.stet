@@ -92,7 +92,7 @@ pub proof fn way_is_quickest(routes: Routes, sea: Sea, from: Cell, goal: Cell, w
   claim every timetable: Timetable, ticks: Int {
     if from != goal
         and is_timely(sea, timetable, from, goal, ticks)
-        and every i in 0..timetable.cells.size { routes.reach(timetable.cells[i]) } {
+        and every i in 0..timetable.cells.size { routes.is_in_bounds(timetable.cells[i]) } {
       way is :open(_, total) and total <= ticks
     }
   }

@@ -3,9 +3,7 @@ part of route
 
 proof fn is_next_to_known(routes: Routes, sea: Sea, path: Path, from: Cell, goal: Cell, i: Int) {
   require routes.are_complete(sea, goal), is_route(sea, path, from, goal), 0 <= i < path.cells.size
-  claim path.cells[i] == goal or any to, _ in routes.ticks_to_go {
-    to != path.cells[i] and is_clear_step(sea, path.cells[i], to)
-  }
+  claim path.cells[i] == goal or any to, _ in routes.ticks_to_go { is_step(sea, path.cells[i], to) }
 
   decreases path.cells.size - i
 
@@ -52,10 +50,7 @@ proof fn known_has_timetable(routes: Routes, sea: Sea, cell: Cell, goal: Cell, t
   }
 
   prove every next, rest in routes.ticks_to_go {
-    if next != cell
-        and rest >= 0
-        and rest + step_ticks(sea, cell, next) <= ticks
-        and is_clear_step(sea, cell, next) {
+    if is_step(sea, cell, next) and rest >= 0 and rest + step_ticks(sea, cell, next) <= ticks {
       routes.have_timetable(sea, cell, goal, ticks)
     }
   } by {
@@ -84,7 +79,7 @@ proof fn one_stop_more(
   ticks: Int,
   rest: Int,
 ) {
-  require is_timely(sea, timetable, next, goal, rest), from != next, is_clear_step(sea, from, next)
+  require is_timely(sea, timetable, next, goal, rest), is_step(sea, from, next)
   require rest + step_ticks(sea, from, next) <= ticks
   claim is_timely(sea, timetable.after_step(from, ticks), from, goal, ticks)
 }

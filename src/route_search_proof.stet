@@ -5,7 +5,7 @@ part of route
 spec fn Routes.have_no_short_cut(self, sea: Sea, goal: Cell, toll: fn(Cell) -> Size) -> Bool {
   is_known(@ticks_to_go, goal, 0) and every to, rest in @ticks_to_go {
     every from: Cell {
-      if joins(sea, from, to) and @reach(from) {
+      if is_step_from_water(sea, from, to) and @is_in_bounds(from) {
         is_known(@ticks_to_go, from, rest + step_ticks(sea, from, to) + toll(from))
       }
     }
@@ -34,7 +34,7 @@ spec fn misses_no_step(
   every to, rest in known {
     every from: Cell {
       ticks = rest + step_ticks(sea, from, to) + toll(from)
-      if joins(sea, from, to) and is_within(from, bounds) {
+      if is_step_from_water(sea, from, to) and is_within(from, bounds) {
         is_known(known, from, ticks) or is_queued(queued, from, ticks)
       }
     }
@@ -57,7 +57,7 @@ proof fn one_more_known(
   }
 
   claim every at: Cell, time: Int {
-    if joins(sea, at, cell) and time >= ticks + step_ticks(sea, at, cell) {
+    if is_step_from_water(sea, at, cell) and time >= ticks + step_ticks(sea, at, cell) {
       leads_on(more, sea, goal, at, time)
     }
   }
@@ -98,7 +98,7 @@ proof fn settles_nearest(
   require every at, time in more { at == cell and time == ticks or fewer.get(at) == some(time) }
   require every entry in before { entry.0 == ticks and entry.1 == cell or after.has(entry) }
   require every from: Cell {
-    if joins(sea, from, cell) and not more.has(from) {
+    if is_step_from_water(sea, from, cell) and not more.has(from) {
       is_queued(after, from, ticks + step_ticks(sea, from, cell) + toll(from))
     }
   }
@@ -114,7 +114,7 @@ proof fn no_route_is_quicker(routes: Routes, sea: Sea, goal: Cell, toll: fn(Cell
     if is_timely(sea, timetable, from, goal, ticks)
         and timetable.cells.size > 1
         and every i in 1..timetable.cells.size {
-          routes.reach(timetable.cells[i]) and toll(timetable.cells[i]) == 0
+          routes.is_in_bounds(timetable.cells[i]) and toll(timetable.cells[i]) == 0
         } {
       is_known(routes.ticks_to_go, timetable.cells[1], timetable.to_go[1])
     }
@@ -136,7 +136,7 @@ proof fn is_known_in_time(
   require routes.have_no_short_cut(sea, goal, toll), is_timely(sea, timetable, from, goal, ticks)
   require 1 <= at < timetable.cells.size
   require every i in 1..timetable.cells.size {
-    routes.reach(timetable.cells[i]) and toll(timetable.cells[i]) == 0
+    routes.is_in_bounds(timetable.cells[i]) and toll(timetable.cells[i]) == 0
   }
 
   claim is_known(routes.ticks_to_go, timetable.cells[at], timetable.to_go[at])
@@ -144,6 +144,6 @@ proof fn is_known_in_time(
 
   if at + 1 < timetable.cells.size {
     is_known_in_time(routes, sea, goal, toll, timetable, from, ticks, at + 1)
-    prove joins(sea, timetable.cells[at], timetable.cells[at + 1])
+    prove is_step_from_water(sea, timetable.cells[at], timetable.cells[at + 1])
   }
 }

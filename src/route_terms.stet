@@ -29,8 +29,8 @@ spec fn is_step(sea: Sea, from: Cell, to: Cell) -> Bool {
 }
 
 // Each step of a route is one of these, except perhaps its first.
-spec fn joins(sea: Sea, from: Cell, to: Cell) -> Bool {
-  from != to and looks_open(sea, from) and is_clear_step(sea, from, to)
+spec fn is_step_from_water(sea: Sea, from: Cell, to: Cell) -> Bool {
+  looks_open(sea, from) and is_step(sea, from, to)
 }
 
 // The direction of a step.
@@ -93,8 +93,7 @@ pub spec fn is_timely(sea: Sea, timetable: Timetable, from: Cell, goal: Cell, ti
     and cells[cells.size - 1] == goal
     and to_go[cells.size - 1] == 0
     and every i in 1..cells.size {
-      cells[i - 1] != cells[i]
-        and is_clear_step(sea, cells[i - 1], cells[i])
+      is_step(sea, cells[i - 1], cells[i])
         and to_go[i - 1] >= to_go[i] + step_ticks(sea, cells[i - 1], cells[i])
     }
 }
