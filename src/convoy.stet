@@ -1,5 +1,5 @@
 // The line of freighters, which follows the icebreaker.
-part convoy_line, convoy_orders, convoy_rules
+part convoy_destination, convoy_line, convoy_orders, convoy_rules
 
 import ./breaker { Breaker }
 import ./fleet { ShipCount, ShipIndex }
@@ -13,9 +13,6 @@ import ./weather { Force }
 
 // The first ship keeps this far behind the icebreaker, in ticks of sailing.
 const station_ticks = 2 * route.open_water_ticks
-
-// A ship leaves the icebreaker and makes for the harbor once a step can bring her this near to it.
-const homing_cells = 20
 
 // Tolls for a ship that's going round others. The first is more than any route takes, and the
 // second is more than the whole fleet's.
@@ -55,18 +52,6 @@ pub fn Convoy.cells(self) -> List<Cell> {
 // Returns the first ship that's beset.
 pub fn Convoy.beset(self) -> ShipIndex? { @ships.find_where(ship => ship.activity is :beset(_)) }
 
-// Every ship that's still at sea is following, and has her own route to the harbor.
-pub fn Convoy.is_homing(self, sea: Sea, harbor: Cell) -> Bool {
-  claim result == every ship in @ships {
-    if ship.is_at_sea() {
-      ship.order == :follow and has_route_home(sea, ship.cell, harbor)
-    }
-  }
-
-  reach = harbor_reach(sea, harbor)
-  @ships.all(ship => not ship.is_at_sea() or ship.order is :follow and reach.has(ship.cell))
-}
-
 pub fn Convoy.tick(edit self, sea: Sea, wind: Force, leader: Cell, harbor: Cell) {
   claim @ships.size == old @ships.size
   claim every i in 0..@ships.size { keeps_order((old @ships)[i], @ships[i]) }
@@ -82,7 +67,7 @@ pub fn Convoy.tick(edit self, sea: Sea, wind: Force, leader: Cell, harbor: Cell)
     keeps_going(
       sea,
       Routes.to(sea, leader),
-      Routes.within(sea, harbor, homing_cells),
+      Routes.within(sea, harbor, harbor_reach(sea, harbor)),
       leader,
       harbor,
       old self,
@@ -91,8 +76,7 @@ pub fn Convoy.tick(edit self, sea: Sea, wind: Force, leader: Cell, harbor: Cell)
     )
   }
 
-  to_leader = Routes.to(sea, leader)
-  to_harbor = Routes.within(sea, harbor, homing_cells)
+  routing = Routing.new(sea, leader, harbor)
   for i in 0..@ships.size {
     invariant every j in i..@ships.size { @ships[j] == (old @ships)[j] }
     invariant every j in 0..i {
@@ -100,72 +84,64 @@ pub fn Convoy.tick(edit self, sea: Sea, wind: Force, leader: Cell, harbor: Cell)
     }
 
     invariant every j in 0..i {
-      keeps_going(sea, to_leader, to_harbor, leader, harbor, old self, @ships, j)
+      keeps_going(sea, routing.to_leader, routing.to_harbor, leader, harbor, old self, @ships, j)
     }
 
-    @take_turn(i, sea, wind, leader, harbor, to_leader, to_harbor)
+    @take_turn(i, sea, wind, routing)
   }
 }
 
 // Gives one ship her tick.
-fn Convoy.take_turn(
-  edit self,
-  i: ShipIndex,
-  sea: Sea,
-  wind: Force,
-  leader: Cell,
-  harbor: Cell,
-  to_leader: Routes,
-  to_harbor: Routes,
-) {
+fn Convoy.take_turn(edit self, i: ShipIndex, sea: Sea, wind: Force, routing: Routing) {
   require i < @ships.size
-  proved require to_leader.lead_to(sea, leader),
-    to_leader.are_complete(sea, leader),
-    to_harbor.lead_to(sea, harbor),
-    to_harbor.fill_reach(sea, harbor, homing_cells)
+  proved require routing.fits(sea)
   claim @ships == (old @ships).with_item_at(i, @ships[i])
   claim if are_apart(old @ships) { are_apart(@ships) }
-  claim is_fair_turn(sea, leader, harbor, (old @ships)[i], @ships[i])
-  claim keeps_going(sea, to_leader, to_harbor, leader, harbor, old self, @ships, i)
+  claim is_fair_turn(sea, routing.leader, routing.harbor, (old @ships)[i], @ships[i])
+  claim keeps_going(
+    sea,
+    routing.to_leader,
+    routing.to_harbor,
+    routing.leader,
+    routing.harbor,
+    old self,
+    @ships,
+    i,
+  )
 
   if not @ships[i].is_at_sea() { return }
   cell = @ships[i].cell
-  if cell == harbor { return @ships[i].dock() }
+  if cell == routing.harbor { return @ships[i].dock() }
 
-  way_home = to_harbor.way(sea, cell)
-  way = if way_home is :closed { to_leader.way(sea, cell) } else { way_home }
-  proof route.way_is_real(to_harbor, sea, cell, harbor, way_home)
-  proof route.way_has_timetable(to_harbor, sea, cell, harbor, way_home)
-  proof route.way_is_open_in_reach(to_harbor, sea, cell, harbor, homing_cells, way_home)
-  prove (way_home is not :closed) == has_route_home(sea, cell, harbor)
-  if way_home is :closed {
-    proof route.way_is_real(to_leader, sea, cell, leader, way)
-    proof route.way_has_timetable(to_leader, sea, cell, leader, way)
-    proof route.no_route_is_missed(to_leader, sea, cell, leader, way)
-  }
-
+  destination = routing.destination(sea, cell)
+  proof destination_is_true(routing, sea, cell, destination)
+  way = destination.way
   if way is :closed and not cell.sides().any(side => route.is_passable(sea, side)) {
     if @ships[i].activity is :beset(_) { return @ships[i].endure() }
-    countdown = @countdown_at(cell, sea, wind, leader)
+    countdown = @countdown_at(cell, sea, wind, routing.leader)
     return @ships[i].start_countdown(countdown)
   }
 
-  is_on_station = way_home is :closed and way is :open(_, total) and total <= station_ticks
-  if @ships[i].order is :hold or is_on_station or way is not :open(_, _) {
+  if @ships[i].order is :hold or destination.is_on_station() or way is not :open(_, _) {
     return @ships[i].sail(way, must_wait: true)
   }
 
-  goal = if way_home is :closed { leader } else { harbor }
-  detour = @way_round(i, sea, goal, to_harbor) else return @proceed(i, way)
-  @proceed(i, if @meets_tow(i, detour, sea, goal, to_harbor) { way } else { detour })
+  detour = @way_round(i, sea, destination, routing) else return @proceed(i, way)
+  @proceed(i, if @meets_tow(i, detour, sea, destination.cell, routing) { way } else { detour })
 }
 
-// Returns her way to the goal through as few holding ships as she can, or none if there's no ship
-// to go round. A tow goes round all the others.
-fn Convoy.way_round(self, i: ShipIndex, sea: Sea, goal: Cell, to_harbor: Routes) -> Way? {
+// Returns her way to her destination through as few holding ships as she can, or none if there's no
+// ship to go round. A tow goes round all the others.
+fn Convoy.way_round(
+  self,
+  i: ShipIndex,
+  sea: Sea,
+  destination: Destination,
+  routing: Routing,
+) -> Way? {
   claim if result is some(way)
-      and route.has_route(sea, @ships[i].cell, goal)
-      and @ships[i].cell != goal {
+      and route.has_route(sea, @ships[i].cell, destination.cell)
+      and @ships[i].cell != destination.cell {
     way is :open(step, _)
       and step.ticks <= 15
       and step.to != @ships[i].cell
@@ -177,22 +153,19 @@ fn Convoy.way_round(self, i: ShipIndex, sea: Sea, goal: Cell, to_harbor: Routes)
   // For a ship that's following, it's as quick as any route that has no holding ship on it, and
   // doesn't leave the harbor's reach.
   claim if result is some(:open(step, total)) {
-    route.starts_route(sea, @ships[i].cell, step.to, goal, total)
+    route.starts_route(sea, @ships[i].cell, step.to, destination.cell, total)
   }
 
   claim every timetable: route.Timetable, ticks: Int {
     if result is some(:open(_, total))
         and not @ships[i].is_in_tow()
-        and timetable.cells.size > 1
-        and route.is_timely(sea, timetable, @ships[i].cell, goal, ticks)
-        and not meets_holder(timetable, @ships)
-        and (to_harbor.way(sea, @ships[i].cell) is :closed
-          or every k in 1..timetable.cells.size { to_harbor.is_in_bounds(timetable.cells[k]) }) {
+        and routing.allows(sea, timetable, @ships[i].cell, destination, ticks)
+        and not meets_holder(timetable, @ships) {
       total <= ticks
     }
   }
 
-  ship = @ships[i]
+  (ship, goal) = (@ships[i], destination.cell)
   obstacles = if ship.is_in_tow() {
     @cells().filter(cell => cell != ship.cell)
   } else {
@@ -203,11 +176,10 @@ fn Convoy.way_round(self, i: ShipIndex, sea: Sea, goal: Cell, to_harbor: Routes)
 
   // Out of the harbor's reach she'd lose her route there, and turn back or call for help. Out of
   // her line's reach, a tow would part it.
-  is_homing = to_harbor.way(sea, ship.cell) is not :closed
   is_tethered = ship.is_in_tow() and line_reaches(goal, ship.cell)
   routes = Routes.with_tolls(sea, goal, none, cell => {
-    strays =
-      is_homing and not to_harbor.is_in_bounds(cell) or is_tethered and not line_reaches(goal, cell)
+    strays = destination.is_harbor and not routing.to_harbor.is_in_bounds(cell)
+      or is_tethered and not line_reaches(goal, cell)
     if strays { straying_toll } else if obstacles.has(cell) { ship_toll } else { 0 }
   })
 
@@ -230,18 +202,27 @@ fn Convoy.meets_tow(
   detour: Way,
   sea: Sea,
   goal: Cell,
-  to_harbor: Routes,
+  routing: Routing,
 ) -> Bool {
-  @towed() is some(towed)
-    and detour.enters(@ships[towed].cell)
-    and @way_round(towed, sea, goal, to_harbor) is some(hers)
-    and hers.enters(@ships[i].cell)
+  towed = @towed() else return false
+  if not detour.enters(@ships[towed].cell) { return false }
+
+  // The tow is taken to have this ship's goal. That only differs from her own while the edge of the
+  // harbor's reach lies between the two.
+  hers = Destination { ..routing.destination(sea, @ships[towed].cell), cell: goal }
+  @way_round(towed, sea, hers, routing) is some(way) and way.enters(@ships[i].cell)
 }
 
 // Sails her along this way, unless another ship is in the next cell. Ships that follow only wait
 // for one that's nearer to the goal, so no two of them can wait for each other.
 fn Convoy.proceed(edit self, i: ShipIndex, way: Way) {
   require i < @ships.size, @ships[i].is_at_sea()
+  claim @ships == (old @ships).with_item_at(i, @ships[i])
+  claim if are_apart(old @ships) { are_apart(@ships) }
+  claim if way is :open(step, _) and step.ticks <= 15 and step.to != (old @ships)[i].cell {
+    only_sails((old @ships)[i], @ships[i], step.to)
+      and tries_step((old @ships)[..i] + (old @ships)[i + 1..], (old @ships)[i], @ships[i], step.to)
+  }
 
   ahead = @ships.find_where(other => other.is_at_sea() and way.enters(other.cell))
   if ahead is some(j) and @ships[j].is_holding() { return @ships[i].wait_behind(j) }

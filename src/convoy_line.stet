@@ -8,13 +8,6 @@ fn line_reaches(from: Cell, to: Cell) -> Bool {
   x * x + y * y <= line_cells * line_cells
 }
 
-// The cells from which a ship has her own route to the harbor.
-fn harbor_reach(sea: Sea, harbor: Cell) -> Set<Cell> {
-  claim every cell: Cell { result.has(cell) == has_route_home(sea, cell, harbor) }
-
-  route.reach_of(sea, harbor, homing_cells)
-}
-
 // Gives the line its tick, once all the ships have moved. Returns the ship whose line parted, if
 // any.
 pub fn Convoy.tend_line(edit self, sea: Sea, leader: Cell, harbor: Cell) -> ShipIndex? {

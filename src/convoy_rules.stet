@@ -129,6 +129,14 @@ spec fn tries_step(others: [Freighter], before: Freighter, after: Freighter, nex
   is_taken(others, next) or after.activity is :under_way and advances(before, after, next)
 }
 
+// She stays where she is or enters the next cell, with the same order and cargo, and doesn't call.
+spec fn only_sails(before: Freighter, after: Freighter, next: Cell) -> Bool {
+  keeps_order(before, after)
+    and after.cargo == before.cargo
+    and after.activity is :under_way | :waiting | :behind(_)
+    and (after.cell == before.cell or after.cell == next)
+}
+
 spec fn is_taken(ships: [Freighter], cell: Cell) -> Bool {
   any ship in ships { ship.is_at_sea() and ship.cell == cell }
 }

@@ -79,12 +79,14 @@ pub fn Routes.to(sea: Sea, goal: Cell) -> Routes {
   Routes.with_tolls(sea, goal, none, _ => 0)
 }
 
-// Finds the quickest routes that never lead out of the goal's reach.
-pub fn Routes.within(sea: Sea, goal: Cell, max_cells: Size) -> Routes {
-  claim result.lead_to(sea, goal) and result.fill_reach(sea, goal, max_cells)
+// Finds the quickest routes that keep to these cells.
+pub fn Routes.within(sea: Sea, goal: Cell, take bounds: Set<Cell>) -> Routes {
+  proved require bounds.has(goal)
+  claim every cell: Cell { result.is_in_bounds(cell) == bounds.has(cell) }
+  claim result.lead_to(sea, goal) and result.fill_bounds(sea, goal)
   claim result.are_quickest(sea, goal, _ => 0)
 
-  Routes.with_tolls(sea, goal, reach_of(sea, goal, max_cells), _ => 0)
+  Routes.with_tolls(sea, goal, bounds, _ => 0)
 }
 
 // Searches outward from the goal by Dijkstra's algorithm. A cell's `toll` counts as extra ticks for

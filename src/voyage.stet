@@ -81,7 +81,7 @@ pub fn Voyage.offer(self) -> Offer? {
     }
   }
 
-  if not @convoy.is_homing(@sea, @harbor) { return none }
+  if not @convoy.is_all_bound_for_harbor(@sea, @harbor) { return none }
   if if_recent(@last_straggler, @elapsed) is some(ship) { :put_off(ship) } else { :open }
 }
 

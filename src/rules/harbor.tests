@@ -218,7 +218,7 @@ test "in any still ice, she docks by the quickest route within the harbor's reac
   for _ in 0..3 {
     start = Cell { x: rng.below(10), y: rng.below(6) }
     scene.convoy = convoy.of_ships([Freighter.new("Aurora", 1_000, start)])
-    expect scene.convoy.is_homing(scene.sea, scene.harbor) == reach.has(start)
+    expect scene.convoy.is_all_bound_for_harbor(scene.sea, scene.harbor) == reach.has(start)
     expect scene.ask(:tow, 0) == some(if reach.has(start) { :near_harbor(0) } else { :too_far(0) })
     for _ in 0..(times.get(start) else 10) {
       expect scene.convoy.ships[0].cell != scene.harbor
