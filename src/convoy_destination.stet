@@ -28,7 +28,7 @@ pub fn Convoy.is_all_bound_for_harbor(self, sea: Sea, harbor: Cell) -> Bool {
 data Routing { leader: Cell, harbor: Cell, to_leader: Routes, to_harbor: Routes }
 
 fn Routing.new(sea: Sea, leader: Cell, harbor: Cell) -> Routing {
-  claim result.fits(sea)
+  claim result.leader == leader and result.harbor == harbor and result.fits(sea)
 
   to_harbor = Routes.within(sea, harbor, harbor_reach(sea, harbor))
   Routing { leader, harbor, to_leader: Routes.to(sea, leader), to_harbor }

@@ -105,48 +105,34 @@ pub fn Routes.with_tolls(
   var ticks_to_go = Map<Cell, Int>(), frontier = Heap<(Int, Cell)>()
   frontier.push((0, goal), is_nearer)
   loop {
-    invariant every at, time in ticks_to_go { leads_on(ticks_to_go, sea, goal, at, time) }
-    invariant every entry in frontier.items() { leads_on(ticks_to_go, sea, goal, entry.1, entry.0) }
-    invariant ticks_to_go.get(goal) == some(0)
-      or ticks_to_go.size == 0 and frontier.items() == [(0, goal)]
     invariant is_heap(frontier.items(), is_nearer)
-    invariant is_nearer_than_all(ticks_to_go, frontier.items())
-    invariant misses_no_step(ticks_to_go, frontier.items(), sea, bounds, toll)
-    invariant every at, _ in ticks_to_go { is_within(at, bounds) }
+    invariant is_sound(ticks_to_go, frontier.items(), sea, goal, bounds, toll)
 
-    spec queued = frontier.items()
-    (ticks, cell) = frontier.pop(is_nearer) else break
-    prove queued.has((ticks, cell))
-    prove every entry in queued { entry.0 >= ticks }
-    prove every entry in queued { entry == (ticks, cell) or frontier.items().has(entry) }
-    prove every entry in frontier.items() { queued.has(entry) }
-    prove leads_on(ticks_to_go, sea, goal, cell, ticks)
-    prove every entry in frontier.items() { leads_on(ticks_to_go, sea, goal, entry.1, entry.0) }
-    if ticks_to_go.has(cell) or not is_within(cell, bounds) {
-      proof skips_cell(ticks_to_go, queued, frontier.items(), sea, bounds, toll, cell, ticks)
-      continue
+    spec before = Search { known: ticks_to_go, queued: frontier.items() }
+    (ticks, cell) = take_nearest(edit frontier) else break
+    if is_within(cell, bounds) and not ticks_to_go.has(cell) {
+      ticks_to_go[cell] = ticks
+      queue_neighbors(edit frontier, sea, ticks_to_go, cell, ticks, toll)
     }
 
-    spec known = ticks_to_go
-    ticks_to_go[cell] = ticks
-    proof one_more_known(known, ticks_to_go, sea, goal, cell, ticks)
-    prove every entry in frontier.items() { leads_on(ticks_to_go, sea, goal, entry.1, entry.0) }
-    queue_neighbors(edit frontier, sea, ticks_to_go, cell, ticks, toll)
-    proof settles_nearest(
-      known,
-      ticks_to_go,
-      queued,
-      frontier.items(),
-      sea,
-      bounds,
-      toll,
-      cell,
-      ticks,
-    )
+    proof stays_sound(before, ticks_to_go, frontier.items(), sea, goal, bounds, toll, cell, ticks)
   }
 
   proof no_route_is_quicker(Routes { ticks_to_go, bounds }, sea, goal, toll)
   Routes { ticks_to_go, bounds }
+}
+
+fn take_nearest(edit frontier: Heap<(Int, Cell)>) -> (Int, Cell)? {
+  proved require is_heap(frontier.items(), is_nearer)
+  claim is_heap(frontier.items(), is_nearer)
+  claim every entry in frontier.items() { (old frontier.items()).has(entry) }
+  claim if result is some(nearest) {
+    takes_nearest(old frontier.items(), frontier.items(), nearest)
+  } else {
+    old frontier.size == 0
+  }
+
+  frontier.pop(is_nearer)
 }
 
 // Queues each new cell that's a step from `cell`, which is `ticks` from the goal.
@@ -159,25 +145,16 @@ fn queue_neighbors(
   toll: fn(Cell) -> Size,
 ) {
   claim every entry in frontier.items() {
-    (old frontier.items()).has(entry)
-      or is_step_from_water(sea, entry.1, cell)
-        and entry.0 >= ticks + step_ticks(sea, entry.1, cell)
+    (old frontier.items()).has(entry) or steps_to(sea, entry, cell, ticks)
   }
 
   claim every entry in old frontier.items() { frontier.items().has(entry) }
-  claim every from: Cell {
-    if is_step_from_water(sea, from, cell) and not known.has(from) {
-      is_queued(frontier.items(), from, ticks + step_ticks(sea, from, cell) + toll(from))
-    }
-  }
-
+  claim has_steps_to(frontier.items(), sea, known, cell, ticks, toll)
   claim if is_heap(old frontier.items(), is_nearer) { is_heap(frontier.items(), is_nearer) }
 
   for tried, direction in Compass.all {
     invariant every entry in frontier.items() {
-      (old frontier.items()).has(entry)
-        or is_step_from_water(sea, entry.1, cell)
-          and entry.0 >= ticks + step_ticks(sea, entry.1, cell)
+      (old frontier.items()).has(entry) or steps_to(sea, entry, cell, ticks)
     }
 
     invariant every from: Cell {
