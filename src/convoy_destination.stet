@@ -100,7 +100,6 @@ proof fn destination_is_true(routing: Routing, sea: Sea, from: Cell, destination
 
   Destination { cell: goal, is_harbor, way } = destination
   if is_harbor {
-    route.way_is_open_in_reach(routing.to_harbor, sea, from, goal, homing_cells, way)
     route.way_is_real(routing.to_harbor, sea, from, goal, way)
     route.way_has_timetable(routing.to_harbor, sea, from, goal, way)
   } else {
