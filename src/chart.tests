@@ -2,9 +2,9 @@
 // ship.
 import random
 import ./breaker { Steering }
+import ./passage { Passage }
 import ./testing/chart_reader { expect_marker, expect_true_chart, is_at_edge, is_label, spots_of }
 import ./testing/game { Game }
-import ./passage { Passage }
 import ./testing/pilot { Pilot }
 
 test "through a whole voyage, each cell on the screen shows the surface that the ships meet" {

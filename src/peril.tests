@@ -1,5 +1,5 @@
-import ./testing/drawings
 import ./floe { Floe }
+import ./testing/drawings
 
 test "a harder squeeze leaves less time, and a longer trip adds to it" {
   expect Countdown.new(pressure(:calm, false), 0, 0).seconds() == 40

@@ -1,6 +1,6 @@
 import random
-import ./testing/drawings
 import ./grid
+import ./testing/drawings
 
 // Returns the directions from A to @, or none if there's no route.
 fn directions(rows: [Str]) -> Text? {

@@ -1,6 +1,6 @@
 // The keys, the clock and the cards. rules/ has the tests of each rule.
-import ./testing/game { Game, orders_on }
 import ./passage { Passage }
+import ./testing/game { Game }
 import ./testing/pilot { Pilot }
 import ./testing/readings { card_text }
 

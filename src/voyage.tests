@@ -2,8 +2,8 @@
 // rule.
 import ./ice { Surface }
 import ./testing/pilot { Habit, Pilot }
-import ./testing/readings { has_alarm, has_every_ship_in, instruments, losses, text_of }
-import ./weather { Force }
+import ./testing/readings { has_alarm, has_every_ship_in }
+import ./weather
 
 // Sails until the voyage is over, and returns it with the number of ticks that a ship was beset.
 fn sail(which: Passage, seed: u32, habit: Habit) -> (Voyage, Int) {

@@ -1,7 +1,7 @@
 // No ship is lost without warning. rescue.tests has the tests that the warning is long enough.
-import ../signals
 import ../fleet { ShipIndex }
 import ../freighter { ShipOrder }
+import ../signals
 import ../testing/game { Game }
 import ../testing/pilot { Pilot }
 import ../testing/readings { in_reverse_video, seconds_after, text_of }

@@ -11,8 +11,8 @@ import ../testing/last_stretch {
 import ../testing/pilot { Habit, Pilot }
 import ../testing/readings { losses }
 import ../ticks
-import ../weather { Spell }
 import ../weather
+import ../weather { Spell }
 
 test "the offer shows once the last ship is about 20 cells from the harbor" {
   distance = each(14, 21, 22, 30)

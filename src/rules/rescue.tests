@@ -1,7 +1,7 @@
 // A countdown is long enough to get back to the ship, if I turn back at once.
-import ../reports
 import ../convoy { Convoy }
 import ../passage { Passage }
+import ../reports
 import ../testing/game { Game }
 import ../testing/pilot { Habit, Pilot }
 import ../testing/readings { has_alarm, has_every_ship_in, losses, text_of }

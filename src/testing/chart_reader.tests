@@ -5,8 +5,8 @@ import ../freighter { Freighter }
 import ../grid { Cell }
 import ../ice { Surface }
 import ../look
-import ./lookout
 import ../voyage { Voyage }
+import ./lookout
 
 // The key in README.md, written out again so that a slip in look.stet can't change both.
 table glyphs_for(surface: Surface, can_freeze: Bool) -> Str {

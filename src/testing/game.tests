@@ -5,9 +5,9 @@ import extra/tui { Frame }
 import ../app { App }
 import ../freighter { ShipOrder }
 import ../passage { Passage }
-import ./pilot { Pilot }
 import ../ticks
 import ../view
+import ./pilot { Pilot }
 
 pub data Game { app: App, session: ui.Session }
 

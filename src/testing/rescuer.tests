@@ -4,9 +4,9 @@
 import ../breaker { Steering }
 import ../grid { Cell }
 import ../ice { Surface }
-import ./pilot
 import ../sea { Sea }
 import ../voyage { Voyage }
+import ./pilot
 
 // Roughly the ticks that a cell takes at full ahead, with no run-up.
 table effort(surface: Surface) -> Int? {

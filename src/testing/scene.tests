@@ -6,8 +6,8 @@ import ../fleet { ShipIndex }
 import ../freighter { Freighter, ShipOrder }
 import ../grid { Cell }
 import ../sea { Sea }
-import ./drawings
 import ../ticks
+import ./drawings
 
 // A convoy and its sea. In the drawing, A, B and C are freighters and @ is the icebreaker.
 pub data Scene { sea: Sea, leader: Cell, convoy: Convoy, harbor: Cell = Cell { x: 99, y: 99 } }
