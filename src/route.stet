@@ -110,7 +110,7 @@ pub fn Routes.with_tolls(
 
     spec before = Search { known: ticks_to_go, queued: frontier.items() }
     (ticks, cell) = take_nearest(edit frontier) else break
-    if is_within(cell, bounds) and not ticks_to_go.has(cell) {
+    if not ticks_to_go.has(cell) and is_within(cell, bounds) {
       ticks_to_go[cell] = ticks
       queue_neighbors(edit frontier, sea, ticks_to_go, cell, ticks, toll)
     }
