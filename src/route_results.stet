@@ -1,5 +1,5 @@
 // What's proved of the way that a ship is given. Keep all of these. No other proof calls the last
-// two, but README.md relies on them when it says that she takes a quickest route and gets there.
+// two, but README.md relies on them: she takes a quickest route, and each step leaves less to go.
 part of route
 
 // A way is only given if there's a route.

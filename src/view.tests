@@ -91,3 +91,16 @@ test "the pause card hides neither the countdowns nor the choice" {
     _ = game.play("p")
   }
 }
+
+test "the first try in README.md goes as it says" {
+  var game = Game.at_briefing(1)
+  game.session.resize((80, 18))
+  expect game.play("\r").lines()[8]
+    == "^^^^^^~ ~ ~ ~ ~ ~ ~ ~ ~ ~ B→~ A→~ @→~ ~ •░░░•░░░░░•░░░░░░░░░▒▒▒▒▓▓▓▓▓▓→Harbor 91"
+  seconds = each(2, 5)
+  expect game.play("ww", seconds).contains("HALF")
+  expect game.play("2h", seconds).contains("Convoy MIXED")
+  expect game.play("f", seconds).contains("Convoy FOLLOW")
+  _ = game.play("qq")
+  expect game.session.has_quit() and game.app.standing() == app.Standing { seed: 1, tons: 0 }
+}
